@@ -1,0 +1,20 @@
+import file_details
+import system { FakeDisk }
+import ./helpers { folder_with }
+
+with Fs, Disk, FileInfo, FileControl = FakeDisk.new()
+
+test "files are listed in the order that a person expects" {
+  listing = Listing.read(folder_with(["Scan 10", "scan 9", "scan 010b", "é1", "b", "scan 0"]))
+  expect listing.files.map(file => file.name)
+    == ["b", "scan 0", "scan 9", "Scan 10", "scan 010b", "é1"]
+}
+
+test "folders, links and hidden files only take up their names" {
+  folder = folder_with(["a", ".hidden"])
+  folder.make_folders("old")
+  file_details.make_symlink_below(folder, "link", "a")
+  listing = Listing.read(folder)
+  expect listing.files.map(file => file.name) == ["a"]
+  expect listing.other_names == [".hidden", "link", "old"]
+}

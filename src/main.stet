@@ -1,0 +1,44 @@
+// renamer FOLDER
+import cli
+import io
+import screen_io { ScreenIo }
+import terminal
+import extra/term_ui as ui
+import ./app { App }
+import ./view
+
+// Renames the files in FOLDER by a stack of steps, with a preview and a journal for undo.
+data Options { folder: cli.File }
+
+Options is cli.Cli { folder as "FOLDER" }
+
+// How long the program has to finish after a signal such as SIGTERM.
+const time_to_stop = 5s
+
+fn run_on_screen(edit app: App) -> ui.Ending {
+  (ending, received) = terminal.full_screen(time_to_stop, screen => with ScreenIo = screen.io() {
+    ui.run(edit app, (edit draft, edit provider) => with ui.View = edit provider {
+      view.show(edit draft)
+    })
+  })
+
+  if received is some(signal) { Signals.exit_with_signal(signal) }
+  ending
+}
+
+fn main() -> u8 {
+  options = cli.read<Options>("renamer") catch e { return cli.report(e) }
+  folder = io.Folder.open_to_edit(options.folder.path()) catch e {
+    return io.report(1, "renamer: {e}")
+  }
+
+  var app = App.open(folder) catch e { return io.report(1, "renamer: {e}") }
+  ending = run_on_screen(edit app) catch e {
+    return io.report(1, "renamer: can't use the terminal: {e}")
+  }
+
+  match ending {
+    :quit => 0
+    :interrupted => 130  // as a shell reports Ctrl-C
+  }
+}

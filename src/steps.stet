@@ -1,0 +1,124 @@
+// The renaming steps, and what a stack of them does to a name.
+import unicode
+
+// The most bytes that common disks allow in a name.
+pub const max_name_bytes = 255
+pub const max_first_number = 999_999_999_999_999
+
+pub type Length = Int where 0 <= it <= max_name_bytes
+pub type FirstNumber = Int where 0 <= it <= max_first_number
+
+pub type Part = name | extension
+pub type Side = start | end
+pub type Case = lower | upper | title
+
+pub data Replace { find: Text = "", replacement: Text = "", part: Part = :name }
+pub data Add { text: Text = "", side: Side = :start }
+pub data Cut { count: Length = 1, side: Side = :start }
+pub data ChangeCase { case: Case = :lower, part: Part = :name }
+
+pub data Number {
+  first: FirstNumber = 1,
+  digits: Length = 3,
+  separator: Text = " ",
+  side: Side = :end,
+}
+
+pub type Action =
+  | replace(Replace)
+  | set_name(Text)
+  | add(Add)
+  | cut(Cut)
+  | change_case(ChangeCase)
+  | number(Number)
+
+pub data Step { action: Action, is_on: Bool = true }
+
+// Returns the name that the steps give a file. `position` counts the files before it in the batch.
+pub fn new_name(steps: [Step], old_name: Str, position: Size) -> Text {
+  var name = Name.split(old_name)
+  for step in steps {
+    if step.is_on { name.apply(step.action, position) }
+  }
+
+  name.joined()
+}
+
+// A name is split once, before the first step, so a dot that a step adds starts no extension.
+type Name { stem: Text, extension: Text }
+
+// In "Minutes 3.5 final", what follows the dot has a space in it, so it's no extension.
+fn Name.split(name: Str) -> Name {
+  if name.cut_last('.') is (stem, some(extension))
+      and not stem.is_empty()
+      and not extension.is_empty()
+      and not extension.has(' ') {
+    return Name { stem, extension }
+  }
+
+  Name { stem: name, extension: "" }
+}
+
+fn Name.joined(self) -> Text {
+  if @extension.is_empty() { @stem } else { "{@stem}.{@extension}" }
+}
+
+fn Name.apply(edit self, action: Action, position: Size) {
+  match action {
+    :replace(options) => {
+      edit text = if options.part is :name { @stem } else { @extension }
+      if not options.find.is_empty() { text = text.replace(options.find, options.replacement) }
+    }
+    :set_name(text) => @stem = text
+    :add(options) => @add(options.text, options.side, separator: "")
+    :cut(options) => @stem = without_characters(@stem, options.count, options.side)
+    :change_case(options) => {
+      edit text = if options.part is :name { @stem } else { @extension }
+      text = in_case(text, options.case)
+    }
+    :number(options) => {
+      @add((options.first + position).zero_pad(options.digits), options.side, options.separator)
+    }
+  }
+}
+
+fn Name.add(edit self, text: Str, side: Side, separator: Str) {
+  @stem = match side {
+    _ if @stem.is_empty() => text
+    :start => "{text}{separator}{@stem}"
+    :end => "{@stem}{separator}{text}"
+  }
+}
+
+// Counts characters as a person sees them, so a letter isn't parted from its accent.
+fn without_characters(text: Str, count: Length, side: Side) -> Text {
+  match side {
+    :start => text[unicode.first_graphemes(text, count).size..]
+    :end => unicode.first_graphemes(text, max(unicode.grapheme_count(text) - count, 0))
+  }
+}
+
+fn in_case(text: Str, case: Case) -> Text {
+  match case {
+    :lower => unicode.lower(text)
+    :upper => unicode.upper(text)
+    :title => in_title_case(text)
+  }
+}
+
+fn in_title_case(text: Str) -> Text {
+  var titled = "", is_in_word = false
+  for grapheme in unicode.graphemes(unicode.lower(text)) {
+    for at, char in grapheme.char_list() {
+      if at > 0 {
+        titled.push_char(char)  // An accent belongs to the letter before it.
+        continue
+      }
+
+      titled.push_char(if is_in_word { char } else { unicode.title_char(char) })
+      is_in_word = unicode.is_letter(char) or char.is_digit() or (is_in_word and char is '\'' | '’')
+    }
+  }
+
+  titled
+}

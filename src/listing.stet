@@ -14,11 +14,14 @@ pub data Listing {
   files: List<File>,
   // Folders, links and hidden files. They're never renamed, but their names are taken.
   other_names: List<Text> = [],
+  // True on a disk where "a" and "A" are one name, as on a Mac or a memory stick.
+  ignores_case: Bool = false,
 }
 
 pub fn Listing.read(folder: io.Folder) -> Listing {
   var files = List<File>(), other_names = List<Text>()
-  for entry in folder.list() {
+  entries = folder.list()
+  for entry in entries {
     if entry.stat.kind is :file and not entry.name.starts_with(".") {
       stamp = Stamp { size: entry.stat.size, modified: entry.stat.modified }
       files.push(File { name: entry.name, stamp })
@@ -28,7 +31,23 @@ pub fn Listing.read(folder: io.Folder) -> Listing {
   }
 
   files.sort_by(file => natural_key(file.name))
-  Listing { files, other_names }
+  Listing { files, other_names, ignores_case: is_case_ignored(folder, entries) }
+}
+
+pub fn Listing.names(self) -> List<Text> { @files.map(file => file.name) + @other_names }
+
+// Two names are one name to the disk if they have the same key.
+pub fn Listing.key(self, name: Str) -> Text {
+  if @ignores_case { unicode.fold_simple(unicode.nfc(name)) } else { name }
+}
+
+// Asks the disk for a name in another case. If no name has a letter to try, it gives the answer
+// that finds more clashes.
+fn is_case_ignored(folder: io.Folder, entries: [io.Entry]) -> Bool {
+  name = entries.first_where(entry => entry.name.bytes.any(byte => byte.is_letter()))?.name
+    else return true
+  respelled = if name == name.upper_ascii() { name.lower_ascii() } else { name.upper_ascii() }
+  not entries.any(entry => entry.name == respelled) and folder.stat(respelled) is not none
 }
 
 // Sorts as a person would, so that "scan 9" comes before "Scan 10". Each number is written after

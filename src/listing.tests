@@ -18,3 +18,17 @@ test "folders, links and hidden files only take up their names" {
   expect listing.files.map(file => file.name) == ["a"]
   expect listing.other_names == [".hidden", "link", "old"]
 }
+
+test "it finds out whether the disk ignores case" {
+  Fs.ignores_case = each(false, true)
+  listing = Listing.read(folder_with(["1", each("a", "A", "Ab")]))
+  expect (listing.key("É.pdf") == listing.key("e\u{301}.PDF")) == Fs.ignores_case
+}
+
+test "two spellings side by side show that case counts" {
+  expect not Listing.read(folder_with(["a", "A"])).ignores_case
+}
+
+test "with no letters to try, case is taken to be ignored" {
+  expect Listing.read(folder_with(["1"])).ignores_case
+}

@@ -1,0 +1,145 @@
+// Says what would become of each file in a batch, and whether the batch may go ahead. Renaming and
+// undoing both go through here.
+import system
+import ./clashes { Outcome }
+import ./listing { File, Listing }
+import ./steps { max_name_bytes }
+
+pub data Wish { file: File, new_name: Text, is_left_out: Bool = false }
+
+pub table Flaw | message: Str {
+  empty        | "the name is empty"
+  hidden       | "a dot at the start would hide it"
+  slash        | "a name can't have a /"
+  too_long     | "the name is too long"
+  unwritable   | "it has a character that no name can have"
+}
+
+pub type Mark =
+  | same
+  | left_out
+  | renamed
+  // It takes a name that another file gives up.
+  | chain
+  // It trades names with another file.
+  | swap
+  // `rival` is the present name of something that would end up with the same name.
+  | clash(rival: Text)
+  | invalid(Flaw)
+
+pub fn Mark.is_problem(self) -> Bool { self is :clash(_) | :invalid(_) }
+
+pub data Row { wish: Wish, mark: Mark }
+
+pub type Preview { pub readonly rows: List<Row> }
+
+pub fn Wish.final_name(self) -> Str {
+  if @is_left_out { @file.name } else { @new_name }
+}
+
+pub fn Wish.moves(self) -> Bool { @final_name() != @file.name }
+
+// Whatever the folder holds that has no wish stays where it is.
+pub fn Preview.of(listing: Listing, wishes: [Wish]) -> Preview {
+  claim result.rows.size == wishes.size
+  claim every at, row in result.rows { row.wish == wishes[at] }
+
+  // A file that would land on another's name is marked as a problem, and so is the other.
+  claim every a in 0..wishes.size {
+    every b in 0..wishes.size {
+      if a != b
+          and wishes[a].moves()
+          and listing.key(wishes[a].final_name()) == listing.key(wishes[b].final_name()) {
+        result.rows[a].mark.is_problem() and result.rows[b].mark.is_problem()
+      }
+    }
+  }
+
+  // So is one that would land on something outside the batch.
+  claim every name in listing.names() {
+    every row in result.rows {
+      if row.wish.moves() and listing.key(row.wish.new_name) == listing.key(name) {
+        row.mark.is_problem() or wishes.any(wish => wish.file.name == name)
+      }
+    }
+  }
+
+  // A clash is never a false alarm: the rival that it names would really have that name too.
+  claim every at, row in result.rows {
+    if row.mark is :clash(rival) {
+      key = listing.key(row.wish.final_name())
+      (any other in 0..wishes.size {
+        other != at
+          and wishes[other].file.name == rival
+          and listing.key(wishes[other].final_name()) == key
+      })
+        or (listing.names().has(rival)
+          and listing.key(rival) == key
+          and not wishes.any(wish => wish.file.name == rival))
+    }
+  }
+
+  bystanders = names_outside(listing, wishes)
+  rivals = clashes.find_rivals(outcomes(listing, wishes, bystanders))
+  vacated = vacated_names(listing, wishes)
+  var rows = List<Row>()
+  for at, wish in wishes {
+    mark: Mark = if wish.moves() and flaw_in(wish.new_name) is some(flaw) {
+      :invalid(flaw)
+    } else if rivals[at] is some(rival) {
+      :clash(
+        if rival < wishes.size { wishes[rival].file.name } else { bystanders[rival - wishes.size] }
+      )
+    } else {
+      harmless_mark(listing, wish, vacated)
+    }
+
+    rows.push(Row { wish, mark })
+  }
+
+  Preview { rows }
+}
+
+pub fn Preview.problem_count(self) -> Size { @rows.count(row => row.mark.is_problem()) }
+
+pub fn Preview.move_count(self) -> Size { @rows.count(row => row.wish.moves()) }
+
+fn names_outside(listing: Listing, wishes: [Wish]) -> List<Text> {
+  inside = Set.of(wishes.map(wish => wish.file.name))
+  listing.names().filter(name => not inside.has(name))
+}
+
+fn outcomes(listing: Listing, wishes: [Wish], bystanders: [Text]) -> List<Outcome> {
+  wishes.map(wish => Outcome { key: listing.key(wish.final_name()), moves: wish.moves() })
+    + bystanders.map(name => Outcome { key: listing.key(name), moves: false })
+}
+
+// Maps the key of each name that's given up to the key of the name that its file takes.
+fn vacated_names(listing: Listing, wishes: [Wish]) -> Map<Text, Text> {
+  var vacated = Map<Text, Text>()
+  for wish in wishes {
+    if wish.moves() {
+      vacated[listing.key(wish.file.name)] = listing.key(wish.new_name)
+    }
+  }
+
+  vacated
+}
+
+fn harmless_mark(listing: Listing, wish: Wish, vacated: Map<Text, Text>) -> Mark {
+  if wish.is_left_out { return :left_out }
+  if not wish.moves() { return :same }
+
+  (from, to) = (listing.key(wish.file.name), listing.key(wish.new_name))
+  onward = vacated.get(to) else return :renamed
+  if from == to { :renamed } else if onward == from { :swap } else { :chain }
+}
+
+fn flaw_in(name: Str) -> Flaw? {
+  if name.is_empty() { return :empty }
+  if name.starts_with(".") { return :hidden }
+  if name.has('/') { return :slash }
+  bytes = system.encode_file_name(name) else return :unwritable
+  if bytes.has(0) { return :unwritable }
+  if bytes.size > max_name_bytes { :too_long } else { none }
+}

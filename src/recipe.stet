@@ -1,0 +1,58 @@
+// What the user has asked for: the steps, the order of the files, and which are left out.
+import ./listing { File, Listing }
+import ./preview { Wish }
+import ./steps { Step }
+
+// The order in which files are shown and numbered.
+pub table Order | title: Str {
+  name          | "by name"
+  name_reversed | "by name, backwards"
+  oldest_first  | "oldest first"
+  newest_first  | "newest first"
+}
+
+pub data Recipe {
+  steps: List<Step> = [],
+  order: Order = :name,
+  // The present names of the files that are left out.
+  left_out: Frozen<Set<Text>> = Frozen.of(Set()),
+}
+
+// A file that's left out uses up no number.
+pub fn Recipe.wishes(self, listing: Listing) -> List<Wish> {
+  claim every wish in result {
+    if @left_out.has(wish.file.name) { wish.final_name() == wish.file.name }
+  }
+
+  var wishes = List<Wish>(), position = 0
+  for file in in_order(listing.files, @order) {
+    if @left_out.has(file.name) {
+      wishes.push(Wish { file, new_name: file.name, is_left_out: true })
+    } else {
+      wishes.push(Wish { file, new_name: steps.new_name(@steps, file.name, position) })
+      position += 1
+    }
+  }
+
+  wishes
+}
+
+// Leaves out each of these files that was in, and takes in each that was out.
+pub fn Recipe.toggle_files(edit self, names: [Text]) {
+  @left_out.edit_value(
+    (edit left_out) => for name in names {
+      if not left_out.add(name) { _ = left_out.swap_remove(name) }
+    }
+  )
+}
+
+pub fn Order.next(self) -> Order { Order.all[(Int(self) + 1) % Order.all.size] }
+
+fn in_order(files: [File], order: Order) -> List<File> {
+  match order {
+    :name => copy files
+    :name_reversed => files.reversed()
+    :oldest_first => files.sorted_by(file => file.stamp.modified)
+    :newest_first => files.sorted_by(file => file.stamp.modified).reversed()
+  }
+}

@@ -1,16 +1,89 @@
 // What the screen shows, and what each key does.
 import printf
 import extra/term_ui as ui
+import extra/tui { Style }
 import ./app { App }
+import ./file_table
+import ./step_form
+import ./steps { Action, Add, ChangeCase, Cut, Number, Replace }
+
+table NewStep | key: Char | title: Str {
+  replace     | 'r'       | "replace"
+  set_name    | 'w'       | "whole name"
+  add         | 'a'       | "add text"
+  cut         | 'x'       | "cut"
+  change_case | 'c'       | "case"
+  number      | 'n'       | "number"
+}
+
+table starting_action(kind: NewStep) -> Action {
+  :replace     => :replace(Replace {})
+  :set_name    => :set_name("")
+  :add         => :add(Add {})
+  :cut         => :cut(Cut {})
+  :change_case => :change_case(ChangeCase {})
+  :number      => :number(Number {})
+}
 
 pub fn show(edit app: App) {
-  files = app.listing.files
-  ui.panel(printf.replace_control_chars(app.title), () => {
-    app.selected_file = ui.list("files", files.size, app.selected_file, at => {
-      ui.label(printf.replace_control_chars(files[at].name))
-    })
-  })
+  step_panel(edit app)
+  file_panel(edit app)
+  file_table.summary(app.preview)
 
+  for kind in NewStep.all {
+    if ui.is_pressed(:char(kind.key)) {
+      app.add_step(starting_action(kind))
+      ui.focus("steps")
+    }
+  }
+
+  if app.preview.problem_count() > 0 and ui.is_pressed(:char('p')) {
+    app.select_next_problem()
+    ui.focus("files")
+  }
+
+  if ui.is_pressed(:char('o'), help: "order") { app.next_order() }
   if ui.is_pressed(:char('q'), help: "quit") { ui.quit() }
   ui.key_help()
+}
+
+fn step_panel(edit app: App) {
+  ui.panel("Steps", height: :fit, padding: (1, 0), () => {
+    if not app.recipe.steps.is_empty() { step_list(edit app) }
+    menu = NewStep.all.map(kind => "{kind.key} {kind.title}").join("  ")
+    ui.text("New step:  {menu}", style: Style { color: :cyan })
+  })
+}
+
+fn step_list(edit app: App) {
+  count = app.recipe.steps.size
+  app.selected_step = ui.list(
+    "steps",
+    count,
+    app.selected_step,
+    height: :fixed(min(count, 6)),
+    at => {
+      step = app.recipe.steps[at]
+      line =
+        "{at + 1}. [{if step.is_on { "on " } else { "off" }}] {step_form.describe(step.action)}"
+      ui.label(printf.replace_control_chars(line), style: Style { dim: not step.is_on })
+    },
+  )
+
+  if ui.is_pressed(:char(' '), help: "on/off") { app.toggle_step() }
+  if ui.is_pressed(:char('['), help: "move up") { app.move_step(-1) }
+  if ui.is_pressed(:char(']'), help: "move down") { app.move_step(1) }
+  if ui.is_pressed(:char('d'), help: "delete") or ui.is_pressed(:delete) { app.delete_step() }
+  if ui.is_pressed(:tab, help: "files") { ui.focus("files") }
+}
+
+fn file_panel(edit app: App) {
+  files = app.preview.rows.size.with_noun("file", "files")
+  title = printf.replace_control_chars("{files}, {app.recipe.order.title}, in {app.title}")
+  ui.panel(title, padding: (1, 0), () => {
+    app.selected_file = file_table.show(app.preview, app.selected_file)
+    if ui.is_pressed(:char(' '), help: "leave out/take in") { app.toggle_file() }
+    if ui.is_pressed(:char('i'), help: "invert") { app.toggle_all_files() }
+    if not app.recipe.steps.is_empty() and ui.is_pressed(:tab, help: "steps") { ui.focus("steps") }
+  })
 }

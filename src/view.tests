@@ -1,10 +1,78 @@
+import io
 import system { FakeDisk }
 import ./helpers { folder_with }
 
 with Fs, Disk, FileInfo, FileControl = FakeDisk.new()
 
+type Screen { app: App, session: ui.Session, frame: tui.Frame }
+
+fn Screen.of(folder: io.Folder) -> Screen {
+  size = (80, 24)
+  var screen = Screen {
+    app: App.open(folder),
+    session: ui.Session.new(size),
+    frame: tui.Frame.new(size),
+  }
+
+  screen.press("")
+  screen
+}
+
+fn Screen.press(edit self, keys: Str) {
+  @session.send_keys(keys, uses_alt: false)
+  @frame = @session.render((edit provider) => with ui.View = edit provider { show(edit @app) })
+}
+
+// Looks for the text, taking any run of spaces on the screen as one.
+fn Screen.shows(self, text: Str) -> Bool {
+  @frame.text().lines().any(line => line.words().list().join(" ").contains(text))
+}
+
+fn Screen.is_red(self, text: Str) -> Bool {
+  @frame.runs().any(row => row.any(run => run.text.contains(text) and run.style.color is :red))
+}
+
+const down = "\x1b[B"
+
 test "the screen lists the files, and shows no control characters" {
-  var app = App.open(folder_with(["a.pdf", "b\x1b[2J"])), session = ui.Session.new((80, 24))
-  frame = session.render((edit provider) => with ui.View = edit provider { show(edit app) })
-  expect frame.text().contains("a.pdf") and frame.text().contains("b\u{fffd}[2J")
+  screen = Screen.of(folder_with(["a.pdf", "b\x1b[2J"]))
+  expect screen.shows("a.pdf = a.pdf") and screen.shows("b\u{fffd}[2J")
+}
+
+test "the new names follow as steps are added, moved, switched off and deleted" {
+  var screen = Screen.of(folder_with(["ab.pdf"]))
+  screen.press("nx")
+  expect screen.shows("ab.pdf → b 001.pdf") and screen.shows("2. [on ] Cut 1 character")
+  screen.press("[")
+  expect screen.shows("1. [on ] Cut 1 character")
+  screen.press(" ")
+  expect screen.shows("ab.pdf → ab 001.pdf") and screen.shows("1. [off] Cut")
+  screen.press("]dd")
+  expect screen.shows("ab.pdf = ab.pdf")
+}
+
+test "a clash turns red until one of its files is left out" {
+  var screen = Screen.of(folder_with(["0z", "1a", "2a"]))
+  screen.press("x")
+  expect screen.shows("1a ✗ a CLASH") and screen.is_red("2a") and not screen.is_red("0z")
+  expect screen.shows("Blocked by 2 files")
+  screen.press("p")
+  expect screen.shows(`Clashes with "2a": both would be called "a".`)
+  screen.press(" ")
+  expect screen.shows("1a - 1a left out") and screen.shows("2 files to rename, 1 left out")
+  screen.press("i")
+  expect screen.shows("1a → a") and screen.shows("1 file to rename, 2 left out")
+}
+
+test "a swap has its own mark, and clashes if one side is left out" {
+  var screen = Screen.of(folder_with(["001", "002"]))
+  screen.press("wno")
+  expect screen.shows("002 ⇄ 001 swap") and screen.shows("001 ⇄ 002 swap")
+  screen.press("\t{down} ")
+  expect screen.shows("002 ✗ 001 CLASH") and screen.shows("Blocked by 2 files")
+}
+
+test "a long name keeps both of its ends" {
+  screen = Screen.of(folder_with(["start {"x".repeat(99)} 7.pdf"]))
+  expect screen.shows("x 7.pdf = start x")
 }

@@ -1,0 +1,106 @@
+// Draws a preview: the old and new names side by side, with a mark for each file.
+import printf
+import unicode
+import extra/term_ui as ui
+import extra/tui { Style }
+import ./preview { Mark, Preview, Row }
+
+const columns = [
+  ui.TableColumn { title: "Now" },
+  ui.TableColumn { title: "", width: :fixed(1) },
+  ui.TableColumn { title: "New name" },
+  ui.TableColumn { title: "", width: :fixed(8) },
+]
+
+pub const problem_style = Style { color: :red, bold: true }
+
+// Each mark has a sign and a word, so that it can be read without colors.
+data Look { sign: Str, word: Str, style: Style }
+
+fn look_of(mark: Mark) -> Look {
+  match mark {
+    :same => Look { sign: "=", word: "", style: Style {} }
+    :left_out => Look { sign: "-", word: "left out", style: Style { dim: true } }
+    :renamed => Look { sign: "→", word: "", style: Style { color: :green } }
+    :chain => Look { sign: "↪", word: "chain", style: Style { color: :cyan } }
+    :swap => Look { sign: "⇄", word: "swap", style: Style { color: :magenta, bold: true } }
+    :clash(_) => Look { sign: "✗", word: "CLASH", style: problem_style }
+    :invalid(_) => Look { sign: "✗", word: "BAD NAME", style: problem_style }
+  }
+}
+
+// Returns the row that's selected now.
+pub fn show(preview: Preview, selected: Size) -> Size {
+  if preview.rows.is_empty() {
+    ui.text("There are no files here.")
+    ui.spacer()
+    return 0
+  }
+
+  now_selected = ui.table_list("files", columns, preview.rows.size, selected, (at, column) => {
+    cell(preview.rows[at], column)
+  })
+
+  ui.separator()
+  ui.column(height: :fixed(2), () => explain(preview.rows[now_selected]))
+  now_selected
+}
+
+fn cell(row: Row, column: Size) {
+  look = look_of(row.mark)
+  match column {
+    0 => name_label(row.wish.file.name, if row.mark is :renamed { Style {} } else { look.style })
+    1 => ui.label(look.sign, style: look.style)
+    2 => name_label(row.wish.final_name(), look.style)
+    else => ui.label(look.word, style: look.style)
+  }
+}
+
+// A long name loses its middle, since its number and its extension are at the ends.
+fn name_label(name: Str, style: Style) {
+  text = printf.replace_control_chars(name)
+  ui.with_size(height: :fixed(1), (width, _) => {
+    if unicode.display_width(text) <= width { return ui.label(text, style: style) }
+    start = unicode.truncate(text, width / 2)
+    ui.label(start + unicode.truncate_start(text, width - width / 2, ""), style: style)
+  })
+}
+
+// Says what happens to one file, with its new name in full.
+fn explain(row: Row) {
+  name = "\"{row.wish.final_name()}\""
+  sentence = match row.mark {
+    :same => "Stays {name}."
+    :left_out => "Is left out, and stays {name}."
+    :renamed => "Becomes {name}."
+    :chain => "Becomes {name}, which another file is giving up."
+    :swap => "Swaps names with {name}."
+    :clash(rival) if rival == row.wish.final_name() =>
+      "There's already a {name}, which keeps its name."
+    :clash(rival) => "Clashes with \"{rival}\": both would be called {name}."
+    :invalid(flaw) => "Can't be renamed, as {flaw.message}: {name}"
+  }
+
+  ui.text(printf.replace_control_chars(sentence), style: look_of(row.mark).style)
+}
+
+// Counts what the batch would do, or else what blocks it.
+pub fn summary(preview: Preview) {
+  problems = preview.problem_count()
+  if problems > 0 {
+    files = problems.with_noun("file", "files")
+    return ui.label("Blocked by {files} in red. Press p to go to the next.", style: problem_style)
+  }
+
+  var parts: List<Text> = ["{preview.move_count().with_noun("file", "files")} to rename"]
+  for (mark, words) in [
+    (Mark.swap, "in swaps"),
+    (Mark.chain, "in chains"),
+    (Mark.left_out, "left out"),
+  ] {
+    count = preview.rows.count(row => row.mark == mark)
+    if count > 0 { parts.push("{count.with_commas()} {words}") }
+  }
+
+  ui.label(parts.join(", "), style: Style { bold: true })
+}

@@ -5,12 +5,19 @@ import ./preview { Preview }
 import ./recipe { Recipe }
 import ./steps { Action, Step }
 
+pub type Mode =
+  | browsing
+  // The selected step is changed in place, so that the preview follows each key. `before` is what
+  // Esc brings back, and is none for a new step.
+  | editing(before: Action?)
+
 // The state is copied at every key, so whatever grows with the folder is Frozen.
 pub type App {
   pub readonly title: Text,
   listing: Frozen<Listing>,
   pub readonly recipe: Recipe = Recipe {},
   pub readonly preview: Frozen<Preview>,
+  pub readonly mode: Mode = :browsing,
   pub selected_step: Size = 0,
   pub selected_file: Size = 0,
 }
@@ -29,7 +36,25 @@ fn App.update_preview(edit self) {
 pub fn App.add_step(edit self, action: Action) {
   @selected_step = @recipe.steps.size
   @recipe.steps.push(Step { action })
+  @mode = :editing(none)
   @update_preview()
+}
+
+pub fn App.edit_step(edit self) {
+  step = @recipe.steps.get(@selected_step) else return
+  @mode = :editing(step.action)
+}
+
+pub fn App.change_step(edit self, action: Action) {
+  @recipe.steps[@selected_step].action = action
+  @update_preview()
+}
+
+pub fn App.keep_edit(edit self) { @mode = :browsing }
+
+pub fn App.cancel_edit(edit self) {
+  :editing(before) = replace(edit @mode, :browsing) else panic("no step is being edited")
+  if before is some(action) { @change_step(action) } else { @delete_step() }
 }
 
 pub fn App.toggle_step(edit self) {

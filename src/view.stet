@@ -1,7 +1,7 @@
 // What the screen shows, and what each key does.
 import printf
 import extra/term_ui as ui
-import extra/tui { Style }
+import extra/tui { Run, Style }
 import ./app { App }
 import ./file_table
 import ./step_form
@@ -26,15 +26,21 @@ table starting_action(kind: NewStep) -> Action {
 }
 
 pub fn show(edit app: App) {
+  match app.mode {
+    :browsing => browse(edit app)
+    :editing(_) => edit_step(edit app)
+  }
+}
+
+fn browse(edit app: App) {
   step_panel(edit app)
   file_panel(edit app)
   file_table.summary(app.preview)
+  ui.key_help()
+  ui.autofocus(if app.recipe.steps.is_empty() { "files" } else { "steps" })
 
   for kind in NewStep.all {
-    if ui.is_pressed(:char(kind.key)) {
-      app.add_step(starting_action(kind))
-      ui.focus("steps")
-    }
+    if ui.is_pressed(:char(kind.key)) { app.add_step(starting_action(kind)) }
   }
 
   if app.preview.problem_count() > 0 and ui.is_pressed(:char('p')) {
@@ -42,9 +48,36 @@ pub fn show(edit app: App) {
     ui.focus("files")
   }
 
-  if ui.is_pressed(:char('o'), help: "order") { app.next_order() }
-  if ui.is_pressed(:char('q'), help: "quit") { ui.quit() }
-  ui.key_help()
+  if ui.is_pressed(:char('o')) { app.next_order() }
+  if ui.is_pressed(:char('q')) { ui.quit() }
+  key_line([("o", "order"), ("q", "quit")])
+}
+
+// The form takes the place of the stack, so that the preview stays in sight.
+fn edit_step(edit app: App) {
+  step = app.recipe.steps[app.selected_step]
+  title = "Step {app.selected_step + 1}{if step.is_on { "" } else { " (off)" }}: {step_form.describe(step.action)}"
+  var action = copy step.action, is_submitted = false
+  ui.panel(printf.replace_control_chars(title), height: :fit, padding: (1, 0), () => {
+    is_submitted = step_form.show(edit action)
+  })
+
+  if action != app.recipe.steps[app.selected_step].action { app.change_step(action) }
+  file_panel(edit app)
+  file_table.summary(app.preview)
+  key_line([("↑↓", "field"), ("←→", "change"), ("enter", "keep"), ("esc", "cancel")])
+  if is_submitted or ui.is_pressed(:enter) {
+    app.keep_edit()
+  } else if ui.is_pressed(:escape) {
+    app.cancel_edit()
+  }
+}
+
+fn key_line(keys: [(Str, Str)]) {
+  ui.styled_text(keys.flat_map(((key, title)) => [
+    Run { text: key, style: Style { bold: true } },
+    Run { text: " {title}  ", style: ui.theme().muted },
+  ]))
 }
 
 fn step_panel(edit app: App) {
@@ -70,6 +103,7 @@ fn step_list(edit app: App) {
     },
   )
 
+  if ui.is_pressed(:enter, help: "edit") { app.edit_step() }
   if ui.is_pressed(:char(' '), help: "on/off") { app.toggle_step() }
   if ui.is_pressed(:char('['), help: "move up") { app.move_step(-1) }
   if ui.is_pressed(:char(']'), help: "move down") { app.move_step(1) }

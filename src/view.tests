@@ -32,7 +32,12 @@ fn Screen.is_red(self, text: Str) -> Bool {
   @frame.runs().any(row => row.any(run => run.text.contains(text) and run.style.color is :red))
 }
 
+const up = "\x1b[A"
 const down = "\x1b[B"
+const right = "\x1b[C"
+const left = "\x1b[D"
+const escape = "\x1b"
+const backspace = "\x7f"
 
 test "the screen lists the files, and shows no control characters" {
   screen = Screen.of(folder_with(["a.pdf", "b\x1b[2J"]))
@@ -41,7 +46,7 @@ test "the screen lists the files, and shows no control characters" {
 
 test "the new names follow as steps are added, moved, switched off and deleted" {
   var screen = Screen.of(folder_with(["ab.pdf"]))
-  screen.press("nx")
+  screen.press("n\rx\r")
   expect screen.shows("ab.pdf → b 001.pdf") and screen.shows("2. [on ] Cut 1 character")
   screen.press("[")
   expect screen.shows("1. [on ] Cut 1 character")
@@ -53,7 +58,7 @@ test "the new names follow as steps are added, moved, switched off and deleted" 
 
 test "a clash turns red until one of its files is left out" {
   var screen = Screen.of(folder_with(["0z", "1a", "2a"]))
-  screen.press("x")
+  screen.press("x\r")
   expect screen.shows("1a ✗ a CLASH") and screen.is_red("2a") and not screen.is_red("0z")
   expect screen.shows("Blocked by 2 files")
   screen.press("p")
@@ -66,7 +71,7 @@ test "a clash turns red until one of its files is left out" {
 
 test "a swap has its own mark, and clashes if one side is left out" {
   var screen = Screen.of(folder_with(["001", "002"]))
-  screen.press("wno")
+  screen.press("w\rn\ro")
   expect screen.shows("002 ⇄ 001 swap") and screen.shows("001 ⇄ 002 swap")
   screen.press("\t{down} ")
   expect screen.shows("002 ✗ 001 CLASH") and screen.shows("Blocked by 2 files")
@@ -75,4 +80,42 @@ test "a swap has its own mark, and clashes if one side is left out" {
 test "a long name keeps both of its ends" {
   screen = Screen.of(folder_with(["start {"x".repeat(99)} 7.pdf"]))
   expect screen.shows("x 7.pdf = start x")
+}
+
+test "the preview follows each key that's typed into a step" {
+  var screen = Screen.of(folder_with(["scan.pdf"]))
+  screen.press("rs")
+  expect screen.shows("→ can.pdf")
+  screen.press("{down}q")
+  expect screen.shows("→ qcan.pdf") and not screen.session.has_quit()
+  screen.press("{up}{backspace}d\t\t{right}")
+  expect screen.shows("→ scan.pqf")
+  screen.press("\r")
+  expect screen.shows(`1. [on ] Replace "d" with "q" in the extension`)
+}
+
+test "Esc drops a new step, and puts an old one back as it was" {
+  var screen = Screen.of(folder_with(["a"]))
+  screen.press("ax{escape}")
+  expect screen.shows("a = a") and screen.app.recipe.steps.is_empty()
+  screen.press("ax\r\ry")
+  expect screen.shows("a → xya")
+  screen.press(escape)
+  expect screen.shows("a → xa")
+}
+
+test "a number is typed or stepped, and stays in its range" {
+  var screen = Screen.of(folder_with(["a"]))
+  screen.press("n42{right}")
+  expect screen.shows("a → a 043")
+  screen.press("{down}999")
+  expect screen.shows("Digits ‹ 99 ›")
+  screen.press("{backspace}{backspace}{left}{down}{backspace}-{down}{left}")
+  expect screen.shows("a → 43-a")
+}
+
+test "case is chosen with the arrows" {
+  var screen = Screen.of(folder_with(["tAx form.pdf"]))
+  screen.press("c{right}{right}\r")
+  expect screen.shows("→ Tax Form.pdf")
 }

@@ -1,11 +1,14 @@
 // What a folder holds at one moment.
 import io
+import json { Json }
 import system { FileTime }
 import unicode
 
 // Tells whether a file has changed. It has no inode number, since those don't last on a memory
 // stick or in a copy of the folder.
 pub data Stamp { size: Int, modified: FileTime }
+
+pub Stamp is Json
 
 pub data File { name: Text, stamp: Stamp }
 

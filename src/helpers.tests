@@ -1,9 +1,30 @@
 // Helpers for tests that run on a fake disk, in the folder "scans".
 import io
+import ./listing { Listing }
+import ./preview { Preview, Wish }
 
 // Makes the folder with these files. Each holds its first name, so it can be recognized later.
 pub fn folder_with(names: [Str]) -> io.Folder {
   folder = io.Folder.open_or_create("scans")
   for name in names { folder.save_new(name, name) }
   folder
+}
+
+// Returns each visible file as "name=contents", in order, with spaces between them.
+pub fn contents(folder: io.Folder) -> Text {
+  names = folder.list_names().filter(name => not name.starts_with("."))
+  names.map(name => "{name}={folder.read_text(name)}").join(" ")
+}
+
+// Previews these renames, which are written as "a>b b>a".
+pub fn preview_of(folder: io.Folder, renames: Str) -> Preview {
+  listing = Listing.read(folder)
+  var wishes = List<Wish>()
+  for pair in renames.words() {
+    (from, some(to)) = pair.cut('>') else panic("{pair} has no >")
+    file = listing.files.first_where(each => each.name == from) else panic("there's no {from}")
+    wishes.push(Wish { file, new_name: to })
+  }
+
+  Preview.of(listing, wishes)
 }

@@ -1,0 +1,126 @@
+// Renames files on the disk. Nothing else in the program does.
+import io
+import ./journal { Entry, Heading, Record, Run }
+import ./listing { File, Listing }
+import ./preview { Preview, Wish }
+
+// Why a run didn't start. Nothing has moved.
+pub table Refusal | message: Str {
+  in_use          | "another renamer is at work in this folder"
+  unfinished      | "the last run stopped halfway, and has to be undone first"
+  folder_changed  | "the folder has changed since the preview"
+}
+
+// The run began, but didn't finish. The journal says where each file is.
+pub data Stopped { cause: io.Error }
+
+// `original` is the file's name before the batch.
+data Request { original: Text, wish: Wish }
+
+// Gives the files the names that `shown` has for them.
+pub fn rename(folder: io.Folder, shown: Preview, now: Moment) {
+  _lock = lock(folder)
+  newest = journal.headings(folder).first()
+  if newest is some(heading) and heading.stage is not :done { fail Refusal.unfinished }
+
+  requests = shown.rows
+    .filter(row => row.wish.moves())
+    .map(row => Request { original: row.wish.file.name, wish: row.wish })
+  entries = plan(Listing.read(folder), requests)
+  heading = Heading { batch: (newest?.batch else 0) + 1, run: 1 }
+  carry_out(folder, Run { heading, record: Record { renamed_at: now, entries } })
+}
+
+fn lock(folder: io.Folder) -> io.Lock {
+  folder.lock(wait: 0s) catch io.Error { reason: :busy, .. } { fail Refusal.in_use }
+}
+
+// Judges the requests again by what the folder holds now, since a preview may be hours old.
+fn plan(listing: Listing, requests: [Request]) -> List<Entry> {
+  // Each file goes from the name that the user saw to the name that she saw, and nowhere else.
+  claim if succeeds {
+    result.size == requests.size and every at, entry in result {
+      entry.from == requests[at].wish.file.name
+        and entry.to == requests[at].wish.final_name()
+        and entry.original == requests[at].original
+    }
+  }
+
+  // No two files are sent to one name.
+  claim if succeeds {
+    every a in 0..result.size {
+      every b in 0..result.size {
+        if a != b and result[a].from != result[a].to {
+          listing.key(result[a].to) != listing.key(result[b].to)
+        }
+      }
+    }
+  }
+
+  // No file is sent to a name that's in the folder, unless its holder is sent somewhere too.
+  claim if succeeds {
+    every entry in result {
+      every name in listing.names() {
+        if entry.from != entry.to and listing.key(entry.to) == listing.key(name) {
+          result.any(holder => holder.from == name)
+        }
+      }
+    }
+  }
+
+  wishes = requests.map(request => request.wish)
+  stamps = Map.of(listing.files, file => (file.name, file.stamp))
+  if wishes.any(wish => wish.moves() and stamps.get(wish.file.name) != wish.file.stamp)
+      or Preview.of(listing, wishes).problem_count() > 0 {
+    fail Refusal.folder_changed
+  }
+
+  prefix = unused_prefix(listing, wishes)
+  var entries = List<Entry>()
+  for at, request in requests {
+    (original, file) = (request.original, request.wish.file)
+    via = if request.wish.moves() { parking_name(prefix, at, original) } else { file.name }
+    entries.push(Entry {
+      original,
+      from: file.name,
+      via,
+      to: request.wish.final_name(),
+      stamp: file.stamp,
+    })
+  }
+
+  entries
+}
+
+// Returns a start for temporary names that no name has, before the run or after it.
+fn unused_prefix(listing: Listing, wishes: [Wish]) -> Text {
+  keys = (listing.names() + wishes.map(wish => wish.new_name)).map(name => listing.key(name))
+  var number = 1
+  loop {
+    prefix = "renaming-{number}-"
+    prefix_key = listing.key(prefix)
+    if not keys.any(key => key.starts_with(prefix_key)) { return prefix }
+    number += 1
+  }
+}
+
+// A parked file isn't hidden and keeps the end of its name, so that after a crash its owner can
+// still find it and open it.
+fn parking_name(prefix: Str, position: Size, original: Str) -> Text {
+  "{prefix}{position + 1} {original.last_bytes(100)}"
+}
+
+fn carry_out(folder: io.Folder, take run: Run) {
+  journal.begin(folder, run)
+  moves = run.record.entries.filter(entry => entry.from != entry.to)
+
+  // `advance` syncs the folder, which is much quicker than a sync for each file.
+  {
+    for entry in moves { folder.rename_new(entry.from, entry.via, durable: false) }
+    journal.advance(folder, edit run.heading, :placing)
+    for entry in moves { folder.rename_new(entry.via, entry.to, durable: false) }
+    journal.advance(folder, edit run.heading, :done)
+  } catch cause {
+    fail Stopped { cause }
+  }
+}

@@ -3,6 +3,7 @@ import io
 import ./journal { Entry, Heading, Record, Run }
 import ./listing { File, Listing }
 import ./preview { Preview, Wish }
+import ./undo { Undo }
 
 // Why a run didn't start. Nothing has moved.
 pub table Refusal | message: Str {
@@ -29,6 +30,38 @@ pub fn rename(folder: io.Folder, shown: Preview, now: Moment) {
   entries = plan(Listing.read(folder), requests)
   heading = Heading { batch: (newest?.batch else 0) + 1, run: 1 }
   carry_out(folder, Run { heading, record: Record { renamed_at: now, entries } })
+}
+
+// Returns what undo would do now, or none if there's nothing to undo.
+pub fn find_undo(folder: io.Folder, listing: Listing) -> Undo? {
+  Undo.of(try journal.run_to_undo(folder), listing)
+}
+
+// Gives their original names back to the files that `shown` doesn't leave out. The others stay in
+// the journal, for another day.
+pub fn undo(folder: io.Folder, shown: Undo) {
+  _lock = lock(folder)
+  listing = Listing.read(folder)
+  fresh = find_undo(folder, listing) else fail Refusal.folder_changed
+  if fresh.run != shown.run
+      or fresh.strays.map(stray => stray.file) != shown.strays.map(stray => stray.file) {
+    fail Refusal.folder_changed
+  }
+
+  put_back(folder, listing, shown)
+}
+
+fn put_back(folder: io.Folder, listing: Listing, chosen: Undo) {
+  var requests = List<Request>()
+  for stray in chosen.strays {
+    var wish = stray.wish()
+
+    // A doubtful file keeps its old stamp, so that the next undo doubts it too.
+    if stray.is_left_out and stray.has_changed { wish.file.stamp = stray.entry.stamp }
+    requests.push(Request { original: stray.entry.original, wish })
+  }
+
+  carry_out(folder, chosen.run.followed_by(plan(listing, requests)))
 }
 
 fn lock(folder: io.Folder) -> io.Lock {

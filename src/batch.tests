@@ -85,3 +85,83 @@ test "no batch starts on top of one that stopped" {
   journal.begin(folder, Run { heading: Heading { batch: 1, run: 1 }, record })
   expect rename_as(folder, "c>z") fails Refusal.unfinished
 }
+
+fn pending_undo(folder: io.Folder) -> Undo {
+  find_undo(folder, Listing.read(folder)) else panic("there's nothing to undo")
+}
+
+fn undo_last(folder: io.Folder) { undo(folder, pending_undo(folder)) }
+
+test "undo goes back a batch at a time" {
+  Fs.ignores_case = each(false, true)
+  folder = folder_with(["a", "b", "c"])
+  rename_as(folder, "a>b b>a c>C")
+  rename_as(folder, "a>b b>C C>d")
+  undo_last(folder)
+  expect contents(folder) == "C=c a=b b=a"
+  undo_last(folder)
+  expect contents(folder) == "a=a b=b c=c" and journal.run_to_undo(folder) is none
+}
+
+test "undo won't overwrite a file that has taken an old name, and can finish later" {
+  folder = folder_with(["a", "b"])
+  rename_as(folder, "a>x b>y")
+  folder.save_new("a", "newcomer")
+  expect undo_last(folder) fails Refusal.folder_changed
+  expect contents(folder) == "a=newcomer x=a y=b"
+
+  var partial = pending_undo(folder)
+  partial.strays[0].is_left_out = true
+  undo(folder, partial)
+  expect contents(folder) == "a=newcomer b=b x=a"
+
+  rename_as(folder, "a>kept")
+  folder.remove("kept")
+  undo_last(folder)  // This batch's only file is gone.
+  undo_last(folder)
+  expect contents(folder) == "a=a b=b"
+}
+
+test "a file that has changed is left out each time, until it's taken in" {
+  folder = folder_with(["a", "b"])
+  rename_as(folder, "a>x b>y")
+  folder.save("x", "edited")
+  for _ in 0..2 { undo_last(folder) }
+  expect contents(folder) == "b=b x=edited"
+
+  var chosen = pending_undo(folder)
+  chosen.strays[0].is_left_out = false
+  undo(folder, chosen)
+  expect contents(folder) == "a=edited b=b"
+}
+
+test "a file that's gone doesn't hold up the others" {
+  folder = folder_with(["a", "b"])
+  rename_as(folder, "a>b b>a")
+  folder.remove("b")
+  expect pending_undo(folder).gone == ["a"]
+  undo_last(folder)
+  expect contents(folder) == "b=b" and journal.run_to_undo(folder) is none
+}
+
+test "an undo that was previewed before someone else's run is refused" {
+  folder = folder_with(["a", "b"])
+  rename_as(folder, "a>b b>a")
+  shown = pending_undo(folder)
+  if each(true, false) { undo_last(folder) } else { rename_as(folder, "a>b b>a") }
+  expect undo(folder, shown) fails Refusal.folder_changed
+  expect contents(folder) == "a=a b=b"
+}
+
+test "an edited journal can't send a file out of the folder, or onto another" {
+  folder = folder_with(["a", "b"])
+  rename_as(folder, "a>x")
+  path = "{journal.folder_name}/0001-1.done.json"
+  original = each("../a", "sub/a", "b", "", journal.folder_name)
+  folder.save(
+    path,
+    folder.read_text(path).replace(`"original": "a"`, `"original": "` + original + `"`),
+  )
+  expect undo_last(folder) fails Refusal.folder_changed
+  expect contents(folder) == "b=b x=a"
+}

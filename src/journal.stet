@@ -41,6 +41,14 @@ pub Damaged is Shown {
   fn text(self) -> LogLine { "the journal {@path} is damaged: {@cause}" }
 }
 
+// Returns the next run of the same batch.
+pub fn Run.followed_by(self, take entries: List<Entry>) -> Run {
+  Run {
+    heading: Heading { batch: @heading.batch, run: @heading.run + 1 },
+    record: Record { renamed_at: @record.renamed_at, entries },
+  }
+}
+
 fn Heading.file_name(self) -> Text { "{@batch.zero_pad(4)}-{@run}.{@stage.name}.json" }
 
 fn Heading.path(self) -> Text { "{folder_name}/{@file_name()}" }

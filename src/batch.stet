@@ -15,10 +15,14 @@ pub table Refusal | message: Str {
 // The run began, but didn't finish. The journal says where each file is.
 pub data Stopped { cause: io.Error }
 
+// The run didn't finish, and its files have their old names again.
+pub data RolledBack { cause: io.Error }
+
 // `original` is the file's name before the batch.
 data Request { original: Text, wish: Wish }
 
-// Gives the files the names that `shown` has for them.
+// Gives the files the names that `shown` has for them. If one can't be renamed, it tries to put the
+// others back.
 pub fn rename(folder: io.Folder, shown: Preview, now: Moment) {
   _lock = lock(folder)
   newest = journal.headings(folder).first()
@@ -29,7 +33,28 @@ pub fn rename(folder: io.Folder, shown: Preview, now: Moment) {
     .map(row => Request { original: row.wish.file.name, wish: row.wish })
   entries = plan(Listing.read(folder), requests)
   heading = Heading { batch: (newest?.batch else 0) + 1, run: 1 }
-  carry_out(folder, Run { heading, record: Record { renamed_at: now, entries } })
+  carry_out_or_roll_back(folder, Run { heading, record: Record { renamed_at: now, entries } })
+}
+
+fn carry_out_or_roll_back(folder: io.Folder, run: Run) {
+  carry_out(folder, run) catch Stopped(stopped) {
+    // The user needs to hear of the first failure. If the second lasts, she meets it in undo.
+    is_back = roll_back(folder, run.heading.batch) catch _ { false }
+    if is_back { fail RolledBack { cause: stopped.cause } }
+    fail stopped
+  }
+}
+
+// Returns false, and moves nothing, if that would take a decision from the user.
+fn roll_back(folder: io.Folder, batch: Int) -> Bool {
+  listing = Listing.read(folder)
+  found = find_undo(folder, listing) else return false
+  if found.run.heading.batch != batch or found.strays.any(stray => stray.has_changed) {
+    return false
+  }
+
+  put_back(folder, listing, found)
+  true
 }
 
 // Returns what undo would do now, or none if there's nothing to undo.

@@ -1,4 +1,5 @@
 import system { FakeDisk }
+import tasks
 import ./helpers { contents, folder_with, preview_of }
 
 with Fs, Disk, FileInfo, FileControl = FakeDisk.new()
@@ -164,4 +165,146 @@ test "an edited journal can't send a file out of the folder, or onto another" {
   )
   expect undo_last(folder) fails Refusal.folder_changed
   expect contents(folder) == "b=b x=a"
+}
+
+// The tests below stop this batch, which has a swap and a chain, at every point.
+const tangle = "a>b b>a c>d d>e"
+const before_tangle = "a=a b=b c=c d=d f=f"
+const after_tangle = "a=b b=a d=c e=d f=f"
+const max_changes = 26
+const max_calls = 150
+
+fn tangled_folder() -> io.Folder { folder_with(["a", "b", "c", "d", "f"]) }
+
+// Opens the folder as a new process would, and undoes whatever there is to undo.
+fn recover() -> Text {
+  folder = folder_with([])
+  if find_undo(folder, Listing.read(folder)) is some(found) { undo(folder, found) }
+  contents(folder)
+}
+
+fn has_succeeded<E>(work: fn() fails E) -> Bool {
+  work() catch _ { return false }
+  true
+}
+
+test "the tests below reach past the end of a run" {
+  folder = tangled_folder()
+  Disk.power_loss_after = max_changes
+  Fs.failing_calls = [max_calls - 1]
+  rename_as(folder, tangle)
+  Fs.failing_calls = []
+  Disk.power_loss_after = max_changes
+  undo_last(folder)
+}
+
+test "after a power cut at any point, undo puts everything back" {
+  folder = tangled_folder()
+  Disk.power_loss_after = each(0..=max_changes)
+  is_renamed = has_succeeded(() => rename_as(folder, tangle))
+  Disk.restart(each(0..8))
+  if is_renamed { expect contents(folder_with([])) == after_tangle }
+  expect recover() == before_tangle
+}
+
+test "after a second power cut during undo, undo still puts everything back" {
+  set_time_limit(120s)
+  folder = tangled_folder()
+  Disk.power_loss_after = each(0..=max_changes)
+  _ = has_succeeded(() => rename_as(folder, tangle))
+  seed = each(0..3)
+  Disk.restart(seed)
+
+  Disk.power_loss_after = each(0..=max_changes)
+  _ = has_succeeded(() => _ = recover())
+  Disk.restart(seed)
+  expect recover() == before_tangle
+}
+
+test "a kill, and then a power cut during undo, lose nothing" {
+  set_time_limit(120s)
+  folder = tangled_folder()
+  Disk.snapshot_at = each(0..=max_changes)
+  rename_as(folder, tangle)
+  with Fs, Disk, FileInfo, FileControl = Disk.at_snapshot() {
+    Disk.power_loss_after = each(0..=max_changes)
+    _ = has_succeeded(() => _ = recover())
+    Disk.restart(each(0..3))
+    expect recover() == before_tangle
+  }
+}
+
+test "on a disk that renames by linking, a kill leaves at most one spare name" {
+  Fs.supports_new_renames = false
+  folder = tangled_folder()
+  Disk.snapshot_at = each(0..=2 * max_changes)
+  rename_as(folder, tangle)
+  with Fs, Disk, FileInfo, FileControl = Disk.at_snapshot() {
+    recovered = recover()
+    expect recovered.starts_with(before_tangle) and recovered.count("=") <= 6
+  }
+}
+
+test "whichever call fails, the folder is as the failure says" {
+  folder = tangled_folder()
+  shown = preview_of(folder, tangle)
+  Fs.failing_calls = [each(0..max_calls)]
+  var expected: Str? = after_tangle
+  rename(folder, shown, Moment.epoch()) catch e {
+    // Once an open folder has failed to sync it never syncs again, so only then is the rest left
+    // to undo, which opens it afresh.
+    if e is Stopped(stopped) { expect stopped.cause.path == "scans" }
+    expected = if e is Stopped(_) { none } else { before_tangle }
+  }
+
+  Fs.failing_calls = []
+  if expected is some(files) { expect contents(folder) == files }
+  Disk.restart(each(0..3))
+  if expected is some(files) { expect contents(folder_with([])) == files }
+  expect recover() == before_tangle
+}
+
+test "if putting back fails too, undo does it later" {
+  set_time_limit(120s)
+  folder = tangled_folder()
+  Fs.failing_changes = [each(0..=max_changes), each(0..=max_changes)]
+  _ = has_succeeded(() => rename_as(folder, tangle))
+  Fs.failing_changes = []
+  if each(true, false) { Disk.restart(0) }
+  expect recover() == before_tangle
+}
+
+// Renames a to x and b to y, but another program makes a file just after the last check.
+fn race_with_newcomer(folder: io.Folder, name: Str) {
+  requests = preview_of(folder, "a>x b>y").rows
+    .map(row => Request { original: row.wish.file.name, wish: row.wish })
+  record = Record { renamed_at: Moment.epoch(), entries: plan(Listing.read(folder), requests) }
+  folder.save_new(name, "newcomer")
+  carry_out_or_roll_back(folder, Run { heading: Heading { batch: 1, run: 1 }, record })
+}
+
+test "a file that arrives during a run isn't overwritten, or mistaken for one of the batch" {
+  folder = folder_with(["a", "b"])
+  name = each("x", "y", "renaming-1-2 b")
+  expect race_with_newcomer(folder, name) fails RolledBack {
+    cause: io.Error { reason: :exists, .. },
+  }
+
+  expect contents(folder) == "a=a b=b {name}=newcomer"
+}
+
+test "of two renamers at once, one does its whole batch and the other does nothing" {
+  folder = folder_with(["a", "b"])
+  previews = [preview_of(folder, "a>x b>y"), preview_of(folder, "b>x a>z")]
+  var results = List<Bool>()
+  simulate(only: [], () => {
+    results = tasks.map_index(
+      2,
+      at => has_succeeded(() => rename(folder_with([]), previews[at], Moment.epoch())),
+    )
+  })
+
+  expect results[0] != results[1]
+  expect contents(folder) == if results[0] { "x=a y=b" } else { "x=b z=a" }
+  expect recover() == "a=a b=b"
 }

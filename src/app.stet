@@ -1,5 +1,6 @@
 // The state of the interface, and what the user can do to it.
 import io
+import ./batch { Refusal, RolledBack, Stopped }
 import ./listing { Listing }
 import ./preview { Preview }
 import ./recipe { Recipe }
@@ -11,25 +12,51 @@ pub type Mode =
   // Esc brings back, and is none for a new step.
   | editing(before: Action?)
 
+pub type Job = rename
+
+pub type Dialog = asking(Job) | working(Job) | trouble(Text)
+
 // The state is copied at every key, so whatever grows with the folder is Frozen.
 pub type App {
-  pub readonly title: Text,
+  // The folder is opened afresh for each job, since an open one never recovers from a failed sync.
+  path: Path,
   listing: Frozen<Listing>,
   pub readonly recipe: Recipe = Recipe {},
   pub readonly preview: Frozen<Preview>,
   pub readonly mode: Mode = :browsing,
+  pub readonly dialog: Dialog? = none,
+  // What came of the last thing that the user asked for. It lasts until the preview changes.
+  pub readonly notice: Text = "",
   pub selected_step: Size = 0,
   pub selected_file: Size = 0,
 }
 
-pub fn App.open(folder: io.Folder) -> App {
-  listing = Listing.read(folder)
+pub fn App.open(path: Path) -> App {
+  listing = Listing.read(io.Folder.open_to_read(path))
   preview = Frozen.of(Preview.of(listing, Recipe {}.wishes(listing)))
-  App { title: folder.name, listing: Frozen.of(listing), preview }
+  App { path, listing: Frozen.of(listing), preview }
+}
+
+pub fn App.title(self) -> Text { @path.display() }
+
+pub fn App.reload(edit self) {
+  listing = Listing.read(io.Folder.open_to_read(@path)) catch e {
+    return @report("The folder can't be read: {e}.")
+  }
+
+  @listing = Frozen.of(listing)
+  @update_preview()
+}
+
+// Adds to what's already being reported, so that one failure never hides another.
+fn App.report(edit self, trouble: Str) {
+  @dialog =
+    :trouble(if @dialog is some(:trouble(earlier)) { "{earlier} {trouble}" } else { trouble })
 }
 
 // Every change to the recipe or the listing ends with this.
 fn App.update_preview(edit self) {
+  @notice.clear()
   @preview = Frozen.of(Preview.of(@listing, @recipe.wishes(@listing)))
 }
 
@@ -103,4 +130,48 @@ pub fn App.select_next_problem(edit self) {
       return
     }
   }
+}
+
+pub fn App.ask_to_rename(edit self) {
+  if @preview.problem_count() > 0 {
+    @report("Nothing can be renamed while a file is red. Change the steps, or leave files out.")
+  } else if @preview.move_count() == 0 {
+    @notice = "No name would change."
+  } else {
+    @dialog = :asking(:rename)
+  }
+}
+
+pub fn App.confirm(edit self) {
+  if @dialog is some(:asking(job)) { @dialog = :working(job) }
+}
+
+pub fn App.close_dialog(edit self) { @dialog = none }
+
+// Does the job that the user has confirmed.
+pub fn App.work(edit self, now: Moment) {
+  some(:working(job)) = @dialog.take() else return
+  match job {
+    :rename => @rename(now)
+  }
+}
+
+fn App.rename(edit self, now: Moment) {
+  count = @preview.move_count()
+  batch.rename(io.Folder.open_to_edit(@path), @preview, now) catch e {
+    @report(match e {
+      Refusal(refusal) => "Nothing was renamed, because {refusal.message}."
+      io.Error(cause) => "Nothing was renamed: {cause}."
+      RolledBack(failure) =>
+        "Renaming failed, so the files were given their old names again: {failure.cause}."
+      Stopped(failure) => "Renaming stopped halfway: {failure.cause}. Undo can put the files back."
+    })
+
+    return @reload()
+  }
+
+  // If the steps stayed on, the preview would apply them a second time.
+  for edit step in @recipe.steps { step.is_on = false }
+  @reload()
+  @notice = "Renamed {count.with_noun("file", "files")}. The steps are switched off."
 }

@@ -28,11 +28,7 @@ fn run_on_screen(edit app: App) -> ui.Ending {
 
 fn main() -> u8 {
   options = cli.read<Options>("renamer") catch e { return cli.report(e) }
-  folder = io.Folder.open_to_edit(options.folder.path()) catch e {
-    return io.report(1, "renamer: {e}")
-  }
-
-  var app = App.open(folder) catch e { return io.report(1, "renamer: {e}") }
+  var app = App.open(options.folder.path()) catch e { return io.report(1, "renamer: {e}") }
   ending = run_on_screen(edit app) catch e {
     return io.report(1, "renamer: can't use the terminal: {e}")
   }

@@ -1,8 +1,9 @@
 // What the screen shows, and what each key does.
 import printf
+import tasks
 import extra/term_ui as ui
 import extra/tui { Run, Style }
-import ./app { App }
+import ./app { App, Dialog, Job }
 import ./file_table
 import ./step_form
 import ./steps { Action, Add, ChangeCase, Cut, Number, Replace }
@@ -30,12 +31,14 @@ pub fn show(edit app: App) {
     :browsing => browse(edit app)
     :editing(_) => edit_step(edit app)
   }
+
+  if app.dialog is some(dialog) { show_dialog(edit app, dialog) }
 }
 
 fn browse(edit app: App) {
   step_panel(edit app)
   file_panel(edit app)
-  file_table.summary(app.preview)
+  status_line(app)
   ui.key_help()
   ui.autofocus(if app.recipe.steps.is_empty() { "files" } else { "steps" })
 
@@ -49,8 +52,15 @@ fn browse(edit app: App) {
   }
 
   if ui.is_pressed(:char('o')) { app.next_order() }
+  if ui.is_pressed(:char('g')) { app.ask_to_rename() }
+  if ui.is_pressed(:char('l')) { app.reload() }
   if ui.is_pressed(:char('q')) { ui.quit() }
-  key_line([("o", "order"), ("q", "quit")])
+  key_line([("g", "go ahead and rename"), ("o", "order"), ("l", "look again"), ("q", "quit")])
+}
+
+fn status_line(app: App) {
+  if app.notice.is_empty() { return file_table.summary(app.preview) }
+  ui.label(app.notice, style: Style { color: :green, bold: true })
 }
 
 // The form takes the place of the stack, so that the preview stays in sight.
@@ -113,11 +123,39 @@ fn step_list(edit app: App) {
 
 fn file_panel(edit app: App) {
   files = app.preview.rows.size.with_noun("file", "files")
-  title = printf.replace_control_chars("{files}, {app.recipe.order.title}, in {app.title}")
+  title = printf.replace_control_chars("{files}, {app.recipe.order.title}, in {app.title()}")
   ui.panel(title, padding: (1, 0), () => {
     app.selected_file = file_table.show(app.preview, app.selected_file)
     if ui.is_pressed(:char(' '), help: "leave out/take in") { app.toggle_file() }
     if ui.is_pressed(:char('i'), help: "invert") { app.toggle_all_files() }
     if not app.recipe.steps.is_empty() and ui.is_pressed(:tab, help: "steps") { ui.focus("steps") }
   })
+}
+
+fn show_dialog(edit app: App, dialog: Dialog) {
+  match dialog {
+    :asking(job) => ui.dialog("asking", "Are you sure?", gap: 1, () => {
+      ui.text(question(app, job))
+      if ui.is_pressed(:char('y'), help: "yes") { app.confirm() }
+      if ui.is_pressed(:char('n'), help: "no") or ui.is_pressed(:escape) { app.close_dialog() }
+      ui.key_help()
+    })
+    :working(_) => ui.dialog("working", "Working", () => {
+      ui.text("Please wait…")
+
+      // The timer lets this be drawn first. A signal then waits for the job, as long as it can.
+      if ui.after("work", 1ms) { tasks.uncanceled(forever, () => app.work(Clock.now())) }
+    })
+    :trouble(message) => ui.dialog("trouble", "Problem", width: :fixed(64), gap: 1, () => {
+      ui.text(printf.replace_control_chars(message))
+      if ui.is_pressed(:enter, help: "close") or ui.is_pressed(:escape) { app.close_dialog() }
+      ui.key_help()
+    })
+  }
+}
+
+fn question(app: App, job: Job) -> Text {
+  match job {
+    :rename => "Rename {app.preview.move_count().with_noun("file", "files")}?"
+  }
 }

@@ -1,15 +1,16 @@
-import io
 import system { FakeDisk }
-import ./helpers { folder_with }
+import ./helpers { contents, folder_with }
 
 with Fs, Disk, FileInfo, FileControl = FakeDisk.new()
 
 type Screen { app: App, session: ui.Session, frame: tui.Frame }
 
-fn Screen.of(folder: io.Folder) -> Screen {
+// Opens the program on the folder, with these files added to it.
+fn Screen.of(names: [Str]) -> Screen {
+  _ = folder_with(names)
   size = (80, 24)
   var screen = Screen {
-    app: App.open(folder),
+    app: App.open("scans"),
     session: ui.Session.new(size),
     frame: tui.Frame.new(size),
   }
@@ -22,6 +23,15 @@ fn Screen.press(edit self, keys: Str) {
   @session.send_keys(keys, uses_alt: false)
   @frame = @session.render((edit provider) => with ui.View = edit provider { show(edit @app) })
 }
+
+// Types the keys, and lets the job that they confirm run.
+fn Screen.run(edit self, keys: Str) {
+  @press(keys)
+  @session.advance(1s)
+  @press("")
+}
+
+fn files() -> Text { contents(folder_with([])) }
 
 // Looks for the text, taking any run of spaces on the screen as one.
 fn Screen.shows(self, text: Str) -> Bool {
@@ -40,12 +50,12 @@ const escape = "\x1b"
 const backspace = "\x7f"
 
 test "the screen lists the files, and shows no control characters" {
-  screen = Screen.of(folder_with(["a.pdf", "b\x1b[2J"]))
+  screen = Screen.of(["a.pdf", "b\x1b[2J"])
   expect screen.shows("a.pdf = a.pdf") and screen.shows("b\u{fffd}[2J")
 }
 
 test "the new names follow as steps are added, moved, switched off and deleted" {
-  var screen = Screen.of(folder_with(["ab.pdf"]))
+  var screen = Screen.of(["ab.pdf"])
   screen.press("n\rx\r")
   expect screen.shows("ab.pdf → b 001.pdf") and screen.shows("2. [on ] Cut 1 character")
   screen.press("[")
@@ -57,7 +67,7 @@ test "the new names follow as steps are added, moved, switched off and deleted" 
 }
 
 test "a clash turns red until one of its files is left out" {
-  var screen = Screen.of(folder_with(["0z", "1a", "2a"]))
+  var screen = Screen.of(["0z", "1a", "2a"])
   screen.press("x\r")
   expect screen.shows("1a ✗ a CLASH") and screen.is_red("2a") and not screen.is_red("0z")
   expect screen.shows("Blocked by 2 files")
@@ -70,7 +80,7 @@ test "a clash turns red until one of its files is left out" {
 }
 
 test "a swap has its own mark, and clashes if one side is left out" {
-  var screen = Screen.of(folder_with(["001", "002"]))
+  var screen = Screen.of(["001", "002"])
   screen.press("w\rn\ro")
   expect screen.shows("002 ⇄ 001 swap") and screen.shows("001 ⇄ 002 swap")
   screen.press("\t{down} ")
@@ -78,12 +88,12 @@ test "a swap has its own mark, and clashes if one side is left out" {
 }
 
 test "a long name keeps both of its ends" {
-  screen = Screen.of(folder_with(["start {"x".repeat(99)} 7.pdf"]))
+  screen = Screen.of(["start {"x".repeat(99)} 7.pdf"])
   expect screen.shows("x 7.pdf = start x")
 }
 
 test "the preview follows each key that's typed into a step" {
-  var screen = Screen.of(folder_with(["scan.pdf"]))
+  var screen = Screen.of(["scan.pdf"])
   screen.press("rs")
   expect screen.shows("→ can.pdf")
   screen.press("{down}q")
@@ -95,7 +105,7 @@ test "the preview follows each key that's typed into a step" {
 }
 
 test "Esc drops a new step, and puts an old one back as it was" {
-  var screen = Screen.of(folder_with(["a"]))
+  var screen = Screen.of(["a"])
   screen.press("ax{escape}")
   expect screen.shows("a = a") and screen.app.recipe.steps.is_empty()
   screen.press("ax\r\ry")
@@ -105,7 +115,7 @@ test "Esc drops a new step, and puts an old one back as it was" {
 }
 
 test "a number is typed or stepped, and stays in its range" {
-  var screen = Screen.of(folder_with(["a"]))
+  var screen = Screen.of(["a"])
   screen.press("n42{right}")
   expect screen.shows("a → a 043")
   screen.press("{down}999")
@@ -115,7 +125,55 @@ test "a number is typed or stepped, and stays in its range" {
 }
 
 test "case is chosen with the arrows" {
-  var screen = Screen.of(folder_with(["tAx form.pdf"]))
+  var screen = Screen.of(["tAx form.pdf"])
   screen.press("c{right}{right}\r")
   expect screen.shows("→ Tax Form.pdf")
+}
+
+test "files are renamed only after a yes, and one that's left out isn't" {
+  var screen = Screen.of(["a", "b", "c"])
+  screen.run("n\r\t{down} g")
+  expect screen.shows("Rename 2 files?")
+  screen.run(each("n", escape, "\rg n"))
+  expect files() == "a=a b=b c=c"
+  screen.run("gy")
+  expect files() == "a 001=a b=b c 002=c"
+  expect screen.shows("Renamed 2 files.")
+    and screen.shows("a 001 = a 001")
+    and screen.shows("[off]")
+}
+
+test "a clash blocks the whole batch" {
+  var screen = Screen.of(["0z", "1a", "2a"])
+  screen.run("x\rgy")
+  expect screen.shows("while a file is red") and files() == "0z=0z 1a=1a 2a=2a"
+}
+
+test "an empty folder has nothing to rename" {
+  var screen = Screen.of([])
+  screen.run(" in\r\t gy")
+  expect screen.shows("There are no files here.") and screen.shows("No name would change.")
+}
+
+test "a file that arrives after the preview stops the batch, and shows up" {
+  var screen = Screen.of(["1a"])
+  screen.press("x\rg")
+  folder_with([]).make_folders("a")
+  screen.run("y")
+  expect screen.shows("Nothing was renamed, because the folder has changed")
+  screen.press("\r")
+  expect screen.shows("1a ✗ a CLASH")
+  folder_with([]).remove("a")
+  screen.press("l")
+  expect screen.shows("1a → a")
+}
+
+test "a full disk is reported, and the batch can be tried again" {
+  var screen = Screen.of(["a"])
+  Fs.free_bytes = 0
+  screen.run("n\rgy")
+  expect screen.shows("Nothing was renamed") and files() == "a=a"
+  Fs.free_bytes = 100_000
+  screen.run("\rgy")
+  expect files() == "a 001=a"
 }

@@ -1,18 +1,22 @@
 // The state of the interface, and what the user can do to it.
 import io
 import ./batch { Refusal, RolledBack, Stopped }
+import ./journal
 import ./listing { Listing }
 import ./preview { Preview }
 import ./recipe { Recipe }
 import ./steps { Action, Step }
+import ./undo { Undo }
 
 pub type Mode =
   | browsing
   // The selected step is changed in place, so that the preview follows each key. `before` is what
   // Esc brings back, and is none for a new step.
   | editing(before: Action?)
+  // The preview is of this undo, and not of the steps.
+  | undoing(Frozen<Undo>)
 
-pub type Job = rename
+pub type Job = rename | undo
 
 pub type Dialog = asking(Job) | working(Job) | trouble(Text)
 
@@ -21,6 +25,7 @@ pub type App {
   // The folder is opened afresh for each job, since an open one never recovers from a failed sync.
   path: Path,
   listing: Frozen<Listing>,
+  pub readonly is_unfinished: Bool = false,
   pub readonly recipe: Recipe = Recipe {},
   pub readonly preview: Frozen<Preview>,
   pub readonly mode: Mode = :browsing,
@@ -31,21 +36,45 @@ pub type App {
   pub selected_file: Size = 0,
 }
 
+// If the last run stopped halfway, it opens on the screen that can put that right.
 pub fn App.open(path: Path) -> App {
-  listing = Listing.read(io.Folder.open_to_read(path))
-  preview = Frozen.of(Preview.of(listing, Recipe {}.wishes(listing)))
-  App { path, listing: Frozen.of(listing), preview }
+  nothing = Listing { files: [] }
+  var app = App { path, listing: Frozen.of(nothing), preview: Frozen.of(Preview.of(nothing, [])) }
+  _ = app.read_folder()
+  if app.is_unfinished { app.open_undo() }
+  app
 }
 
 pub fn App.title(self) -> Text { @path.display() }
 
+// Goes back to the steps, with what the folder holds now.
+fn App.read_folder(edit self) -> io.Folder {
+  @mode = :browsing
+  @update_preview()  // Even if the folder can't be read, an undo's preview mustn't stay.
+  folder = io.Folder.open_to_read(@path)
+  (@listing, @is_unfinished) = (Frozen.of(Listing.read(folder)), journal.is_unfinished(folder))
+  @update_preview()
+  folder
+}
+
 pub fn App.reload(edit self) {
-  listing = Listing.read(io.Folder.open_to_read(@path)) catch e {
-    return @report("The folder can't be read: {e}.")
+  _ = @read_folder() catch e { return @report("The folder can't be read: {e}.") }
+}
+
+pub fn App.open_undo(edit self) {
+  found = {
+    folder = @read_folder()
+    batch.find_undo(folder, @listing)
+  } catch e {
+    return @report("The journal can't be read: {e}.")
   }
 
-  @listing = Frozen.of(listing)
-  @update_preview()
+  if found is some(undo) {
+    (@mode, @selected_file) = (:undoing(Frozen.of(undo)), 0)
+    @update_preview()
+  } else {
+    @notice = "There's nothing to undo."
+  }
 }
 
 // Adds to what's already being reported, so that one failure never hides another.
@@ -54,10 +83,16 @@ fn App.report(edit self, trouble: Str) {
     :trouble(if @dialog is some(:trouble(earlier)) { "{earlier} {trouble}" } else { trouble })
 }
 
-// Every change to the recipe or the listing ends with this.
+// Every change to the recipe, the undo or the listing ends with this.
 fn App.update_preview(edit self) {
   @notice.clear()
-  @preview = Frozen.of(Preview.of(@listing, @recipe.wishes(@listing)))
+  wishes = if @mode is :undoing(undo) {
+    undo.strays.map(stray => stray.wish())
+  } else {
+    @recipe.wishes(@listing)
+  }
+
+  @preview = Frozen.of(Preview.of(@listing, wishes))
 }
 
 pub fn App.add_step(edit self, action: Action) {
@@ -111,13 +146,22 @@ pub fn App.next_order(edit self) {
 }
 
 pub fn App.toggle_file(edit self) {
-  row = @preview.rows.get(@selected_file) else return
-  @recipe.toggle_files([row.wish.file.name])
-  @update_preview()
+  if @selected_file < @preview.rows.size { @toggle_rows(@selected_file, @selected_file + 1) }
 }
 
-pub fn App.toggle_all_files(edit self) {
-  @recipe.toggle_files(@preview.rows.map(row => row.wish.file.name))
+pub fn App.toggle_all_files(edit self) { @toggle_rows(0, @preview.rows.size) }
+
+fn App.toggle_rows(edit self, first: Size, end: Size) {
+  if edit @mode is :undoing(frozen) {
+    frozen.edit_value(
+      (edit undo) => for edit stray in undo.strays[first..end] {
+        stray.is_left_out = not stray.is_left_out
+      }
+    )
+  } else {
+    @recipe.toggle_files(@preview.rows[first..end].map(row => row.wish.file.name))
+  }
+
   @update_preview()
 }
 
@@ -133,12 +177,23 @@ pub fn App.select_next_problem(edit self) {
 }
 
 pub fn App.ask_to_rename(edit self) {
-  if @preview.problem_count() > 0 {
+  if @is_unfinished {
+    @report("Nothing can be renamed, because {Refusal.unfinished.message}.")
+  } else if @preview.problem_count() > 0 {
     @report("Nothing can be renamed while a file is red. Change the steps, or leave files out.")
   } else if @preview.move_count() == 0 {
     @notice = "No name would change."
   } else {
     @dialog = :asking(:rename)
+  }
+}
+
+// An undo that moves nothing is allowed, since it's what closes a batch whose files are all gone.
+pub fn App.ask_to_undo(edit self) {
+  if @preview.problem_count() > 0 {
+    @report("Nothing can be put back while a file is red. Leave it out, or move what's in its way.")
+  } else {
+    @dialog = :asking(:undo)
   }
 }
 
@@ -153,6 +208,7 @@ pub fn App.work(edit self, now: Moment) {
   some(:working(job)) = @dialog.take() else return
   match job {
     :rename => @rename(now)
+    :undo => @undo()
   }
 }
 
@@ -167,11 +223,30 @@ fn App.rename(edit self, now: Moment) {
       Stopped(failure) => "Renaming stopped halfway: {failure.cause}. Undo can put the files back."
     })
 
-    return @reload()
+    return if e is Stopped(_) { @open_undo() } else { @reload() }
   }
 
   // If the steps stayed on, the preview would apply them a second time.
   for edit step in @recipe.steps { step.is_on = false }
   @reload()
   @notice = "Renamed {count.with_noun("file", "files")}. The steps are switched off."
+}
+
+fn App.undo(edit self) {
+  :undoing(chosen) = copy @mode else panic("an undo is confirmed only on its own screen")
+  batch.undo(io.Folder.open_to_edit(@path), chosen) catch e {
+    @report(match e {
+      Refusal(refusal) => "Nothing was put back, because {refusal.message}."
+      io.Error(cause) => "Nothing was put back: {cause}."
+      journal.Damaged(cause) => "Nothing was put back: {cause}."
+      Stopped(failure) => "Undo stopped halfway: {failure.cause}. It's safe to try again."
+    })
+
+    return @open_undo()
+  }
+
+  moves = chosen.strays.map(stray => stray.wish()).filter(wish => wish.moves())
+  @recipe.follow(moves)
+  @reload()
+  @notice = "Put back {moves.size.with_noun("file", "files")}."
 }

@@ -25,14 +25,13 @@ data Request { original: Text, wish: Wish }
 // others back.
 pub fn rename(folder: io.Folder, shown: Preview, now: Moment) {
   _lock = lock(folder)
-  newest = journal.headings(folder).first()
-  if newest is some(heading) and heading.stage is not :done { fail Refusal.unfinished }
+  if journal.is_unfinished(folder) { fail Refusal.unfinished }
 
   requests = shown.rows
     .filter(row => row.wish.moves())
     .map(row => Request { original: row.wish.file.name, wish: row.wish })
   entries = plan(Listing.read(folder), requests)
-  heading = Heading { batch: (newest?.batch else 0) + 1, run: 1 }
+  heading = Heading { batch: (journal.headings(folder).first()?.batch else 0) + 1, run: 1 }
   carry_out_or_roll_back(folder, Run { heading, record: Record { renamed_at: now, entries } })
 }
 

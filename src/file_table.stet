@@ -17,8 +17,15 @@ pub const problem_style = Style { color: :red, bold: true }
 // Each mark has a sign and a word, so that it can be read without colors.
 data Look { sign: Str, word: Str, style: Style }
 
-fn look_of(mark: Mark) -> Look {
-  match mark {
+fn look_of(row: Row) -> Look {
+  match row.mark {
+    _ if row.wish.is_doubtful and not row.mark.is_problem() => {
+      Look {
+        sign: if row.wish.is_left_out { "-" } else { "→" },
+        word: "changed",
+        style: Style { color: :yellow },
+      }
+    }
     :same => Look { sign: "=", word: "", style: Style {} }
     :left_out => Look { sign: "-", word: "left out", style: Style { dim: true } }
     :renamed => Look { sign: "→", word: "", style: Style { color: :green } }
@@ -32,7 +39,7 @@ fn look_of(mark: Mark) -> Look {
 // Returns the row that's selected now.
 pub fn show(preview: Preview, selected: Size) -> Size {
   if preview.rows.is_empty() {
-    ui.text("There are no files here.")
+    ui.text("There are no files to rename.")
     ui.spacer()
     return 0
   }
@@ -47,7 +54,7 @@ pub fn show(preview: Preview, selected: Size) -> Size {
 }
 
 fn cell(row: Row, column: Size) {
-  look = look_of(row.mark)
+  look = look_of(row)
   match column {
     0 => name_label(row.wish.file.name, if row.mark is :renamed { Style {} } else { look.style })
     1 => ui.label(look.sign, style: look.style)
@@ -71,6 +78,9 @@ fn explain(row: Row) {
   name = "\"{row.wish.final_name()}\""
   sentence = match row.mark {
     :same => "Stays {name}."
+    :left_out if row.wish.is_doubtful => {
+      "Was edited or replaced, so it's left out. Space would name it \"{row.wish.new_name}\"."
+    }
     :left_out => "Is left out, and stays {name}."
     :renamed => "Becomes {name}."
     :chain => "Becomes {name}, which another file is giving up."
@@ -81,7 +91,7 @@ fn explain(row: Row) {
     :invalid(flaw) => "Can't be renamed, as {flaw.message}: {name}"
   }
 
-  ui.text(printf.replace_control_chars(sentence), style: look_of(row.mark).style)
+  ui.text(printf.replace_control_chars(sentence), style: look_of(row).style)
 }
 
 // Counts what the batch would do, or else what blocks it.

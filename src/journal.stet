@@ -38,7 +38,7 @@ pub data Run { heading: Heading, record: Record }
 pub data Damaged { path: Text, cause: json.Error }
 
 pub Damaged is Shown {
-  fn text(self) -> LogLine { "the journal {@path} is damaged: {@cause}" }
+  fn text(self) -> LogLine { "{@path} is damaged: {@cause}" }
 }
 
 // Returns the next run of the same batch.
@@ -73,6 +73,10 @@ pub fn headings(folder: io.Folder) -> List<Heading> {
   found.reverse()
   found.dedup_by(heading => heading.batch)
   found
+}
+
+pub fn is_unfinished(folder: io.Folder) -> Bool {
+  headings(folder).first() is some(newest) and newest.stage is not :done
 }
 
 // Returns the last run of the newest batch that isn't wholly undone.

@@ -5,7 +5,8 @@ import ./clashes { Outcome }
 import ./listing { File, Listing }
 import ./steps { max_name_bytes }
 
-pub data Wish { file: File, new_name: Text, is_left_out: Bool = false }
+// `is_doubtful` warns that it may not be the file that the name is meant for.
+pub data Wish { file: File, new_name: Text, is_left_out: Bool = false, is_doubtful: Bool = false }
 
 pub table Flaw | message: Str {
   empty        | "the name is empty"

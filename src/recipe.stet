@@ -46,6 +46,12 @@ pub fn Recipe.toggle_files(edit self, names: [Text]) {
   )
 }
 
+// Keeps the same files left out once they've been renamed.
+pub fn Recipe.follow(edit self, moves: [Wish]) {
+  new_names = Map.of(moves, wish => (wish.file.name, wish.new_name))
+  @left_out = Frozen.of(Set.of(@left_out.keys().map(name => copy (new_names.get(name) else name))))
+}
+
 pub fn Order.next(self) -> Order { Order.all[(Int(self) + 1) % Order.all.size] }
 
 fn in_order(files: [File], order: Order) -> List<File> {

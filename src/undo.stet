@@ -30,7 +30,12 @@ pub fn Undo.of(run: Run, listing: Listing) -> Undo {
 }
 
 pub fn Stray.wish(self) -> Wish {
-  Wish { file: @file, new_name: @entry.original, is_left_out: @is_left_out }
+  Wish {
+    file: @file,
+    new_name: @entry.original,
+    is_left_out: @is_left_out,
+    is_doubtful: @has_changed,
+  }
 }
 
 // Returns the temporary name that the file may have, and the one other name that it may have.

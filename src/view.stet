@@ -4,9 +4,10 @@ import tasks
 import extra/term_ui as ui
 import extra/tui { Run, Style }
 import ./app { App, Dialog, Job }
-import ./file_table
+import ./file_table { problem_style }
 import ./step_form
 import ./steps { Action, Add, ChangeCase, Cut, Number, Replace }
+import ./undo { Undo }
 
 table NewStep | key: Char | title: Str {
   replace     | 'r'       | "replace"
@@ -27,9 +28,10 @@ table starting_action(kind: NewStep) -> Action {
 }
 
 pub fn show(edit app: App) {
-  match app.mode {
+  match copy app.mode {
     :browsing => browse(edit app)
     :editing(_) => edit_step(edit app)
+    :undoing(undo) => undo_screen(edit app, undo)
   }
 
   if app.dialog is some(dialog) { show_dialog(edit app, dialog) }
@@ -38,6 +40,7 @@ pub fn show(edit app: App) {
 fn browse(edit app: App) {
   step_panel(edit app)
   file_panel(edit app)
+  jump_to_problem(edit app)
   status_line(app)
   ui.key_help()
   ui.autofocus(if app.recipe.steps.is_empty() { "files" } else { "steps" })
@@ -46,19 +49,35 @@ fn browse(edit app: App) {
     if ui.is_pressed(:char(kind.key)) { app.add_step(starting_action(kind)) }
   }
 
-  if app.preview.problem_count() > 0 and ui.is_pressed(:char('p')) {
+  if ui.is_pressed(:char('o')) { app.next_order() }
+  if ui.is_pressed(:char('g')) { app.ask_to_rename() }
+  if ui.is_pressed(:char('u')) { app.open_undo() }
+  if ui.is_pressed(:char('l')) { app.reload() }
+  if ui.is_pressed(:char('q')) { ui.quit() }
+  key_line([
+    ("g", "go ahead and rename"),
+    ("u", "undo"),
+    ("o", "order"),
+    ("l", "look again"),
+    ("q", "quit"),
+  ])
+}
+
+fn jump_to_problem(edit app: App) {
+  if ui.is_pressed(:char('p')) {
     app.select_next_problem()
     ui.focus("files")
   }
-
-  if ui.is_pressed(:char('o')) { app.next_order() }
-  if ui.is_pressed(:char('g')) { app.ask_to_rename() }
-  if ui.is_pressed(:char('l')) { app.reload() }
-  if ui.is_pressed(:char('q')) { ui.quit() }
-  key_line([("g", "go ahead and rename"), ("o", "order"), ("l", "look again"), ("q", "quit")])
 }
 
 fn status_line(app: App) {
+  if app.is_unfinished {
+    return ui.label(
+      "The last run stopped halfway. Press u to put its files back.",
+      style: problem_style,
+    )
+  }
+
   if app.notice.is_empty() { return file_table.summary(app.preview) }
   ui.label(app.notice, style: Style { color: :green, bold: true })
 }
@@ -80,6 +99,54 @@ fn edit_step(edit app: App) {
     app.keep_edit()
   } else if ui.is_pressed(:escape) {
     app.cancel_edit()
+  }
+}
+
+fn undo_screen(edit app: App, undo: Undo) {
+  ui.panel("Undo", height: :fit, padding: (1, 0), () => {
+    ui.text(
+      "These are the files of batch {undo.run.heading.batch}, from {age(Clock.now() - undo.run.record.renamed_at)}."
+    )
+    if app.is_unfinished {
+      ui.text(
+        "It stopped halfway. Put its files back before you rename any more.",
+        style: problem_style,
+      )
+    }
+
+    if undo.strays.any(stray => stray.has_changed) {
+      ui.text("Files in yellow have changed since, so they start left out.", style: Style {
+        color: :yellow,
+      })
+    }
+
+    if not undo.gone.is_empty() {
+      names = printf.replace_control_chars(undo.gone.first_items(20).join(", "))
+      ui.label("{undo.gone.size} can't be found, and will be skipped: {names}", style: Style {
+        color: :yellow,
+      })
+    }
+  })
+
+  file_panel(edit app)
+  jump_to_problem(edit app)
+  file_table.summary(app.preview)
+  ui.key_help()
+  if ui.is_pressed(:char('g')) { app.ask_to_undo() }
+  if ui.is_pressed(:char('l')) { app.open_undo() }
+  if ui.is_pressed(:escape) { app.reload() }
+  if ui.is_pressed(:char('q')) { ui.quit() }
+  key_line([("g", "go ahead and undo"), ("l", "look again"), ("esc", "back"), ("q", "quit")])
+}
+
+fn age(time: Duration) -> Text {
+  minutes = time.seconds() / 60
+  match minutes {
+    _ if minutes < 0 => "a time that this computer's clock hasn't reached"
+    0 => "just now"
+    1..=119 => "{minutes.with_noun("minute", "minutes")} ago"
+    120..=2879 => "{minutes / 60} hours ago"
+    else => "{minutes / 1440} days ago"
   }
 }
 
@@ -123,12 +190,16 @@ fn step_list(edit app: App) {
 
 fn file_panel(edit app: App) {
   files = app.preview.rows.size.with_noun("file", "files")
-  title = printf.replace_control_chars("{files}, {app.recipe.order.title}, in {app.title()}")
+  is_undoing = app.mode is :undoing(_)
+  order = if is_undoing { "" } else { ", {app.recipe.order.title}," }
+  title = printf.replace_control_chars("{files}{order} in {app.title()}")
   ui.panel(title, padding: (1, 0), () => {
     app.selected_file = file_table.show(app.preview, app.selected_file)
     if ui.is_pressed(:char(' '), help: "leave out/take in") { app.toggle_file() }
     if ui.is_pressed(:char('i'), help: "invert") { app.toggle_all_files() }
-    if not app.recipe.steps.is_empty() and ui.is_pressed(:tab, help: "steps") { ui.focus("steps") }
+    if not is_undoing and not app.recipe.steps.is_empty() and ui.is_pressed(:tab, help: "steps") {
+      ui.focus("steps")
+    }
   })
 }
 
@@ -155,7 +226,9 @@ fn show_dialog(edit app: App, dialog: Dialog) {
 }
 
 fn question(app: App, job: Job) -> Text {
+  files = app.preview.move_count().with_noun("file", "files")
   match job {
-    :rename => "Rename {app.preview.move_count().with_noun("file", "files")}?"
+    :rename => "Rename {files}?"
+    :undo => "Put back {files}?"
   }
 }

@@ -1,4 +1,6 @@
 import system { FakeDisk }
+import tasks
+import ./journal
 import ./helpers { contents, folder_with }
 
 with Fs, Disk, FileInfo, FileControl = FakeDisk.new()
@@ -152,7 +154,7 @@ test "a clash blocks the whole batch" {
 test "an empty folder has nothing to rename" {
   var screen = Screen.of([])
   screen.run(" in\r\t gy")
-  expect screen.shows("There are no files here.") and screen.shows("No name would change.")
+  expect screen.shows("There are no files to rename.") and screen.shows("No name would change.")
 }
 
 test "a file that arrives after the preview stops the batch, and shows up" {
@@ -176,4 +178,76 @@ test "a full disk is reported, and the batch can be tried again" {
   Fs.free_bytes = 100_000
   screen.run("\rgy")
   expect files() == "a 001=a"
+}
+
+test "a batch is undone on another day, after its own preview" {
+  var first_day = Screen.of(["001", "002"])
+  first_day.run("w\rn\rogy")
+  expect files() == "001=002 002=001"
+
+  _ = tasks.sleep(72h)
+  var later = Screen.of([])
+  later.press("u")
+  expect later.shows("batch 1, from 3 days ago") and later.shows("001 ⇄ 002 swap")
+  later.press(escape)
+  expect later.shows("001 = 001")
+  later.run("ugy")
+  expect files() == "001=001 002=002" and later.shows("Put back 2 files.")
+  later.press("u")
+  expect later.shows("There's nothing to undo.")
+}
+
+test "a clash blocks an undo until its file is left out" {
+  var screen = Screen.of(["a", "b"])
+  screen.run("n\rgy")
+  folder_with([]).save_new("a", "new")
+  screen.run("ugy")
+  expect screen.is_red("a 001") and files() == "a=new a 001=a b 002=b"
+  screen.run("\r gy")
+  expect files() == "a=new a 001=a b=b"
+}
+
+test "undo points out files that have changed or gone" {
+  var screen = Screen.of(["a", "b", "c"])
+  screen.run("n\rgy")
+  folder = folder_with([])
+  folder.save("a 001", "edited")
+  folder.remove("c 003")
+  screen.press("u")
+  expect screen.shows("a 001 - a 001 changed")
+    and screen.shows("1 can't be found, and will be skipped: c")
+  screen.run(" gy")
+  expect files() == "a=edited b=b"
+}
+
+test "a file that's left out stays so when undo renames it" {
+  var screen = Screen.of(["001", "002"])
+  screen.run("w\rn\rogy")
+  screen.run("\t ugy")
+  expect screen.shows("001 - 001 left out") and screen.shows("002 = 002")
+}
+
+test "after a crash it opens on undo, and renames nothing else first" {
+  var crashed = Screen.of(["a", "b"])
+  Disk.power_loss_after = 12
+  crashed.run("n\rgy")
+  Disk.restart(0)
+  expect files() == "renaming-1-1 a=a renaming-1-2 b=b"
+
+  var screen = Screen.of([])
+  expect screen.shows("It stopped halfway.") and screen.shows("renaming-1-1 a → a")
+  screen.run("{escape}n\rgy")
+  expect screen.shows("Nothing can be renamed") and screen.shows("Press u")
+  screen.run("\rugy")
+  expect files() == "a=a b=b" and screen.shows("a → a 001")
+}
+
+test "a damaged journal is named, and doesn't stop new batches" {
+  var screen = Screen.of(["a"])
+  screen.run("n\rgy")
+  folder_with([]).save("{journal.folder_name}/0001-1.done.json", "oops")
+  screen.press("u")
+  expect screen.shows("0001-1.done.json")
+  screen.run("\r gy")
+  expect files() == "a 001 001=a"
 }

@@ -16,7 +16,7 @@ pub type Mode =
   // The preview is of this undo, and not of the steps.
   | undoing(Frozen<Undo>)
 
-pub type Job = rename | undo
+pub type Job = rename | undo | forget
 
 pub type Dialog = asking(Job) | working(Job) | trouble(Text)
 
@@ -197,6 +197,8 @@ pub fn App.ask_to_undo(edit self) {
   }
 }
 
+pub fn App.ask_to_forget(edit self) { @dialog = :asking(:forget) }
+
 pub fn App.confirm(edit self) {
   if @dialog is some(:asking(job)) { @dialog = :working(job) }
 }
@@ -209,6 +211,7 @@ pub fn App.work(edit self, now: Moment) {
   match job {
     :rename => @rename(now)
     :undo => @undo()
+    :forget => @forget()
   }
 }
 
@@ -249,4 +252,21 @@ fn App.undo(edit self) {
   @recipe.follow(moves)
   @reload()
   @notice = "Put back {moves.size.with_noun("file", "files")}."
+}
+
+fn App.forget(edit self) {
+  :undoing(shown) = copy @mode else panic("a batch is forgotten only on the undo screen")
+  batch.forget(io.Folder.open_to_edit(@path), shown.run) catch e {
+    @report(match e {
+      Refusal(refusal) => "The batch is kept, because {refusal.message}."
+      io.Error(cause) => "The batch is kept: {cause}."
+      journal.Damaged(cause) => "The batch is kept: {cause}."
+      Stopped(failure) => "The journal couldn't be finished: {failure.cause}."
+    })
+
+    return @open_undo()
+  }
+
+  @reload()
+  @notice = "Batch {shown.run.heading.batch} is forgotten, and its files keep their names."
 }

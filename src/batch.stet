@@ -75,6 +75,14 @@ pub fn undo(folder: io.Folder, shown: Undo) {
   put_back(folder, listing, shown)
 }
 
+// Leaves the batch's files as they are for good, so that undo can reach the batch before it.
+pub fn forget(folder: io.Folder, shown: Run) {
+  _lock = lock(folder)
+  if journal.run_to_undo(folder) != shown { fail Refusal.folder_changed }
+  if shown.heading.stage is not :done { fail Refusal.unfinished }
+  carry_out(folder, shown.followed_by([]))
+}
+
 fn put_back(folder: io.Folder, listing: Listing, chosen: Undo) {
   var requests = List<Request>()
   for stray in chosen.strays {

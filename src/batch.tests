@@ -308,3 +308,12 @@ test "of two renamers at once, one does its whole batch and the other does nothi
   expect contents(folder) == if results[0] { "x=a y=b" } else { "x=b z=a" }
   expect recover() == "a=a b=b"
 }
+
+test "a run that stopped halfway can't be forgotten" {
+  folder = tangled_folder()
+  Disk.power_loss_after = max_changes / 2
+  expect rename_as(folder, tangle) fails Stopped { .. }
+  Disk.restart(0)
+  reopened = folder_with([])
+  expect forget(reopened, pending_undo(reopened).run) fails Refusal.unfinished
+}

@@ -133,10 +133,17 @@ fn undo_screen(edit app: App, undo: Undo) {
   file_table.summary(app.preview)
   ui.key_help()
   if ui.is_pressed(:char('g')) { app.ask_to_undo() }
+  if ui.is_pressed(:char('f')) { app.ask_to_forget() }
   if ui.is_pressed(:char('l')) { app.open_undo() }
   if ui.is_pressed(:escape) { app.reload() }
   if ui.is_pressed(:char('q')) { ui.quit() }
-  key_line([("g", "go ahead and undo"), ("l", "look again"), ("esc", "back"), ("q", "quit")])
+  key_line([
+    ("g", "go ahead and undo"),
+    ("f", "forget batch"),
+    ("l", "look again"),
+    ("esc", "back"),
+    ("q", "quit"),
+  ])
 }
 
 fn age(time: Duration) -> Text {
@@ -230,5 +237,7 @@ fn question(app: App, job: Job) -> Text {
   match job {
     :rename => "Rename {files}?"
     :undo => "Put back {files}?"
+    :forget =>
+      "Forget this batch? Its files keep their present names, and it can't be undone later."
   }
 }

@@ -251,3 +251,14 @@ test "a damaged journal is named, and doesn't stop new batches" {
   screen.run("\r gy")
   expect files() == "a 001 001=a"
 }
+
+test "forgetting a batch moves nothing, and uncovers the one before" {
+  var screen = Screen.of(["a"])
+  screen.run("n\rgy")
+  _ = folder_with(["b"])
+  screen.run("l \t gy")
+  screen.run("ufy")
+  expect files() == "a 001=a b 001=b"
+  screen.run("ugy")
+  expect files() == "a=a b 001=b"
+}

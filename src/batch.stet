@@ -176,6 +176,9 @@ fn parking_name(prefix: Str, position: Size, original: Str) -> Text {
 }
 
 fn carry_out(folder: io.Folder, take run: Run) {
+  // No file moves before the run's journal is saved.
+  claim before io.Folder.rename_new(_, _, _, _, _) { journal.begin returned _ }
+
   journal.begin(folder, run)
   moves = run.record.entries.filter(entry => entry.from != entry.to)
 

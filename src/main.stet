@@ -5,7 +5,23 @@ import screen_io { ScreenIo }
 import terminal
 import extra/term_ui as ui
 import ./app { App }
+import ./batch
 import ./view
+
+// No file is ever overwritten or deleted. These are the only calls that change the disk, and each
+// fails rather than replace what's there.
+claim never uses files except [
+  files.read,
+  io.Folder.open_to_edit,
+  io.Folder.lock,
+  io.Folder.sync,
+  io.Folder.make_folders,
+  io.Folder.save_new,
+  io.Folder.rename_new,
+]
+
+// Every rename is part of a run, so the claims on `carry_out` cover them all.
+claim never uses io.Folder.rename_new except [batch.carry_out]
 
 // Renames the files in FOLDER by a stack of steps, with a preview and a journal for undo.
 data Options { folder: cli.File }

@@ -262,3 +262,67 @@ test "forgetting a batch moves nothing, and uncovers the one before" {
   screen.run("ugy")
   expect files() == "a=a b 001=b"
 }
+
+// Single keys, and a few runs of them that random keys would seldom find.
+const moves: List<Text> = [
+  "r",
+  "w",
+  "a",
+  "x",
+  "c",
+  "n",
+  "o",
+  "i",
+  "p",
+  "d",
+  "l",
+  "u",
+  "g",
+  "y",
+  "[",
+  "]",
+  " ",
+  "1",
+  "/",
+  ".",
+  "\r",
+  "\t",
+  up,
+  down,
+  left,
+  right,
+  escape,
+  backspace,
+  "w\rn\r",
+  "x\r",
+  "n2\r",
+  "\rgy",
+  "gy",
+  "gy",
+  "ugy",
+]
+
+test "whatever is typed, no file is lost, and undo brings every name back" (choices: List<u8>) {
+  set_time_limit(120s)
+  Fs.ignores_case = choices.size % 2 == 0
+  var screen = Screen.of(["001", "002", "003", "a001", "B.pdf"])
+  start = files()
+  for choice in choices.first_items(40) {
+    screen.press(moves[choice % moves.size])
+    if screen.app.dialog is not some(:working(_)) { continue }
+
+    // The job does exactly what the screen showed.
+    folder = folder_with([])
+    expected = screen.app.preview.rows.map(
+      row => (copy row.wish.final_name(), folder.read_text(row.wish.file.name))
+    )
+    screen.run("")
+    for (name, text) in expected {
+      expect folder.list_names().has(name) and folder.read_text(name) == text
+    }
+  }
+
+  var later = Screen.of([])
+  for _ in journal.headings(folder_with([])) { later.run("ugy") }
+  expect files() == start
+}

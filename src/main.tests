@@ -2,7 +2,7 @@
 import sockets { FakeSignals }
 import system { FakeDisk, FakeEnv, FakeLog, FakeStdin, FakeStdout }
 import unix { FakeTerminal }
-import ./helpers { folder_with }
+import ./helpers { contents, folder_with }
 
 with Env = FakeEnv { vars: Map(), arguments: ["scans"] },
   Fs, Disk, FileInfo, FileControl = FakeDisk.new(),
@@ -45,4 +45,16 @@ test "it says so if there's no terminal" {
 
 test "it says so if there's no such folder" {
   expect main() == 1 and Log.lines.any(line => line.contains("no such file or folder"))
+}
+
+test "a batch is renamed in one session, and undone in the next" {
+  run_as_written()
+  folder = folder_with(["a.pdf"])
+  Stdin.after(1s, "n\rgy")
+  Stdin.after(2s, "q")
+  expect main() == 0 and contents(folder) == "a 001.pdf=a.pdf"
+
+  Stdin.after(1s, "ugy")
+  Stdin.after(2s, "q")
+  expect main() == 0 and contents(folder) == "a.pdf=a.pdf"
 }

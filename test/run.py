@@ -4,10 +4,13 @@ import fcntl
 import os
 import pty
 import select
+import signal
 import struct
 import subprocess
 import termios
 import time
+
+JOURNAL = ".renamer-journal"
 
 
 class Renamer:
@@ -29,11 +32,11 @@ class Renamer:
     def press(self, keys, expected):
         """Types the keys, and waits until the program draws the expected text."""
         os.write(self.keyboard, keys.encode())
-        drawn, deadline = b"", time.monotonic() + 60
-        while expected.encode() not in drawn:
+        self.drawn, deadline = b"", time.monotonic() + 60
+        while expected.encode() not in self.drawn:
             ready, _, _ = select.select([self.keyboard], [], [], max(deadline - time.monotonic(), 0))
-            assert ready, f"it didn't draw {expected!r}, but {drawn!r}"
-            drawn += os.read(self.keyboard, 65536)
+            assert ready, f"it didn't draw {expected!r}, but {self.drawn!r}"
+            self.drawn += os.read(self.keyboard, 65536)
 
     def quit(self):
         self.press("q", "\x1b[?1049l")  # This leaves the alternate screen.
@@ -48,10 +51,59 @@ def make_folder(folder, names):
             file.write(os.fsencode(name))
 
 
-def opens_and_quits():
-    make_folder("scans", ["a.pdf"])
-    with Renamer("scans") as renamer:
+def contents(folder):
+    found = {}
+    for name in os.listdir(folder):
+        if name != JOURNAL:
+            with open(os.path.join(folder, name), "rb") as file:
+                found[name] = os.fsdecode(file.read())
+    return found
+
+
+def undo(folder):
+    with Renamer(folder) as renamer:
+        if b"forget" not in renamer.drawn:  # After a crash, it opens on the undo screen.
+            renamer.press("u", "forget")
+        renamer.press("g", "sure?")
+        renamer.press("y", "Steps")
         renamer.quit()
 
 
-opens_and_quits()
+def renames_odd_names_and_undoes_it():
+    names = ["-rf.pdf", "caf\udce9.pdf", "line\nbreak.pdf", "日本語.pdf", "x" * 251 + ".pdf"]
+    make_folder("odd", names)
+    with Renamer("odd") as renamer:
+        renamer.press("wInvoice\rn\rgy", "Renamed")
+        renamer.quit()
+    assert sorted(contents("odd")) == [f"Invoice 00{n}.pdf" for n in range(1, 6)]
+    assert sorted(contents("odd").values()) == sorted(names)
+
+    undo("odd")
+    assert contents("odd") == {name: name for name in names}
+
+
+def stops_a_large_batch(stage, stop):
+    """Reverses the numbers of many files, so that each is in a swap, and signals at that stage."""
+    folder = f"{stage}-{stop.name}"
+    names = [f"{n:05}.pdf" for n in range(1, 20_001)]
+    make_folder(folder, names)
+    with Renamer(folder) as renamer:
+        renamer.press("w\rn\t5\rog", "sure?")
+        renamer.press("y", "wait")
+        marks = [f"{folder}/{JOURNAL}/0001-1.{name}.json" for name in (stage, "done")]
+        deadline = time.monotonic() + 60
+        while not any(os.path.exists(mark) for mark in marks):
+            assert time.monotonic() < deadline, "the run didn't start"
+        time.sleep(0.02)
+        renamer.process.send_signal(stop)
+        assert renamer.process.wait(60) == -stop
+    assert sorted(contents(folder).values()) == names
+
+    undo(folder)
+    assert contents(folder) == {name: name for name in names}
+
+
+renames_odd_names_and_undoes_it()
+stops_a_large_batch("parking", signal.SIGKILL)
+stops_a_large_batch("placing", signal.SIGKILL)
+stops_a_large_batch("parking", signal.SIGTERM)

@@ -5,8 +5,15 @@ import ./clashes { Outcome }
 import ./listing { File, Listing }
 import ./steps { max_name_bytes }
 
-// `is_doubtful` warns that it may not be the file that the name is meant for.
-pub data Wish { file: File, new_name: Text, is_left_out: Bool = false, is_doubtful: Bool = false }
+pub data Wish {
+  file: File,
+  new_name: Text,
+  is_left_out: Bool = false,
+  // It may not be the file that the name is meant for.
+  is_doubtful: Bool = false,
+  // The file has had this name before, so the disk takes it, however long it is.
+  is_old_name: Bool = false,
+}
 
 pub table Flaw | message: Str {
   empty        | "the name is empty"
@@ -85,7 +92,7 @@ pub fn Preview.of(listing: Listing, wishes: [Wish]) -> Preview {
   vacated = vacated_names(listing, wishes)
   var rows = List<Row>()
   for at, wish in wishes {
-    mark: Mark = if wish.moves() and flaw_in(wish.new_name) is some(flaw) {
+    mark: Mark = if wish.moves() and flaw_in(wish) is some(flaw) {
       :invalid(flaw)
     } else if rivals[at] is some(rival) {
       :clash(
@@ -136,11 +143,12 @@ fn harmless_mark(listing: Listing, wish: Wish, vacated: Map<Text, Text>) -> Mark
   if from == to { :renamed } else if onward == from { :swap } else { :chain }
 }
 
-fn flaw_in(name: Str) -> Flaw? {
+fn flaw_in(wish: Wish) -> Flaw? {
+  name = wish.new_name
   if name.is_empty() { return :empty }
   if name.starts_with(".") { return :hidden }
   if name.has('/') { return :slash }
   bytes = system.encode_file_name(name) else return :unwritable
   if bytes.has(0) { return :unwritable }
-  if bytes.size > max_name_bytes { :too_long } else { none }
+  if bytes.size > max_name_bytes and not wish.is_old_name { :too_long } else { none }
 }

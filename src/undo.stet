@@ -35,6 +35,7 @@ pub fn Stray.wish(self) -> Wish {
     new_name: @entry.original,
     is_left_out: @is_left_out,
     is_doubtful: @has_changed,
+    is_old_name: true,
   }
 }
 

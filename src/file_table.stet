@@ -86,7 +86,7 @@ fn explain(row: Row) {
     :chain => "Becomes {name}, which another file is giving up."
     :swap => "Swaps names with {name}."
     :clash(rival) if rival == row.wish.final_name() =>
-      "There's already a {name}, which keeps its name."
+      "{name} is taken by something that keeps its name."
     :clash(rival) => "Clashes with \"{rival}\": both would be called {name}."
     :invalid(flaw) => "Can't be renamed, as {flaw.message}: {name}"
   }
@@ -99,7 +99,7 @@ pub fn summary(preview: Preview) {
   problems = preview.problem_count()
   if problems > 0 {
     files = problems.with_noun("file", "files")
-    return ui.label("Blocked by {files} in red. Press p to go to the next.", style: problem_style)
+    return ui.label("Blocked by {files} in red", style: problem_style)
   }
 
   var parts: List<Text> = ["{preview.move_count().with_noun("file", "files")} to rename"]

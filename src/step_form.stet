@@ -11,7 +11,7 @@ pub fn describe(action: Action) -> Text {
     :add(step) => "Add \"{step.text}\" at the {step.side.name}"
     :cut(step) => "Cut {step.count.with_noun("character", "characters")} from the {step.side.name}"
     :change_case(step) => "Put the {step.part.name} in {step.case.name} case"
-    :number(step) => "Number from {step.first.zero_pad(step.digits)} at the {step.side.name}"
+    :number(step) => "Number from {step.first.zero_pad(step.digits)} at the {step.side.name}, set off by \"{step.separator}\""
   }
 }
 

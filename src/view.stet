@@ -40,8 +40,11 @@ pub fn show(edit app: App) {
 fn browse(edit app: App) {
   step_panel(edit app)
   file_panel(edit app)
-  jump_to_problem(edit app)
-  status_line(app)
+  ui.row(gap: 2, () => {
+    status_line(app)
+    jump_to_problem(edit app)
+  })
+
   ui.key_help()
   ui.autofocus(if app.recipe.steps.is_empty() { "files" } else { "steps" })
 
@@ -64,6 +67,8 @@ fn browse(edit app: App) {
 }
 
 fn jump_to_problem(edit app: App) {
+  if app.preview.problem_count() == 0 { return }
+  key_line([("p", "next red file")])
   if ui.is_pressed(:char('p')) {
     app.select_next_problem()
     ui.focus("files")
@@ -129,8 +134,11 @@ fn undo_screen(edit app: App, undo: Undo) {
   })
 
   file_panel(edit app)
-  jump_to_problem(edit app)
-  file_table.summary(app.preview)
+  ui.row(gap: 2, () => {
+    file_table.summary(app.preview)
+    jump_to_problem(edit app)
+  })
+
   ui.key_help()
   if ui.is_pressed(:char('g')) { app.ask_to_undo() }
   if ui.is_pressed(:char('f')) { app.ask_to_forget() }

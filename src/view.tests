@@ -326,3 +326,12 @@ test "whatever is typed, no file is lost, and undo brings every name back" (choi
   for _ in journal.headings(folder_with([])) { later.run("ugy") }
   expect files() == start
 }
+
+test "it works in a window of any size" {
+  var screen = Screen.of(["a rather long name.pdf"])
+  screen.session.resize((each(1, 12, 20, 40, 300), each(1, 5, 12, 100)))
+  screen.run("n\rgy")
+  expect files().starts_with("a rather long name 001.pdf=")
+  screen.run("ugy")
+  expect files().starts_with("a rather long name.pdf=")
+}

@@ -13,3 +13,25 @@
 3. Files get exactly the names that the preview showed, and a file that's left out keeps its name.
 4. No file moves before the journal is safely on the disk.
 5. Wherever a run stops, undo can give every file its old name back. That includes a run of undo.
+
+## Other rules
+- Steps leave the extension alone, unless a replace or case step is set to work on it. The
+  extension is what follows the last dot of the old name, if that has no space in it.
+- Replace matches exact text, with its case, everywhere in the name.
+- Names are ordered as a person would, with "9" before "10". A file that's left out uses no number.
+- A new name can't be empty, start with a dot, have a slash, or be over 255 bytes.
+- Names that differ only in case clash on a disk that ignores case, and in a folder where no name
+  has a letter from A to Z to find that out by.
+- If a file of the batch has changed or gone since the preview, or a new name has been taken,
+  nothing is renamed and the preview is refreshed. Other new files are left alone.
+- If a rename fails, the batch is put back at once. If that fails too, it's left to undo.
+- No batch starts while the last run is unfinished, or while another renamer is moving files there.
+- After a batch the steps are switched off. They aren't kept when the program ends.
+- Undo goes back one batch at a time, newest first, and is blocked by clashes as renaming is. Files
+  that are left out of it can be put back later, and the batch before is reached only once they
+  are, or once their batch is forgotten. A run that stopped halfway can't be forgotten.
+- Undo names the files that it can't find, skips them, and doesn't look for them again.
+- A damaged journal file is reported, and stops undo until it's mended or moved away. It stops new
+  batches only if its run was unfinished.
+- On a disk that renames by linking, such as NFS, a crash can leave one file with a spare
+  `renaming-…` name beside its real one. The program never deletes it.

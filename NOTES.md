@@ -25,7 +25,8 @@
 - If a file of the batch has changed or gone since the preview, or a new name has been taken,
   nothing is renamed and the preview is refreshed. Other new files are left alone.
 - If a rename fails, the batch is put back at once. If that fails too, it's left to undo.
-- No batch starts while the last run is unfinished, or while another renamer is moving files there.
+- No batch starts while any batch's last run is unfinished, even if that's the undo of an older
+  batch, or while another renamer is moving files there.
 - After a batch the steps are switched off. They aren't kept when the program ends.
 - Undo goes back one batch at a time, newest first, and is blocked by clashes as renaming is. Files
   that are left out of it can be put back later, and the batch before is reached only once they

@@ -87,6 +87,15 @@ test "no batch starts on top of one that stopped" {
   expect rename_as(folder, "c>z") fails Refusal.unfinished
 }
 
+test "no batch starts on top of an undo that stopped, whichever batch that was of" {
+  folder = folder_with(["a", "b"])
+  rename_as(folder, "a>x")
+  rename_as(folder, "x>y")
+  if each(true, false) { undo_last(folder) } else { forget(folder, pending_undo(folder).run) }
+  journal.begin(folder, pending_undo(folder).run.followed_by([]))
+  expect rename_as(folder, "b>z") fails Refusal.unfinished
+}
+
 fn pending_undo(folder: io.Folder) -> Undo {
   find_undo(folder, Listing.read(folder)) else panic("there's nothing to undo")
 }

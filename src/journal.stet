@@ -75,8 +75,9 @@ pub fn headings(folder: io.Folder) -> List<Heading> {
   found
 }
 
+// Undo reaches back to older batches, so the run that stopped needn't be the newest batch's.
 pub fn is_unfinished(folder: io.Folder) -> Bool {
-  headings(folder).first() is some(newest) and newest.stage is not :done
+  headings(folder).any(heading => heading.stage is not :done)
 }
 
 // Returns the last run of the newest batch that isn't wholly undone.

@@ -112,11 +112,13 @@ fn undo_screen(edit app: App, undo: Undo) {
     ui.text(
       "These are the files of batch {undo.run.heading.batch}, from {age(Clock.now() - undo.run.record.renamed_at)}."
     )
-    if app.is_unfinished {
+    if undo.run.heading.stage is not :done {
       ui.text(
         "It stopped halfway. Put its files back before you rename any more.",
         style: problem_style,
       )
+    } else if app.is_unfinished {
+      ui.text("An earlier batch stopped halfway. Undo this one to reach it.", style: problem_style)
     }
 
     if undo.strays.any(stray => stray.has_changed) {

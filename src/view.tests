@@ -242,6 +242,47 @@ test "after a crash it opens on undo, and renames nothing else first" {
   expect files() == "a=a b=b" and screen.shows("a → a 001")
 }
 
+test "it opens on undo too if it was killed while undoing an earlier batch" {
+  var killed = Screen.of(["a", "b"])
+  killed.run("n\rgy")
+  killed.run(" gy")
+  killed.run("ugy")
+  Disk.snapshot_at = 10
+  killed.run("ugy")
+  with Fs, Disk, FileInfo, FileControl = Disk.at_snapshot() {
+    expect files() == "renaming-1-1 a=a renaming-1-2 b=b"
+    var screen = Screen.of([])
+    expect screen.shows("batch 1") and screen.shows("It stopped halfway.")
+    screen.run("{escape}n\rgy")
+    expect screen.shows("Nothing can be renamed") and screen.shows("Press u")
+    screen.run("\rugy")
+    expect files() == "a=a b=b"
+  }
+}
+
+// Earlier versions let this happen.
+test "a batch on top of an unfinished one is undone first" {
+  var killed = Screen.of(["a", "b"])
+  Disk.snapshot_at = 12
+  killed.run("n\rgy")
+  with Fs, Disk, FileInfo, FileControl = Disk.at_snapshot() {
+    folder = folder_with([])
+    stopped = "{journal.folder_name}/0001-1.parking.json"
+    finished = "{journal.folder_name}/0001-1.done.json"
+    folder.rename_new(stopped, finished)
+    var careless = Screen.of([])
+    careless.run("x\rgy")
+    folder.rename_new(finished, stopped)
+    expect files() == "enaming-1-1 a=a enaming-1-2 b=b"
+
+    var screen = Screen.of([])
+    expect screen.shows("batch 2") and screen.shows("An earlier batch stopped halfway.")
+    screen.run("gy")
+    screen.run("ugy")
+    expect files() == "a=a b=b"
+  }
+}
+
 test "a damaged journal is named, and doesn't stop new batches" {
   var screen = Screen.of(["a"])
   screen.run("n\rgy")

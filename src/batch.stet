@@ -67,8 +67,7 @@ pub fn undo(folder: io.Folder, shown: Undo) {
   _lock = lock(folder)
   listing = Listing.read(folder)
   fresh = find_undo(folder, listing) else fail Refusal.folder_changed
-  if fresh.run != shown.run
-      or fresh.strays.map(stray => stray.file) != shown.strays.map(stray => stray.file) {
+  if fresh.run != shown.run or fresh.whereabouts() != shown.whereabouts() {
     fail Refusal.folder_changed
   }
 

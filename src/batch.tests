@@ -1,3 +1,4 @@
+import file_details
 import system { FakeDisk }
 import tasks
 import ./helpers { contents, folder_with, preview_of }
@@ -300,6 +301,20 @@ test "a file that arrives during a run isn't overwritten, or mistaken for one of
   }
 
   expect contents(folder) == "a=a b=b {name}=newcomer"
+}
+
+test "a parked file isn't mistaken for a newcomer with the same size and date" {
+  folder = folder_with(["a"])
+  (changes, name) = each((11, "a"), (13, "x"))  // The file is parked, at either stage.
+  Disk.snapshot_at = changes
+  rename_as(folder, "a>x")
+  with Fs, Disk, FileInfo, FileControl = Disk.at_snapshot() {
+    reopened = folder_with([])
+    expect contents(reopened) == "renaming-1-1 a=a"
+    reopened.save_new(name, "b")
+    file_details.set_metadata(reopened, name, modified: reopened.stat("renaming-1-1 a")?.modified)
+    expect pending_undo(reopened).strays.map(stray => stray.file.name) == ["renaming-1-1 a"]
+  }
 }
 
 test "of two renamers at once, one does its whole batch and the other does nothing" {

@@ -10,7 +10,8 @@ pub data Stamp { size: Int, modified: FileTime }
 
 pub Stamp is Json
 
-pub data File { name: Text, stamp: Stamp }
+// `inode` only says whether two names in one listing are links to one file.
+pub data File { name: Text, stamp: Stamp, inode: Int = 0 }
 
 pub data Listing {
   // The files that can be renamed, in the order of their names.
@@ -27,7 +28,7 @@ pub fn Listing.read(folder: io.Folder) -> Listing {
   for entry in entries {
     if entry.stat.kind is :file and not entry.name.starts_with(".") {
       stamp = Stamp { size: entry.stat.size, modified: entry.stat.modified }
-      files.push(File { name: entry.name, stamp })
+      files.push(File { name: entry.name, stamp, inode: entry.stat.inode })
     } else {
       other_names.push(entry.name)
     }

@@ -1,6 +1,6 @@
 // Works out from a run's journal where its files are now, and what undoing it would do.
 import ./journal { Entry, Run, Stage }
-import ./listing { File, Listing }
+import ./listing { File, Listing, Stamp }
 import ./preview { Wish }
 
 // A file that's away from its original name. If it `has_changed` since the run, it may be another
@@ -29,6 +29,11 @@ pub fn Undo.of(run: Run, listing: Listing) -> Undo {
   Undo { run, strays, gone }
 }
 
+// This leaves out the inodes, since a memory stick's can change from one listing to the next.
+pub fn Undo.whereabouts(self) -> List<(Text, Stamp)> {
+  @strays.map(stray => (stray.file.name, stray.file.stamp))
+}
+
 pub fn Stray.wish(self) -> Wish {
   Wish {
     file: @file,
@@ -50,9 +55,13 @@ fn places(entry: Entry, stage: Stage) -> (Str?, Str) {
 }
 
 // Says which is the entry's file, and whether that's in doubt. Both names are there if a newcomer
-// has taken the settled one. They're also both there if a network disk, which renames by linking,
-// was stopped halfway, and then they have one stamp.
+// has taken the settled one, and it may have the same stamp. They're also both there if a network
+// disk, which renames by linking, was stopped halfway, and then they have one inode.
 fn identify(entry: Entry, parked: read File?, settled: read File?) -> (File, Bool)? {
+  if parked is some(file) and file.stamp == entry.stamp and settled?.inode != file.inode {
+    return (file, false)
+  }
+
   if settled is some(file) and file.stamp == entry.stamp { return (file, false) }
   if parked is some(file) { return (file, false) }
   (try settled, true)

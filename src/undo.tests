@@ -1,6 +1,5 @@
 import system { FileTime }
 import ./journal { Heading, Record }
-import ./listing { Stamp }
 import ./preview { Preview }
 
 // Some disks count 255 characters, where Linux's own count 255 bytes.

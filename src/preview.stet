@@ -149,6 +149,8 @@ fn flaw_in(wish: Wish) -> Flaw? {
   if name.starts_with(".") { return :hidden }
   if name.has('/') { return :slash }
   bytes = system.encode_file_name(name) else return :unwritable
-  if bytes.has(0) { return :unwritable }
+
+  // If the disk gave the name back in another spelling, undo wouldn't find the file.
+  if bytes.has(0) or system.decode_file_name(bytes) != name { return :unwritable }
   if bytes.size > max_name_bytes and not wish.is_old_name { :too_long } else { none }
 }

@@ -46,6 +46,12 @@ test "a name that the disk can't take, or that would hide the file, is refused" 
   expect marks([wish("a", "x".repeat(255))]) == [:renamed]
 }
 
+test "a name that would read back differently is refused" {
+  broken = system.decode_file_name([0xef, 0xbf, 'x', 0xbd])
+  expect marks([wish(broken, broken.replace("x", "y"))]) == [:renamed]
+  expect marks([wish(broken, broken.replace("x", ""))]) == [:invalid(:unwritable)]
+}
+
 type Letter = a | b | c | d | e | f
 
 test "a batch is blocked exactly when it would leave fewer names than it found" (

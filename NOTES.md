@@ -5,6 +5,9 @@
   the two apart, so it marks such a file and leaves it out until the user takes it in.
 - Should subfolders, links and hidden files be renamed too? For now they aren't listed, but their
   names count as taken.
+- Should a file be renamed if the folder has another name that differs only in case or in how an
+  accent is written, on a disk that otherwise ignores case? Undo would take its old name for a
+  clash, so for now the batch is refused, with the file's name, until that file is left out.
 
 ## Rules that must always hold
 1. No file is ever overwritten or deleted, while renaming or while undoing.

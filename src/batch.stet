@@ -12,6 +12,9 @@ pub table Refusal | message: Str {
   folder_changed  | "the folder has changed since the preview"
 }
 
+// The batch didn't start, since undo couldn't tell this file's name from another in the folder.
+pub data Lookalike { name: Text }
+
 // The run began, but didn't finish. The journal says where each file is.
 pub data Stopped { cause: io.Error }
 
@@ -30,7 +33,12 @@ pub fn rename(folder: io.Folder, shown: Preview, now: Moment) {
   requests = shown.rows
     .filter(row => row.wish.moves())
     .map(row => Request { original: row.wish.file.name, wish: row.wish })
-  entries = plan(Listing.read(folder), requests)
+  listing = Listing.read(folder)
+  if preview.find_lookalike(listing, requests.map(request => request.wish)) is some(name) {
+    fail Lookalike { name }
+  }
+
+  entries = plan(listing, requests)
   heading = Heading { batch: (journal.headings(folder).first()?.batch else 0) + 1, run: 1 }
   carry_out_or_roll_back(folder, Run { heading, record: Record { renamed_at: now, entries } })
 }

@@ -24,6 +24,15 @@ test "a name can change just its case on a disk that ignores case" {
   expect contents(folder) == "A=a B=c C=b"
 }
 
+// The fake disk doesn't ignore the case of Greek letters, so it can hold both alphas.
+test "a file isn't renamed if undo would take its old name for another's" {
+  Fs.ignores_case = true
+  folder = folder_with(["a", "α", "Α"])
+  expect rename_as(folder, each("α>x", "Α>y α>x")) fails Lookalike { name: "α" }
+  rename_as(folder, "a>x")
+  expect recover() == "a=a Α=Α α=α"
+}
+
 test "temporary names keep clear of real ones" {
   folder = folder_with(["a", "b", "renaming-1-1 a"])
   var wishes = preview_of(folder, "a>x b>y").rows.map(row => row.wish)

@@ -112,6 +112,18 @@ pub fn Preview.problem_count(self) -> Size { @rows.count(row => row.mark.is_prob
 
 pub fn Preview.move_count(self) -> Size { @rows.count(row => row.wish.moves()) }
 
+// Returns a file whose present name has the same key as another in the folder. That happens on a
+// disk that ignores case but keeps apart two ways of writing an accent, as a memory stick does. If
+// such a file were renamed, undo would take its old name for a clash.
+pub fn find_lookalike(listing: Listing, wishes: [Wish]) -> Text? {
+  var keys = Set.of(names_outside(listing, wishes).map(name => listing.key(name)))
+  for wish in wishes {
+    if not keys.add(listing.key(wish.file.name)) { return wish.file.name }
+  }
+
+  none
+}
+
 fn names_outside(listing: Listing, wishes: [Wish]) -> List<Text> {
   inside = Set.of(wishes.map(wish => wish.file.name))
   listing.names().filter(name => not inside.has(name))

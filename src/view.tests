@@ -170,6 +170,15 @@ test "a file that arrives after the preview stops the batch, and shows up" {
   expect screen.shows("1a → a")
 }
 
+test "a file whose name looks like another's is named, and can be left out" {
+  Fs.ignores_case = true
+  var screen = Screen.of(["a", "α", "Α"])
+  screen.run("n\rgy")
+  expect screen.shows(`Leave out "α"`) and files() == "a=a Α=Α α=α"
+  screen.run("\r\t igy")
+  expect files() == "a 001=a Α=Α α=α"
+}
+
 test "a full disk is reported, and the batch can be tried again" {
   var screen = Screen.of(["a"])
   Fs.free_bytes = 0

@@ -49,6 +49,20 @@ test "the longest names can be swapped" {
   expect folder.read_text(first) == second and folder.read_text(second) == first
 }
 
+test "a name is red just if the disk can't list a file under it" (start: List<u8>) {
+  folder = folder_with(["old"])
+  name = system.decode_file_name(start) + "x".repeat(each(0, 254, 255))
+  listing = Listing.read(folder)
+  shown = Preview.of(listing, [Wish { file: listing.files[0], new_name: name }])
+  if shown.problem_count() == 0 {
+    rename(folder, shown, Moment.epoch())
+    expect contents(folder) == "{name}=old" and recover() == "old=old"
+  } else {
+    _ = has_succeeded(() => folder.rename_new("old", name))
+    expect Listing.read(folder).files.all(file => file.name != name)
+  }
+}
+
 test "a batch with a clash is refused before anything is written" {
   folder = folder_with(["a", "b", "c"])
   expect rename_as(folder, each("a>x b>c", "a>x b>x", "a>x b>y/z")) fails Refusal.folder_changed

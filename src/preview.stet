@@ -47,6 +47,58 @@ pub fn Wish.final_name(self) -> Str {
 
 pub fn Wish.moves(self) -> Bool { @final_name() != @file.name }
 
+// The name reads back from the disk as it was written.
+spec fn is_writable(name: Str) -> Bool {
+  system.encode_file_name(name) is some(bytes)
+    and not bytes.has(0)
+    and system.escaped_name(bytes) == name.bytes
+}
+
+spec fn has_flaw(wish: Wish, flaw: Flaw) -> Bool {
+  name = wish.new_name
+  match flaw {
+    :empty => name.size == 0
+    :hidden => name.size > 0 and name[0] == '.'
+    :slash => name.bytes.has('/')
+    :too_long =>
+      not wish.is_old_name and system.encode_file_name(name) is some(bytes) and bytes.size > 255
+    :unwritable => not is_writable(name)
+  }
+}
+
+pub spec fn is_possible(wish: Wish) -> Bool {
+  not (has_flaw(wish, :empty)
+    or has_flaw(wish, :hidden)
+    or has_flaw(wish, :slash)
+    or has_flaw(wish, :too_long)
+    or has_flaw(wish, :unwritable))
+}
+
+// `taker` is to get the name that `giver` moves away from.
+spec fn takes_from(listing: Listing, taker: Wish, giver: Wish) -> Bool {
+  giver.moves() and listing.key(giver.file.name) == listing.key(taker.new_name)
+}
+
+// What each mark tells the user, apart from a clash.
+spec fn is_true(mark: Mark, listing: Listing, wish: Wish, wishes: [Wish]) -> Bool {
+  is_renamed = not wish.is_left_out and wish.new_name != wish.file.name
+  is_respelled = listing.key(wish.new_name) == listing.key(wish.file.name)
+  match mark {
+    :same => not wish.is_left_out and wish.new_name == wish.file.name
+    :left_out => wish.is_left_out
+    :renamed => is_renamed
+      and (is_respelled or every other in wishes { not takes_from(listing, wish, other) })
+    :swap => is_renamed and not is_respelled and any other in wishes {
+      takes_from(listing, wish, other) and takes_from(listing, other, wish)
+    }
+    :chain => is_renamed and not is_respelled and any other in wishes {
+      takes_from(listing, wish, other) and not takes_from(listing, other, wish)
+    }
+    :invalid(flaw) => is_renamed and has_flaw(wish, flaw)
+    :clash(_) => true
+  }
+}
+
 // Whatever the folder holds that has no wish stays where it is.
 pub fn Preview.of(listing: Listing, wishes: [Wish]) -> Preview {
   claim result.rows.size == wishes.size
@@ -85,6 +137,12 @@ pub fn Preview.of(listing: Listing, wishes: [Wish]) -> Preview {
           and listing.key(rival) == key
           and not wishes.any(wish => wish.file.name == rival))
     }
+  }
+
+  // Nor is any other mark, and no impossible name goes unmarked.
+  claim every row in result.rows { is_true(row.mark, listing, row.wish, wishes) }
+  claim every row in result.rows {
+    if row.wish.moves() and not is_possible(row.wish) { row.mark is :invalid(_) }
   }
 
   bystanders = names_outside(listing, wishes)
@@ -134,8 +192,21 @@ fn outcomes(listing: Listing, wishes: [Wish], bystanders: [Text]) -> List<Outcom
     + bystanders.map(name => Outcome { key: listing.key(name), moves: false })
 }
 
+spec fn lists_vacated(vacated: Map<Text, Text>, listing: Listing, wishes: [Wish]) -> Bool {
+  (every wish in wishes {
+    if wish.moves() { vacated.has(listing.key(wish.file.name)) }
+  })
+    and every from, to in vacated {
+      any wish in wishes {
+        wish.moves() and listing.key(wish.file.name) == from and listing.key(wish.new_name) == to
+      }
+    }
+}
+
 // Maps the key of each name that's given up to the key of the name that its file takes.
 fn vacated_names(listing: Listing, wishes: [Wish]) -> Map<Text, Text> {
+  claim lists_vacated(result, listing, wishes)
+
   var vacated = Map<Text, Text>()
   for wish in wishes {
     if wish.moves() {
@@ -156,6 +227,8 @@ fn harmless_mark(listing: Listing, wish: Wish, vacated: Map<Text, Text>) -> Mark
 }
 
 fn flaw_in(wish: Wish) -> Flaw? {
+  claim if result is some(flaw) { has_flaw(wish, flaw) } else { is_possible(wish) }
+
   name = wish.new_name
   if name.is_empty() { return :empty }
   if name.starts_with(".") { return :hidden }

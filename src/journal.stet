@@ -68,20 +68,70 @@ fn Heading.parse(file_name: Str) -> Heading? {
 // Returns the last run of each batch, the newest batch first.
 pub fn headings(folder: io.Folder) -> List<Heading> {
   names = folder.list_names(folder_name) catch io.Error { reason: :missing, .. } { return [] }
-  var found = names.filter_map(name => Heading.parse(name))
+  last_runs(names.filter_map(name => Heading.parse(name)))
+}
+
+spec fn is_no_later(a: Heading, b: Heading) -> Bool {
+  (a.batch, a.run, Int(a.stage)) <= (b.batch, b.run, Int(b.stage))
+}
+
+spec fn are_last_runs(lasts: [Heading], all: [Heading]) -> Bool {
+  (every last in lasts { all.has(last) })
+    and (every at in 1..lasts.size { lasts[at - 1].batch > lasts[at].batch })
+    and every heading in all {
+      any last in lasts { last.batch == heading.batch and is_no_later(heading, last) }
+    }
+}
+
+fn last_runs(take found: List<Heading>) -> List<Heading> {
+  claim are_last_runs(result, old found)
+
   found.sort_by(heading => (heading.batch, heading.run, Int(heading.stage)))
   found.reverse()
+  proof first_of_each_batch(found)
   found.dedup_by(heading => heading.batch)
   found
 }
 
+proof fn first_of_each_batch(found: [Heading]) {
+  require every at in 1..found.size { is_no_later(found[at], found[at - 1]) }
+
+  spec lasts = found.deduped_by(heading => heading.batch)
+  claim are_last_runs(lasts, found)
+  claim if found.last() is some(oldest) {
+    lasts.last() is some(last) and last.batch == oldest.batch and is_no_later(oldest, last)
+  }
+
+  if found.size > 0 { first_of_each_batch(found[..found.size - 1]) }
+}
+
 // Undo reaches back to older batches, so the run that stopped needn't be the newest batch's.
 pub fn is_unfinished(folder: io.Folder) -> Bool {
+  claim if succeeds {
+    any headings(_) returned found {
+      result == not every last in found { last.stage is :done }
+    }
+  }
+
   headings(folder).any(heading => heading.stage is not :done)
 }
 
 // Returns the last run of the newest batch that isn't wholly undone.
 pub fn run_to_undo(folder: io.Folder) -> Run? {
+  // The run is what its file says.
+  claim if succeeds and result is some(run) {
+    any io.Folder.read(_, path, _) returned saved {
+      path == run.heading.path() and json.decode_saved<Record>(saved) returns run.record
+    }
+  }
+
+  // Undo always has something to offer while new batches are refused.
+  claim if succeeds and result is none {
+    any headings(_) returned found {
+      every last in found { last.stage is :done }
+    }
+  }
+
   for heading in headings(folder) {
     saved = folder.read(heading.path())
     record = json.decode_saved<Record>(saved) catch cause {
@@ -100,6 +150,14 @@ pub fn run_to_undo(folder: io.Folder) -> Run? {
 pub fn begin(folder: io.Folder, run: Run) {
   claim if succeeds { io.Folder.save_new returned _ }
 
+  // What's saved is this run, and the save waits for the disk.
+  claim before io.Folder.save_new(_, path, saved, _, is_durable) {
+    path == run.heading.path()
+      and saved == json.pretty(json.encode(run.record)).bytes
+      and is_durable
+      and io.Folder.sync(path: "") returned _
+  }
+
   folder.make_folders(folder_name)
 
   // A run that was killed may have left renames that aren't on the disk yet, and this run's record
@@ -110,7 +168,17 @@ pub fn begin(folder: io.Folder, run: Run) {
 
 // The renames so far have to be on the disk before the journal says that they're made.
 pub fn advance(folder: io.Folder, edit heading: Heading, stage: Stage) {
-  claim before io.Folder.rename_new(_, _, _, _, _) { io.Folder.sync returned _ }
+  claim before io.Folder.rename_new(_, from, to, is_durable, into) {
+    io.Folder.sync(path: "") returned _
+      and from == (old heading).path()
+      and to == Heading { ..old heading, stage }.path()
+      and is_durable
+      and into is none
+  }
+
+  claim if succeeds {
+    io.Folder.rename_new returned _ and heading == Heading { ..old heading, stage }
+  }
 
   next = Heading { ..heading, stage }
   folder.sync()

@@ -26,6 +26,24 @@ test "a run reads back after a power cut, whatever its names" (name: List<u8>) {
   expect run_to_undo(folder_with([])) == run
 }
 
+test "a run reads back whatever its numbers, its stage and its files' sizes and dates" (
+  batch: u32,
+  number: u32,
+  size: Size,
+  seconds: Int,
+  nanos: u32,
+) {
+  var run = run_of(batch, number, "b")
+  run.heading.stage = each(Stage.all)
+  run.record.entries[0].stamp = Stamp {
+    size,
+    modified: FileTime.from_seconds(seconds, nanos % 1_000_000_000),
+  }
+
+  begin(folder_with([]), run)
+  expect run_to_undo(folder_with([])) == run
+}
+
 test "batches are undone newest first, and a finished undo uncovers the one before" {
   folder = folder_with([])
   expect run_to_undo(folder) is none

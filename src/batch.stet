@@ -1,6 +1,6 @@
 // Renames files on the disk. Nothing else in the program does.
 import io
-import ./journal { Entry, Heading, Record, Run }
+import ./journal { Entry, Heading, Record, Run, Stage }
 import ./listing { File, Listing }
 import ./preview { Preview, Wish }
 import ./undo { Undo }
@@ -44,6 +44,8 @@ pub fn rename(folder: io.Folder, shown: Preview, now: Moment) {
 }
 
 fn carry_out_or_roll_back(folder: io.Folder, run: Run) {
+  proved require run.heading.stage is :parking
+
   carry_out(folder, run) catch Stopped(stopped) {
     // The user needs to hear of the first failure. If the second lasts, she meets it in undo.
     is_back = roll_back(folder, run.heading.batch) catch _ { false }
@@ -182,20 +184,73 @@ fn parking_name(prefix: Str, position: Size, original: Str) -> Text {
   "{prefix}{position + 1} {original.last_bytes(100)}"
 }
 
-fn carry_out(folder: io.Folder, take run: Run) {
+// The journal has been told that every file is parked.
+spec fn is_placing() -> Bool { journal.advance(stage: :placing) returned _ }
+
+fn carry_out(folder: io.Folder, run: Run) {
+  proved require run.heading.stage is :parking
+
   // No file moves before the run's journal is saved.
-  claim before io.Folder.rename_new(_, _, _, _, _) { journal.begin returned _ }
+  claim before io.Folder.rename_new(_, _, _, _, _) { journal.begin(run: run) returned _ }
+
+  // Each move is one that the journal has, for the stage that the journal is at.
+  claim before move_file(_, from, to) {
+    any entry in run.record.entries {
+      entry.from != entry.to
+        and if is_placing() {
+          from == entry.via and to == entry.to and journal.advance(stage: :done) never called
+        } else {
+          from == entry.from and to == entry.via and journal.advance never called
+        }
+    }
+  }
+
+  // The journal goes on to the next stage only once all of this one's moves are made.
+  claim before journal.advance(_, heading, stage) {
+    heading == Heading { ..run.heading, stage: if is_placing() { :placing } else { :parking } }
+      and stage == (if is_placing() { Stage.done } else { Stage.placing })
+      and every entry in run.record.entries {
+        entry.from == entry.to
+          or if is_placing() {
+            move_file(from: entry.via, to: entry.to) returned _
+          } else {
+            move_file(from: entry.from, to: entry.via) returned _
+          }
+      }
+  }
+
+  claim if succeeds { journal.advance(stage: :done) returned _ }
 
   journal.begin(folder, run)
   moves = run.record.entries.filter(entry => entry.from != entry.to)
-
-  // `advance` syncs the folder, which is much quicker than a sync for each file.
+  var heading = run.heading
   {
-    for entry in moves { folder.rename_new(entry.from, entry.via, durable: false) }
-    journal.advance(folder, edit run.heading, :placing)
-    for entry in moves { folder.rename_new(entry.via, entry.to, durable: false) }
-    journal.advance(folder, edit run.heading, :done)
+    for at, entry in moves {
+      invariant every made in moves[..at] { move_file(from: made.from, to: made.via) returned _ }
+
+      move_file(folder, entry.from, entry.via)
+    }
+
+    journal.advance(folder, edit heading, :placing)
+    for at, entry in moves {
+      invariant every made in moves[..at] { move_file(from: made.via, to: made.to) returned _ }
+
+      move_file(folder, entry.via, entry.to)
+    }
+
+    journal.advance(folder, edit heading, :done)
   } catch cause {
     fail Stopped { cause }
   }
+}
+
+// `journal.advance` syncs the folder, which is much quicker than a sync for each file.
+fn move_file(folder: io.Folder, from: Str, to: Str) {
+  claim before io.Folder.rename_new(_, old_name, new_name, _, into) {
+    old_name == from and new_name == to and into is none
+  }
+
+  claim if succeeds { io.Folder.rename_new returned _ }
+
+  folder.rename_new(from, to, durable: false)
 }

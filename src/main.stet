@@ -6,6 +6,7 @@ import terminal
 import extra/term_ui as ui
 import ./app { App }
 import ./batch
+import ./journal
 import ./view
 
 // No file is ever overwritten or deleted. These are the only calls that change the disk, and each
@@ -22,6 +23,9 @@ claim never uses files except [
 
 // Every rename is part of a run, so the claims on `carry_out` cover them all.
 claim never uses io.Folder.rename_new except [batch.carry_out]
+claim never uses io.Folder.rename_new except [batch.move_file, journal.advance]
+claim never uses io.Folder.save_new except [journal.begin]
+claim never uses journal.begin except [batch.carry_out]
 
 // Renames the files in FOLDER by a stack of steps, with a preview and a journal for undo.
 data Options { folder: cli.File }

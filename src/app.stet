@@ -216,6 +216,8 @@ pub fn App.work(edit self, now: Moment) {
 }
 
 fn App.rename(edit self, now: Moment) {
+  claim before batch.rename(_, shown, _) { shown.rows == (old @preview).rows }
+
   count = @preview.move_count()
   batch.rename(io.Folder.open_to_edit(@path), @preview, now) catch e {
     @report(match e {

@@ -24,9 +24,44 @@ pub data RolledBack { cause: io.Error }
 // `original` is the file's name before the batch.
 data Request { original: Text, wish: Wish }
 
+// The entries are for the rows that get a new name, and for no others.
+spec fn follows_preview(entries: [Entry], shown: Preview) -> Bool {
+  rows =
+    shown.rows.filter(row => not row.wish.is_left_out and row.wish.new_name != row.wish.file.name)
+  entries.size == rows.size and every at, entry in entries {
+    entry.original == rows[at].wish.file.name
+      and entry.from == rows[at].wish.file.name
+      and entry.to == rows[at].wish.new_name
+  }
+}
+
+// Each file goes back to its original name, or stays where it is if it's left out.
+spec fn follows_undo(entries: [Entry], shown: Undo) -> Bool {
+  entries.size == shown.strays.size and every at, stray in shown.strays {
+    entries[at].original == stray.entry.original
+      and entries[at].from == stray.file.name
+      and entries[at].to == if stray.is_left_out { stray.file.name } else { stray.entry.original }
+  }
+}
+
+// The run is the one after `last` in its batch, so it takes that one's place in the journal.
+spec fn comes_after(run: Run, last: Run) -> Bool {
+  run.heading.batch == last.heading.batch and run.heading.run == last.heading.run + 1
+}
+
 // Gives the files the names that `shown` has for them. If one can't be renamed, it tries to put the
 // others back.
 pub fn rename(folder: io.Folder, shown: Preview, now: Moment) {
+  // The only run that isn't the preview's is the one that puts its files back.
+  claim before carry_out(_, run) {
+    carry_out failed _
+      or (follows_preview(run.record.entries, shown) and journal.is_unfinished returned false)
+  }
+
+  claim if succeeds {
+    any carry_out(_, run) returned _ { follows_preview(run.record.entries, shown) }
+  }
+
   _lock = lock(folder)
   if journal.is_unfinished(folder) { fail Refusal.unfinished }
 
@@ -56,6 +91,12 @@ fn carry_out_or_roll_back(folder: io.Folder, run: Run) {
 
 // Returns false, and moves nothing, if that would take a decision from the user.
 fn roll_back(folder: io.Folder, batch: Int) -> Bool {
+  claim before carry_out(_, run) {
+    run.heading.batch == batch and any find_undo(_, _) returned some(found) {
+      follows_undo(run.record.entries, found) and comes_after(run, found.run)
+    }
+  }
+
   listing = Listing.read(folder)
   found = find_undo(folder, listing) else return false
   if found.run.heading.batch != batch or found.strays.any(stray => stray.has_changed) {
@@ -74,6 +115,14 @@ pub fn find_undo(folder: io.Folder, listing: Listing) -> Undo? {
 // Gives their original names back to the files that `shown` doesn't leave out. The others stay in
 // the journal, for another day.
 pub fn undo(folder: io.Folder, shown: Undo) {
+  claim before carry_out(_, run) {
+    follows_undo(run.record.entries, shown)
+      and comes_after(run, shown.run)
+      and journal.run_to_undo returned shown.run
+  }
+
+  claim if succeeds { carry_out returned _ }
+
   _lock = lock(folder)
   listing = Listing.read(folder)
   fresh = find_undo(folder, listing) else fail Refusal.folder_changed
@@ -86,6 +135,13 @@ pub fn undo(folder: io.Folder, shown: Undo) {
 
 // Leaves the batch's files as they are for good, so that undo can reach the batch before it.
 pub fn forget(folder: io.Folder, shown: Run) {
+  claim before carry_out(_, run) {
+    run.record.entries.is_empty()
+      and comes_after(run, shown)
+      and journal.run_to_undo returned shown
+      and shown.heading.stage is :done
+  }
+
   _lock = lock(folder)
   if journal.run_to_undo(folder) != shown { fail Refusal.folder_changed }
   if shown.heading.stage is not :done { fail Refusal.unfinished }
@@ -93,6 +149,10 @@ pub fn forget(folder: io.Folder, shown: Run) {
 }
 
 fn put_back(folder: io.Folder, listing: Listing, chosen: Undo) {
+  claim before carry_out(_, run) {
+    follows_undo(run.record.entries, chosen) and comes_after(run, chosen.run)
+  }
+
   var requests = List<Request>()
   for stray in chosen.strays {
     var wish = stray.wish()

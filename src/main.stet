@@ -7,6 +7,7 @@ import extra/term_ui as ui
 import ./app { App }
 import ./batch
 import ./journal
+import ./listing { Listing }
 import ./view
 
 // No file is ever overwritten or deleted. These are the only calls that change the disk, and each
@@ -26,6 +27,16 @@ claim never uses io.Folder.rename_new except [batch.carry_out]
 claim never uses io.Folder.rename_new except [batch.move_file, journal.advance]
 claim never uses io.Folder.save_new except [journal.begin]
 claim never uses journal.begin except [batch.carry_out]
+
+// A run that has any files is the plan that was just checked, against the folder as it was read
+// under the lock.
+claim before batch.carry_out(_, run) inside batch.rename, batch.undo, batch.forget {
+  io.Folder.lock returned _
+    and (run.record.entries.is_empty()
+      or (last batch.plan(judged_by, _) returned entries
+        and entries == run.record.entries
+        and last Listing.read returned judged_by))
+}
 
 // Renames the files in FOLDER by a stack of steps, with a preview and a journal for undo.
 data Options { folder: cli.File }

@@ -20,6 +20,7 @@ pub data Recipe {
 
 // A file that's left out uses up no number.
 pub fn Recipe.wishes(self, listing: Listing) -> List<Wish> {
+  claim is_permutation(result.map(wish => wish.file), listing.files)
   claim every wish in result {
     if @left_out.has(wish.file.name) { wish.final_name() == wish.file.name }
   }

@@ -202,6 +202,11 @@ fn plan(listing: Listing, requests: [Request]) -> List<Entry> {
     }
   }
 
+  claim if succeeds {
+    journal.is_traceable(result, listing)
+      and every at, entry in result { entry.stamp == requests[at].wish.file.stamp }
+  }
+
   wishes = requests.map(request => request.wish)
   stamps = Map.of(listing.files, file => (file.name, file.stamp))
   if wishes.any(wish => wish.moves() and stamps.get(wish.file.name) != wish.file.stamp)
@@ -223,7 +228,37 @@ fn plan(listing: Listing, requests: [Request]) -> List<Entry> {
     })
   }
 
+  if not are_parked_apart(listing, entries) { panic("a temporary name is in use") }
   entries
+}
+
+// The way that temporary names are made sees to this, but a proof can't follow them through
+// Unicode's case folding.
+fn are_parked_apart(listing: Listing, entries: [Entry]) -> Bool {
+  proved require every entry in entries {
+    if entry.from == entry.to { entry.via == entry.from }
+  }
+
+  claim if result { journal.is_traceable(entries, listing) }
+
+  var parking = Set<Text>()
+  for at, entry in entries {
+    invariant every a in 0..at {
+      if entries[a].from != entries[a].to {
+        parking.has(listing.key(entries[a].via)) and every b in 0..at {
+          b == a
+            or entries[b].from == entries[b].to
+            or listing.key(entries[a].via) != listing.key(entries[b].via)
+        }
+      }
+    }
+
+    if entry.from != entry.to and not parking.add(listing.key(entry.via)) { return false }
+  }
+
+  entries.all(
+    entry => not parking.has(listing.key(entry.from)) and not parking.has(listing.key(entry.to))
+  )
 }
 
 // Returns a start for temporary names that no name has, before the run or after it.

@@ -10,7 +10,7 @@ import ./helpers { folder_with }
 import ./journal { Heading, Run }
 import ./listing { Listing }
 import ./preview { Preview, Wish }
-import ./undo { Undo }
+import ./undo { Truth, Undo, is_left_by }
 
 with Fs, Disk, FileInfo, FileControl = FakeDisk.new()
 
@@ -98,6 +98,17 @@ fn History.due_for_undo(self) -> Heading? {
   })
 }
 
+// `places` has each file's present name, by its original one.
+fn truths_of(run: Run, listing: Listing, places: Map<Text, Text>) -> List<Truth> {
+  files_by_name = Map.of(listing.files, file => (file.name, file))
+  run.record.entries.map(entry => Truth { entry, file: files_by_name[places[entry.original]] })
+}
+
+// The proofs about undo take it as given that a stop leaves the folder like this.
+fn expect_as_proofs_assume(run: Run, listing: Listing, truths: [Truth]) {
+  claim is_left_by(run, listing, truths)
+}
+
 // Returns what the undo screen would show, once that's been compared with the truth.
 fn History.checked_undo(self) -> Undo? {
   found = batch.find_undo(folder(), Listing.read(folder()))
@@ -107,7 +118,7 @@ fn History.checked_undo(self) -> Undo? {
   expect journal.is_unfinished(folder()) == (heading.stage is not :done)
 
   now = files()
-  var strays = List<(Text, Text)>(), gone = List<Text>()
+  var strays = List<(Text, Text)>(), gone = List<Text>(), places = Map<Text, Text>()
   for promise in @promises[(heading.batch, heading.run)] {
     // Only a forgotten batch, or the user, can have moved a file since its run ended.
     is_under_way = heading.stage is not :done and promise.from != promise.to
@@ -117,6 +128,7 @@ fn History.checked_undo(self) -> Undo? {
       continue
     }
 
+    places[promise.original] = name
     if name == promise.original { continue }
     strays.push((name, promise.original))
     is_doubted = undo.strays.any(stray => stray.file.name == name and stray.has_changed)
@@ -129,6 +141,12 @@ fn History.checked_undo(self) -> Undo? {
 
   expect undo.strays.map(stray => (stray.file.name, stray.entry.original)) == strays
   expect undo.gone == gone
+
+  if heading.stage is not :done {
+    listing = Listing.read(folder())
+    expect_as_proofs_assume(undo.run, listing, truths_of(undo.run, listing, places))
+  }
+
   undo
 }
 

@@ -9,7 +9,7 @@
 // stage is in its name, so that moving on to the next needs no free space.
 import io
 import json { Json }
-import ./listing { Stamp }
+import ./listing { Listing, Stamp }
 
 pub const folder_name = ".renamer-journal"
 
@@ -24,6 +24,21 @@ pub type Stage =
 // One file's way through a run. `original` is its name before the batch. If the run leaves it where
 // it is, `from`, `via` and `to` are the same.
 pub data Entry { original: Text, from: Text, via: Text, to: Text, stamp: Stamp }
+
+// No temporary name can be mistaken for any other name in the run.
+pub spec fn is_traceable(entries: [Entry], listing: Listing) -> Bool {
+  every at, entry in entries {
+    if entry.from == entry.to {
+      entry.via == entry.from
+    } else {
+      every other_at, other in entries {
+        listing.key(entry.via) != listing.key(other.from)
+          and listing.key(entry.via) != listing.key(other.to)
+          and (other_at == at or listing.key(entry.via) != listing.key(other.via))
+      }
+    }
+  }
+}
 
 // A run lists all of its batch's files that are away from their original names, so only a batch's
 // last run is ever read.

@@ -10,13 +10,74 @@ pub data Stray { entry: Entry, file: File, has_changed: Bool, is_left_out: Bool 
 // `gone` has the original names of the files that aren't where the run left them.
 pub data Undo { run: Run, strays: List<Stray>, gone: List<Text> }
 
+// An entry of a run, and the file that it's really about, as that is now.
+pub data Truth { entry: Entry, file: File }
+
+// The entry's file is where a run that got to this stage can have left it, and nothing else in the
+// folder passes for it. It may have been edited, and other files may have arrived.
+pub spec fn Truth.fits(self, stage: Stage, listing: Listing) -> Bool {
+  (entry, file) = (@entry, @file)
+  settled = if stage is :parking { entry.from } else { entry.to }
+  is_parked = stage is not :done and entry.from != entry.to and file.name == entry.via
+  listing.files.has(file) and (is_parked or file.name == settled) and every other in listing.files {
+    key = listing.key(other.name)
+    other == file
+      or (key != listing.key(file.name)
+        and if is_parked and key == listing.key(settled) and other.stamp == entry.stamp {
+          file.stamp == entry.stamp and file.inode != other.inode
+        })
+  }
+}
+
+// The folder is as the run can have left it, wherever it stopped, and only the run's own files have
+// its temporary names.
+pub spec fn is_left_by(run: Run, listing: Listing, truths: [Truth]) -> Bool {
+  truths.map(truth => truth.entry) == run.record.entries and every truth in truths {
+    truth.fits(run.heading.stage, listing) and every file in listing.files {
+      if listing.key(file.name) == listing.key(truth.entry.via) and run.heading.stage is not :done {
+        any owner in truths { owner.file == file }
+      }
+    }
+  }
+}
+
 pub fn Undo.of(run: Run, listing: Listing) -> Undo {
+  claim result.run == run
+
+  // It finds just the files that are away from their original names, each by its own entry.
+  claim every truths: List<Truth> {
+    if journal.is_traceable(run.record.entries, listing) and is_left_by(run, listing, truths) {
+      result.gone.is_empty()
+        and result.strays.map(stray => Truth { entry: stray.entry, file: stray.file })
+          == truths.filter(truth => truth.file.name != truth.entry.original)
+    }
+  }
+
+  // Only a file that has changed starts left out.
+  claim every stray in result.strays {
+    if stray.is_left_out { stray.file.stamp != stray.entry.stamp }
+  }
+
   files = Map.of(listing.files, file => (listing.key(file.name), file))
   var strays = List<Stray>(), gone = List<Text>()
-  for entry in run.record.entries {
-    (parked, settled) = places(entry, run.heading.stage)
-    at_parking = if parked is some(name) { files.get(listing.key(name)) } else { none }
-    (file, has_changed) = identify(entry, at_parking, files.get(listing.key(settled))) else {
+  for at, entry in run.record.entries {
+    invariant every truths: List<Truth> {
+      if journal.is_traceable(run.record.entries, listing) and is_left_by(run, listing, truths) {
+        gone.is_empty()
+          and strays.map(stray => Truth { entry: stray.entry, file: stray.file })
+            == truths[..at].filter(truth => truth.file.name != truth.entry.original)
+      }
+    }
+
+    prove every truths: List<Truth> {
+      if journal.is_traceable(run.record.entries, listing) and is_left_by(run, listing, truths) {
+        truths[at].entry == entry and truths[at].is_unrivaled(run.heading.stage, listing)
+      }
+    } by {
+      no_rival_is_parked(run, listing, truths, at)
+    }
+
+    (file, has_changed) = locate(entry, run.heading.stage, listing, files) else {
       gone.push(entry.original)
       continue
     }
@@ -42,6 +103,41 @@ pub fn Stray.wish(self) -> Wish {
     is_doubtful: @has_changed,
     is_old_name: true,
   }
+}
+
+// If the file isn't parked, nothing has its temporary name.
+spec fn Truth.is_unrivaled(self, stage: Stage, listing: Listing) -> Bool {
+  @fits(stage, listing)
+    and (stage is :done
+      or @entry.from == @entry.to
+      or @file.name == @entry.via
+      or every other in listing.files { listing.key(other.name) != listing.key(@entry.via) })
+}
+
+proof fn no_rival_is_parked(run: Run, listing: Listing, truths: [Truth], at: Int) {
+  require journal.is_traceable(run.record.entries, listing), is_left_by(run, listing, truths)
+  require 0 <= at < truths.size
+  claim truths[at].is_unrivaled(run.heading.stage, listing)
+}
+
+// `files` has the listing's files by their keys.
+fn locate(entry: Entry, stage: Stage, listing: Listing, files: Map<Text, File>) -> (File, Bool)? {
+  proved require every file in listing.files { files.has(listing.key(file.name)) }
+  proved require every key, file in files {
+    listing.files.has(file) and listing.key(file.name) == key
+  }
+
+  claim every truth: Truth {
+    if truth.entry == entry and truth.is_unrivaled(stage, listing) {
+      result is some((file, _)) and file == truth.file
+    }
+  }
+
+  claim if result is some((file, true)) { file.stamp != entry.stamp }
+
+  (parked, settled) = places(entry, stage)
+  at_parking = if parked is some(name) { files.get(listing.key(name)) } else { none }
+  identify(entry, at_parking, files.get(listing.key(settled)))
 }
 
 // Returns the temporary name that the file may have, and the one other name that it may have.

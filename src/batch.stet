@@ -1,9 +1,11 @@
 // Renames files on the disk. Nothing else in the program does.
+part recovery
+
 import io
 import ./journal { Entry, Heading, Record, Run, Stage }
 import ./listing { File, Listing }
 import ./preview { Preview, Wish }
-import ./undo { Undo }
+import ./undo { Truth, Undo, is_left_by }
 
 // Why a run didn't start. Nothing has moved.
 pub table Refusal | message: Str {
@@ -52,6 +54,15 @@ spec fn comes_after(run: Run, last: Run) -> Bool {
 // Gives the files the names that `shown` has for them. If one can't be renamed, it tries to put the
 // others back.
 pub fn rename(folder: io.Folder, shown: Preview, now: Moment) {
+  // `undo_restores` takes over from here.
+  claim before carry_out(_, run) {
+    carry_out failed _
+      or any Listing.read(_) returned listing {
+        can_be_undone(run.record.entries, listing)
+          and leaves_old_names_free(run.record.entries, listing)
+      }
+  }
+
   // The only run that isn't the preview's is the one that puts its files back.
   claim before carry_out(_, run) {
     carry_out failed _
@@ -69,9 +80,7 @@ pub fn rename(folder: io.Folder, shown: Preview, now: Moment) {
     .filter(row => row.wish.moves())
     .map(row => Request { original: row.wish.file.name, wish: row.wish })
   listing = Listing.read(folder)
-  if preview.find_lookalike(listing, requests.map(request => request.wish)) is some(name) {
-    fail Lookalike { name }
-  }
+  if preview.find_lookalike(listing, wishes_in(requests)) is some(name) { fail Lookalike { name } }
 
   entries = plan(listing, requests)
   heading = Heading { batch: (journal.headings(folder).first()?.batch else 0) + 1, run: 1 }
@@ -153,6 +162,20 @@ fn put_back(folder: io.Folder, listing: Listing, chosen: Undo) {
     follows_undo(run.record.entries, chosen) and comes_after(run, chosen.run)
   }
 
+  carry_out(folder, chosen.run.followed_by(plan(listing, requests_for(chosen))))
+}
+
+fn requests_for(chosen: Undo) -> List<Request> {
+  claim result.size == chosen.strays.size and every at, stray in chosen.strays {
+    wish = result[at].wish
+    result[at].original == stray.entry.original
+      and wish.new_name == stray.entry.original
+      and wish.is_old_name
+      and wish.is_left_out == stray.is_left_out
+      and wish.file.name == stray.file.name
+      and (stray.is_left_out or wish.file == stray.file)
+  }
+
   var requests = List<Request>()
   for stray in chosen.strays {
     var wish = stray.wish()
@@ -162,11 +185,31 @@ fn put_back(folder: io.Folder, listing: Listing, chosen: Undo) {
     requests.push(Request { original: stray.entry.original, wish })
   }
 
-  carry_out(folder, chosen.run.followed_by(plan(listing, requests)))
+  requests
 }
 
 fn lock(folder: io.Folder) -> io.Lock {
   folder.lock(wait: 0s) catch io.Error { reason: :busy, .. } { fail Refusal.in_use }
+}
+
+fn wishes_in(requests: [Request]) -> List<Wish> { requests.map(request => request.wish) }
+
+spec fn is_listed(file: File, listing: Listing) -> Bool {
+  listing.files.has(file)
+    and every other in listing.files { other.name != file.name or other == file }
+}
+
+// Each file is still there, and is to end up with a possible name that nothing else will have.
+spec fn is_harmless(requests: [Request], listing: Listing) -> Bool {
+  every a, request in requests {
+    key = listing.key(request.wish.final_name())
+    is_listed(request.wish.file, listing)
+      and (not request.wish.moves() or preview.is_possible(request.wish))
+      and (every b, other in requests { a == b or listing.key(other.wish.final_name()) != key })
+      and every name in listing.names() {
+        listing.key(name) != key or requests.any(holder => holder.wish.file.name == name)
+      }
+  }
 }
 
 // Judges the requests again by what the folder holds now, since a preview may be hours old.
@@ -207,7 +250,10 @@ fn plan(listing: Listing, requests: [Request]) -> List<Entry> {
       and every at, entry in result { entry.stamp == requests[at].wish.file.stamp }
   }
 
-  wishes = requests.map(request => request.wish)
+  // Swaps and chains go through, and so does anything else that harms nothing.
+  claim if is_harmless(requests, listing) { succeeds }
+
+  wishes = wishes_in(requests)
   stamps = Map.of(listing.files, file => (file.name, file.stamp))
   if wishes.any(wish => wish.moves() and stamps.get(wish.file.name) != wish.file.stamp)
       or Preview.of(listing, wishes).problem_count() > 0 {

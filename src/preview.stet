@@ -174,8 +174,29 @@ pub fn Preview.move_count(self) -> Size { @rows.count(row => row.wish.moves()) }
 // disk that ignores case but keeps apart two ways of writing an accent, as a memory stick does. If
 // such a file were renamed, undo would take its old name for a clash.
 pub fn find_lookalike(listing: Listing, wishes: [Wish]) -> Text? {
-  var keys = Set.of(names_outside(listing, wishes).map(name => listing.key(name)))
-  for wish in wishes {
+  claim if result is none {
+    every a, wish in wishes {
+      (every b, other in wishes {
+        a == b or listing.key(wish.file.name) != listing.key(other.file.name)
+      })
+        and every name in listing.names() {
+          listing.key(name) != listing.key(wish.file.name)
+            or wishes.any(other => other.file.name == name)
+        }
+    }
+  }
+
+  bystanders = names_outside(listing, wishes)
+  var keys = Set.of(bystanders.map(name => listing.key(name)))
+  for at, wish in wishes {
+    invariant every name in bystanders { keys.has(listing.key(name)) }
+    invariant every a in 0..at {
+      key = listing.key(wishes[a].file.name)
+      keys.has(key)
+        and (every b in 0..at { a == b or listing.key(wishes[b].file.name) != key })
+        and every name in bystanders { listing.key(name) != key }
+    }
+
     if not keys.add(listing.key(wish.file.name)) { return wish.file.name }
   }
 
@@ -183,6 +204,14 @@ pub fn find_lookalike(listing: Listing, wishes: [Wish]) -> Text? {
 }
 
 fn names_outside(listing: Listing, wishes: [Wish]) -> List<Text> {
+  claim every name in listing.names() {
+    result.has(name) or wishes.any(wish => wish.file.name == name)
+  }
+
+  claim every name in result {
+    listing.names().has(name) and not wishes.any(wish => wish.file.name == name)
+  }
+
   inside = Set.of(wishes.map(wish => wish.file.name))
   listing.names().filter(name => not inside.has(name))
 }

@@ -67,7 +67,6 @@ pub proof fn undo_restores(run: Run, listing: Listing, truths: [Truth], chosen: 
   prove requests.size == away.size
     and every at, truth in away { sends_home(requests[at].wish, truth) }
   prove every request in requests { is_listed(request.wish.file, listing) }
-  going_home_is_harmless(listing, truths, requests)
 }
 
 spec fn sends_home(wish: Wish, truth: Truth) -> Bool {
@@ -75,36 +74,6 @@ spec fn sends_home(wish: Wish, truth: Truth) -> Bool {
     and wish.new_name == truth.entry.original
     and wish.is_old_name
     and not wish.is_left_out
-}
-
-proof fn going_home_is_harmless(listing: Listing, truths: [Truth], requests: [Request]) {
-  spec away = truths.filter(truth => truth.file.name != truth.entry.original)
-
-  require requests.size == away.size,
-    every at, truth in away { sends_home(requests[at].wish, truth) }
-  require every request in requests { is_listed(request.wish.file, listing) }
-  require are_old_names_available(truths, listing)
-  require every a, truth in truths {
-    every b, other in truths {
-      a == b or listing.key(truth.entry.original) != listing.key(other.entry.original)
-    }
-  }
-
-  claim is_harmless(requests, listing)
-
-  prove every a, request in requests {
-    every b, other in requests {
-      a == b or listing.key(request.wish.new_name) != listing.key(other.wish.new_name)
-    }
-  }
-
-  prove every request in requests { preview.is_possible(request.wish) }
-  prove every request in requests {
-    every name in listing.names() {
-      listing.key(name) != listing.key(request.wish.new_name)
-        or requests.any(holder => holder.wish.file.name == name)
-    }
-  }
 }
 
 // Whichever files are left out of an undo, its own run can be undone if it stops.

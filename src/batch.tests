@@ -356,6 +356,26 @@ test "of two renamers at once, one does its whole batch and the other does nothi
   expect recover() == "a=a b=b"
 }
 
+test "of an undo, a new batch and a forget at once, just one happens" {
+  folder = folder_with(["a", "b"])
+  rename_as(folder, "a>x")
+  (next, shown) = (preview_of(folder, "x>y b>a"), pending_undo(folder))
+  var results = List<Bool>()
+  simulate(only: [], () => {
+    // All three are under way before any can finish.
+    folders = List.filled_by(3, _ => folder_with([]))
+    results = tasks.map_index(3, at => has_succeeded(() => match at {
+      0 => undo(folders[at], shown)
+      1 => rename(folders[at], next, Moment.epoch())
+      else => forget(folders[at], shown.run)
+    }))
+  })
+
+  expect results.count(is_done => is_done) == 1
+  expect contents(folder)
+    == if results[0] { "a=a b=b" } else if results[1] { "a=b y=a" } else { "b=b x=a" }
+}
+
 test "a run that stopped halfway can't be forgotten" {
   folder = tangled_folder()
   Disk.power_loss_after = max_changes / 2

@@ -302,6 +302,20 @@ test "a damaged journal is named, and doesn't stop new batches" {
   expect files() == "a 001 001=a"
 }
 
+test "a damaged journal stops new batches if its run was unfinished, until it's moved away" {
+  folder = folder_with(["a"])
+  folder.make_folders(journal.folder_name)
+  damaged = "{journal.folder_name}/0001-1.{each("parking", "placing")}.json"
+  folder.save_new(damaged, "oops")
+  var screen = Screen.of([])
+  expect screen.shows("The journal can't be read")
+  screen.run("\rn\rgy")
+  expect screen.shows("Nothing can be renamed") and files() == "a=a"
+  folder.rename_new(damaged, ".damaged")
+  screen.run("\rlgy")
+  expect files() == "a 001=a"
+}
+
 test "forgetting a batch moves nothing, and uncovers the one before" {
   var screen = Screen.of(["a"])
   screen.run("n\rgy")

@@ -82,6 +82,18 @@ def renames_odd_names_and_undoes_it():
     assert contents("odd") == {name: name for name in names}
 
 
+def stop_at(renamer, folder, run, stage, stop):
+    """Confirms the job, and signals once the journal shows the run at that stage."""
+    renamer.press("y", "wait")
+    marks = [f"{folder}/{JOURNAL}/{run}.{name}.json" for name in (stage, "done")]
+    deadline = time.monotonic() + 60
+    while not any(os.path.exists(mark) for mark in marks):
+        assert time.monotonic() < deadline, "the run didn't start"
+    time.sleep(0.02)
+    renamer.process.send_signal(stop)
+    assert renamer.process.wait(60) == -stop
+
+
 def stops_a_large_batch(stage, stop):
     """Reverses the numbers of many files, so that each is in a swap, and signals at that stage."""
     folder = f"{stage}-{stop.name}"
@@ -89,21 +101,34 @@ def stops_a_large_batch(stage, stop):
     make_folder(folder, names)
     with Renamer(folder) as renamer:
         renamer.press("w\rn\t5\rog", "sure?")
-        renamer.press("y", "wait")
-        marks = [f"{folder}/{JOURNAL}/0001-1.{name}.json" for name in (stage, "done")]
-        deadline = time.monotonic() + 60
-        while not any(os.path.exists(mark) for mark in marks):
-            assert time.monotonic() < deadline, "the run didn't start"
-        time.sleep(0.02)
-        renamer.process.send_signal(stop)
-        assert renamer.process.wait(60) == -stop
+        stop_at(renamer, folder, "0001-1", stage, stop)
     assert sorted(contents(folder).values()) == names
 
     undo(folder)
     assert contents(folder) == {name: name for name in names}
 
 
+def kills_the_undo_of_an_earlier_batch():
+    names = [f"{n:05}.pdf" for n in range(1, 20_001)]
+    make_folder("earlier", names)
+    for steps in ("aA\r", "aB\r"):
+        with Renamer("earlier") as renamer:
+            renamer.press(steps + "gy", "Renamed")
+    undo("earlier")
+    with Renamer("earlier") as renamer:
+        renamer.press("ug", "sure?")
+        stop_at(renamer, "earlier", "0001-2", "parking", signal.SIGKILL)
+
+    # On a fast disk, the undo may have finished before the kill.
+    if not os.path.exists(f"earlier/{JOURNAL}/0001-2.done.json"):
+        with Renamer("earlier") as renamer:
+            assert b"forget" in renamer.drawn, "it didn't open on the undo screen"
+        undo("earlier")
+    assert contents("earlier") == {name: name for name in names}
+
+
 renames_odd_names_and_undoes_it()
 stops_a_large_batch("parking", signal.SIGKILL)
 stops_a_large_batch("placing", signal.SIGKILL)
 stops_a_large_batch("parking", signal.SIGTERM)
+kills_the_undo_of_an_earlier_batch()

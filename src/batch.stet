@@ -65,8 +65,18 @@ pub fn rename(folder: io.Folder, shown: Preview, now: Moment) {
 
   // The only run that isn't the preview's is the one that puts its files back.
   claim before carry_out(_, run) {
-    carry_out failed _
-      or (follows_preview(run.record.entries, shown) and journal.is_unfinished returned false)
+    if carry_out failed _ {
+      any find_undo(_, _) returned some(found) { follows_undo(run.record.entries, found) }
+    } else {
+      follows_preview(run.record.entries, shown) and journal.is_unfinished returned false
+    }
+  }
+
+  // A new batch comes after every other, so it's the first that undo reaches, and hides none.
+  claim before carry_out(_, run) {
+    carry_out failed _ or any journal.headings(_) returned found {
+      every last in found { last.batch < run.heading.batch }
+    }
   }
 
   claim if succeeds {

@@ -82,6 +82,10 @@ fn Heading.parse(file_name: Str) -> Heading? {
 
 // Returns the last run of each batch, the newest batch first.
 pub fn headings(folder: io.Folder) -> List<Heading> {
+  claim if succeeds {
+    every last in result { last.batch <= result[0].batch }
+  }
+
   names = folder.list_names(folder_name) catch io.Error { reason: :missing, .. } { return [] }
   last_runs(names.filter_map(name => Heading.parse(name)))
 }

@@ -22,7 +22,8 @@
   extension is what follows the last dot of the old name, if that has no space in it.
 - Replace matches exact text, with its case, everywhere in the name.
 - Names are ordered as a person would, with "9" before "10". A file that's left out uses no number.
-- A new name can't be empty, start with a dot, have a slash, or be over 255 bytes.
+- A new name can't be empty, start with a dot, have a slash, or be over 255 bytes. Nor can it have
+  a NUL, or be one that the disk would give back in another spelling.
 - Names that differ only in case clash on a disk that ignores case, and in a folder where no name
   has a letter from A to Z to find that out by.
 - If a file of the batch has changed or gone since the preview, or a new name has been taken,
@@ -34,6 +35,9 @@
 - Undo goes back one batch at a time, newest first, and is blocked by clashes as renaming is. Files
   that are left out of it can be put back later, and the batch before is reached only once they
   are, or once their batch is forgotten. A run that stopped halfway can't be forgotten.
+- Undo knows a file by its name, size and date. It can't tell that one was replaced by another with
+  all three. After a stop it prefers the file under the temporary name, unless that one has changed
+  and the other has the size and date that the journal expects.
 - Undo names the files that it can't find, skips them, and doesn't look for them again.
 - A damaged journal file is reported, and stops undo until it's mended or moved away. It stops new
   batches only if its run was unfinished.

@@ -33,21 +33,62 @@ journal, moves each file to a name such as `renaming-1-7 SCAN_7.PDF`, and only t
 name. If it's interrupted, open the folder again: the program starts on the undo screen.
 
 ## What's proved
-- The only calls that change the disk make a folder, save a new file or rename one, and each is
-  the kind that fails if the name is taken. Nothing replaces or deletes a file.
-- No file is moved before its run's journal has been saved.
-- The preview marks as a problem every file that would land on a name that something else will
-  have, and every clash that it reports is real. That takes as given which names the disk treats as
-  one, which is only tested.
-- The preview gives a file that's left out of a batch its present name.
-- Clashes are checked again at the start of every run, against the folder as it is then, so a run's
-  plan never sends two files to one name. The plan has exactly the names that it was asked for.
+The proofs take as given that a listing says what the folder holds, and which names the disk treats
+as one. Both are only tested.
+
+**Nothing is overwritten.** The only calls that change the disk make a folder, save a new file or
+rename one, and each is the kind that fails if the name is taken.
+
+**The preview is true.**
+- It's given each listed file once, and a file that's left out keeps its present name in it.
+- It marks as a problem every file that would land on a name that something else will have, and
+  every clash that it reports is real.
+- A file that's marked as a swap trades names with another, one that's marked as a chain takes a name
+  that another gives up for a different one, and a plain rename takes no other file's name.
+- A new name is marked as impossible just if it's empty, starts with a dot, has a slash or a NUL, is
+  over 255 bytes, or wouldn't read back as written, and the reason that's given is true. An old name
+  that undo gives back may be any length.
+
+The proof stops at the preview's rows. That the screen draws them, and that the keys hand over the
+undo that's shown, is only tested.
+
+**A run does what was previewed.**
+- Its plan has exactly the preview's names. It's checked again after the folder is locked and read,
+  and never sends two files to one name. A plan whose files are unchanged, and whose names are
+  possible and clash with nothing, isn't refused.
+- That plan is what's saved in the journal, and no file moves until the save has reached the disk.
+- Every move is one that the journal has for its present stage. The stage changes only after all of
+  its moves are made and the folder is synced, and a run that reports success has made them all.
+- No batch starts while the journal shows any batch's last run as unfinished.
+
+The proof stops at the calls to the disk. That a journal's file name and JSON read back as they were
+written, and that the lock keeps other renamers out until the run ends, is only tested.
+
+**Undo can put everything back** (src/recovery.stet). Whichever of a stage's moves were made, undo
+finds each file, even if it has been edited or others have arrived. With every file taken in, its
+plan is accepted and sends each to its old name. The same holds if that undo stops in its turn. The
+proof assumes that:
+- a stop leaves each file under just one of the two names that its stage allows. That's up to the
+  disk, and the tests check it on a fake one.
+- nothing else has taken an old name, a temporary name, or one that undo can't tell from a file's
+  present name. A taken old name is a clash, as usual.
+- if a parked file has been edited, no newcomer at its other name has its earlier size and date.
+- the old names are ones that a listed file can have.
+
+It's about one run at a time. Going back through several batches is only tested.
+
+## What's checked at run time
+Every plan checks that its temporary names differ from each other and from its other names, and
+panics before anything moves if they don't. The proof about undo rests on that check.
 
 ## What's only tested
-- What the steps do to a name, the marks for swaps and chains, the screen and the keys.
-- That a run carries out its plan, and that undo puts everything back. The tests cut the power, kill
-  the program and fail the disk at each point of a run, and stop its undo too. A script kills the
-  built program during a batch of 20,000 files.
+- What the steps do to a name, the order of the files, the screen and the keys.
+- Whole histories of a folder, on a fake disk. Drawn batches are renamed, undone in whole or in part
+  and forgotten, with a power cut, a kill or a disk error at any point, while files arrive and are
+  edited. Other tests stop one batch at every point, and its undo too.
+- That a changed file is refused or doubted, that a damaged journal is reported, and what happens on
+  a disk that renames by linking.
+- A script kills the built program during a batch of 20,000 files, and while it undoes an older one.
 
 Refusing to overwrite is up to the disk. A few, such as some shared folders, can't check a name and
 rename in one step, so there a file that another program creates in that instant could be replaced.
@@ -58,4 +99,5 @@ rename in one step, so there a file that another program creates in that instant
 | steps, recipe | What the steps do, and which name each file is to get |
 | listing, clashes, preview | What the folder holds, and what would become of each file |
 | journal, undo, batch | The journal, finding files by it, and the runs that move them |
+| recovery | The proof that undo can put everything back |
 | app, view, step_form, file_table, main | The interface |

@@ -43,8 +43,8 @@ rename one, and each is the kind that fails if the name is taken.
 - It's given each listed file once, and a file that's left out keeps its present name in it.
 - It marks as a problem every file that would land on a name that something else will have, and
   every clash that it reports is real.
-- A file that's marked as a swap trades names with another, one that's marked as a chain takes a name
-  that another gives up for a different one, and a plain rename takes no other file's name.
+- A swap really trades names with another file, and a chain takes a name that another gives up for
+  a different one. A plain rename only respells the file's own name, or takes one that nothing has.
 - A new name is marked as impossible just if it's empty, starts with a dot, has a slash or a NUL, is
   over 255 bytes, or wouldn't read back as written, and the reason that's given is true. An old name
   that undo gives back may be any length.
@@ -55,14 +55,15 @@ undo that's shown, is only tested.
 **A run does what was previewed.**
 - Its plan has exactly the preview's names. It's checked again after the folder is locked and read,
   and never sends two files to one name. A plan whose files are unchanged, and whose names are
-  possible and clash with nothing, isn't refused.
+  possible and clash with nothing, passes that check.
 - That plan is what's saved in the journal, and no file moves until the save has reached the disk.
 - Every move is one that the journal has for its present stage. The stage changes only after all of
   its moves are made and the folder is synced, and a run that reports success has made them all.
 - No batch starts while the journal shows any batch's last run as unfinished.
 
-The proof stops at the calls to the disk. That a journal's file name and JSON read back as they were
-written, and that the lock keeps other renamers out until the run ends, is only tested.
+The proof stops at the calls to the disk. These are only tested: that a journal's file name and JSON
+read back as they were written, that the lock keeps other renamers out until the run ends, and that
+a good batch meets no other refusal.
 
 **Undo can put everything back** (src/recovery.stet). Whichever of a stage's moves were made, undo
 finds each file, even if it has been edited or others have arrived. With every file taken in, its

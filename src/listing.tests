@@ -10,6 +10,11 @@ test "files are listed in the order that a person expects" {
     == ["b", "scan 0", "scan 9", "Scan 10", "scan 010b", "é1"]
 }
 
+test "a scanner's first file comes before the ones that it numbers" {
+  listing = Listing.read(folder_with(["Scan 1.pdf", "Scan 2.pdf", "Scan.pdf"]))
+  expect listing.files.map(file => file.name) == ["Scan.pdf", "Scan 1.pdf", "Scan 2.pdf"]
+}
+
 test "folders, links and hidden files only take up their names" {
   folder = folder_with(["a", ".hidden"])
   folder.make_folders("old")

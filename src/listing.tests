@@ -15,6 +15,20 @@ test "a scanner's first file comes before the ones that it numbers" {
   expect listing.files.map(file => file.name) == ["Scan.pdf", "Scan 1.pdf", "Scan 2.pdf"]
 }
 
+test "a series is listed in its order, however it's written" (numbers: List<u16>) {
+  stem = each("Scan", "2027.01.06", "語")
+  (opening, closing) = each((" ", ""), (" (", ")"), ("-", ""), ("_", ""), (".", ""), ("p", ""))
+  endings = Set.of(numbers.first_items(5)).keys().sorted().map(it => "{opening}{it}{closing}")
+  var series: List<Text> = ["{stem}.pdf"]
+  for ending in endings {
+    series.extend(["{stem}{ending}.pdf", "{stem}{ending} - Copy.jpg"])
+  }
+
+  folder = folder_with([])
+  for name in series { folder.save_new(name, "") }
+  expect Listing.read(folder).files.map(file => file.name) == series
+}
+
 test "folders, links and hidden files only take up their names" {
   folder = folder_with(["a", ".hidden"])
   folder.make_folders("old")

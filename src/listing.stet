@@ -3,6 +3,7 @@ import io
 import json { Json }
 import system { FileTime }
 import unicode
+import ./steps { Name }
 
 // Tells whether a file has changed. It has no inode number, since those don't last on a memory
 // stick or in a copy of the folder.
@@ -34,7 +35,7 @@ pub fn Listing.read(folder: io.Folder) -> Listing {
     }
   }
 
-  files.sort_by(file => natural_key(file.name))
+  files.sort_by(file => sorting_key(file.name))
   Listing { files, other_names, ignores_case: is_case_ignored(folder, entries) }
 }
 
@@ -52,6 +53,12 @@ fn is_case_ignored(folder: io.Folder, entries: [io.Entry]) -> Bool {
     else return true
   respelled = if name == name.upper_ascii() { name.lower_ascii() } else { name.upper_ascii() }
   not entries.any(entry => entry.name == respelled) and folder.stat(respelled) is not none
+}
+
+// The extension only breaks ties, so that "Scan.pdf" comes before "Scan 2.pdf".
+fn sorting_key(name: Str) -> (Text, Text) {
+  parts = Name.split(name)
+  (natural_key(parts.stem), natural_key(parts.extension))
 }
 
 // Sorts as a person would, so that "scan 9" comes before "Scan 10". Each number is written after

@@ -45,10 +45,10 @@ pub fn new_name(steps: [Step], old_name: Str, position: Size) -> Text {
 }
 
 // A name is split once, before the first step, so a dot that a step adds starts no extension.
-type Name { stem: Text, extension: Text }
+pub data Name { stem: Text, extension: Text }
 
 // In "Minutes 3.5 final", what follows the dot has a space in it, so it's no extension.
-fn Name.split(name: Str) -> Name {
+pub fn Name.split(name: Str) -> Name {
   if name.cut_last('.') is (stem, some(extension))
       and not stem.is_empty()
       and not extension.is_empty()

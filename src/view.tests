@@ -216,6 +216,17 @@ test "a clash blocks an undo until its file is left out" {
   expect files() == "a=new a 001=a b=b"
 }
 
+test "a file that's left out of an undo is still left out when it's tried again" {
+  var screen = Screen.of(["a", "b"])
+  screen.run("n\rgy")
+  Fs.free_bytes = 0
+  screen.run("u gy")
+  expect screen.shows("Nothing was put back")
+  Fs.free_bytes = 100_000
+  screen.run("\rgy")
+  expect files() == "a 001=a b=b"
+}
+
 test "undo points out files that have changed or gone" {
   var screen = Screen.of(["a", "b", "c"])
   screen.run("n\rgy")

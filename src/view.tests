@@ -44,6 +44,10 @@ fn Screen.is_red(self, text: Str) -> Bool {
   @frame.runs().any(row => row.any(run => run.text.contains(text) and run.style.color is :red))
 }
 
+fn Screen.final_names(self) -> List<Text> {
+  @app.preview.rows.map(row => copy row.wish.final_name())
+}
+
 const up = "\x1b[A"
 const down = "\x1b[B"
 const right = "\x1b[C"
@@ -225,6 +229,45 @@ test "a file that's left out of an undo is still left out when it's tried again"
   Fs.free_bytes = 100_000
   screen.run("\rgy")
   expect files() == "a 001=a b=b"
+}
+
+type Setback = look_again | in_use | forget_in_use | disk_error(changes: u8)
+
+test "only the user changes which files an undo takes in" (
+  toggles: [Bool; 3],
+  setbacks: List<Setback>,
+) {
+  set_time_limit(120s)
+  var screen = Screen.of(["a", "b", "c"])
+  screen.run("n\rgy")
+  folder_with([]).save("c 003", "edited")
+  screen.press("u")
+  for is_toggled in toggles {
+    screen.press(if is_toggled { " {down}" } else { down })
+  }
+
+  chosen = screen.final_names()
+
+  for setback in setbacks.first_items(3) {
+    match setback {
+      :look_again => screen.press("l")
+      :in_use | :forget_in_use => {
+        _other = folder_with([]).lock()
+        screen.run(if setback is :in_use { "gy" } else { "fy" })
+      }
+      :disk_error(changes) => {
+        Fs.failing_changes = [changes % 20]
+        screen.run("gy")
+        Fs.failing_changes = []
+      }
+    }
+
+    if screen.app.mode is not :undoing(_) { break }
+    screen.press("\r")
+  }
+
+  if screen.app.mode is :undoing(_) { screen.run("gy") }
+  expect Screen.of([]).final_names() == chosen
 }
 
 test "undo points out files that have changed or gone" {

@@ -35,6 +35,8 @@
 - Undo goes back one batch at a time, newest first, and is blocked by clashes as renaming is. Files
   that are left out of it can be put back later, and the batch before is reached only once they
   are, or once their batch is forgotten. A run that stopped halfway can't be forgotten.
+- What's left out of an undo, or taken in, stays so until the undo screen closes, even if a try
+  fails. A file that changes in the meantime is left out.
 - Undo knows a file by its name, size and date. It can't tell that one was replaced by another with
   all three. After a stop it prefers the file under the temporary name, unless that one has changed
   and the other has the size and date that the journal expects.

@@ -62,6 +62,7 @@ pub fn App.reload(edit self) {
 }
 
 pub fn App.open_undo(edit self) {
+  earlier = copy @mode
   found = {
     folder = @read_folder()
     batch.find_undo(folder, @listing)
@@ -69,12 +70,14 @@ pub fn App.open_undo(edit self) {
     return @report("The journal can't be read: {e}.")
   }
 
-  if found is some(undo) {
-    (@mode, @selected_file) = (:undoing(Frozen.of(undo)), 0)
-    @update_preview()
-  } else {
+  var undo = found else {
     @notice = "There's nothing to undo."
+    return
   }
+
+  if earlier is :undoing(shown) { undo.keep_choices(shown) }
+  (@mode, @selected_file) = (:undoing(Frozen.of(undo)), 0)
+  @update_preview()
 }
 
 // Adds to what's already being reported, so that one failure never hides another.

@@ -90,6 +90,19 @@ pub fn Undo.of(run: Run, listing: Listing) -> Undo {
   Undo { run, strays, gone }
 }
 
+// Carries over what the user chose on an earlier look at the same batch. She took a file in as it
+// was then, so one that has changed again is left out again.
+pub fn Undo.keep_choices(edit self, earlier: Undo) {
+  if earlier.run.heading.batch != @run.heading.batch { return }
+  choices = Map.of(earlier.strays, stray => (stray.entry.original, stray))
+  for edit stray in @strays {
+    chosen = choices.get(stray.entry.original) else continue
+    if chosen.is_left_out or chosen.file.stamp == stray.file.stamp {
+      stray.is_left_out = chosen.is_left_out
+    }
+  }
+}
+
 // This leaves out the inodes, since a memory stick's can change from one listing to the next.
 pub fn Undo.whereabouts(self) -> List<(Text, Stamp)> {
   @strays.map(stray => (stray.file.name, stray.file.stamp))

@@ -270,6 +270,28 @@ test "only the user changes which files an undo takes in" (
   expect Screen.of([]).final_names() == chosen
 }
 
+test "looking again leaves out a file that has changed since it was taken in" {
+  var screen = Screen.of(["a"])
+  screen.run("n\rgy")
+  screen.press("u")
+  for text in ["edited", "edited again"] {
+    folder_with([]).save("a 001", text)
+    screen.press("l")
+    expect screen.shows("a 001 - a 001 changed")
+    screen.press(" ")
+  }
+}
+
+test "what's left out of one batch's undo isn't left out of another's" {
+  var screen = Screen.of(["a"])
+  screen.run("n\rgy")
+  screen.press("u ")
+  var other = Screen.of(["a"])
+  other.run("ax\rgy")
+  screen.press("l")
+  expect screen.shows("batch 2") and screen.shows("xa → a")
+}
+
 test "undo points out files that have changed or gone" {
   var screen = Screen.of(["a", "b", "c"])
   screen.run("n\rgy")

@@ -278,6 +278,18 @@ test "on a disk that renames by linking, a kill leaves at most one spare name" {
   }
 }
 
+test "a file that's edited while it has a spare name doesn't clash with itself" {
+  Fs.supports_new_renames = false
+  folder = folder_with(["a", "b"])
+  Disk.snapshot_at = 12
+  rename_as(folder, "a>b b>a")
+  with Fs, Disk, FileInfo, FileControl = Disk.at_snapshot() {
+    folder_with([]).open_to_write("b").write_at(1, "!")
+    expect contents(folder_with([])) == "b=b! renaming-1-1 a=a renaming-1-2 b=b!"
+    expect recover() == "a=a b=b! renaming-1-2 b=b!"
+  }
+}
+
 test "whichever call fails, the folder is as the failure says" {
   folder = tangled_folder()
   shown = preview_of(folder, tangle)

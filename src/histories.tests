@@ -20,7 +20,8 @@ const first_names: List<Text> = ["a", "b", "c", "renaming-1-1 a"]
 const max_files = 7
 const turns = 24
 
-// A run of `max_files` files ends within this many changes to the disk, and this many calls.
+// A run of `max_files` files ends within this many changes to the disk, and this many calls, or
+// twice as many if the disk renames by linking.
 const max_changes = 30
 const max_calls = 150
 
@@ -69,10 +70,11 @@ fn is_one_name(a: Str, b: Str) -> Bool {
   if Fs.ignores_case { a.equals_no_case_ascii(b) } else { a == b }
 }
 
-fn History.write(self, name: Str, id: Int) {
+fn History.write(self, name: Str, id: Int, is_in_place: Bool = false) {
   number = id * 100 + @versions[id]
   scans = folder()
-  scans.save(name, number.zero_pad(4))
+  text = number.zero_pad(4)
+  if is_in_place { scans.open_to_write(name).write_at(0, text) } else { scans.save(name, text) }
   time = FileTime.from_seconds(if @looks_alike { 0 } else { number })
   file_details.set_metadata(scans, name, modified: time)
   scans.sync(name)
@@ -88,6 +90,27 @@ fn History.edit_file(edit self) {
   id = @rng.below(@versions.size)
   @versions[id] += 1
   @write(name_of(files(), id), id)
+}
+
+// A disk that renames by linking can stop with a file under its temporary name as well as its real
+// one. Undo has to make nothing of that, even if the file is edited. The user then deletes it.
+fn History.remove_spare_name(edit self) {
+  now = files()
+  twins = now.keys().filter(name => now.count((_, other) => other == now[name]) > 1)
+  if twins.is_empty() { return }
+
+  run = journal.run_to_undo(folder()) else panic("no run has stopped")
+  spares = twins.filter(name => run.record.entries.any(entry => entry.via == name))
+  expect twins.size == 2 and spares.size == 1
+  if @rng.chance(0.5) {
+    id = now[spares[0]].id
+    @versions[id] += 1
+    @write(spares[0], id, is_in_place: true)
+  }
+
+  with_spare = batch.find_undo(folder(), Listing.read(folder()))
+  folder().remove(spares[0])
+  expect with_spare?.strays == @checked_undo()?.strays
 }
 
 // Returns the last run of the newest batch that stopped, or that left a file under a new name.
@@ -234,11 +257,12 @@ fn History.attempt(edit self, job: Job, stop: Stop) {
   must_refuse = has_clash or (is_unfinished and job is not :undo(_))
 
   scans = folder()
+  scale = if Fs.supports_new_renames { 1 } else { 2 }
   match stop {
     :not_stopped => {}
-    :power_cut => Disk.power_loss_after = @rng.below(max_changes)
-    :kill => Disk.snapshot_at = @rng.below(max_changes)
-    :disk_error => Fs.failing_calls = [@rng.below(max_calls)]
+    :power_cut => Disk.power_loss_after = @rng.below(scale * max_changes)
+    :kill => Disk.snapshot_at = @rng.below(scale * max_changes)
+    :disk_error => Fs.failing_calls = [@rng.below(scale * max_calls)]
   }
 
   var is_done = true, is_refused = false
@@ -261,6 +285,7 @@ fn History.attempt(edit self, job: Job, stop: Stop) {
 }
 
 fn History.play(edit self, turns_left: Int) {
+  if not Fs.supports_new_renames { @remove_spare_name() }
   expect files().values().map(file => (file.id, file.version)).sorted()
     == List.filled_by(@versions.size, id => (id, @versions[id]))
   if turns_left == 0 { return @undo_everything() }
@@ -296,6 +321,7 @@ test "whatever a folder's history, undo finds each file and gives it its old nam
   set_time_limit(120s)
   var rng = random.new(seed)
   Fs.ignores_case = rng.chance(0.5)
+  Fs.supports_new_renames = each(true, false)
   looks_alike = rng.chance(0.5)
   var history = History { rng, looks_alike }
   for name in first_names { history.add_file(name) }

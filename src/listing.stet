@@ -14,6 +14,10 @@ pub Stamp is Json
 // `inode` only says whether two names in one listing are links to one file.
 pub data File { name: Text, stamp: Stamp, inode: Int = 0 }
 
+pub fn File.is_link_to(self, other: File) -> Bool {
+  @inode == other.inode and @stamp == other.stamp
+}
+
 pub data Listing {
   // The files that can be renamed, in the order of their names.
   files: List<File>,

@@ -23,8 +23,8 @@ pub spec fn Truth.fits(self, stage: Stage, listing: Listing) -> Bool {
     key = listing.key(other.name)
     other == file
       or (key != listing.key(file.name)
-        and if is_parked and key == listing.key(settled) and other.stamp == entry.stamp {
-          file.stamp == entry.stamp and file.inode != other.inode
+        and if is_parked and key == listing.key(settled) {
+          not file.is_link_to(other) and (file.stamp == entry.stamp or other.stamp != entry.stamp)
         })
   }
 }
@@ -167,10 +167,11 @@ fn places(entry: Entry, stage: Stage) -> (Str?, Str) {
 // has taken the settled one, and it may have the same stamp. They're also both there if a network
 // disk, which renames by linking, was stopped halfway, and then they have one inode.
 fn identify(entry: Entry, parked: read File?, settled: read File?) -> (File, Bool)? {
-  if parked is some(file) and file.stamp == entry.stamp and settled?.inode != file.inode {
-    return (file, false)
+  if parked is some(spare) and settled is some(file) and spare.is_link_to(file) {
+    return (file, file.stamp != entry.stamp)
   }
 
+  if parked is some(file) and file.stamp == entry.stamp { return (file, false) }
   if settled is some(file) and file.stamp == entry.stamp { return (file, false) }
   if parked is some(file) { return (file, false) }
   (try settled, true)

@@ -33,6 +33,15 @@ test "a file isn't renamed if undo would take its old name for another's" {
   expect recover() == "a=a Α=Α α=α"
 }
 
+test "undo finds a file beside a newcomer whose name only looks like its own" {
+  Fs.ignores_case = true
+  folder = folder_with(["a"])
+  (name, lookalike) = each(("α", "Α"), ("Α", "α"))
+  rename_as(folder, "a>{name}")
+  folder.save_new(lookalike, "newcomer")
+  expect recover() == "a=a {lookalike}=newcomer"
+}
+
 test "temporary names keep clear of real ones" {
   folder = folder_with(["a", "b", "renaming-1-1 a"])
   var wishes = preview_of(folder, "a>x b>y").rows.map(row => row.wish)

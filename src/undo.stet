@@ -22,7 +22,7 @@ pub spec fn Truth.fits(self, stage: Stage, listing: Listing) -> Bool {
   listing.files.has(file) and (is_parked or file.name == settled) and every other in listing.files {
     key = listing.key(other.name)
     other == file
-      or (key != listing.key(file.name)
+      or (other.name != file.name
         and if is_parked and key == listing.key(settled) {
           not file.is_link_to(other) and (file.stamp == entry.stamp or other.stamp != entry.stamp)
         })

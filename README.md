@@ -71,8 +71,7 @@ plan is accepted and sends each to its old name. The same holds if that undo sto
 proof assumes that:
 - a stop leaves each file under just one of the two names that its stage allows. That's up to the
   disk, and the tests check it on a fake one.
-- nothing else has taken an old name, a temporary name, or one that undo can't tell from a file's
-  present name. A taken old name is a clash, as usual.
+- nothing else has taken an old name or a temporary name. A taken old name is a clash, as usual.
 - if a parked file has been edited, no newcomer at its other name has its earlier size and date.
 - the old names are ones that a listed file can have.
 

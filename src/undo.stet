@@ -58,7 +58,7 @@ pub fn Undo.of(run: Run, listing: Listing) -> Undo {
     if stray.is_left_out { stray.file.stamp != stray.entry.stamp }
   }
 
-  files = Map.of(listing.files, file => (listing.key(file.name), file))
+  files = Index.of(listing)
   var strays = List<Stray>(), gone = List<Text>()
   for at, entry in run.record.entries {
     invariant every truths: List<Truth> {
@@ -133,12 +133,31 @@ proof fn no_rival_is_parked(run: Run, listing: Listing, truths: [Truth], at: Int
   claim truths[at].is_unrivaled(run.heading.stage, listing)
 }
 
-// `files` has the listing's files by their keys.
-fn locate(entry: Entry, stage: Stage, listing: Listing, files: Map<Text, File>) -> (File, Bool)? {
-  proved require every file in listing.files { files.has(listing.key(file.name)) }
-  proved require every key, file in files {
-    listing.files.has(file) and listing.key(file.name) == key
+// A listing's files, ready to be looked up.
+type Index { by_name: Map<Text, File>, by_key: Map<Text, File> }
+
+fn Index.of(listing: Listing) -> Index {
+  claim result.is_of(listing)
+
+  Index {
+    by_name: Map.of(listing.files, file => (file.name, file)),
+    by_key: Map.of(listing.files, file => (listing.key(file.name), file)),
   }
+}
+
+spec fn Index.is_of(self, listing: Listing) -> Bool {
+  (every file in listing.files { @by_name.has(file.name) })
+    and (every name, file in @by_name { listing.files.has(file) and file.name == name })
+    and every key, file in @by_key { listing.files.has(file) and listing.key(file.name) == key }
+}
+
+// A disk may respell a name, but it may also hold two with one key, so the exact one comes first.
+fn Index.find(self, listing: Listing, name: Str) -> read File? {
+  @by_name.get(name) else @by_key.get(listing.key(name))
+}
+
+fn locate(entry: Entry, stage: Stage, listing: Listing, files: Index) -> (File, Bool)? {
+  proved require files.is_of(listing)
 
   claim every truth: Truth {
     if truth.entry == entry and truth.is_unrivaled(stage, listing) {
@@ -149,8 +168,8 @@ fn locate(entry: Entry, stage: Stage, listing: Listing, files: Map<Text, File>) 
   claim if result is some((file, true)) { file.stamp != entry.stamp }
 
   (parked, settled) = places(entry, stage)
-  at_parking = if parked is some(name) { files.get(listing.key(name)) } else { none }
-  identify(entry, at_parking, files.get(listing.key(settled)))
+  at_parking = if parked is some(name) { files.find(listing, name) } else { none }
+  identify(entry, at_parking, files.find(listing, settled))
 }
 
 // Returns the temporary name that the file may have, and the one other name that it may have.

@@ -347,6 +347,20 @@ test "a file that arrives during a run isn't overwritten, or mistaken for one of
   expect contents(folder) == "a=a b=b {name}=newcomer"
 }
 
+test "a failed batch isn't put back without a file that has been taken away" {
+  folder = folder_with(["a", "b"])
+  Disk.snapshot_at = 15
+  rename_as(folder, "a>x b>y")
+  with Fs, Disk, FileInfo, FileControl = Disk.at_snapshot() {
+    stopped = folder_with([])
+    expect contents(stopped) == "renaming-1-2 b=b x=a"
+    io.rename("scans/x", "x")
+    expect not roll_back(stopped, 1) and pending_undo(stopped).gone == ["a"]
+    io.rename("x", "scans/x")
+    expect recover() == "a=a b=b"
+  }
+}
+
 test "a parked file isn't mistaken for a newcomer with the same size and date" {
   folder = folder_with(["a"])
   (changes, name) = each((11, "a"), (13, "x"))  // The file is parked, at either stage.

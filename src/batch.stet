@@ -99,6 +99,7 @@ pub fn rename(folder: io.Folder, shown: Preview, now: Moment) {
 
 fn carry_out_or_roll_back(folder: io.Folder, run: Run) {
   proved require run.heading.stage is :parking
+  claim if fails RolledBack(_) { roll_back returned true }
 
   carry_out(folder, run) catch Stopped(stopped) {
     // The user needs to hear of the first failure. If the second lasts, she meets it in undo.
@@ -113,6 +114,15 @@ fn roll_back(folder: io.Folder, batch: Int) -> Bool {
   claim before carry_out(_, run) {
     run.heading.batch == batch and any find_undo(_, _) returned some(found) {
       follows_undo(run.record.entries, found) and comes_after(run, found.run)
+    }
+  }
+
+  // It says that the files are back only if every one was found and sent home.
+  claim if succeeds and result {
+    any find_undo(_, _) returned some(found) {
+      found.gone.is_empty()
+        and (every stray in found.strays { not stray.is_left_out })
+        and put_back(chosen: found) returned _
     }
   }
 
@@ -171,6 +181,8 @@ fn put_back(folder: io.Folder, listing: Listing, chosen: Undo) {
   claim before carry_out(_, run) {
     follows_undo(run.record.entries, chosen) and comes_after(run, chosen.run)
   }
+
+  claim if succeeds { carry_out returned _ }
 
   carry_out(folder, chosen.run.followed_by(plan(listing, requests_for(chosen))))
 }

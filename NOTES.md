@@ -28,7 +28,8 @@
   has a letter from A to Z to find that out by.
 - If a file of the batch has changed or gone since the preview, or a new name has been taken,
   nothing is renamed and the preview is refreshed. Other new files are left alone.
-- If a rename fails, the batch is put back at once. If that fails too, it's left to undo.
+- If a rename fails, the batch is put back at once. If that fails too, or one of its files has gone
+  or is in doubt, it's left to the undo screen.
 - No batch starts while any batch's last run is unfinished, even if that's the undo of an older
   batch, or while another renamer is moving files there.
 - After a batch the steps are switched off. They aren't kept when the program ends.

@@ -128,9 +128,8 @@ fn roll_back(folder: io.Folder, batch: Int) -> Bool {
 
   listing = Listing.read(folder)
   found = find_undo(folder, listing) else return false
-  if found.run.heading.batch != batch or found.strays.any(stray => stray.has_changed) {
-    return false
-  }
+  if found.run.heading.batch != batch { return false }
+  if not found.gone.is_empty() or found.strays.any(stray => stray.is_left_out) { return false }
 
   put_back(folder, listing, found)
   true

@@ -130,6 +130,12 @@ test "a number is typed or stepped, and stays in its range" {
   expect screen.shows("a → 43-a")
 }
 
+test "a number's last digit can be corrected" {
+  var screen = Screen.of(["a"])
+  screen.press("n2026\r\r{backspace}7")
+  expect screen.shows("a → a 2027")
+}
+
 test "case is chosen with the arrows" {
   var screen = Screen.of(["tAx form.pdf"])
   screen.press("c{right}{right}\r")

@@ -136,6 +136,23 @@ test "a number's last digit can be corrected" {
   expect screen.shows("a → a 2027")
 }
 
+test "a number is edited as a text is, but a digit as the first key replaces it" (keys: List<u8?>) {
+  var screen = Screen.of(["a"]), text = "2026"
+  screen.press("n{text}\r\r")
+  for at, key in keys.first_items(8) {
+    if key is some(number) {
+      if at == 0 { text.clear() }
+      text.add("{number % 10}")
+      screen.press("{number % 10}")
+    } else {
+      _ = text.pop()
+      screen.press(backspace)
+    }
+
+    expect screen.shows("First number ‹ {text.to_int() else 0} ›")
+  }
+}
+
 test "case is chosen with the arrows" {
   var screen = Screen.of(["tAx form.pdf"])
   screen.press("c{right}{right}\r")

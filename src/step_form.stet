@@ -82,7 +82,8 @@ fn Form.side(edit self, current: Side) -> Side {
 }
 
 // Takes only keys that leave a number from 0 to `largest`, so a step is valid at every moment. The
-// first digit that's typed replaces the number that the field opened with.
+// first digit that's typed replaces the number that the field opened with, unless Backspace has
+// begun to edit it.
 fn Form.number(edit self, label: Str, current: Size, largest: Size) -> Size {
   var value = current
   @field(label, () => ui.control(label, has_focus => {
@@ -94,9 +95,10 @@ fn Form.number(edit self, label: Str, current: Size, largest: Size) -> Size {
           is_typing = true
         }
       }
+
+      if ui.is_pressed(:backspace) { (value, is_typing) = (value / 10, true) }
     })
 
-    if ui.is_pressed(:backspace) { value /= 10 }
     if value > 0 and ui.is_pressed(:left) { value -= 1 }
     if value < largest and ui.is_pressed(:right) { value += 1 }
     ui.label("‹ {value} ›", style: Style { reverse: has_focus }, width: :fit)

@@ -328,6 +328,16 @@ test "undo points out files that have changed or gone" {
   expect files() == "a=edited b=b"
 }
 
+test "a changed file in a swap says why it's left out, and has the swap's mark once it's in" {
+  var screen = Screen.of(["001", "002"])
+  screen.run("w\rn\rogy")
+  folder_with([]).save("001", "edited")
+  screen.press("u")
+  expect screen.shows("001 ✗ 001 CLASH") and screen.shows("Was edited or replaced")
+  screen.press(" ")
+  expect screen.shows("001 ⇄ 002 changed")
+}
+
 test "a file that's left out stays so when undo renames it" {
   var screen = Screen.of(["001", "002"])
   screen.run("w\rn\rogy")

@@ -18,14 +18,13 @@ pub const problem_style = Style { color: :red, bold: true }
 data Look { sign: Str, word: Str, style: Style }
 
 fn look_of(row: Row) -> Look {
-  match row.mark {
-    _ if row.wish.is_doubtful and not row.mark.is_problem() => {
-      Look {
-        sign: if row.wish.is_left_out { "-" } else { "→" },
-        word: "changed",
-        style: Style { color: :yellow },
-      }
-    }
+  look = look_of_mark(row.mark)
+  if not row.wish.is_doubtful or row.mark.is_problem() { return look }
+  Look { ..look, word: "changed", style: Style { color: :yellow } }
+}
+
+fn look_of_mark(mark: Mark) -> Look {
+  match mark {
     :same => Look { sign: "=", word: "", style: Style {} }
     :left_out => Look { sign: "-", word: "left out", style: Style { dim: true } }
     :renamed => Look { sign: "→", word: "", style: Style { color: :green } }
@@ -73,25 +72,27 @@ fn name_label(name: Str, style: Style) {
   })
 }
 
-// Says what happens to one file, with its new name in full.
+// Says what happens to one file, with more room for its new name than the table has.
 fn explain(row: Row) {
   name = "\"{row.wish.final_name()}\""
   sentence = match row.mark {
     :same => "Stays {name}."
     :left_out if row.wish.is_doubtful => {
-      "Was edited or replaced, so it's left out. Space would name it \"{row.wish.new_name}\"."
+      "Is left out. Space would name it \"{row.wish.new_name}\"."
     }
     :left_out => "Is left out, and stays {name}."
     :renamed => "Becomes {name}."
     :chain => "Becomes {name}, which another file is giving up."
     :swap => "Swaps names with {name}."
+    :clash(rival) if row.wish.is_left_out => "Is left out, and \"{rival}\" would take its name."
     :clash(rival) if rival == row.wish.final_name() =>
       "{name} is taken by something that keeps its name."
     :clash(rival) => "Clashes with \"{rival}\": both would be called {name}."
     :invalid(flaw) => "Can't be renamed, as {flaw.message}: {name}"
   }
 
-  ui.text(printf.replace_control_chars(sentence), style: look_of(row).style)
+  doubt = if row.wish.is_doubtful { "Was edited or replaced. " } else { "" }
+  ui.text(printf.replace_control_chars(doubt + sentence), style: look_of(row).style)
 }
 
 // Counts what the batch would do, or else what blocks it.

@@ -33,6 +33,11 @@ test "case changes beyond ASCII" {
     == "Ann's 2nd 'E\u{301}te'_X.pdf"
 }
 
+test "title case keeps a capital İ as it's written" {
+  expect after(:change_case(ChangeCase { case: :title }), each("İzmir.pdf", "İZMiR.pdf"))
+    == "İzmir.pdf"
+}
+
 test "numbers count up from the first, and outgrow their digits" {
   expect after(:number(Number {}), "a.pdf", 6) == "a 007.pdf"
   number = Number { first: 98, digits: 2, separator: "-", side: :start }

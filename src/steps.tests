@@ -38,6 +38,16 @@ test "title case keeps a capital İ as it's written" {
     == "İzmir.pdf"
 }
 
+test "title case leaves alone a word that starts with any capital" {
+  for code in 0..0x20000 {
+    capital = Char.of(u32(code)) else continue
+
+    // Ǆ and the like have a form of their own for titles.
+    if unicode.lower_char(capital) == capital or unicode.title_char(capital) != capital { continue }
+    if unicode.is_letter(capital) { expect in_title_case("{capital}bc") == "{capital}bc" }
+  }
+}
+
 test "numbers count up from the first, and outgrow their digits" {
   expect after(:number(Number {}), "a.pdf", 6) == "a 007.pdf"
   number = Number { first: 98, digits: 2, separator: "-", side: :start }

@@ -107,18 +107,21 @@ fn in_case(text: Str, case: Case) -> Text {
 }
 
 fn in_title_case(text: Str) -> Text {
-  var titled = "", is_in_word = false
-  for grapheme in unicode.graphemes(unicode.lower(text)) {
-    for at, char in grapheme.char_list() {
-      if at > 0 {
-        titled.push_char(char)  // An accent belongs to the letter before it.
-        continue
-      }
-
-      titled.push_char(if is_in_word { char } else { unicode.title_char(char) })
-      is_in_word = unicode.is_letter(char) or char.is_digit() or (is_in_word and char is '\'' | '’')
-    }
+  var titled = "", word = ""
+  for grapheme in unicode.graphemes(text) {
+    char = grapheme.char_list()[0]  // An accent belongs to the letter before it.
+    is_in_word =
+      unicode.is_letter(char) or char.is_digit() or (not word.is_empty() and char is '\'' | '’')
+    word.add(grapheme)
+    if not is_in_word { titled.add(capitalized(replace(edit word, ""))) }
   }
 
-  titled
+  titled + capitalized(word)
+}
+
+// The first letter doesn't go through lower case, which would respell an İ. The rest is lowered
+// along with it, since a sigma's form depends on what comes before.
+fn capitalized(word: Str) -> Text {
+  first = word.char_list().first() else return ""
+  "{unicode.title_char(first)}{unicode.lower(word)[unicode.lower("{first}").size..]}"
 }

@@ -29,6 +29,7 @@ test "case changes beyond ASCII" {
   expect after(:change_case(ChangeCase {}), "ÉTÉ.PDF") == "été.PDF"
   expect after(:change_case(ChangeCase { part: :extension }), "ÉTÉ.PDF") == "ÉTÉ.pdf"
   expect after(:change_case(ChangeCase { case: :upper }), "straße.pdf") == "STRASSE.pdf"
+  expect after(:change_case(ChangeCase { case: :title }), "ΩΣ ΣΟΦΟΣ.pdf") == "Ως Σοφος.pdf"
   expect after(:change_case(ChangeCase { case: :title }), "ANN'S 2ND 'e\u{301}te'_x.pdf")
     == "Ann's 2nd 'E\u{301}te'_X.pdf"
 }

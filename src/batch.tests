@@ -209,6 +209,17 @@ test "an edited journal can't send a file out of the folder, or onto another" {
   expect contents(folder) == "b=b x=a"
 }
 
+test "a job is refused if the journal has no number left for it" {
+  folder = folder_with(["a"])
+  rename_as(folder, "a>x")
+  journals = folder.subfolder(journal.folder_name)
+  journals.rename_new("0001-1.done.json", "{Int.max_value()}-{Int.max_value()}.done.json")
+  expect rename_as(folder, "x>y") fails Refusal(_)
+  expect undo_last(folder) fails Refusal(_)
+  expect forget(folder, pending_undo(folder).run) fails Refusal(_)
+  expect contents(folder) == "x=a"
+}
+
 // The tests below stop this batch, which has a swap and a chain, at every point.
 const tangle = "a>b b>a c>d d>e"
 const before_tangle = "a=a b=b c=c d=d f=f"

@@ -12,6 +12,7 @@ pub table Refusal | message: Str {
   in_use          | "another renamer is at work in this folder"
   unfinished      | "the last run stopped halfway, and has to be undone first"
   folder_changed  | "the folder has changed since the preview"
+  out_of_numbers  | "a file in the journal has too large a number"
 }
 
 // The batch didn't start, since undo couldn't tell this file's name from another in the folder.
@@ -93,7 +94,9 @@ pub fn rename(folder: io.Folder, shown: Preview, now: Moment) {
   if preview.find_lookalike(listing, wishes_in(requests)) is some(name) { fail Lookalike { name } }
 
   entries = plan(listing, requests)
-  heading = Heading { batch: (journal.headings(folder).first()?.batch else 0) + 1, run: 1 }
+  newest = journal.headings(folder).first()?.batch else 0
+  batch = newest.checked_add(1) else fail Refusal.out_of_numbers
+  heading = Heading { batch, run: 1 }
   carry_out_or_roll_back(folder, Run { heading, record: Record { renamed_at: now, entries } })
 }
 
@@ -173,7 +176,8 @@ pub fn forget(folder: io.Folder, shown: Run) {
   _lock = lock(folder)
   if journal.run_to_undo(folder) != shown { fail Refusal.folder_changed }
   if shown.heading.stage is not :done { fail Refusal.unfinished }
-  carry_out(folder, shown.followed_by([]))
+  next = shown.followed_by([]) else fail Refusal.out_of_numbers
+  carry_out(folder, next)
 }
 
 fn put_back(folder: io.Folder, listing: Listing, chosen: Undo) {
@@ -183,7 +187,9 @@ fn put_back(folder: io.Folder, listing: Listing, chosen: Undo) {
 
   claim if succeeds { carry_out returned _ }
 
-  carry_out(folder, chosen.run.followed_by(plan(listing, requests_for(chosen))))
+  entries = plan(listing, requests_for(chosen))
+  next = chosen.run.followed_by(entries) else fail Refusal.out_of_numbers
+  carry_out(folder, next)
 }
 
 fn requests_for(chosen: Undo) -> List<Request> {

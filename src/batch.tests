@@ -125,7 +125,7 @@ test "no batch starts on top of an undo that stopped, whichever batch that was o
   rename_as(folder, "a>x")
   rename_as(folder, "x>y")
   if each(true, false) { undo_last(folder) } else { forget(folder, pending_undo(folder).run) }
-  journal.begin(folder, pending_undo(folder).run.followed_by([]))
+  journal.begin(folder, pending_undo(folder).run.followed_by([]) else panic("no number"))
   expect rename_as(folder, "b>z") fails Refusal.unfinished
 }
 

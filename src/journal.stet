@@ -56,10 +56,10 @@ pub Damaged is Shown {
   fn text(self) -> LogLine { "{@path} is damaged: {@cause}" }
 }
 
-// Returns the next run of the same batch.
-pub fn Run.followed_by(self, take entries: List<Entry>) -> Run {
+// Returns the next run of the same batch, or none if there's no number left for it.
+pub fn Run.followed_by(self, take entries: List<Entry>) -> Run? {
   Run {
-    heading: Heading { batch: @heading.batch, run: @heading.run + 1 },
+    heading: Heading { batch: @heading.batch, run: try @heading.run.checked_add(1) },
     record: Record { renamed_at: @record.renamed_at, entries },
   }
 }

@@ -52,6 +52,9 @@ spec fn comes_after(run: Run, last: Run) -> Bool {
   run.heading.batch == last.heading.batch and run.heading.run == last.heading.run + 1
 }
 
+// The job has taken the folder's lock, and shares it with nobody.
+spec fn is_locked() -> Bool { io.Folder.lock(shared: false) returned _ }
+
 // Gives the files the names that `shown` has for them. If one can't be renamed, it tries to put the
 // others back.
 pub fn rename(folder: io.Folder, shown: Preview, now: Moment) {
@@ -83,6 +86,9 @@ pub fn rename(folder: io.Folder, shown: Preview, now: Moment) {
   claim if succeeds {
     any carry_out(_, run) returned _ { follows_preview(run.record.entries, shown) }
   }
+
+  claim before Listing.read(_) { is_locked() }
+  claim before journal.headings(_) { is_locked() }
 
   _lock = lock(folder)
   if journal.is_unfinished(folder) { fail Refusal.unfinished }
@@ -154,6 +160,9 @@ pub fn undo(folder: io.Folder, shown: Undo) {
 
   claim if succeeds { carry_out returned _ }
 
+  claim before Listing.read(_) { is_locked() }
+  claim before journal.headings(_) { is_locked() }
+
   _lock = lock(folder)
   listing = Listing.read(folder)
   fresh = find_undo(folder, listing) else fail Refusal.folder_changed
@@ -172,6 +181,8 @@ pub fn forget(folder: io.Folder, shown: Run) {
       and journal.run_to_undo returned shown
       and shown.heading.stage is :done
   }
+
+  claim before journal.headings(_) { is_locked() }
 
   _lock = lock(folder)
   if journal.run_to_undo(folder) != shown { fail Refusal.folder_changed }

@@ -86,6 +86,15 @@ pub fn headings(folder: io.Folder) -> List<Heading> {
     every last in result { last.batch <= result[0].batch }
   }
 
+  // No run in the journal's folder is overlooked.
+  claim if succeeds {
+    io.Folder.list_names(path: folder_name) failed io.Error { reason: :missing, .. }
+      or any io.Folder.list_names(_, path) returned listed {
+        path == folder_name
+          and are_last_runs(result, listed.filter_map(name => Heading.parse(name)))
+      }
+  }
+
   names = folder.list_names(folder_name) catch io.Error { reason: :missing, .. } { return [] }
   last_runs(names.filter_map(name => Heading.parse(name)))
 }

@@ -43,7 +43,13 @@ pub fn Listing.read(folder: io.Folder) -> Listing {
   Listing { files, other_names, ignores_case: is_case_ignored(folder, entries) }
 }
 
-pub fn Listing.names(self) -> List<Text> { @files.map(file => file.name) + @other_names }
+pub fn Listing.names(self) -> List<Text> {
+  // The claims about clashes cover only these names, so none may be missing.
+  claim every file in @files { result.has(file.name) }
+  claim every name in @other_names { result.has(name) }
+
+  @files.map(file => file.name) + @other_names
+}
 
 // Two names are one name to the disk if they have the same key.
 pub fn Listing.key(self, name: Str) -> Text {

@@ -7,7 +7,20 @@
   names count as taken.
 - Should a file be renamed if the folder has another name that differs only in case or in how an
   accent is written, on a disk that otherwise ignores case? Undo would take its old name for a
-  clash, so for now the batch is refused, with the file's name, until that file is left out.
+  clash, so for now the batch is refused, with the file's name, until that file is left out. The
+  same goes on any disk if no name has a letter from A to Z, as with just "Скан" and "скан". The
+  program could find out there by making the journal's folder, but it writes nothing for a preview.
+- Should names that Windows' disks don't take be red everywhere? For now they're allowed. A memory
+  stick refuses a colon, and the batch is put back. But it may drop a final dot, as in "Acme Inc."
+  with no extension, and then undo can't find the file.
+- Will two computers rename in one shared folder? The folder's lock may not reach from one to the
+  other, so the second could take a run that's under way for a stopped one, and undo it. A lock on a
+  file would reach, but needs a file that all of its users may write.
+- Should undo go on looking for a file that it couldn't find? For now it doesn't, so one that was
+  only lent to another folder keeps its new name. Otherwise a deleted file would hold up the undo of
+  earlier batches until its own was forgotten.
+- Should undo work on a full disk? For now it needs room for its own journal first, so that it can
+  be stopped safely too. Each batch could set that room aside.
 
 ## Rules that must always hold
 1. No file is ever overwritten or deleted, while renaming or while undoing.
@@ -21,7 +34,8 @@
 - Steps leave the extension alone, unless a replace or case step is set to work on it. The
   extension is what follows the last dot of the old name, if that has no space in it.
 - Replace matches exact text, with its case, everywhere in the name.
-- Names are ordered as a person would, with "9" before "10". A file that's left out uses no number.
+- Names are ordered as a person would, with "9" before "10", and "Scan.pdf" before "Scan 2.pdf". A
+  file that's left out uses no number.
 - A new name can't be empty, start with a dot, have a slash, or be over 255 bytes. Nor can it have
   a NUL, or be one that the disk would give back in another spelling.
 - Names that differ only in case clash on a disk that ignores case, and in a folder where no name

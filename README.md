@@ -46,8 +46,9 @@ rename one, and each is the kind that fails if the name is taken.
 - A swap really trades names with another file, and a chain takes a name that another gives up for
   a different one. A plain rename only respells the file's own name, or takes one that nothing has.
 - A new name is marked as impossible just if it's empty, starts with a dot, has a slash or a NUL, is
-  over 255 bytes, or wouldn't read back as written, and the reason that's given is true. An old name
-  that undo gives back may be any length.
+  over 255 bytes, or has stray bytes that wouldn't read back as written, and the reason that's given
+  is true. An old name that undo gives back may be any length. A disk's own rules, such as FAT's
+  against a colon, aren't known to the preview.
 
 The proof stops at the preview's rows. That the screen draws them, and that the keys hand over the
 undo that's shown, is only tested.
@@ -60,6 +61,9 @@ undo that's shown, is only tested.
 - Every move is one that the journal has for its present stage. The stage changes only after all of
   its moves are made and the folder is synced, and a run that reports success has made them all.
 - No batch starts while the journal shows any batch's last run as unfinished.
+- A job takes the lock before it lists the folder or the journal.
+- A failed batch counts as put back only if undo found all of its files, and its run for those that
+  had moved succeeded.
 
 The proof stops at the calls to the disk. These are only tested: that a journal's file name and JSON
 read back as they were written, that the lock keeps other renamers out until the run ends, and that
@@ -85,13 +89,16 @@ panics before anything moves if they don't. The proof about undo rests on that c
 - What the steps do to a name, the order of the files, the screen and the keys.
 - Whole histories of a folder, on a fake disk. Drawn batches are renamed, undone in whole or in part
   and forgotten, with a power cut, a kill or a disk error at any point, while files arrive and are
-  edited. Other tests stop one batch at every point, and its undo too.
-- That a changed file is refused or doubted, that a damaged journal is reported, and what happens on
-  a disk that renames by linking.
+  edited. The disk may ignore case, or rename by linking. Other tests stop one batch at every point,
+  and its undo too.
+- That a changed file is refused or doubted, that a damaged journal is reported, and that the undo
+  screen keeps the user's choices when it's refreshed.
 - A script kills the built program during a batch of 20,000 files, and while it undoes an older one.
 
 Refusing to overwrite is up to the disk. A few, such as some shared folders, can't check a name and
 rename in one step, so there a file that another program creates in that instant could be replaced.
+One that renames by linking can lose a save to the old name in that instant. And on a shared folder,
+the lock may keep out only the renamers on the same computer.
 
 ## The code
 | In src/ | What it has |

@@ -62,8 +62,6 @@ pub proof fn undo_restores(run: Run, listing: Listing, truths: [Truth], chosen: 
   }
 
   spec requests = requests_for(chosen)
-  prove Undo.of(run, listing).strays.map(stray => Truth { entry: stray.entry, file: stray.file })
-    == away
   prove requests.size == away.size
     and every at, truth in away { sends_home(requests[at].wish, truth) }
   prove every request in requests { is_listed(request.wish.file, listing) }

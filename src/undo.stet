@@ -73,8 +73,6 @@ pub fn Undo.of(run: Run, listing: Listing) -> Undo {
       if journal.is_traceable(run.record.entries, listing) and is_left_by(run, listing, truths) {
         truths[at].entry == entry and truths[at].is_unrivaled(run.heading.stage, listing)
       }
-    } by {
-      no_rival_is_parked(run, listing, truths, at)
     }
 
     (file, has_changed) = locate(entry, run.heading.stage, listing, files) else {
@@ -125,12 +123,6 @@ spec fn Truth.is_unrivaled(self, stage: Stage, listing: Listing) -> Bool {
       or @entry.from == @entry.to
       or @file.name == @entry.via
       or every other in listing.files { listing.key(other.name) != listing.key(@entry.via) })
-}
-
-proof fn no_rival_is_parked(run: Run, listing: Listing, truths: [Truth], at: Int) {
-  require journal.is_traceable(run.record.entries, listing), is_left_by(run, listing, truths)
-  require 0 <= at < truths.size
-  claim truths[at].is_unrivaled(run.heading.stage, listing)
 }
 
 // A listing's files, ready to be looked up.

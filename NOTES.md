@@ -19,6 +19,8 @@
 - Should undo go on looking for a file that it couldn't find? For now it doesn't, so one that was
   only lent to another folder keeps its new name. Otherwise a deleted file would hold up the undo of
   earlier batches until its own was forgotten.
+- Should undo know files by their contents too? If two with one size and date are swapped by hand,
+  it gives each the other's old name. Telling them apart would mean reading every file of a batch.
 - Should undo work on a full disk? For now it needs room for its own journal first, so that it can
   be stopped safely too. Each batch could set that room aside.
 

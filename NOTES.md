@@ -1,28 +1,7 @@
 # Notes
 
 ## Open questions
-- Should undo rename a file that was edited or replaced after the batch? The program can't tell
-  the two apart, so it marks such a file and leaves it out until the user takes it in.
-- Should subfolders, links and hidden files be renamed too? For now they aren't listed, but their
-  names count as taken.
-- Should a file be renamed if the folder has another name that differs only in case or in how an
-  accent is written, on a disk that otherwise ignores case? Undo would take its old name for a
-  clash, so for now the batch is refused, with the file's name, until that file is left out. The
-  same goes on any disk if no name has a letter from A to Z, as with just "Скан" and "скан". The
-  program could find out there by making the journal's folder, but it writes nothing for a preview.
-- Should names that Windows' disks don't take be red everywhere? For now they're allowed. A memory
-  stick refuses a colon, and the batch is put back. But it may drop a final dot, as in "Acme Inc."
-  with no extension, and then undo can't find the file.
-- Will two computers rename in one shared folder? The folder's lock may not reach from one to the
-  other, so the second could take a run that's under way for a stopped one, and undo it. A lock on a
-  file would reach, but needs a file that all of its users may write.
-- Should undo go on looking for a file that it couldn't find? For now it doesn't, so one that was
-  only lent to another folder keeps its new name. Otherwise a deleted file would hold up the undo of
-  earlier batches until its own was forgotten.
-- Should undo know files by their contents too? If two with one size and date are swapped by hand,
-  it gives each the other's old name. Telling them apart would mean reading every file of a batch.
-- Should undo work on a full disk? For now it needs room for its own journal first, so that it can
-  be stopped safely too. Each batch could set that room aside.
+None.
 
 ## Rules that must always hold
 1. No file is ever overwritten or deleted, while renaming or while undoing.
@@ -31,6 +10,10 @@
 3. Files get exactly the names that the preview showed, and a file that's left out keeps its name.
 4. No file moves before the journal is safely on the disk.
 5. Wherever a run stops, undo can give every file its old name back. That includes a run of undo.
+6. A batch with nothing red is never refused for its names, while the folder is unchanged and the
+   disk takes them.
+7. Undo never gives up on a file without warning the user first.
+8. No rule about new names keeps a file from getting its old name back.
 
 ## Other rules
 - Steps leave the extension alone, unless a replace or case step is set to work on it. The
@@ -40,8 +23,14 @@
   file that's left out uses no number.
 - A new name can't be empty, start with a dot, have a slash, or be over 255 bytes. Nor can it have
   a NUL, or be one that the disk would give back in another spelling.
+- On every disk, a new name can't end in a dot or a space, or have a control character (U+0000 to
+  U+001F, or U+007F to U+009F) or any of `\ : * ? " < > |`, even if the old name did. The reason says
+  which. That never applies to a file that keeps its name, or to an old name that undo gives back.
 - Names that differ only in case clash on a disk that ignores case, and in a folder where no name
   has a letter from A to Z to find that out by.
+- A file that would be renamed is red if undo couldn't tell its present name from another in the
+  folder, as with "скан" and "СКАН" there. Its reason gives the other name. It isn't red for that if
+  it's left out, or in an undo.
 - If a file of the batch has changed or gone since the preview, or a new name has been taken,
   nothing is renamed and the preview is refreshed. Other new files are left alone.
 - If a rename fails, the batch is put back at once. If that fails too, or one of its files has gone
@@ -57,8 +46,14 @@
 - Undo knows a file by its name, size and date. It can't tell that one was replaced by another with
   all three. After a stop it prefers the file under the temporary name, unless that one has changed
   and the other has the size and date that the journal expects.
-- Undo names the files that it can't find, skips them, and doesn't look for them again.
+- Each file that undo can't find has a row marked "missing", after the others, with the name that it
+  should have and its old name. After a stop, selecting it gives both names that it may have. It
+  isn't red, blocks nothing and can't be taken in, but it can be brought back, and `l` then finds it.
+- The question before an undo says how many files are missing, and that they can't be put back
+  later. Once she goes on, undo doesn't look for them again.
 - A damaged journal file is reported, and stops undo until it's mended or moved away. It stops new
   batches only if its run was unfinished.
 - On a disk that renames by linking, such as NFS, a crash can leave one file with a spare
   `renaming-…` name beside its real one. The program never deletes it.
+- From 80 columns by 16 rows, every screen has room for two files, and the selected step is in
+  sight. From 80 by 24, the selected file's new name is shown whole, up to 255 bytes.

@@ -32,6 +32,16 @@ It's in `.renamer-journal`, inside the folder, as one JSON file for each run. A 
 journal, moves each file to a name such as `renaming-1-7 SCAN_7.PDF`, and only then to its new
 name. If it's interrupted, open the folder again: the program starts on the undo screen.
 
+## Limits
+- A file that was edited or replaced after its batch starts left out of an undo, since the program
+  can't tell which happened. Space takes it in.
+- Subfolders, links and hidden files aren't renamed, and their names are taken.
+- Only one computer may rename in a folder at a time. On a shared folder, the lock may keep out only
+  the renamers on the same computer.
+- Undo doesn't read contents. It knows a file by its name, size and date, so two with one size and
+  date that are swapped by hand get each other's old names.
+- Undo needs a little free space, for its own journal.
+
 ## What's proved
 The proofs take as given that a listing says what the folder holds, and which names the disk treats
 as one. Both are only tested.
@@ -97,8 +107,7 @@ panics before anything moves if they don't. The proof about undo rests on that c
 
 Refusing to overwrite is up to the disk. A few, such as some shared folders, can't check a name and
 rename in one step, so there a file that another program creates in that instant could be replaced.
-One that renames by linking can lose a save to the old name in that instant. And on a shared folder,
-the lock may keep out only the renamers on the same computer.
+One that renames by linking can lose a save to the old name in that instant.
 
 ## The code
 | In src/ | What it has |

@@ -1,3 +1,4 @@
+import io
 import system { FakeDisk }
 import tasks
 import ./journal
@@ -326,6 +327,54 @@ test "undo points out files that have changed or gone" {
     and screen.shows("1 can't be found, and will be skipped: c")
   screen.run(" gy")
   expect files() == "a=edited b=b"
+}
+
+fn scans(count: Size) -> List<Text> { List.filled_by(count, at => "scan{at + 1}.pdf") }
+
+fn move_away(name: Str) { io.rename("scans/{name}", "./{name}") }
+
+fn move_back(name: Str) { io.rename("./{name}", "scans/{name}") }
+
+test "undo warns of a missing file, which can be brought back" {
+  var screen = Screen.of(["scan1.pdf", "scan2.pdf", "scan3.pdf"])
+  start = files()
+  screen.run("wInvoice\rn\rgy")
+  move_away("Invoice 002.pdf")
+  screen.press("u")
+  expect screen.shows("Invoice 002.pdf ? scan2.pdf missing") and not screen.is_red("Invoice")
+  expect screen.shows("Invoice 001.pdf → scan1.pdf") and screen.shows("Invoice 003.pdf → scan3.pdf")
+  expect screen.shows("2 files to put back") and screen.shows("bring it back and press l")
+  screen.press("g")
+  expect screen.shows("Put back 2 files?") and screen.shows("│ 1 file is missing. │")
+  expect screen.shows("it can't be put back later")
+
+  screen.press("n")
+  move_back("Invoice 002.pdf")
+  screen.press("lg")
+  expect screen.shows("Put back 3 files?") and not screen.shows("missing")
+  screen.run("y")
+  expect files() == start
+}
+
+test "each of many missing files can be reached, and none can be taken in" {
+  for name in scans(40) { _ = folder_with([name]) }
+  var screen = Screen.of([])
+  screen.run("wInvoice\rn\rgy")
+  for number in 1..=30 { move_away("Invoice {number.zero_pad(3)}.pdf") }
+  screen.press("u{down.repeat(9)}")
+  for number in 1..=30 {
+    for key in [down, " ", "i", "i"] {
+      screen.press(key)
+      expect screen.shows("Invoice {number.zero_pad(3)}.pdf ? scan{number}.pdf missing")
+    }
+  }
+
+  screen.press("g")
+  expect screen.shows("│ 30 files are missing. │") and screen.shows("they can't be put back later")
+  screen.run("y")
+  expect files() == scans(40)[30..].map(name => "{name}={name}").join(" ")
+  screen.press("u")
+  expect screen.shows("There's nothing to undo.")
 }
 
 test "a changed file in a swap says why it's left out, and has the swap's mark once it's in" {

@@ -2,6 +2,7 @@ import io
 import system { FakeDisk }
 import tasks
 import ./journal
+import ./listing { Listing }
 import ./helpers { contents, folder_with }
 
 with Fs, Disk, FileInfo, FileControl = FakeDisk.new()
@@ -375,6 +376,50 @@ test "each of many missing files can be reached, and none can be taken in" {
   expect files() == scans(40)[30..].map(name => "{name}={name}").join(" ")
   screen.press("u")
   expect screen.shows("There's nothing to undo.")
+}
+
+// Goes down the list, and returns all that the screen shows on the way, as one line.
+fn Screen.read_through(edit self, rows: Size) -> Text {
+  var seen = ""
+  for _ in 0..rows {
+    seen.add(@frame.text().replace("│", " "))
+    @press(down)
+  }
+
+  seen.words().list().join(" ")
+}
+
+test "undo gives up only on files that it has named and counted, wherever the batch stopped" {
+  set_time_limit(120s)
+  originals: List<Text> = ["002", "003", "004"]
+  var killed = Screen.of(["002", "003", "004"])
+  Disk.snapshot_at = each(10..=22)  // That's from the first move to after the last.
+  killed.run("w\rn\rgy")
+  with Fs, Disk, FileInfo, FileControl = Disk.at_snapshot() {
+    folder = folder_with([])
+    names = Map.of(Listing.read(folder).files, file => (folder.read_text(file.name), file.name))
+    var moved = List<Text>()
+    for original in originals {
+      if each(false, true) { moved.push(original) }
+    }
+
+    for original in moved { move_away(names[original]) }
+
+    var screen = Screen.of([])
+    if screen.app.mode is :browsing { screen.press("u") }
+    seen = screen.read_through(originals.size)
+    for original in moved {
+      expect seen.contains(names[original]) and seen.contains("? {original} missing")
+    }
+
+    screen.press("g")
+    expect screen.shows("can't be put back later") == not moved.is_empty()
+    expect moved.is_empty()
+      or screen.shows("│ {moved.size.with_noun("file is", "files are")} missing.")
+    screen.run("y")
+    expect files()
+      == originals.filter(name => not moved.has(name)).map(name => "{name}={name}").join(" ")
+  }
 }
 
 test "a changed file in a swap says why it's left out, and has the swap's mark once it's in" {

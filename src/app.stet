@@ -6,7 +6,7 @@ import ./listing { Listing }
 import ./preview { Preview }
 import ./recipe { Recipe }
 import ./steps { Action, Step }
-import ./undo { Undo }
+import ./undo { Missing, Undo }
 
 pub type Mode =
   | browsing
@@ -46,6 +46,11 @@ pub fn App.open(path: Path) -> App {
 }
 
 pub fn App.title(self) -> Text { @path.display() }
+
+// The files that the undo on the screen can't find. Their rows come after the preview's.
+pub fn App.gone(self) -> [Missing] {
+  if @mode is :undoing(undo) { undo.gone } else { [] }
+}
 
 // Goes back to the steps, with what the folder holds now.
 fn App.read_folder(edit self) -> io.Folder {
@@ -170,9 +175,10 @@ fn App.toggle_rows(edit self, first: Size, end: Size) {
 
 pub fn App.select_next_problem(edit self) {
   rows = @preview.rows
-  for distance in 1..=rows.size {
-    at = (@selected_file + distance) % rows.size
-    if rows[at].mark.is_problem() {
+  count = rows.size + @gone().size
+  for distance in 1..=count {
+    at = (@selected_file + distance) % count
+    if at < rows.size and rows[at].mark.is_problem() {
       @selected_file = at
       return
     }

@@ -182,7 +182,7 @@ test "a file that's gone doesn't hold up the others" {
   folder = folder_with(["a", "b"])
   rename_as(folder, "a>b b>a")
   folder.remove("b")
-  expect pending_undo(folder).gone == ["a"]
+  expect pending_undo(folder).gone.map(file => file.original) == ["a"]
   undo_last(folder)
   expect contents(folder) == "b=b" and journal.run_to_undo(folder) is none
 }
@@ -366,7 +366,8 @@ test "a failed batch isn't put back without a file that has been taken away" {
     stopped = folder_with([])
     expect contents(stopped) == "renaming-1-2 b=b x=a"
     io.rename("scans/x", "x")
-    expect not roll_back(stopped, 1) and pending_undo(stopped).gone == ["a"]
+    expect not roll_back(stopped, 1)
+      and pending_undo(stopped).gone.map(file => file.original) == ["a"]
     io.rename("x", "scans/x")
     expect recover() == "a=a b=b"
   }

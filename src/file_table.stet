@@ -4,6 +4,7 @@ import unicode
 import extra/term_ui as ui
 import extra/tui { Style }
 import ./preview { Mark, Preview, Row }
+import ./undo { Missing }
 
 const columns = [
   ui.TableColumn { title: "Now" },
@@ -16,6 +17,8 @@ pub const problem_style = Style { color: :red, bold: true }
 
 // Each mark has a sign and a word, so that it can be read without colors.
 data Look { sign: Str, word: Str, style: Style }
+
+pub const missing_style = Style { bold: true }
 
 fn look_of(row: Row) -> Look {
   look = look_of_mark(row.mark)
@@ -35,20 +38,27 @@ fn look_of_mark(mark: Mark) -> Look {
   }
 }
 
-// Returns the row that's selected now.
-pub fn show(preview: Preview, selected: Size) -> Size {
-  if preview.rows.is_empty() {
-    ui.text("There are no files to rename.")
+// Returns the row that's selected now. Missing files come after the preview's rows, and are no part
+// of it, so they can't clash or be taken in. `verb` is what's to be done to the files.
+pub fn show(preview: Preview, gone: [Missing], selected: Size, verb: Str) -> Size {
+  rows = preview.rows
+  if rows.is_empty() and gone.is_empty() {
+    ui.text("There are no files to {verb}.")
     ui.spacer()
     return 0
   }
 
-  now_selected = ui.table_list("files", columns, preview.rows.size, selected, (at, column) => {
-    cell(preview.rows[at], column)
+  now_selected = ui.table_list("files", columns, rows.size + gone.size, selected, (at, column) => {
+    if at < rows.size { cell(rows[at], column) } else { missing_cell(gone[at - rows.size], column) }
   })
 
   ui.separator()
-  ui.column(height: :fixed(2), () => explain(preview.rows[now_selected]))
+  ui.column(height: :fixed(2), () => if now_selected < rows.size {
+    explain(rows[now_selected])
+  } else {
+    explain_missing(gone[now_selected - rows.size])
+  })
+
   now_selected
 }
 
@@ -59,6 +69,15 @@ fn cell(row: Row, column: Size) {
     1 => ui.label(look.sign, style: look.style)
     2 => name_label(row.wish.final_name(), look.style)
     else => ui.label(look.word, style: look.style)
+  }
+}
+
+fn missing_cell(file: Missing, column: Size) {
+  match column {
+    0 => name_label(file.name, missing_style)
+    1 => ui.label("?", style: missing_style)
+    2 => name_label(file.original, missing_style)
+    else => ui.label("missing", style: missing_style)
   }
 }
 
@@ -95,15 +114,21 @@ fn explain(row: Row) {
   ui.text(printf.replace_control_chars(doubt + sentence), style: look_of(row).style)
 }
 
+fn explain_missing(file: Missing) {
+  other = if file.other_name is some(name) { " or \"{name}\"" } else { "" }
+  sentence = "Look for \"{file.name}\"{other}. Its old name is \"{file.original}\"."
+  ui.text(printf.replace_control_chars(sentence), style: missing_style)
+}
+
 // Counts what the batch would do, or else what blocks it.
-pub fn summary(preview: Preview) {
+pub fn summary(preview: Preview, verb: Str) {
   problems = preview.problem_count()
   if problems > 0 {
     files = problems.with_noun("file", "files")
     return ui.label("Blocked by {files} in red", style: problem_style)
   }
 
-  var parts: List<Text> = ["{preview.move_count().with_noun("file", "files")} to rename"]
+  var parts: List<Text> = ["{preview.move_count().with_noun("file", "files")} to {verb}"]
   for (mark, words) in [
     (Mark.swap, "in swaps"),
     (Mark.chain, "in chains"),

@@ -163,7 +163,7 @@ fn History.checked_undo(self) -> Undo? {
   }
 
   expect undo.strays.map(stray => (stray.file.name, stray.entry.original)) == strays
-  expect undo.gone == gone
+  expect undo.gone.map(file => file.original) == gone
 
   if heading.stage is not :done {
     listing = Listing.read(folder())

@@ -7,8 +7,12 @@ import ./preview { Wish }
 // file that has only taken the name.
 pub data Stray { entry: Entry, file: File, has_changed: Bool, is_left_out: Bool }
 
-// `gone` has the original names of the files that aren't where the run left them.
-pub data Undo { run: Run, strays: List<Stray>, gone: List<Text> }
+// A file that isn't where the run left it, which is under `name`. If the run stopped, it may have
+// been left under `other_name` instead.
+pub data Missing { original: Text, name: Text, other_name: Text? }
+
+// Once an undo is carried out, the journal no longer has the files that are `gone`.
+pub data Undo { run: Run, strays: List<Stray>, gone: List<Missing> }
 
 // An entry of a run, and the file that it's really about, as that is now.
 pub data Truth { entry: Entry, file: File }
@@ -59,7 +63,7 @@ pub fn Undo.of(run: Run, listing: Listing) -> Undo {
   }
 
   files = Index.of(listing)
-  var strays = List<Stray>(), gone = List<Text>()
+  var strays = List<Stray>(), gone = List<Missing>()
   for at, entry in run.record.entries {
     invariant every truths: List<Truth> {
       if journal.is_traceable(run.record.entries, listing) and is_left_by(run, listing, truths) {
@@ -76,7 +80,7 @@ pub fn Undo.of(run: Run, listing: Listing) -> Undo {
     }
 
     (file, has_changed) = locate(entry, run.heading.stage, listing, files) else {
-      gone.push(entry.original)
+      gone.push(Missing.of(entry, run.heading.stage))
       continue
     }
 
@@ -86,6 +90,15 @@ pub fn Undo.of(run: Run, listing: Listing) -> Undo {
   }
 
   Undo { run, strays, gone }
+}
+
+// Of two names, the one that comes first is never the original, which the user is shown anyway.
+fn Missing.of(entry: Entry, stage: Stage) -> Missing {
+  original = entry.original
+  (some(parked), settled) = places(entry, stage)
+    else return Missing { original, name: entry.to, other_name: none }
+  (name, other_name) = if settled == original { (parked, settled) } else { (settled, parked) }
+  Missing { original, name, other_name }
 }
 
 // Carries over what the user chose on an earlier look at the same batch. She took a file in as it

@@ -4,10 +4,10 @@ import tasks
 import extra/term_ui as ui
 import extra/tui { Run, Style }
 import ./app { App, Dialog, Job }
-import ./file_table { problem_style }
+import ./file_table { missing_style, problem_style }
 import ./step_form
 import ./steps { Action, Add, ChangeCase, Cut, Number, Replace }
-import ./undo { Undo }
+import ./undo { Missing, Undo }
 
 table NewStep | key: Char | title: Str {
   replace     | 'r'       | "replace"
@@ -83,8 +83,14 @@ fn status_line(app: App) {
     )
   }
 
-  if app.notice.is_empty() { return file_table.summary(app.preview) }
+  if app.notice.is_empty() { return summary(app) }
   ui.label(app.notice, style: Style { color: :green, bold: true })
+}
+
+fn summary(app: App) { file_table.summary(app.preview, verb(app)) }
+
+fn verb(app: App) -> Str {
+  if app.mode is :undoing(_) { "put back" } else { "rename" }
 }
 
 // The form takes the place of the stack, so that the preview stays in sight.
@@ -98,7 +104,7 @@ fn edit_step(edit app: App) {
 
   if action != app.recipe.steps[app.selected_step].action { app.change_step(action) }
   file_panel(edit app)
-  file_table.summary(app.preview)
+  summary(app)
   key_line([("↑↓", "field"), ("←→", "change"), ("enter", "keep"), ("esc", "cancel")])
   if is_submitted or ui.is_pressed(:enter) {
     app.keep_edit()
@@ -128,16 +134,17 @@ fn undo_screen(edit app: App, undo: Undo) {
     }
 
     if not undo.gone.is_empty() {
-      names = printf.replace_control_chars(undo.gone.first_items(20).join(", "))
-      ui.label("{undo.gone.size} can't be found, and will be skipped: {names}", style: Style {
-        color: :yellow,
-      })
+      them = if undo.gone.size == 1 { "it" } else { "them" }
+      ui.text(
+        "{missing_count(undo.gone)} You can bring {them} back and press l.",
+        style: missing_style,
+      )
     }
   })
 
   file_panel(edit app)
   ui.row(gap: 2, () => {
-    file_table.summary(app.preview)
+    summary(app)
     jump_to_problem(edit app)
   })
 
@@ -154,6 +161,10 @@ fn undo_screen(edit app: App, undo: Undo) {
     ("esc", "back"),
     ("q", "quit"),
   ])
+}
+
+fn missing_count(gone: [Missing]) -> Text {
+  "{gone.size.with_noun("file is", "files are")} missing."
 }
 
 fn age(time: Duration) -> Text {
@@ -211,7 +222,7 @@ fn file_panel(edit app: App) {
   order = if is_undoing { "" } else { ", {app.recipe.order.title}," }
   title = printf.replace_control_chars("{files}{order} in {app.title()}")
   ui.panel(title, padding: (1, 0), () => {
-    app.selected_file = file_table.show(app.preview, app.selected_file)
+    app.selected_file = file_table.show(app.preview, app.gone(), app.selected_file, verb(app))
     if ui.is_pressed(:char(' '), help: "leave out/take in") { app.toggle_file() }
     if ui.is_pressed(:char('i'), help: "invert") { app.toggle_all_files() }
     if not is_undoing and not app.recipe.steps.is_empty() and ui.is_pressed(:tab, help: "steps") {
@@ -246,7 +257,11 @@ fn question(app: App, job: Job) -> Text {
   files = app.preview.move_count().with_noun("file", "files")
   match job {
     :rename => "Rename {files}?"
-    :undo => "Put back {files}?"
+    :undo if app.gone().is_empty() => "Put back {files}?"
+    :undo => {
+      they = if app.gone().size == 1 { "it" } else { "they" }
+      "Put back {files}?\n\n{missing_count(app.gone())}\nIf you go on, {they} can't be put back later."
+    }
     :forget =>
       "Forget this batch? Its files keep their present names, and it can't be undone later."
   }

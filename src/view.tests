@@ -324,8 +324,7 @@ test "undo points out files that have changed or gone" {
   folder.save("a 001", "edited")
   folder.remove("c 003")
   screen.press("u")
-  expect screen.shows("a 001 - a 001 changed")
-    and screen.shows("1 can't be found, and will be skipped: c")
+  expect screen.shows("a 001 - a 001 changed") and screen.shows("c 003 ? c missing")
   screen.run(" gy")
   expect files() == "a=edited b=b"
 }
@@ -376,6 +375,18 @@ test "each of many missing files can be reached, and none can be taken in" {
   expect files() == scans(40)[30..].map(name => "{name}={name}").join(" ")
   screen.press("u")
   expect screen.shows("There's nothing to undo.")
+}
+
+test "a missing file's name is free for another, and p goes on from its row" {
+  var screen = Screen.of(["002", "003", "x", "y", "z"])
+  screen.run("w\rn\rgy")
+  move_away("002")
+  _ = folder_with(["x", "y"])
+  screen.press("u")
+  expect screen.shows("001 → 002") and screen.shows("002 ? 003 missing")
+  expect screen.shows("Blocked by 2 files")
+  screen.press("{down.repeat(4)}p")
+  expect screen.shows(`"x" is taken`)
 }
 
 // Goes down the list, and returns all that the screen shows on the way, as one line.

@@ -50,7 +50,8 @@ None.
   should have and its old name. After a stop, selecting it gives both names that it may have. It
   isn't red, blocks nothing and can't be taken in, but it can be brought back, and `l` then finds it.
 - The question before an undo says how many files are missing, and that they can't be put back
-  later. Once she goes on, undo doesn't look for them again.
+  later. Once she goes on, undo doesn't look for them again. A file that an earlier undo put back
+  isn't missing, wherever it has gone since.
 - A damaged journal file is reported, and stops undo until it's mended or moved away. It stops new
   batches only if its run was unfinished.
 - On a disk that renames by linking, such as NFS, a crash can leave one file with a spare

@@ -147,7 +147,7 @@ fn History.checked_undo(self) -> Undo? {
     is_under_way = heading.stage is not :done and promise.from != promise.to
     place = if is_under_way { name_of(now, promise.contents.id) } else { promise.to }
     name = now.keys().first_where(name => is_one_name(name, place)) else {
-      gone.push(promise.original)
+      if is_under_way or place != promise.original { gone.push(promise.original) }
       continue
     }
 

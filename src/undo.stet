@@ -45,6 +45,15 @@ pub spec fn is_left_by(run: Run, listing: Listing, truths: [Truth]) -> Bool {
   }
 }
 
+// The run gave the file its old name, or can have left it under that name, and a file has it now.
+spec fn has_old_name(entry: Entry, stage: Stage, listing: Listing) -> Bool {
+  key = listing.key(entry.original)
+  settled = if stage is :parking and entry.from != entry.to { entry.from } else { entry.to }
+  (stage is :done and entry.to == entry.original)
+    or (listing.files.any(file => file.name == entry.original)
+      and (key == listing.key(settled) or key == listing.key(entry.via)))
+}
+
 pub fn Undo.of(run: Run, listing: Listing) -> Undo {
   claim result.run == run
 
@@ -55,6 +64,13 @@ pub fn Undo.of(run: Run, listing: Listing) -> Undo {
         and result.strays.map(stray => Truth { entry: stray.entry, file: stray.file })
           == truths.filter(truth => truth.file.name != truth.entry.original)
     }
+  }
+
+  // Whatever has become of the folder, no file is dropped in silence.
+  claim every entry in run.record.entries {
+    result.strays.any(stray => stray.entry == entry)
+      or result.gone.any(file => file.original == entry.original)
+      or has_old_name(entry, run.heading.stage, listing)
   }
 
   // Only a file that has changed starts left out.
@@ -80,7 +96,8 @@ pub fn Undo.of(run: Run, listing: Listing) -> Undo {
     }
 
     (file, has_changed) = locate(entry, run.heading.stage, listing, files) else {
-      gone.push(Missing.of(entry, run.heading.stage))
+      is_put_back = run.heading.stage is :done and entry.to == entry.original
+      if not is_put_back { gone.push(Missing.of(entry, run.heading.stage)) }
       continue
     }
 

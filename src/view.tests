@@ -389,6 +389,15 @@ test "a missing file's name is free for another, and p goes on from its row" {
   expect screen.shows(`"x" is taken`)
 }
 
+test "a file that has been put back isn't missed by the rest of the undo" {
+  var screen = Screen.of(["a", "b"])
+  screen.run("n\rgy")
+  screen.run("u gy")
+  move_away("b")
+  screen.press("ug")
+  expect screen.shows("Put back 1 file?") and not screen.shows("missing")
+}
+
 // Goes down the list, and returns all that the screen shows on the way, as one line.
 fn Screen.read_through(edit self, rows: Size) -> Text {
   var seen = ""

@@ -208,6 +208,40 @@ test "a file whose name looks like another's is named, and can be left out" {
   expect files() == "a 001=a Α=Α α=α"
 }
 
+test "a name that a memory stick won't keep is red, and says why" {
+  (name, reason) = each(
+    ("Acme Inc.", "can't end in a dot"),
+    ("Acme ", "can't end in a space"),
+    ("Acme?", "can't have a ?"),
+  )
+
+  var screen = Screen.of(["scan1"])
+  screen.press("w{name}\r")
+  expect screen.is_red("scan1") and screen.shows("BAD NAME") and screen.shows(reason)
+  screen.run("gy")
+  expect files() == "scan1=scan1"
+}
+
+test "a dot before the extension isn't the end of the name" {
+  var screen = Screen.of(["scan1.pdf"])
+  screen.run("wAcme Inc.\rgy")
+  expect files() == "Acme Inc..pdf=scan1.pdf"
+}
+
+test "a colon may stay in a name or come back to it, but can't be in a new one" {
+  var screen = Screen.of(["b.pdf", "Scan 12:30.pdf"])
+  expect not screen.is_red("")
+  screen.press("n\r\t{down}")
+  expect screen.shows("b.pdf → b 001.pdf") and screen.is_red("Scan 12:30 002.pdf")
+  expect screen.shows("can't have a :")
+  screen.run("r:{down}-\rgy")
+  expect files() == "Scan 12-30 002.pdf=Scan 12:30.pdf b 001.pdf=b.pdf"
+  screen.press("u")
+  expect not screen.is_red("")
+  screen.run("gy")
+  expect files() == "Scan 12:30.pdf=Scan 12:30.pdf b.pdf=b.pdf"
+}
+
 test "a full disk is reported, and the batch can be tried again" {
   var screen = Screen.of(["a"])
   Fs.free_bytes = 0

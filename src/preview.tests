@@ -52,6 +52,23 @@ test "a name that would read back differently is refused" {
   expect marks([wish(broken, broken.replace("x", ""))]) == [:invalid(:unwritable)]
 }
 
+// Lists what a stick takes, where the code lists what it doesn't.
+fn does_stick_keep(name: Str) -> Bool {
+  signs = " !#$%&'()+,-.;=@[]^_`\{}~".char_list()
+  name.trim_suffix(".").trim_suffix(" ") == name and name.char_list().all(char => {
+    char is 'a'..='z' | 'A'..='Z' | '0'..='9' or signs.has(char) or Int(char) >= 0xa0
+  })
+}
+
+test "a new name is green just if a memory stick keeps it, and any name may stay or come back" {
+  char = Char.of(u32(each(1..0x180))) else panic("it's below the surrogates")
+  name = each("a{char}", "a{char}b")
+  expect marks([wish(each("old", "old{char}"), name)])[0].is_problem() == not does_stick_keep(name)
+  expect marks([wish(name, name)]) == [:same]
+  expect marks([wish(name, "new")]) == [:renamed]
+  expect char == '/' or marks([Wish { ..wish("new", name), is_old_name: true }]) == [:renamed]
+}
+
 type Letter = a | b | c | d | e | f
 
 test "a batch is blocked exactly when it would leave fewer names than it found" (

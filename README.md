@@ -41,6 +41,9 @@ name. If it's interrupted, open the folder again: the program starts on the undo
 - Undo doesn't read contents. It knows a file by its name, size and date, so two with one size and
   date that are swapped by hand get each other's old names.
 - Undo needs a little free space, for its own journal.
+- On every disk, a new name can't end in a dot or a space, or have a control character or any of
+  `\ : * ? " < > |`, since a memory stick wouldn't keep it. Other rules of a disk, such as Windows'
+  reserved names, aren't checked.
 
 ## What's proved
 The proofs take as given that a listing says what the folder holds, and which names the disk treats
@@ -56,9 +59,11 @@ rename one, and each is the kind that fails if the name is taken.
 - A swap really trades names with another file, and a chain takes a name that another gives up for
   a different one. A plain rename only respells the file's own name, or takes one that nothing has.
 - A new name is marked as impossible just if it's empty, starts with a dot, has a slash or a NUL, is
-  over 255 bytes, or has stray bytes that wouldn't read back as written, and the reason that's given
-  is true. An old name that undo gives back may be any length. A disk's own rules, such as FAT's
-  against a colon, aren't known to the preview.
+  over 255 bytes, has stray bytes that wouldn't read back as written, ends in a dot or a space, or
+  has a control character or any of `\ : * ? " < > |`. The flaw that's given is one that it has. A
+  file that keeps its name is never marked so.
+- An old name that undo gives back is held to none of those rules but the ones that every listed
+  name meets: it isn't empty or hidden, has no slash or NUL, and reads back as written.
 
 The proof stops at the preview's rows. That the screen draws them, and that the keys hand over the
 undo that's shown, is only tested.

@@ -1,7 +1,7 @@
 import file_details
 import system { FakeDisk }
 import tasks
-import ./helpers { contents, folder_with, preview_of }
+import ./helpers { contents, does_stick_keep, folder_with, preview_of }
 
 with Fs, Disk, FileInfo, FileControl = FakeDisk.new()
 
@@ -58,15 +58,17 @@ test "the longest names can be swapped" {
   expect folder.read_text(first) == second and folder.read_text(second) == first
 }
 
-test "a name is red just if the disk can't list a file under it" (start: List<u8>) {
+test "a name is red just if the disk can't list a file under it, or a stick wouldn't" (
+  start: List<u8>,
+) {
   folder = folder_with(["old"])
   name = system.decode_file_name(start) + "x".repeat(each(0, 254, 255))
   listing = Listing.read(folder)
   shown = Preview.of(listing, [Wish { file: listing.files[0], new_name: name }])
   if shown.problem_count() == 0 {
     rename(folder, shown, Moment.epoch())
-    expect contents(folder) == "{name}=old" and recover() == "old=old"
-  } else {
+    expect does_stick_keep(name) and contents(folder) == "{name}=old" and recover() == "old=old"
+  } else if does_stick_keep(name) {
     _ = has_succeeded(() => folder.rename_new("old", name))
     expect Listing.read(folder).files.all(file => file.name != name)
   }
@@ -194,6 +196,23 @@ test "an undo that was previewed before someone else's run is refused" {
   if each(true, false) { undo_last(folder) } else { rename_as(folder, "a>b b>a") }
   expect undo(folder, shown) fails Refusal.folder_changed
   expect contents(folder) == "a=a b=b"
+}
+
+test "a batch from before the rules about memory sticks can be undone" {
+  (original, to) = (each("a", "a:b.", "a\tb "), each("x?", "x.", "x "))
+  folder = folder_with([original])
+  stamp = Listing.read(folder).files[0].stamp
+  entry = Entry {
+    original,
+    from: original,
+    via: parking_name("renaming-1-", 0, original),
+    to,
+    stamp,
+  }
+
+  record = Record { renamed_at: Moment.epoch(), entries: [entry] }
+  carry_out(folder, Run { heading: Heading { batch: 1, run: 1 }, record })
+  expect contents(folder) == "{to}={original}" and recover() == "{original}={original}"
 }
 
 test "an edited journal can't send a file out of the folder, or onto another" {

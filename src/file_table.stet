@@ -107,7 +107,7 @@ fn explain(row: Row) {
     :clash(rival) if rival == row.wish.final_name() =>
       "{name} is taken by something that keeps its name."
     :clash(rival) => "Clashes with \"{rival}\": both would be called {name}."
-    :invalid(flaw) => "Can't be renamed, as {flaw.message}: {name}"
+    :invalid(flaw) => "Can't be renamed, as {flaw.message()}: {name}"
   }
 
   doubt = if row.wish.is_doubtful { "Was edited or replaced. " } else { "" }

@@ -28,3 +28,11 @@ pub fn preview_of(folder: io.Folder, renames: Str) -> Preview {
 
   Preview.of(listing, wishes)
 }
+
+// Lists what a memory stick takes, where the code lists what it doesn't.
+pub fn does_stick_keep(name: Str) -> Bool {
+  signs = " !#$%&'()+,-.;=@[]^_`\{}~".char_list()
+  name.trim_suffix(".").trim_suffix(" ") == name and name.char_list().all(char => {
+    char is 'a'..='z' | 'A'..='Z' | '0'..='9' or signs.has(char) or Int(char) >= 0xa0
+  })
+}

@@ -11,16 +11,46 @@ pub data Wish {
   is_left_out: Bool = false,
   // It may not be the file that the name is meant for.
   is_doubtful: Bool = false,
-  // The file has had this name before, so the disk takes it, however long it is.
+  // The file has had this name before, so the disk takes it, and the rules for new names don't
+  // apply.
   is_old_name: Bool = false,
 }
 
-pub table Flaw | message: Str {
-  empty        | "the name is empty"
-  hidden       | "a dot at the start would hide it"
-  slash        | "a name can't have a /"
-  too_long     | "the name is too long"
-  unwritable   | "it has a character that no name can have"
+// The signs that a memory stick refuses in a name.
+pub table Sign  | byte: u8 | title: Str {
+  backslash     | '\\'     | "a backslash"
+  colon         | ':'      | "a colon"
+  asterisk      | '*'      | "an asterisk"
+  question_mark | '?'      | "a question mark"
+  quote         | '"'      | "a quotation mark"
+  less_than     | '<'      | "a less-than sign"
+  greater_than  | '>'      | "a greater-than sign"
+  bar           | '|'      | "a vertical bar"
+}
+
+pub type Flaw =
+  | empty
+  | hidden
+  | slash
+  | too_long
+  | unwritable
+  | final_dot
+  | final_space
+  | control
+  | sign(Sign)
+
+pub fn Flaw.message(self) -> Text {
+  match self {
+    :empty => "the name is empty"
+    :hidden => "a dot at the start would hide it"
+    :slash => "a name can't have a /"
+    :too_long => "the name is too long"
+    :unwritable => "it has a character that no name can have"
+    :final_dot => "a name can't end in a dot"
+    :final_space => "a name can't end in a space"
+    :control => "a name can't have a control character"
+    :sign(sign) => "a name can't have {sign.title} ({Char(sign.byte)})"
+  }
 }
 
 pub type Mark =
@@ -63,15 +93,27 @@ spec fn has_flaw(wish: Wish, flaw: Flaw) -> Bool {
     :too_long =>
       not wish.is_old_name and system.encode_file_name(name) is some(bytes) and bytes.size > 255
     :unwritable => not is_writable(name)
+    :final_dot => name.size > 0 and name[name.size - 1] == '.'
+    :final_space => name.size > 0 and name[name.size - 1] == ' '
+    :control => any char in name.char_list() { Int(char) < 0x20 or 0x7f <= Int(char) <= 0x9f }
+    :sign(sign) => name.bytes.has(sign.byte)
   }
+}
+
+spec fn suits_a_stick(wish: Wish) -> Bool {
+  not (has_flaw(wish, :final_dot) or has_flaw(wish, :final_space) or has_flaw(wish, :control))
+    and every byte in wish.new_name.bytes {
+      byte is not '\\' | ':' | '*' | '?' | '"' | '<' | '>' | '|'
+    }
 }
 
 pub spec fn is_possible(wish: Wish) -> Bool {
   not (has_flaw(wish, :empty)
-    or has_flaw(wish, :hidden)
-    or has_flaw(wish, :slash)
-    or has_flaw(wish, :too_long)
-    or has_flaw(wish, :unwritable))
+      or has_flaw(wish, :hidden)
+      or has_flaw(wish, :slash)
+      or has_flaw(wish, :too_long)
+      or has_flaw(wish, :unwritable))
+    and (wish.is_old_name or suits_a_stick(wish))
 }
 
 // `taker` is to get the name that `giver` moves away from.
@@ -94,7 +136,7 @@ spec fn is_true(mark: Mark, listing: Listing, wish: Wish, wishes: [Wish]) -> Boo
     :chain => is_renamed and not is_respelled and any other in wishes {
       takes_from(listing, wish, other) and not takes_from(listing, other, wish)
     }
-    :invalid(flaw) => is_renamed and has_flaw(wish, flaw)
+    :invalid(flaw) => is_renamed and has_flaw(wish, flaw) and not is_possible(wish)
     :clash(_) => true
   }
 }
@@ -256,7 +298,11 @@ fn harmless_mark(listing: Listing, wish: Wish, vacated: Map<Text, Text>) -> Mark
 }
 
 fn flaw_in(wish: Wish) -> Flaw? {
-  claim if result is some(flaw) { has_flaw(wish, flaw) } else { is_possible(wish) }
+  claim if result is some(flaw) {
+    has_flaw(wish, flaw) and not is_possible(wish)
+  } else {
+    is_possible(wish)
+  }
 
   name = wish.new_name
   if name.is_empty() { return :empty }
@@ -266,5 +312,15 @@ fn flaw_in(wish: Wish) -> Flaw? {
 
   // If the disk gave the name back in another spelling, undo wouldn't find the file.
   if bytes.has(0) or system.decode_file_name(bytes) != name { return :unwritable }
-  if bytes.size > max_name_bytes and not wish.is_old_name { :too_long } else { none }
+  if wish.is_old_name { return none }
+  if bytes.size > max_name_bytes { return :too_long }
+
+  // A memory stick refuses or respells these. They're refused on every disk.
+  if name.ends_with(".") { return :final_dot }
+  if name.ends_with(" ") { return :final_space }
+  if name.char_list().any(char => char is '\u{0}'..='\u{1f}' | '\u{7f}'..='\u{9f}') {
+    return :control
+  }
+
+  :sign(try Sign.all.first_where(sign => name.has(sign.byte)))
 }

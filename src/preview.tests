@@ -1,4 +1,5 @@
 import system { FileTime }
+import ./helpers { does_stick_keep }
 import ./listing { Stamp }
 
 fn wish(from: Str, to: Str, is_left_out: Bool = false) -> Wish {
@@ -46,18 +47,18 @@ test "a name that the disk can't take, or that would hide the file, is refused" 
   expect marks([wish("a", "x".repeat(255))]) == [:renamed]
 }
 
+test "a name that a memory stick won't keep is refused for the right reason" {
+  expect marks([wish("a", "x.")]) == [:invalid(:final_dot)]
+  expect marks([wish("a", "x ")]) == [:invalid(:final_space)]
+  expect marks([wish("a", "x{each("\t", "\n", "\u{7f}", "\u{85}")}y")]) == [:invalid(:control)]
+  sign = each(`\`, ":", "*", "?", `"`, "<", ">", "|")
+  expect marks([wish("a", "x{sign}y")]) is [:invalid(flaw)] and flaw.message().ends_with("({sign})")
+}
+
 test "a name that would read back differently is refused" {
   broken = system.decode_file_name([0xef, 0xbf, 'x', 0xbd])
   expect marks([wish(broken, broken.replace("x", "y"))]) == [:renamed]
   expect marks([wish(broken, broken.replace("x", ""))]) == [:invalid(:unwritable)]
-}
-
-// Lists what a stick takes, where the code lists what it doesn't.
-fn does_stick_keep(name: Str) -> Bool {
-  signs = " !#$%&'()+,-.;=@[]^_`\{}~".char_list()
-  name.trim_suffix(".").trim_suffix(" ") == name and name.char_list().all(char => {
-    char is 'a'..='z' | 'A'..='Z' | '0'..='9' or signs.has(char) or Int(char) >= 0xa0
-  })
 }
 
 test "a new name is green just if a memory stick keeps it, and any name may stay or come back" {

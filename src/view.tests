@@ -212,7 +212,7 @@ test "a name that a memory stick won't keep is red, and says why" {
   (name, reason) = each(
     ("Acme Inc.", "can't end in a dot"),
     ("Acme ", "can't end in a space"),
-    ("Acme?", "can't have a ?"),
+    ("Acme?", "can't have a question mark (?)"),
   )
 
   var screen = Screen.of(["scan1"])
@@ -233,7 +233,7 @@ test "a colon may stay in a name or come back to it, but can't be in a new one" 
   expect not screen.is_red("")
   screen.press("n\r\t{down}")
   expect screen.shows("b.pdf → b 001.pdf") and screen.is_red("Scan 12:30 002.pdf")
-  expect screen.shows("can't have a :")
+  expect screen.shows("can't have a colon (:)")
   screen.run("r:{down}-\rgy")
   expect files() == "Scan 12-30 002.pdf=Scan 12:30.pdf b 001.pdf=b.pdf"
   screen.press("u")

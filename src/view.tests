@@ -208,6 +208,25 @@ test "a file whose name looks like another's is named, and can be left out" {
   expect files() == "a 001=a Α=Α α=α"
 }
 
+test "a file that undo couldn't tell from another is red until it's left out" {
+  var screen = Screen.of(["Акт", "СКАН", "скан"])
+  expect not screen.is_red("")
+  screen.press("n\r")
+  expect screen.is_red("СКАН 00") and screen.is_red("скан 00") and not screen.is_red("Акт")
+  expect screen.shows("Blocked by 2 files")
+
+  (first, second) =
+    (screen.app.preview.rows[1].wish.file.name, screen.app.preview.rows[2].wish.file.name)
+  screen.press("p")
+  expect screen.shows("couldn't tell its name from \"{second}\"")
+  screen.press(" ")
+  expect screen.shows("{first} - {first} left out") and screen.shows("Blocked by 1 file")
+  screen.press("p")
+  expect screen.shows("couldn't tell its name from \"{first}\"")
+  screen.run(" gy")
+  expect files() == "Акт 001=Акт СКАН=СКАН скан=скан"
+}
+
 test "a name that a memory stick won't keep is red, and says why" {
   (name, reason) = each(
     ("Acme Inc.", "can't end in a dot"),

@@ -74,6 +74,48 @@ test "a name is red just if the disk can't list a file under it, or a stick woul
   }
 }
 
+// Some of these look alike, and with just the first six no name has a letter to try the disk by.
+const awkward_names: List<Text> = [
+  "α",
+  "Α",
+  "й",
+  "и\u{306}",
+  "1",
+  "2",
+  "a",
+  "B",
+  "renaming-1-1 1",
+  "x:",
+]
+
+test "a batch goes through just if nothing is red, and can then be undone" (
+  choices: [(u8, u8, u8); 4],
+  ignores_case: Bool,
+) {
+  Fs.ignores_case = ignores_case
+  pool = awkward_names[..each(6, awkward_names.size)]
+  folder = folder_with([])
+  var new_names = Map<Text, (Text, Bool)>()
+  for (from, to, role) in choices {
+    name = pool[from % pool.size]
+    if folder.exists(name) { continue }
+    if role % 8 == 7 { folder.make_folders(name) } else { folder.save_new(name, name) }
+    target = if role % 2 == 0 { "new {to}" } else { copy pool[to % pool.size] }
+    new_names[name] = (target, role % 8 == 6)
+  }
+
+  listing = Listing.read(folder)
+  shown = Preview.of(listing, listing.files.map(file => {
+    (new_name, is_left_out) = new_names[file.name]
+    Wish { file, new_name, is_left_out }
+  }))
+
+  is_renamed = has_succeeded(() => rename(folder, shown, Moment.epoch()))
+  expect is_renamed == (shown.problem_count() == 0)
+  if is_renamed and shown.move_count() > 0 { undo_last(folder) }
+  expect listing.files.all(file => folder.read_text(file.name) == file.name)
+}
+
 test "a batch with a clash is refused before anything is written" {
   folder = folder_with(["a", "b", "c"])
   expect rename_as(folder, each("a>x b>c", "a>x b>x", "a>x b>y/z")) fails Refusal.folder_changed

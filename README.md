@@ -25,7 +25,8 @@ To turn `SCAN_1.PDF`, `SCAN_2.PDF` … into `Invoice 001.PDF`, `Invoice 002.PDF`
 | `q` | Quit |
 
 `→` is a plain rename, `⇄` a swap, and `↪` takes a name that another file is giving up. A red `✗`
-is a clash or an impossible name, and blocks the whole batch.
+is a clash, an impossible name, or a file whose present name undo couldn't tell from another's, and
+blocks the whole batch. In an undo, `?` is a missing file, which can be brought back before going on.
 
 ## The journal
 It's in `.renamer-journal`, inside the folder, as one JSON file for each run. A run saves its
@@ -56,6 +57,8 @@ rename one, and each is the kind that fails if the name is taken.
 - It's given each listed file once, and a file that's left out keeps its present name in it.
 - It marks as a problem every file that would land on a name that something else will have, and
   every clash that it reports is real.
+- A file that's to get a new name is marked as a problem if its present name is one with another's
+  to the disk, and no other file is marked for that. The other name that's given is such a one.
 - A swap really trades names with another file, and a chain takes a name that another gives up for
   a different one. A plain rename only respells the file's own name, or takes one that nothing has.
 - A new name is marked as impossible just if it's empty, starts with a dot, has a slash or a NUL, is
@@ -70,8 +73,8 @@ undo that's shown, is only tested.
 
 **A run does what was previewed.**
 - Its plan has exactly the preview's names. It's checked again after the folder is locked and read,
-  and never sends two files to one name. A plan whose files are unchanged, and whose names are
-  possible and clash with nothing, passes that check.
+  and never sends two files to one name. A batch with nothing red passes that check, if the folder
+  is as it was listed.
 - That plan is what's saved in the journal, and no file moves until the save has reached the disk.
 - Every move is one that the journal has for its present stage. The stage changes only after all of
   its moves are made and the folder is synced, and a run that reports success has made them all.
@@ -93,6 +96,9 @@ proof assumes that:
 - nothing else has taken an old name or a temporary name. A taken old name is a clash, as usual.
 - if a parked file has been edited, no newcomer at its other name has its earlier size and date.
 - the old names are ones that a listed file can have.
+
+Whatever has become of the folder, each file of a run is found, or is listed as missing, or else has
+its old name as far as undo can tell. That the screen warns of the missing ones is only tested.
 
 It's about one run at a time. Going back through several batches is only tested.
 

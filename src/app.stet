@@ -1,6 +1,6 @@
 // The state of the interface, and what the user can do to it.
 import io
-import ./batch { Lookalike, Refusal, RolledBack, Stopped }
+import ./batch { Refusal, RolledBack, Stopped }
 import ./journal
 import ./listing { Listing }
 import ./preview { Preview }
@@ -231,7 +231,6 @@ fn App.rename(edit self, now: Moment) {
   batch.rename(io.Folder.open_to_edit(@path), @preview, now) catch e {
     @report(match e {
       Refusal(refusal) => "Nothing was renamed, because {refusal.message}."
-      Lookalike(file) => "Nothing was renamed. Leave out \"{file.name}\", which undo couldn't tell from another name."
       io.Error(cause) => "Nothing was renamed: {cause}."
       RolledBack(failure) =>
         "Renaming failed, so the files were given their old names again: {failure.cause}."

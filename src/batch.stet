@@ -15,9 +15,6 @@ pub table Refusal | message: Str {
   out_of_numbers  | "a file in the journal has too large a number"
 }
 
-// The batch didn't start, since undo couldn't tell this file's name from another in the folder.
-pub data Lookalike { name: Text }
-
 // The run began, but didn't finish. The journal says where each file is.
 pub data Stopped { cause: io.Error }
 
@@ -93,17 +90,71 @@ pub fn rename(folder: io.Folder, shown: Preview, now: Moment) {
   _lock = lock(folder)
   if journal.is_unfinished(folder) { fail Refusal.unfinished }
 
-  requests = shown.rows
-    .filter(row => row.wish.moves())
-    .map(row => Request { original: row.wish.file.name, wish: row.wish })
-  listing = Listing.read(folder)
-  if preview.find_lookalike(listing, wishes_in(requests)) is some(name) { fail Lookalike { name } }
-
-  entries = plan(listing, requests)
+  entries = plan(Listing.read(folder), requests_in(shown))
   newest = journal.headings(folder).first()?.batch else 0
   batch = newest.checked_add(1) else fail Refusal.out_of_numbers
   heading = Heading { batch, run: 1 }
   carry_out_or_roll_back(folder, Run { heading, record: Record { renamed_at: now, entries } })
+}
+
+// These are all new names, so none is let off as an old one is.
+fn requests_in(shown: Preview) -> List<Request> {
+  shown.rows.filter(row => row.wish.moves()).map(row => Request {
+    original: row.wish.file.name,
+    wish: Wish { ..row.wish, is_old_name: false },
+  })
+}
+
+// If nothing is red, and the folder is as it was listed, the batch's plan is accepted.
+pub proof fn green_is_accepted(listing: Listing, wishes: [Wish]) {
+  require every wish in wishes { is_listed(wish.file, listing) and not wish.is_old_name }
+  require Preview.of(listing, wishes).problem_count() == 0
+
+  // `plan` never refuses such requests.
+  claim is_harmless(requests_in(Preview.of(listing, wishes)), listing)
+
+  spec shown = Preview.of(listing, wishes)
+  spec requests = requests_in(shown)
+  prove every row in shown.rows { not row.mark.is_problem() and row.lookalike is none }
+  prove every request in requests { request.wish.moves() and wishes.has(request.wish) }
+  prove every wish in wishes {
+    if wish.moves() {
+      requests.any(holder => holder.wish.file.name == wish.file.name)
+    }
+  }
+
+  prove every a, row in shown.rows {
+    every b, other in shown.rows {
+      if a != b and row.wish.moves() {
+        listing.key(row.wish.file.name) != listing.key(other.wish.file.name)
+          and listing.key(row.wish.final_name()) != listing.key(other.wish.final_name())
+      }
+    }
+  }
+
+  prove every a, request in requests {
+    every b, other in requests {
+      a == b
+        or (listing.key(request.wish.file.name) != listing.key(other.wish.file.name)
+          and listing.key(request.wish.final_name()) != listing.key(other.wish.final_name()))
+    }
+  }
+
+  prove every wish in wishes {
+    every name in listing.names() {
+      if wish.moves() and listing.key(name) == listing.key(wish.file.name) {
+        name == wish.file.name
+      }
+    }
+  }
+
+  prove every wish in wishes {
+    every name in listing.names() {
+      if wish.moves() and listing.key(name) == listing.key(wish.new_name) {
+        wishes.any(holder => holder.moves() and holder.file.name == name)
+      }
+    }
+  }
 }
 
 fn carry_out_or_roll_back(folder: io.Folder, run: Run) {
@@ -237,7 +288,17 @@ spec fn is_listed(file: File, listing: Listing) -> Bool {
     and every other in listing.files { other.name != file.name or other == file }
 }
 
-// Each file is still there, and is to end up with a possible name that nothing else will have.
+spec fn has_no_lookalike(requests: [Request], at: Int, listing: Listing) -> Bool {
+  if not (0 <= at < requests.size) { return false }
+  key = listing.key(requests[at].wish.file.name)
+  (every b, other in requests { at == b or listing.key(other.wish.file.name) != key })
+    and every name in listing.names() {
+      listing.key(name) != key or requests.any(holder => holder.wish.file.name == name)
+    }
+}
+
+// Each file is still there, and is to end up with a possible name that nothing else will have. If
+// that's a new name, nothing else has one that's like its present one.
 spec fn is_harmless(requests: [Request], listing: Listing) -> Bool {
   every a, request in requests {
     key = listing.key(request.wish.final_name())
@@ -247,6 +308,9 @@ spec fn is_harmless(requests: [Request], listing: Listing) -> Bool {
       and every name in listing.names() {
         listing.key(name) != key or requests.any(holder => holder.wish.file.name == name)
       }
+      and (request.wish.is_old_name
+        or not request.wish.moves()
+        or has_no_lookalike(requests, a, listing))
   }
 }
 
@@ -286,6 +350,15 @@ fn plan(listing: Listing, requests: [Request]) -> List<Entry> {
   claim if succeeds {
     journal.is_traceable(result, listing)
       and every at, entry in result { entry.stamp == requests[at].wish.file.stamp }
+  }
+
+  // No file gets a new name if undo couldn't tell its present one from another.
+  claim if succeeds {
+    every at, request in requests {
+      request.wish.is_old_name
+        or not request.wish.moves()
+        or has_no_lookalike(requests, at, listing)
+    }
   }
 
   // Swaps and chains go through, and so does anything else that harms nothing.

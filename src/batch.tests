@@ -28,7 +28,7 @@ test "a name can change just its case on a disk that ignores case" {
 test "a file isn't renamed if undo would take its old name for another's" {
   Fs.ignores_case = true
   folder = folder_with(["a", "α", "Α"])
-  expect rename_as(folder, each("α>x", "Α>y α>x")) fails Lookalike { name: "α" }
+  expect rename_as(folder, each("α>x", "Α>y α>x")) fails Refusal.folder_changed
   rename_as(folder, "a>x")
   expect recover() == "a=a Α=Α α=α"
 }
@@ -402,8 +402,7 @@ test "if putting back fails too, undo does it later" {
 
 // Renames a to x and b to y, but another program makes a file just after the last check.
 fn race_with_newcomer(folder: io.Folder, name: Str) {
-  requests = preview_of(folder, "a>x b>y").rows
-    .map(row => Request { original: row.wish.file.name, wish: row.wish })
+  requests = requests_in(preview_of(folder, "a>x b>y"))
   record = Record { renamed_at: Moment.epoch(), entries: plan(Listing.read(folder), requests) }
   folder.save_new(name, "newcomer")
   carry_out_or_roll_back(folder, Run { heading: Heading { batch: 1, run: 1 }, record })

@@ -55,3 +55,35 @@ fn positions_by_key(outcomes: [Outcome]) -> Map<Text, List<Size>> {
   for at, outcome in outcomes { groups.get_or_insert(outcome.key, []).push(at) }
   groups
 }
+
+// For each key, returns the position of another that's the same, if there is one.
+pub fn find_twins(keys: [Text]) -> List<Size?> {
+  claim result.size == keys.size
+  claim every a in 0..keys.size {
+    if result[a] is some(b) {
+      b < keys.size and b != a and keys[b] == keys[a]
+    } else {
+      every b in 0..keys.size { b == a or keys[b] != keys[a] }
+    }
+  }
+
+  var twins = List<Size?>(), firsts = Map<Str, Size>()
+  for at, key in keys {
+    invariant twins.size == at
+    invariant every seen, first in firsts { first < at and keys[first] == seen }
+    invariant every a in 0..at {
+      firsts.get(keys[a]) is some(first)
+        and if twins[a] is some(b) {
+          b < at and b != a and keys[b] == keys[a]
+        } else {
+          first == a and every b in 0..at { b == a or keys[b] != keys[a] }
+        }
+    }
+
+    first = firsts.get_or_insert(key, at)
+    twins.push(if first == at { none } else { first })
+    if first != at { twins[first] = at }
+  }
+
+  twins
+}

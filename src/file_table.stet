@@ -35,6 +35,7 @@ fn look_of_mark(mark: Mark) -> Look {
     :swap => Look { sign: "⇄", word: "swap", style: Style { color: :magenta, bold: true } }
     :clash(_) => Look { sign: "✗", word: "CLASH", style: problem_style }
     :invalid(_) => Look { sign: "✗", word: "BAD NAME", style: problem_style }
+    :lookalike => Look { sign: "✗", word: "ALIKE", style: problem_style }
   }
 }
 
@@ -108,10 +109,17 @@ fn explain(row: Row) {
       "{name} is taken by something that keeps its name."
     :clash(rival) => "Clashes with \"{rival}\": both would be called {name}."
     :invalid(flaw) => "Can't be renamed, as {flaw.message()}: {name}"
+    :lookalike => "Can't become {name}."
+  }
+
+  likeness = if row.lookalike is some(other) {
+    "Leave it out, as undo couldn't tell its name from \"{other}\". "
+  } else {
+    ""
   }
 
   doubt = if row.wish.is_doubtful { "Was edited or replaced. " } else { "" }
-  ui.text(printf.replace_control_chars(doubt + sentence), style: look_of(row).style)
+  ui.text(printf.replace_control_chars(doubt + likeness + sentence), style: look_of(row).style)
 }
 
 fn explain_missing(file: Missing) {

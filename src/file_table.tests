@@ -19,6 +19,7 @@ test "a row shows its names, its mark, and whether it's left out or in doubt" {
     (Mark.swap, "⇄", false),
     (Mark.chain, "↪", false),
     (Mark.invalid(:slash), "✗", false),
+    (Mark.lookalike, "✗", false),
     (Mark.clash("b"), "✗", false),
     (Mark.clash("c"), "✗", false),
     (Mark.clash("c"), "✗", true),

@@ -17,15 +17,15 @@ pub data Wish {
 }
 
 // The signs that a memory stick refuses in a name.
-pub table Sign  | byte: u8 | title: Str {
-  backslash     | '\\'     | "a backslash"
-  colon         | ':'      | "a colon"
-  asterisk      | '*'      | "an asterisk"
-  question_mark | '?'      | "a question mark"
-  quote         | '"'      | "a quotation mark"
-  less_than     | '<'      | "a less-than sign"
-  greater_than  | '>'      | "a greater-than sign"
-  bar           | '|'      | "a vertical bar"
+pub table Sign  | char: Char | title: Str {
+  backslash     | '\\'       | "a backslash"
+  colon         | ':'        | "a colon"
+  asterisk      | '*'        | "an asterisk"
+  question_mark | '?'        | "a question mark"
+  quote         | '"'        | "a quotation mark"
+  less_than     | '<'        | "a less-than sign"
+  greater_than  | '>'        | "a greater-than sign"
+  bar           | '|'        | "a vertical bar"
 }
 
 pub type Flaw =
@@ -49,7 +49,7 @@ pub fn Flaw.message(self) -> Text {
     :final_dot => "a name can't end in a dot"
     :final_space => "a name can't end in a space"
     :control => "a name can't have a control character"
-    :sign(sign) => "a name can't have {sign.title} ({Char(sign.byte)})"
+    :sign(sign) => "a name can't have {sign.title} ({sign.char})"
   }
 }
 
@@ -64,10 +64,14 @@ pub type Mark =
   // `rival` is the present name of something that would end up with the same name.
   | clash(rival: Text)
   | invalid(Flaw)
+  // Its row has a `lookalike`, and nothing else is wrong.
+  | lookalike
 
-pub fn Mark.is_problem(self) -> Bool { self is :clash(_) | :invalid(_) }
+pub fn Mark.is_problem(self) -> Bool { self is :clash(_) | :invalid(_) | :lookalike }
 
-pub data Row { wish: Wish, mark: Mark }
+// `lookalike` is a name that undo couldn't tell from the file's present one. It's apart from the
+// mark, since it stays a problem whatever the new name is, and so is told along with any other.
+pub data Row { wish: Wish, mark: Mark, lookalike: Text? = none }
 
 pub type Preview { pub readonly rows: List<Row> }
 
@@ -96,14 +100,14 @@ spec fn has_flaw(wish: Wish, flaw: Flaw) -> Bool {
     :final_dot => name.size > 0 and name[name.size - 1] == '.'
     :final_space => name.size > 0 and name[name.size - 1] == ' '
     :control => any char in name.char_list() { Int(char) < 0x20 or 0x7f <= Int(char) <= 0x9f }
-    :sign(sign) => name.bytes.has(sign.byte)
+    :sign(sign) => name.char_list().has(sign.char)
   }
 }
 
 spec fn suits_a_stick(wish: Wish) -> Bool {
   not (has_flaw(wish, :final_dot) or has_flaw(wish, :final_space) or has_flaw(wish, :control))
-    and every byte in wish.new_name.bytes {
-      byte is not '\\' | ':' | '*' | '?' | '"' | '<' | '>' | '|'
+    and every char in wish.new_name.char_list() {
+      char is not '\\' | ':' | '*' | '?' | '"' | '<' | '>' | '|'
     }
 }
 
@@ -121,7 +125,7 @@ spec fn takes_from(listing: Listing, taker: Wish, giver: Wish) -> Bool {
   giver.moves() and listing.key(giver.file.name) == listing.key(taker.new_name)
 }
 
-// What each mark tells the user, apart from a clash.
+// What each mark tells the user, apart from a clash or a lookalike.
 spec fn is_true(mark: Mark, listing: Listing, wish: Wish, wishes: [Wish]) -> Bool {
   is_renamed = not wish.is_left_out and wish.new_name != wish.file.name
   is_respelled = listing.key(wish.new_name) == listing.key(wish.file.name)
@@ -137,8 +141,16 @@ spec fn is_true(mark: Mark, listing: Listing, wish: Wish, wishes: [Wish]) -> Boo
       takes_from(listing, wish, other) and not takes_from(listing, other, wish)
     }
     :invalid(flaw) => is_renamed and has_flaw(wish, flaw) and not is_possible(wish)
-    :clash(_) => true
+    :clash(_) | :lookalike => true
   }
+}
+
+// `name` is the present name of something other than the file at `at`, and has the same key.
+pub spec fn looks_like(name: Str, at: Int, listing: Listing, wishes: [Wish]) -> Bool {
+  0 <= at < wishes.size
+    and listing.key(name) == listing.key(wishes[at].file.name)
+    and ((any other in 0..wishes.size { other != at and wishes[other].file.name == name })
+      or (listing.names().has(name) and not wishes.any(wish => wish.file.name == name)))
 }
 
 // Whatever the folder holds that has no wish stays where it is.
@@ -181,6 +193,21 @@ pub fn Preview.of(listing: Listing, wishes: [Wish]) -> Preview {
     }
   }
 
+  // Nor is a lookalike. It's a problem just for a file that's to get a new name, and none is
+  // missed.
+  claim every at, row in result.rows {
+    is_renamed = row.wish.moves() and not row.wish.is_old_name
+    if row.lookalike is some(name) {
+      is_renamed and looks_like(name, at, listing, wishes) and row.mark.is_problem()
+    } else {
+      row.mark is not :lookalike
+        and if is_renamed {
+          (every other in wishes { not looks_like(other.file.name, at, listing, wishes) })
+            and every name in listing.names() { not looks_like(name, at, listing, wishes) }
+        }
+    }
+  }
+
   // Nor is any other mark, and no impossible name goes unmarked.
   claim every row in result.rows { is_true(row.mark, listing, row.wish, wishes) }
   claim every row in result.rows {
@@ -189,20 +216,31 @@ pub fn Preview.of(listing: Listing, wishes: [Wish]) -> Preview {
 
   bystanders = names_outside(listing, wishes)
   rivals = clashes.find_rivals(outcomes(listing, wishes, bystanders))
+  lookalikes = find_lookalikes(listing, wishes, bystanders)
   vacated = vacated_names(listing, wishes)
   var rows = List<Row>()
   for at, wish in wishes {
+    invariant every a in 0..at {
+      if rivals[a] is not none { rows[a].mark.is_problem() }
+    }
+
+    lookalike: Text? = if lookalikes[at] is some(other) and wish.moves() and not wish.is_old_name {
+      name_at(other, wishes, bystanders)
+    } else {
+      none
+    }
+
     mark: Mark = if wish.moves() and flaw_in(wish) is some(flaw) {
       :invalid(flaw)
     } else if rivals[at] is some(rival) {
-      :clash(
-        if rival < wishes.size { wishes[rival].file.name } else { bystanders[rival - wishes.size] }
-      )
+      :clash(name_at(rival, wishes, bystanders))
+    } else if lookalike is not none {
+      :lookalike
     } else {
       harmless_mark(listing, wish, vacated)
     }
 
-    rows.push(Row { wish, mark })
+    rows.push(Row { wish, mark, lookalike })
   }
 
   Preview { rows }
@@ -212,37 +250,23 @@ pub fn Preview.problem_count(self) -> Size { @rows.count(row => row.mark.is_prob
 
 pub fn Preview.move_count(self) -> Size { @rows.count(row => row.wish.moves()) }
 
-// Returns a file whose present name has the same key as another in the folder. That happens on a
-// disk that ignores case but keeps apart two ways of writing an accent, as a memory stick does. If
-// such a file were renamed, undo would take its old name for a clash.
-pub fn find_lookalike(listing: Listing, wishes: [Wish]) -> Text? {
-  claim if result is none {
-    every a, wish in wishes {
-      (every b, other in wishes {
-        a == b or listing.key(wish.file.name) != listing.key(other.file.name)
-      })
-        and every name in listing.names() {
-          listing.key(name) != listing.key(wish.file.name)
-            or wishes.any(other => other.file.name == name)
-        }
-    }
+// For each name that the folder has now, returns the position of another with the same key. That
+// happens on a disk that ignores case but keeps apart two ways of writing an accent, as a memory
+// stick does, and in a folder that's only taken to ignore case. If such a file were renamed, undo
+// would take its old name for a clash.
+fn find_lookalikes(listing: Listing, wishes: [Wish], bystanders: [Text]) -> List<Size?> {
+  clashes.find_twins(
+    wishes.map(wish => listing.key(wish.file.name)) + bystanders.map(name => listing.key(name))
+  )
+}
+
+// Positions count the wishes first, and then the bystanders.
+fn name_at(position: Size, wishes: [Wish], bystanders: [Text]) -> Text {
+  if position < wishes.size {
+    wishes[position].file.name
+  } else {
+    bystanders[position - wishes.size]
   }
-
-  bystanders = names_outside(listing, wishes)
-  var keys = Set.of(bystanders.map(name => listing.key(name)))
-  for at, wish in wishes {
-    invariant every name in bystanders { keys.has(listing.key(name)) }
-    invariant every a in 0..at {
-      key = listing.key(wishes[a].file.name)
-      keys.has(key)
-        and (every b in 0..at { a == b or listing.key(wishes[b].file.name) != key })
-        and every name in bystanders { listing.key(name) != key }
-    }
-
-    if not keys.add(listing.key(wish.file.name)) { return wish.file.name }
-  }
-
-  none
 }
 
 fn names_outside(listing: Listing, wishes: [Wish]) -> List<Text> {
@@ -318,9 +342,10 @@ fn flaw_in(wish: Wish) -> Flaw? {
   // A memory stick refuses or respells these. They're refused on every disk.
   if name.ends_with(".") { return :final_dot }
   if name.ends_with(" ") { return :final_space }
-  if name.char_list().any(char => char is '\u{0}'..='\u{1f}' | '\u{7f}'..='\u{9f}') {
-    return :control
+  for char in name.chars {
+    if char is '\u{0}'..='\u{1f}' | '\u{7f}'..='\u{9f}' { return :control }
+    if Sign.all.first_where(sign => sign.char == char) is some(sign) { return :sign(sign) }
   }
 
-  :sign(try Sign.all.first_where(sign => name.has(sign.byte)))
+  none
 }

@@ -25,6 +25,9 @@ pub fn Recipe.wishes(self, listing: Listing) -> List<Wish> {
     if @left_out.has(wish.file.name) { wish.final_name() == wish.file.name }
   }
 
+  // So every rule about new names applies.
+  claim every wish in result { not wish.is_old_name }
+
   var wishes = List<Wish>(), position = 0
   for file in in_order(listing.files, @order) {
     if @left_out.has(file.name) {

@@ -203,9 +203,28 @@ test "a file whose name looks like another's is named, and can be left out" {
   Fs.ignores_case = true
   var screen = Screen.of(["a", "α", "Α"])
   screen.run("n\rgy")
-  expect screen.shows(`Leave out "α"`) and files() == "a=a Α=Α α=α"
-  screen.run("\r\t igy")
+  expect screen.shows("while a file is red") and files() == "a=a Α=Α α=α"
+  screen.press("\rp")
+  expect screen.shows("Α ✗ Α 002 ALIKE") and screen.shows(`couldn't tell its name from "α"`)
+  screen.run("{up} igy")
   expect files() == "a 001=a Α=Α α=α"
+}
+
+test "a lookalike is named along with a clash or a bad name" {
+  var screen = Screen.of(["α", "Α"])
+  (name, reason) = each(("x", "Clashes with"), ("x.", "Can't be renamed"))
+  screen.press("w{name}\r")
+  expect screen.read_through(1).contains(`couldn't tell its name from "α". ` + reason)
+}
+
+test "a lookalike that arrives after the preview stops the batch, and shows up" {
+  var screen = Screen.of(["α"])
+  screen.press("n\rg")
+  folder_with([]).make_folders("Α")
+  screen.run("y")
+  expect screen.shows("Nothing was renamed, because the folder has changed") and screen.is_red("α")
+  screen.press("\r")
+  expect screen.shows("α ✗ α 001 ALIKE") and screen.shows(`from "Α"`)
 }
 
 test "a file that undo couldn't tell from another is red until it's left out" {

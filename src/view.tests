@@ -23,6 +23,11 @@ fn Screen.of(names: [Str]) -> Screen {
   screen
 }
 
+fn Screen.resize(edit self, columns: Int, rows: Int) {
+  @session.resize((columns, rows))
+  @press("")
+}
+
 fn Screen.press(edit self, keys: Str) {
   @session.send_keys(keys, uses_alt: false)
   @frame = @session.render((edit provider) => with ui.View = edit provider { show(edit @app) })
@@ -684,6 +689,57 @@ test "whatever is typed, no file is lost, and undo brings every name back" (choi
   var later = Screen.of([])
   for _ in journal.headings(folder_with([])) { later.run("ugy") }
   expect files() == start
+}
+
+// Counts the rows of the list of files, by the sign between the two names.
+fn Screen.files_in_sight(self) -> Size {
+  @frame.text()
+    .lines()
+    .count(line => line.words().any(word => ["=", "-", "→", "⇄", "↪", "✗", "?"].has(word)))
+}
+
+// Looks for the name across the ends of lines, where a space can't be seen.
+fn Screen.shows_whole(self, name: Str) -> Bool {
+  @frame.text().replace("│", " ").words().list().join("").contains(name.replace(" ", ""))
+}
+
+test "eight steps leave room for two files in 16 rows" {
+  for name in scans(39) { _ = folder_with([name]) }
+  var screen = Screen.of([])
+  screen.resize(80, 16)
+  screen.press("r\rwInvoice\ra\rx\rc\rn\rn\rn\r")
+  for number in reverse 1..9 {
+    expect screen.files_in_sight() >= 2 and screen.shows("{number}. [on ]")
+    screen.press("\r")
+    expect screen.files_in_sight() >= 2 and screen.shows("Step {number}:")
+    screen.press("\r{up}")
+  }
+}
+
+test "the undo of a stopped run leaves room for two files in 16 rows, with all of its warnings" {
+  var killed = Screen.of(["a", "b", "c"])
+  Disk.snapshot_at = 18
+  killed.run("n\rgy")
+  with Fs, Disk, FileInfo, FileControl = Disk.at_snapshot() {
+    folder_with([]).save("a 001", "edited")
+    move_away("b 002")
+    var screen = Screen.of([])
+    screen.resize(80, 16)
+    for _ in 0..3 {
+      expect screen.shows("It stopped halfway") and screen.shows("have changed since")
+      expect screen.shows("1 file is missing") and screen.files_in_sight() >= 2
+      screen.press(down)
+    }
+
+    expect screen.shows(`"b 002" or "renaming-1-2 b"`)
+  }
+}
+
+test "a long new name can be read whole in 24 rows" {
+  var screen = Screen.of(["scan1.pdf"])
+  name = "Minutes of the meeting ".repeat(10) + "end"
+  screen.press("w{name}\r\t")
+  expect screen.shows_whole("{name}.pdf")
 }
 
 test "it works in a window of any size" {

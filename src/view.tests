@@ -1,4 +1,5 @@
 import io
+import random
 import system { FakeDisk }
 import tasks
 import ./journal
@@ -740,6 +741,74 @@ test "a long new name can be read whole in 24 rows" {
   name = "Minutes of the meeting ".repeat(10) + "end"
   screen.press("w{name}\r\t")
   expect screen.shows_whole("{name}.pdf")
+}
+
+// Returns words of any length, in letters of any width, that come to just this many bytes.
+fn long_name(edit rng: random.Rng, size: Size) -> Text {
+  letters: List<Text> = ["a", "b", "c", "d", "e", "ж", "語", "e\u{301}"]
+  (variety, word_size) = (if rng.chance(0.7) { 5 } else { letters.size }, 1 + rng.below(80))
+  var name = ""
+  while name.size < size - 10 {
+    for _ in 0..word_size { name.add(letters[rng.below(variety)]) }
+    name.add(" ")
+  }
+
+  start = name.first_bytes(size - 1)
+  start + "z".repeat(size - start.size)
+}
+
+// Selects each of three files in turn. `new_names` has what each row's file is to be called.
+fn Screen.expect_in_sight(edit self, new_names: [Text], rows: Int) {
+  for at, name in new_names {
+    @app.selected_file = at
+    @press("")
+    expect @files_in_sight() >= 2
+    expect rows < 24 or @shows_whole(name)
+  }
+}
+
+test "whatever the steps and the names, the preview is in sight" (seed: u32) {
+  set_time_limit(120s)
+  var rng = random.new(seed)
+  (columns, rows) = (
+    if rng.chance(0.7) { 80 } else { 80 + rng.below(60) },
+    each(16, 24) + rng.below(2) * rng.below(8),
+  )
+  Fs.ignores_case = true
+  stem = long_name(edit rng, 253)
+  for end in ["α", if rng.chance(0.5) { "Α" } else { "β" }, "γ"] {
+    _ = folder_with([]).create_new(stem + end, replacing: none)
+  }
+
+  var screen = Screen.of([])
+  screen.resize(columns, rows)
+  for _ in 0..rng.below(9) {
+    screen.press("{rng.choice("rwaxcn".char_list()) else 'n'}\r")
+  }
+
+  screen.app.add_step(:set_name(long_name(edit rng, 251) + if rng.chance(0.3) { "?" } else { "" }))
+  screen.press("\r")
+  if rng.chance(0.3) { screen.press("\t \t") }
+  screen.expect_in_sight(screen.final_names(), rows)
+  screen.press("n")
+  screen.expect_in_sight(screen.final_names(), rows)
+  screen.press("\r")
+  screen.expect_in_sight(screen.final_names(), rows)
+  expect screen.shows("{screen.app.recipe.steps.size}. [on ] Number")
+  if screen.app.preview.move_count() < 3 or screen.app.preview.problem_count() > 0 { return }
+
+  originals = screen.app.preview.rows.map(row => row.wish.file.name)
+  new_names = screen.final_names()
+  Disk.snapshot_at = 18  // Two files have their new names by then.
+  screen.run("gy")
+  with Fs, Disk, FileInfo, FileControl = Disk.at_snapshot() {
+    folder_with([]).open_to_write(new_names[0]).add("edited")
+    move_away(new_names[1])
+    var later = Screen.of([])
+    later.resize(columns, rows)
+    expect later.shows("It stopped halfway") and later.shows("have changed since")
+    later.expect_in_sight([originals[0], originals[2], originals[1]], rows)
+  }
 }
 
 test "it works in a window of any size" {

@@ -13,6 +13,9 @@ const columns = [
   ui.TableColumn { title: "", width: :fixed(8) },
 ]
 
+// The headings and two files.
+const min_table_height = 3
+
 pub const problem_style = Style { color: :red, bold: true }
 
 // Each mark has a sign and a word, so that it can be read without colors.
@@ -49,18 +52,71 @@ pub fn show(preview: Preview, gone: [Missing], selected: Size, verb: Str) -> Siz
     return 0
   }
 
-  now_selected = ui.table_list("files", columns, rows.size + gone.size, selected, (at, column) => {
-    if at < rows.size { cell(rows[at], column) } else { missing_cell(gone[at - rows.size], column) }
-  })
+  var now_selected = selected
+  ui.with_size((width, height) => {
+    now_selected = ui.table_list(
+      "files",
+      columns,
+      rows.size + gone.size,
+      selected,
+      (at, column) => {
+        if at < rows.size {
+          cell(rows[at], column)
+        } else {
+          missing_cell(gone[at - rows.size], column)
+        }
+      },
+    )
 
-  ui.separator()
-  ui.column(height: :fixed(2), () => if now_selected < rows.size {
-    explain(rows[now_selected])
-  } else {
-    explain_missing(gone[now_selected - rows.size])
+    room = max(height - min_table_height, 0)
+    if now_selected < rows.size {
+      row = rows[now_selected]
+      caption(width, room, look_of(row).style, other_width => explanation(row, other_width))
+    } else {
+      file = gone[now_selected - rows.size]
+      caption(width, room, missing_style, other_width => missing_explanation(file, other_width))
+    }
   })
 
   now_selected
+}
+
+// Draws a sentence below the table, in up to `room` lines. If it doesn't fit, its lines are filled
+// to their ends, and if it still doesn't, names other than the new one are cut to a line's width.
+// Seven lines of 76 columns then hold any new name.
+fn caption(width: Size, room: Size, style: Style, sentence: fn(Size?) -> Text) {
+  var lines = wrapped(sentence(none), width, room, keeps_words: true)
+  if overflows(lines, width) {
+    lines = wrapped(sentence(none), width, room, keeps_words: false)
+  }
+
+  if overflows(lines, width) {
+    lines = wrapped(sentence(width), width, room, keeps_words: false)
+  }
+
+  height = min(max(lines.size, 2), room)
+  if height < room { ui.separator() }
+  ui.column(height: :fixed(height), () => for line in lines { ui.label(line, style: style) })
+}
+
+fn overflows(lines: [Text], width: Size) -> Bool {
+  lines.any(line => unicode.display_width(line) > width)
+}
+
+// No space is dropped, since it may be part of a name. The last line has whatever is left.
+fn wrapped(sentence: Str, width: Size, max_lines: Size, keeps_words: Bool) -> List<Text> {
+  text = printf.replace_control_chars(sentence)
+  var lines = List<Text>()
+  var rest: Str = text
+  while lines.size + 1 < max_lines and unicode.display_width(rest) > width {
+    var line = unicode.truncate(rest, width, "")
+    if keeps_words and line.find_last(' ') is some(space) { line.truncate(space + 1) }
+    rest = rest[line.size..]
+    lines.push(line)
+  }
+
+  lines.push(rest)
+  lines
 }
 
 fn cell(row: Row, column: Size) {
@@ -82,18 +138,23 @@ fn missing_cell(file: Missing, column: Size) {
   }
 }
 
-// A long name loses its middle, since its number and its extension are at the ends.
 fn name_label(name: Str, style: Style) {
-  text = printf.replace_control_chars(name)
-  ui.with_size(height: :fixed(1), (width, _) => {
-    if unicode.display_width(text) <= width { return ui.label(text, style: style) }
-    start = unicode.truncate(text, width / 2)
-    ui.label(start + unicode.truncate_start(text, width - width / 2, ""), style: style)
-  })
+  ui.with_size(height: :fixed(1), (width, _) => ui.label(shortened(name, width), style: style))
 }
 
-// Says what happens to one file, with more room for its new name than the table has.
-fn explain(row: Row) {
+// A long name loses its middle, since its number and its extension are at the ends.
+fn shortened(name: Str, width: Size) -> Text {
+  text = printf.replace_control_chars(name)
+  if unicode.display_width(text) <= width { return text }
+  unicode.truncate(text, width / 2) + unicode.truncate_start(text, width - width / 2, "")
+}
+
+fn quoted(name: Str, max_width: Size?) -> Text {
+  "\"{if max_width is some(width) { shortened(name, width) } else { name }}\""
+}
+
+// Says what happens to one file. Its new name is whole, and any other is cut to `other_width`.
+fn explanation(row: Row, other_width: Size?) -> Text {
   name = "\"{row.wish.final_name()}\""
   sentence = match row.mark {
     :same => "Stays {name}."
@@ -104,28 +165,28 @@ fn explain(row: Row) {
     :renamed => "Becomes {name}."
     :chain => "Becomes {name}, which another file is giving up."
     :swap => "Swaps names with {name}."
-    :clash(rival) if row.wish.is_left_out => "Is left out, and \"{rival}\" would take its name."
+    :clash(rival) if row.wish.is_left_out =>
+      "Is left out, and {quoted(rival, other_width)} would take its name. It stays {name}."
     :clash(rival) if rival == row.wish.final_name() =>
       "{name} is taken by something that keeps its name."
-    :clash(rival) => "Clashes with \"{rival}\": both would be called {name}."
+    :clash(rival) => "Clashes with {quoted(rival, other_width)}: both would be called {name}."
     :invalid(flaw) => "Can't be renamed, as {flaw.message()}: {name}"
     :lookalike => "Can't become {name}."
   }
 
   likeness = if row.lookalike is some(other) {
-    "Leave it out, as undo couldn't tell its name from \"{other}\". "
+    "Leave it out, as undo couldn't tell its name from {quoted(other, other_width)}. "
   } else {
     ""
   }
 
   doubt = if row.wish.is_doubtful { "Was edited or replaced. " } else { "" }
-  ui.text(printf.replace_control_chars(doubt + likeness + sentence), style: look_of(row).style)
+  doubt + likeness + sentence
 }
 
-fn explain_missing(file: Missing) {
-  other = if file.other_name is some(name) { " or \"{name}\"" } else { "" }
-  sentence = "Look for \"{file.name}\"{other}. Its old name is \"{file.original}\"."
-  ui.text(printf.replace_control_chars(sentence), style: missing_style)
+fn missing_explanation(file: Missing, other_width: Size?) -> Text {
+  other = if file.other_name is some(name) { " or {quoted(name, other_width)}" } else { "" }
+  "Look for {quoted(file.name, other_width)}{other}. Its old name is \"{file.original}\"."
 }
 
 // Counts what the batch would do, or else what blocks it.

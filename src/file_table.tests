@@ -7,7 +7,7 @@ fn lines_for(row: Row) -> List<Text> {
   var session = ui.Session.new((200, 5))
   frame = session.render((edit provider) => with ui.View = edit provider {
     for column in 0..columns.size { cell(row, column) }
-    explain(row)
+    ui.label(explanation(row, none))
   })
 
   frame.text().lines().map(line => copy line.trim())

@@ -29,7 +29,7 @@ table starting_action(kind: NewStep) -> Action {
 
 pub fn show(edit app: App) {
   match copy app.mode {
-    :browsing => browse(edit app)
+    :browsing => ui.with_size((_, rows) => browse(edit app, rows))
     :editing(_) => edit_step(edit app)
     :undoing(undo) => undo_screen(edit app, undo)
   }
@@ -37,8 +37,12 @@ pub fn show(edit app: App) {
   if app.dialog is some(dialog) { show_dialog(edit app, dialog) }
 }
 
-fn browse(edit app: App) {
-  step_panel(edit app)
+// The rows that the first screen needs for its borders, its keys and a short caption.
+const frame_rows = 12
+
+fn browse(edit app: App, rows: Size) {
+  // The steps get at most half of what's left, and scroll, so that the files stay in sight.
+  step_panel(edit app, ((rows - frame_rows) / 2).clamp(1, 6))
   file_panel(edit app)
   ui.row(gap: 2, () => {
     status_line(app)
@@ -185,21 +189,21 @@ fn key_line(keys: [(Str, Str)]) {
   ]))
 }
 
-fn step_panel(edit app: App) {
+fn step_panel(edit app: App, max_steps: Size) {
   ui.panel("Steps", height: :fit, padding: (1, 0), () => {
-    if not app.recipe.steps.is_empty() { step_list(edit app) }
+    if not app.recipe.steps.is_empty() { step_list(edit app, max_steps) }
     menu = NewStep.all.map(kind => "{kind.key} {kind.title}").join("  ")
     ui.text("New step:  {menu}", style: Style { color: :cyan })
   })
 }
 
-fn step_list(edit app: App) {
+fn step_list(edit app: App, max_steps: Size) {
   count = app.recipe.steps.size
   app.selected_step = ui.list(
     "steps",
     count,
     app.selected_step,
-    height: :fixed(min(count, 6)),
+    height: :fixed(min(count, max_steps)),
     at => {
       step = app.recipe.steps[at]
       line =

@@ -743,6 +743,20 @@ test "a long new name can be read whole in 24 rows" {
   expect screen.shows_whole("{name}.pdf")
 }
 
+test "the selection stays in sight when a long name or a smaller window takes its room" {
+  for name in scans(20) { _ = folder_with([name]) }
+  _ = folder_with(["scan9 {"x".repeat(200)} long.pdf"])
+  var screen = Screen.of([])
+  screen.press("{"a\r".repeat(8)}\t")
+  for row in copy screen.app.preview.rows {
+    expect screen.shows("{row.wish.file.name.last_bytes(9)} =")
+    screen.press(down)
+  }
+
+  screen.resize(80, 16)
+  expect screen.shows("8. [on ]") and screen.shows("scan20.pdf =")
+}
+
 // Returns words of any length, in letters of any width, that come to just this many bytes.
 fn long_name(edit rng: random.Rng, size: Size) -> Text {
   letters: List<Text> = ["a", "b", "c", "d", "e", "ж", "語", "e\u{301}"]
@@ -808,6 +822,7 @@ test "whatever the steps and the names, the preview is in sight" (seed: u32) {
     later.resize(columns, rows)
     expect later.shows("It stopped halfway") and later.shows("have changed since")
     later.expect_in_sight([originals[0], originals[2], originals[1]], rows)
+    expect rows < 24 or later.shows_whole(new_names[1])
   }
 }
 

@@ -476,6 +476,24 @@ test "a file that has been put back isn't missed by the rest of the undo" {
   expect screen.shows("Put back 1 file?") and not screen.shows("missing")
 }
 
+test "after a stop, a newcomer under a missing file's old name doesn't hide its loss" {
+  var killed = Screen.of(["a", "b"])
+  Disk.snapshot_at = 12
+  killed.run("n\rgy")
+  with Fs, Disk, FileInfo, FileControl = Disk.at_snapshot() {
+    move_away("renaming-1-1 a")
+    folder_with([]).save_new("a", "another scan")
+    var screen = Screen.of([])
+    screen.press("g")
+    expect screen.shows(`"renaming-1-1 a"`) and screen.shows("can't be put back later")
+    screen.press("n")
+    move_away("a")
+    move_back("renaming-1-1 a")
+    screen.run("lgy")
+    expect files() == "a=a b=b"
+  }
+}
+
 // Goes down the list, and returns all that the screen shows on the way, as one line.
 fn Screen.read_through(edit self, rows: Size) -> Text {
   var seen = ""

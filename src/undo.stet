@@ -45,13 +45,16 @@ pub spec fn is_left_by(run: Run, listing: Listing, truths: [Truth]) -> Bool {
   }
 }
 
-// The run gave the file its old name, or can have left it under that name, and a file has it now.
+// The run left the file with its old name for certain. Or else it can have, and the file that has
+// that name now has the size and date that the journal expects.
 spec fn has_old_name(entry: Entry, stage: Stage, listing: Listing) -> Bool {
   key = listing.key(entry.original)
-  settled = if stage is :parking and entry.from != entry.to { entry.from } else { entry.to }
-  (stage is :done and entry.to == entry.original)
-    or (listing.files.any(file => file.name == entry.original)
-      and (key == listing.key(settled) or key == listing.key(entry.via)))
+  is_under_way = stage is not :done and entry.from != entry.to
+  settled = if is_under_way and stage is :parking { entry.from } else { entry.to }
+  (not is_under_way and key == listing.key(entry.to))
+    or (key == listing.key(settled)
+      and listing.files.any(file => file.name == entry.original and file.stamp == entry.stamp))
+    or (key == listing.key(entry.via) and listing.files.any(file => file.name == entry.original))
 }
 
 pub fn Undo.of(run: Run, listing: Listing) -> Undo {

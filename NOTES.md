@@ -52,6 +52,8 @@ None.
 - The question before an undo says how many files are missing, and that they can't be put back
   later. Once she goes on, undo doesn't look for them again. A file that an earlier undo put back
   isn't missing, wherever it has gone since.
+- After a stop, a changed file under its old name may be a newcomer that hides a missing one. The
+  question before the undo warns of that too.
 - A damaged journal file is reported, and stops undo until it's mended or moved away. It stops new
   batches only if its run was unfinished.
 - On a disk that renames by linking, such as NFS, a crash can leave one file with a spare

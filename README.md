@@ -97,8 +97,9 @@ proof assumes that:
 - if a parked file has been edited, no newcomer at its other name has its earlier size and date.
 - the old names are ones that a listed file can have.
 
-Whatever has become of the folder, each file of a run is found, or is listed as missing, or else has
-its old name as far as undo can tell. That the screen warns of the missing ones is only tested.
+Whatever has become of the folder, each file of a run is found, or is listed as missing or maybe
+missing, or else has its old name as far as names, sizes and dates can tell. That the screen warns of
+the missing ones is only tested.
 
 It's about one run at a time. Going back through several batches is only tested.
 
@@ -107,7 +108,8 @@ Every plan checks that its temporary names differ from each other and from its o
 panics before anything moves if they don't. The proof about undo rests on that check.
 
 ## What's only tested
-- What the steps do to a name, the order of the files, the screen and the keys.
+- What the steps do to a name, the order of the files, the screen and the keys. That includes room
+  for two files from 80 columns by 16 rows, and for the whole new name from 80 by 24.
 - Whole histories of a folder, on a fake disk. Drawn batches are renamed, undone in whole or in part
   and forgotten, with a power cut, a kill or a disk error at any point, while files arrive and are
   edited. The disk may ignore case, or rename by linking. Other tests stop one batch at every point,

@@ -181,6 +181,7 @@ fn roll_back(folder: io.Folder, batch: Int) -> Bool {
   claim if succeeds and result {
     any find_undo(_, _) returned some(found) {
       found.gone.is_empty()
+        and found.maybe_gone.is_empty()
         and (every stray in found.strays { not stray.is_left_out })
         and put_back(chosen: found) returned _
     }
@@ -189,7 +190,8 @@ fn roll_back(folder: io.Folder, batch: Int) -> Bool {
   listing = Listing.read(folder)
   found = find_undo(folder, listing) else return false
   if found.run.heading.batch != batch { return false }
-  if not found.gone.is_empty() or found.strays.any(stray => stray.is_left_out) { return false }
+  if not found.gone.is_empty() or not found.maybe_gone.is_empty() { return false }
+  if found.strays.any(stray => stray.is_left_out) { return false }
 
   put_back(folder, listing, found)
   true

@@ -433,6 +433,18 @@ test "a failed batch isn't put back without a file that has been taken away" {
   }
 }
 
+test "a failed batch isn't put back if a newcomer may be standing in for one of its files" {
+  folder = folder_with(["a", "b"])
+  Disk.snapshot_at = 12
+  rename_as(folder, "a>x b>y")
+  with Fs, Disk, FileInfo, FileControl = Disk.at_snapshot() {
+    stopped = folder_with([])
+    io.rename("scans/renaming-1-1 a", "parked")
+    stopped.save_new("a", "newcomer")
+    expect not roll_back(stopped, 1) and contents(stopped) == "a=newcomer renaming-1-2 b=b"
+  }
+}
+
 test "a parked file isn't mistaken for a newcomer with the same size and date" {
   folder = folder_with(["a"])
   (changes, name) = each((11, "a"), (13, "x"))  // The file is parked, at either stage.

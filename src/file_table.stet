@@ -149,7 +149,7 @@ fn shortened(name: Str, width: Size) -> Text {
   unicode.truncate(text, width / 2) + unicode.truncate_start(text, width - width / 2, "")
 }
 
-fn quoted(name: Str, max_width: Size?) -> Text {
+pub fn quoted(name: Str, max_width: Size?) -> Text {
   "\"{if max_width is some(width) { shortened(name, width) } else { name }}\""
 }
 

@@ -11,8 +11,10 @@ pub data Stray { entry: Entry, file: File, has_changed: Bool, is_left_out: Bool 
 // been left under `other_name` instead.
 pub data Missing { original: Text, name: Text, other_name: Text? }
 
-// Once an undo is carried out, the journal no longer has the files that are `gone`.
-pub data Undo { run: Run, strays: List<Stray>, gone: List<Missing> }
+// Once an undo is carried out, the journal no longer has the files that are `gone` or `maybe_gone`.
+// The latter are of a stopped run, and a changed file has their original name. That's either the
+// file itself, or a newcomer that hides its loss.
+pub data Undo { run: Run, strays: List<Stray>, gone: List<Missing>, maybe_gone: List<Missing> }
 
 // An entry of a run, and the file that it's really about, as that is now.
 pub data Truth { entry: Entry, file: File }
@@ -73,6 +75,7 @@ pub fn Undo.of(run: Run, listing: Listing) -> Undo {
   claim every entry in run.record.entries {
     result.strays.any(stray => stray.entry == entry)
       or result.gone.any(file => file.original == entry.original)
+      or result.maybe_gone.any(file => file.original == entry.original)
       or has_old_name(entry, run.heading.stage, listing)
   }
 
@@ -82,7 +85,7 @@ pub fn Undo.of(run: Run, listing: Listing) -> Undo {
   }
 
   files = Index.of(listing)
-  var strays = List<Stray>(), gone = List<Missing>()
+  var strays = List<Stray>(), gone = List<Missing>(), maybe_gone = List<Missing>()
   for at, entry in run.record.entries {
     invariant every truths: List<Truth> {
       if journal.is_traceable(run.record.entries, listing) and is_left_by(run, listing, truths) {
@@ -90,6 +93,13 @@ pub fn Undo.of(run: Run, listing: Listing) -> Undo {
           and strays.map(stray => Truth { entry: stray.entry, file: stray.file })
             == truths[..at].filter(truth => truth.file.name != truth.entry.original)
       }
+    }
+
+    invariant every seen in run.record.entries[..at] {
+      strays.any(stray => stray.entry == seen)
+        or gone.any(file => file.original == seen.original)
+        or maybe_gone.any(file => file.original == seen.original)
+        or has_old_name(seen, run.heading.stage, listing)
     }
 
     prove every truths: List<Truth> {
@@ -106,10 +116,12 @@ pub fn Undo.of(run: Run, listing: Listing) -> Undo {
 
     if file.name != entry.original {
       strays.push(Stray { entry, file, has_changed, is_left_out: has_changed })
+    } else if has_changed and run.heading.stage is not :done {
+      maybe_gone.push(Missing.of(entry, run.heading.stage))
     }
   }
 
-  Undo { run, strays, gone }
+  Undo { run, strays, gone, maybe_gone }
 }
 
 // Of two names, the one that comes first is never the original, which the user is shown anyway.
@@ -191,6 +203,9 @@ fn locate(entry: Entry, stage: Stage, listing: Listing, files: Index) -> (File, 
   }
 
   claim if result is some((file, true)) { file.stamp != entry.stamp }
+  claim if result is some((file, has_changed)) and file.name == entry.original {
+    has_old_name(entry, stage, listing) or (has_changed and stage is not :done)
+  }
 
   (parked, settled) = places(entry, stage)
   at_parking = if parked is some(name) { files.find(listing, name) } else { none }

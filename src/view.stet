@@ -261,12 +261,30 @@ fn question(app: App, job: Job) -> Text {
   files = app.preview.move_count().with_noun("file", "files")
   match job {
     :rename => "Rename {files}?"
-    :undo if app.gone().is_empty() => "Put back {files}?"
-    :undo => {
-      they = if app.gone().size == 1 { "it" } else { "they" }
-      "Put back {files}?\n\n{missing_count(app.gone())}\nIf you go on, {they} can't be put back later."
-    }
+    :undo => "Put back {files}?{if app.mode is :undoing(undo) { last_warnings(undo) } else { "" }}"
     :forget =>
       "Forget this batch? Its files keep their present names, and it can't be undone later."
   }
+}
+
+// Says which files this undo would give up on.
+fn last_warnings(undo: Undo) -> Text {
+  var warnings = ""
+  if not undo.gone.is_empty() {
+    they = if undo.gone.size == 1 { "it" } else { "they" }
+    warnings.add("\n\n{missing_count(undo.gone)}\nIf you go on, {they} can't be put back later.")
+  }
+
+  if undo.maybe_gone.first() is some(file) {
+    (original, name) = (file_table.quoted(file.original, 40), file_table.quoted(file.name, 40))
+    others = undo.maybe_gone.size - 1
+    warnings.add(
+      "\n\n{original} has changed. If it's another file, then {name} has gone.\nIf you go on, that can't be put back later."
+    )
+    if others > 0 {
+      warnings.add("\nThe same goes for {others.with_noun("more file", "more files")}.")
+    }
+  }
+
+  warnings
 }

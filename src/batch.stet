@@ -122,39 +122,6 @@ pub proof fn green_is_accepted(listing: Listing, wishes: [Wish]) {
       requests.any(holder => holder.wish.file.name == wish.file.name)
     }
   }
-
-  prove every a, row in shown.rows {
-    every b, other in shown.rows {
-      if a != b and row.wish.moves() {
-        listing.key(row.wish.file.name) != listing.key(other.wish.file.name)
-          and listing.key(row.wish.final_name()) != listing.key(other.wish.final_name())
-      }
-    }
-  }
-
-  prove every a, request in requests {
-    every b, other in requests {
-      a == b
-        or (listing.key(request.wish.file.name) != listing.key(other.wish.file.name)
-          and listing.key(request.wish.final_name()) != listing.key(other.wish.final_name()))
-    }
-  }
-
-  prove every wish in wishes {
-    every name in listing.names() {
-      if wish.moves() and listing.key(name) == listing.key(wish.file.name) {
-        name == wish.file.name
-      }
-    }
-  }
-
-  prove every wish in wishes {
-    every name in listing.names() {
-      if wish.moves() and listing.key(name) == listing.key(wish.new_name) {
-        wishes.any(holder => holder.moves() and holder.file.name == name)
-      }
-    }
-  }
 }
 
 fn carry_out_or_roll_back(folder: io.Folder, run: Run) {

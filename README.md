@@ -26,7 +26,8 @@ To turn `SCAN_1.PDF`, `SCAN_2.PDF` … into `Invoice 001.PDF`, `Invoice 002.PDF`
 
 `→` is a plain rename, `⇄` a swap, and `↪` takes a name that another file is giving up. A red `✗`
 is a clash, an impossible name, or a file whose present name undo couldn't tell from another's, and
-blocks the whole batch. In an undo, `?` is a missing file, which can be brought back before going on.
+blocks the whole batch. In an undo, `?` is a missing file. Bring it back and press `l` before you go
+on, since it can't be put back later.
 
 ## The journal
 It's in `.renamer-journal`, inside the folder, as one JSON file for each run. A run saves its
@@ -57,8 +58,8 @@ rename one, and each is the kind that fails if the name is taken.
 - It's given each listed file once, and a file that's left out keeps its present name in it.
 - It marks as a problem every file that would land on a name that something else will have, and
   every clash that it reports is real.
-- A file that's to get a new name is marked as a problem if its present name is one with another's
-  to the disk, and no other file is marked for that. The other name that's given is such a one.
+- A file that's to get a new name is marked as a problem if undo would take its present name for
+  another in the folder, and that other name is given. No other file is marked for that.
 - A swap really trades names with another file, and a chain takes a name that another gives up for
   a different one. A plain rename only respells the file's own name, or takes one that nothing has.
 - A new name is marked as impossible just if it's empty, starts with a dot, has a slash or a NUL, is
@@ -97,11 +98,11 @@ proof assumes that:
 - if a parked file has been edited, no newcomer at its other name has its earlier size and date.
 - the old names are ones that a listed file can have.
 
-Whatever has become of the folder, each file of a run is found, or is listed as missing or maybe
-missing, or else has its old name as far as names, sizes and dates can tell. That the screen warns of
-the missing ones is only tested.
-
 It's about one run at a time. Going back through several batches is only tested.
+
+**Undo overlooks no file.** Whatever has become of the folder, each file of a run is found, or is
+listed as missing or maybe missing, or else has its old name as far as names, sizes and dates can
+tell. That the screen warns of the missing ones before undoing is only tested.
 
 ## What's checked at run time
 Every plan checks that its temporary names differ from each other and from its other names, and

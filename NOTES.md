@@ -1,7 +1,10 @@
 # Notes
 
 ## Open questions
-None.
+- Do leading zeros count toward a number's "1 to 15 digits, however padded"? Here they don't, so
+  that a step with 16 digits or more still knows the numbers that it gave.
+- What follows 999,999,999,999,999 in a series? Here it's the next number, as with a step that
+  doesn't go on. That has 16 digits, so later batches don't see it as part of the series.
 
 ## Rules that must always hold
 1. No file is ever overwritten or deleted, while renaming or while undoing.
@@ -14,6 +17,11 @@ None.
    disk takes them.
 7. Undo never gives up on a file without warning the user first.
 8. No rule about new names keeps a file from getting its old name back.
+9. A batch never renames or overwrites a file that isn't picked.
+10. A step that goes on never changes the number that a file has in its series, and never hands out
+    one that's in use there, or the same one twice.
+11. On the same folder, with the same files left out, `s` gives exactly the last finished batch's
+    preview.
 
 ## Other rules
 - Steps leave the extension alone, unless a replace or case step is set to work on it. The
@@ -21,6 +29,12 @@ None.
 - Replace matches exact text, with its case, everywhere in the name.
 - Names are ordered as a person would, with "9" before "10", and "Scan.pdf" before "Scan 2.pdf". A
   file that's left out uses no number.
+- A pick and a series ignore case letter by letter, so "ß" isn't "ss". They also ignore whether an
+  accent is written as a character of its own, so files that are lookalikes are picked together.
+- A file that clashes with several others names one that isn't listed, if there is one.
+- A series takes a name's extension as steps do, so "Invoice 001.pdf.bak" isn't in "Invoice". But if
+  a file's whole name is in its own series, as "Invoice.001" can be, a step that goes on takes it to
+  have no extension.
 - A new name can't be empty, start with a dot, have a slash, or be over 255 bytes. Nor can it have
   a NUL, or be one that the disk would give back in another spelling.
 - On every disk, a new name can't end in a dot or a space, or have a control character (U+0000 to
@@ -37,7 +51,12 @@ None.
   or is in doubt, it's left to the undo screen.
 - No batch starts while any batch's last run is unfinished, even if that's the undo of an older
   batch, or while another renamer is moving files there.
-- After a batch the steps are switched off. They aren't kept when the program ends.
+- After a batch the steps are switched off, and the pick is cleared. A batch that doesn't finish
+  leaves both as they are, and so does an undo.
+- A batch saves its steps, order and pick before any file moves, and doesn't start if it can't. One
+  that fails after that has used up its number.
+- For `s`, a batch is finished if the journal shows its first run as done, and it wasn't put back
+  for a failure. If the latest such batch kept nothing, `s` says so, and doesn't try an older one.
 - Undo goes back one batch at a time, newest first, and is blocked by clashes as renaming is. Files
   that are left out of it can be put back later, and the batch before is reached only once they
   are, or once their batch is forgotten. A run that stopped halfway can't be forgotten.

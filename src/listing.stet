@@ -53,8 +53,11 @@ pub fn Listing.names(self) -> List<Text> {
 
 // Two names are one name to the disk if they have the same key.
 pub fn Listing.key(self, name: Str) -> Text {
-  if @ignores_case { unicode.fold_simple(unicode.nfc(name)) } else { name }
+  if @ignores_case { without_case(name) } else { name }
 }
+
+// Gives the same answer for texts that differ only in case, or in how an accent is written.
+pub fn without_case(text: Str) -> Text { unicode.fold_simple(unicode.nfc(text)) }
 
 // Asks the disk for a name in another case. If no name has a letter to try, it gives the answer
 // that finds more clashes.

@@ -1,5 +1,6 @@
-// What the user has asked for: the steps, the order of the files, and which are left out.
+// What the user has asked for: the steps, the order of the files, and which are picked or left out.
 import ./listing { File, Listing }
+import ./pick { Pick }
 import ./preview { Wish }
 import ./steps { Step }
 
@@ -14,13 +15,17 @@ pub table Order | title: Str {
 pub data Recipe {
   steps: List<Step> = [],
   order: Order = :name,
+  pick: Text = "",
   // The present names of the files that are left out.
   left_out: Frozen<Set<Text>> = Frozen.of(Set()),
 }
 
-// A file that's left out uses up no number.
+// Only the picked files get a wish. One that's left out uses up no number.
 pub fn Recipe.wishes(self, listing: Listing) -> List<Wish> {
-  claim is_permutation(result.map(wish => wish.file), listing.files)
+  claim is_permutation(
+    result.map(wish => wish.file),
+    listing.files.filter(file => Pick.of(@pick).has(file.name)),
+  )
   claim every wish in result {
     if @left_out.has(wish.file.name) { wish.final_name() == wish.file.name }
   }
@@ -28,8 +33,9 @@ pub fn Recipe.wishes(self, listing: Listing) -> List<Wish> {
   // So every rule about new names applies.
   claim every wish in result { not wish.is_old_name }
 
+  pick = Pick.of(@pick)
   var wishes = List<Wish>(), position = 0
-  for file in in_order(listing.files, @order) {
+  for file in in_order(listing.files.filter(file => pick.has(file.name)), @order) {
     if @left_out.has(file.name) {
       wishes.push(Wish { file, new_name: file.name, is_left_out: true })
     } else {
@@ -58,9 +64,9 @@ pub fn Recipe.follow(edit self, moves: [Wish]) {
 
 pub fn Order.next(self) -> Order { Order.all[(Int(self) + 1) % Order.all.size] }
 
-fn in_order(files: [File], order: Order) -> List<File> {
+fn in_order(take files: List<File>, order: Order) -> List<File> {
   match order {
-    :name => copy files
+    :name => files
     :name_reversed => files.reversed()
     :oldest_first => files.sorted_by(file => file.stamp.modified)
     :newest_first => files.sorted_by(file => file.stamp.modified).reversed()

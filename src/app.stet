@@ -13,6 +13,8 @@ pub type Mode =
   // The selected step is changed in place, so that the preview follows each key. `before` is what
   // Esc brings back, and is none for a new step.
   | editing(before: Action?)
+  // So is the pick.
+  | picking(before: Text)
   // The preview is of this undo, and not of the steps.
   | undoing(Frozen<Undo>)
 
@@ -46,6 +48,9 @@ pub fn App.open(path: Path) -> App {
 }
 
 pub fn App.title(self) -> Text { @path.display() }
+
+// Counts the folder's files, picked or not.
+pub fn App.file_count(self) -> Size { @listing.files.size }
 
 // The files that the undo on the screen can't find. Their rows come after the preview's.
 pub fn App.gone(self) -> [Missing] {
@@ -120,11 +125,23 @@ pub fn App.change_step(edit self, action: Action) {
   @update_preview()
 }
 
+pub fn App.edit_pick(edit self) { @mode = :picking(@recipe.pick) }
+
+pub fn App.change_pick(edit self, pick: Str) {
+  if pick == @recipe.pick { return }
+  (@recipe.pick, @selected_file) = (pick, 0)
+  @update_preview()
+}
+
 pub fn App.keep_edit(edit self) { @mode = :browsing }
 
 pub fn App.cancel_edit(edit self) {
-  :editing(before) = replace(edit @mode, :browsing) else panic("no step is being edited")
-  if before is some(action) { @change_step(action) } else { @delete_step() }
+  match replace(edit @mode, :browsing) {
+    :editing(some(action)) => @change_step(action)
+    :editing(none) => @delete_step()
+    :picking(pick) => @change_pick(pick)
+    :browsing | :undoing(_) => panic("nothing is being edited")
+  }
 }
 
 pub fn App.toggle_step(edit self) {
@@ -242,6 +259,7 @@ fn App.rename(edit self, now: Moment) {
 
   // If the steps stayed on, the preview would apply them a second time.
   for edit step in @recipe.steps { step.is_on = false }
+  @recipe.pick.clear()
   @reload()
   @notice = "Renamed {count.with_noun("file", "files")}. The steps are switched off."
 }

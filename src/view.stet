@@ -31,6 +31,7 @@ pub fn show(edit app: App) {
   match copy app.mode {
     :browsing => ui.with_size((_, rows) => browse(edit app, rows))
     :editing(_) => edit_step(edit app)
+    :picking(_) => edit_pick(edit app)
     :undoing(undo) => undo_screen(edit app, undo)
   }
 
@@ -56,6 +57,7 @@ fn browse(edit app: App, rows: Size) {
     if ui.is_pressed(:char(kind.key)) { app.add_step(starting_action(kind)) }
   }
 
+  if ui.is_pressed(:char('/')) { app.edit_pick() }
   if ui.is_pressed(:char('o')) { app.next_order() }
   if ui.is_pressed(:char('g')) { app.ask_to_rename() }
   if ui.is_pressed(:char('u')) { app.open_undo() }
@@ -63,6 +65,7 @@ fn browse(edit app: App, rows: Size) {
   if ui.is_pressed(:char('q')) { ui.quit() }
   key_line([
     ("g", "go ahead and rename"),
+    ("/", "pick"),
     ("u", "undo"),
     ("o", "order"),
     ("l", "look again"),
@@ -110,6 +113,28 @@ fn edit_step(edit app: App) {
   file_panel(edit app)
   summary(app)
   key_line([("↑↓", "field"), ("←→", "change"), ("enter", "keep"), ("esc", "cancel")])
+  keep_or_cancel(edit app, is_submitted)
+}
+
+fn edit_pick(edit app: App) {
+  var pick = copy app.recipe.pick, is_submitted = false
+  ui.panel("Pick files by name", height: :fit, padding: (1, 0), () => {
+    is_submitted = ui.text_input("pick", edit pick, placeholder: "(every file)")
+    ui.label(
+      "Type part of a name, or a whole one with * for any characters.",
+      style: ui.theme().muted,
+    )
+  })
+
+  ui.autofocus("pick")
+  app.change_pick(pick)
+  file_panel(edit app)
+  summary(app)
+  key_line([("enter", "keep"), ("esc", "cancel")])
+  keep_or_cancel(edit app, is_submitted)
+}
+
+fn keep_or_cancel(edit app: App, is_submitted: Bool) {
   if is_submitted or ui.is_pressed(:enter) {
     app.keep_edit()
   } else if ui.is_pressed(:escape) {
@@ -220,11 +245,20 @@ fn step_list(edit app: App, max_steps: Size) {
   if ui.is_pressed(:tab, help: "files") { ui.focus("files") }
 }
 
+// Says which files are listed.
+fn listed_files(app: App) -> Text {
+  (count, recipe) = (app.preview.rows.size, app.recipe)
+  if app.mode is :undoing(_) { return count.with_noun("file", "files") }
+
+  all = app.file_count().with_noun("file", "files")
+  if recipe.pick.is_empty() { return "{all}, {recipe.order.title}," }
+  pick = file_table.quoted(recipe.pick, 30)
+  "{count.with_commas()} of {all} match {pick}, {recipe.order.title},"
+}
+
 fn file_panel(edit app: App) {
-  files = app.preview.rows.size.with_noun("file", "files")
   is_undoing = app.mode is :undoing(_)
-  order = if is_undoing { "" } else { ", {app.recipe.order.title}," }
-  title = printf.replace_control_chars("{files}{order} in {app.title()}")
+  title = printf.replace_control_chars("{listed_files(app)} in {app.title()}")
   ui.panel(title, padding: (1, 0), () => {
     app.selected_file = file_table.show(app.preview, app.gone(), app.selected_file, verb(app))
     if ui.is_pressed(:char(' '), help: "leave out/take in") { app.toggle_file() }

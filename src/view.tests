@@ -646,6 +646,83 @@ test "forgetting a batch moves nothing, and uncovers the one before" {
   expect files() == "a=a b 001=b"
 }
 
+fn Screen.listed(self) -> List<Text> { @app.preview.rows.map(row => row.wish.file.name) }
+
+fn mixed_folder() -> Screen {
+  Screen.of(["a.pdf", "a.pdf.bak", "B.PDF", "c[1].txt", "Скан.jpg"])
+}
+
+test "the list follows each key of a pick, Enter keeps it, and Esc brings back the one before" {
+  var screen = mixed_folder()
+  expect screen.shows("/ pick") and screen.shows("q quit")
+  screen.press("/.")
+  expect screen.shows("5 of 5 files")
+  screen.press("pdf")
+  expect screen.listed() == ["a.pdf", "a.pdf.bak", "B.PDF"] and not screen.shows("c[1].txt")
+  screen.press("\r/q")
+  expect screen.shows(`0 of 5 files match ".pdfq"`) and not screen.session.has_quit()
+  screen.press(escape)
+  expect screen.shows(`3 of 5 files match ".pdf", by name, in scans`) and screen.shows("New step")
+  screen.press("/{backspace.repeat(4)}[1]")
+  expect screen.listed() == ["c[1].txt"]
+  screen.press("{backspace.repeat(3)}скан")
+  expect screen.listed() == ["Скан.jpg"]
+}
+
+test "a pick that lists no file renames nothing" {
+  var screen = mixed_folder()
+  start = files()
+  screen.run("/pdf*\r in\rgy")
+  expect screen.shows("0 of 5 files") and screen.shows("No name would change.") and files() == start
+  expect screen.app.recipe.left_out.is_empty()
+}
+
+test "only picked files are left out, and they stay so when the pick changes" {
+  var screen = mixed_folder()
+  screen.press("/*.pdf\r")
+  expect screen.listed() == ["a.pdf", "B.PDF"]
+  screen.press(each("i", " {down} "))
+  screen.press("/{backspace.repeat(5)}\r")
+  expect screen.shows("a.pdf - a.pdf left out") and screen.shows("B.PDF - B.PDF left out")
+  expect screen.shows("2 left out") and screen.shows(" 5 files, by name,")
+}
+
+test "a batch renames only picked files and clears the pick, and undo ignores it" {
+  var screen = Screen.of(["notes.txt", "scan1.pdf", "scan2.pdf"])
+  screen.run("/scan\rwInvoice\rn\rgy")
+  expect screen.listed() == ["Invoice 001.pdf", "Invoice 002.pdf", "notes.txt"]
+  screen.press("/notes\ru")
+  expect screen.shows(" 2 files in scans") and screen.shows("Invoice 002.pdf → scan2.pdf")
+  screen.run("gy")
+  expect files() == "notes.txt=notes.txt scan1.pdf=scan1.pdf scan2.pdf=scan2.pdf"
+  expect screen.listed() == ["notes.txt"]
+}
+
+test "a file that isn't picked keeps its name taken, but doesn't count as red" {
+  var screen = Screen.of(["Invoice 001.pdf", "scan1.pdf"])
+  screen.press("/scan\rwInvoice\rn\r")
+  expect screen.is_red("scan1.pdf") and screen.shows(`"Invoice 001.pdf" is taken`)
+  expect screen.shows("Blocked by 1 file")
+  screen.run("gy")
+  expect files() == "Invoice 001.pdf=Invoice 001.pdf scan1.pdf=scan1.pdf"
+}
+
+test "a picked file is red for a lookalike that isn't listed" {
+  folder_with([]).make_folders("СКАН")
+  var screen = Screen.of(["акт", "скан"])
+  screen.press("/скан\rn\r")
+  expect screen.shows("скан ✗ скан 001 ALIKE") and screen.shows(`from "СКАН"`)
+}
+
+test "a pick of any length leaves room for two files in 16 rows" {
+  var screen = Screen.of(["a", "scan1", "scan2", "scan3"])
+  screen.resize(80, 16)
+  screen.press("{"n\r".repeat(each(0, 8))}/scan{"*".repeat(each(0, 100))}")
+  expect screen.files_in_sight() >= 2 and screen.shows(`3 of 4 files match "scan`)
+  screen.press("\r")
+  expect screen.files_in_sight() >= 2 and screen.shows(`3 of 4 files match "scan`)
+}
+
 // Single keys, and a few runs of them that random keys would seldom find.
 const moves: List<Text> = [
   "r",
@@ -683,6 +760,8 @@ const moves: List<Text> = [
   "gy",
   "gy",
   "ugy",
+  "/00\r",
+  "/*1\r",
 ]
 
 test "whatever is typed, no file is lost, and undo brings every name back" (choices: List<u8>) {
@@ -694,11 +773,11 @@ test "whatever is typed, no file is lost, and undo brings every name back" (choi
     screen.press(moves[choice % moves.size])
     if screen.app.dialog is not some(:working(_)) { continue }
 
-    // The job does exactly what the screen showed.
+    // The job does exactly what the screen showed, and nothing to a file that wasn't listed.
     folder = folder_with([])
-    expected = screen.app.preview.rows.map(
-      row => (copy row.wish.final_name(), folder.read_text(row.wish.file.name))
-    )
+    shown = Map.of(screen.app.preview.rows, row => (row.wish.file.name, copy row.wish.final_name()))
+    expected = Listing.read(folder).files
+      .map(file => (copy (shown.get(file.name) else file.name), folder.read_text(file.name)))
     screen.run("")
     for (name, text) in expected {
       expect folder.list_names().has(name) and folder.read_text(name) == text

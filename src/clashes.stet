@@ -2,8 +2,8 @@
 
 // The name that something in the folder will have once the batch is done. The name that it gives
 // up plays no part, which is why swaps and chains go through. `key` is the name as the disk
-// compares it.
-pub data Outcome { key: Text, moves: Bool }
+// compares it. A bystander has no row in the preview, and comes after all that have one.
+pub data Outcome { key: Text, moves: Bool, is_bystander: Bool = false }
 
 // Two things that both stay where they are already live side by side, whatever their keys.
 pub spec fn collide(outcomes: [Outcome], a: Int, b: Int) -> Bool {
@@ -38,6 +38,14 @@ pub fn find_rivals(outcomes: [Outcome]) -> List<Size?> {
 }
 
 fn rival_among(outcomes: [Outcome], at: Size, holders: [Size]) -> Size? {
+  // The other rivals are red themselves, but the user learns of a bystander only if it's named.
+  if holders.last() is some(last)
+      and last != at
+      and outcomes[last].is_bystander
+      and outcomes[at].moves {
+    return last
+  }
+
   for other in holders {
     if other != at and (outcomes[at].moves or outcomes[other].moves) { return other }
   }

@@ -284,7 +284,7 @@ fn names_outside(listing: Listing, wishes: [Wish]) -> List<Text> {
 
 fn outcomes(listing: Listing, wishes: [Wish], bystanders: [Text]) -> List<Outcome> {
   wishes.map(wish => Outcome { key: listing.key(wish.final_name()), moves: wish.moves() })
-    + bystanders.map(name => Outcome { key: listing.key(name), moves: false })
+    + bystanders.map(name => Outcome { key: listing.key(name), moves: false, is_bystander: true })
 }
 
 spec fn lists_vacated(vacated: Map<Text, Text>, listing: Listing, wishes: [Wish]) -> Bool {

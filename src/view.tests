@@ -707,6 +707,13 @@ test "a file that isn't picked keeps its name taken, but doesn't count as red" {
   expect files() == "Invoice 001.pdf=Invoice 001.pdf scan1.pdf=scan1.pdf"
 }
 
+test "files that clash with each other and with one that isn't picked name that one" {
+  Fs.ignores_case = true
+  var screen = Screen.of(["INVOICE.pdf", "scan1.pdf", "scan2.pdf"])
+  screen.press("/scan\rwInvoice\r\t{each("", down)}")
+  expect screen.shows(`Clashes with "INVOICE.pdf"`) and screen.shows("Blocked by 2 files")
+}
+
 test "a picked file is red for a lookalike that isn't listed" {
   folder_with([]).make_folders("СКАН")
   var screen = Screen.of(["акт", "скан"])

@@ -34,12 +34,19 @@ pub fn Recipe.wishes(self, listing: Listing) -> List<Wish> {
   claim every wish in result { not wish.is_old_name }
 
   pick = Pick.of(@pick)
+  files = in_order(listing.files.filter(file => pick.has(file.name)), @order)
+  var old_names = List<Str>()
+  for file in files {
+    if not @left_out.has(file.name) { old_names.push(file.name) }
+  }
+
+  new_names = steps.new_names(@steps, old_names)
   var wishes = List<Wish>(), position = 0
-  for file in in_order(listing.files.filter(file => pick.has(file.name)), @order) {
+  for file in take files {
     if @left_out.has(file.name) {
       wishes.push(Wish { file, new_name: file.name, is_left_out: true })
     } else {
-      wishes.push(Wish { file, new_name: steps.new_name(@steps, file.name, position) })
+      wishes.push(Wish { file, new_name: new_names[position] })
       position += 1
     }
   }

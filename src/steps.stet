@@ -34,14 +34,17 @@ pub type Action =
 
 pub data Step { action: Action, is_on: Bool = true }
 
-// Returns the name that the steps give a file. `position` counts the files before it in the batch.
-pub fn new_name(steps: [Step], old_name: Str, position: Size) -> Text {
-  var name = Name.split(old_name)
+// Returns the names that the steps give a batch's files, which are numbered in this order.
+pub fn new_names(steps: [Step], old_names: [Str]) -> List<Text> {
+  claim result.size == old_names.size
+
+  var names = old_names.map(name => Name.split(name))
   for step in steps {
-    if step.is_on { name.apply(step.action, position) }
+    if not step.is_on { continue }
+    for position in 0..names.size { names[position].apply(step.action, position) }
   }
 
-  name.joined()
+  names.map(name => name.joined())
 }
 
 // A name is split once, before the first step, so a dot that a step adds starts no extension.

@@ -1,5 +1,5 @@
 fn after(action: Action, name: Str, position: Size = 0) -> Text {
-  new_name([Step { action }], name, position)
+  new_names([Step { action }], List.filled(position + 1, name))[position]
 }
 
 test "replace changes every match, in one part of the name" {
@@ -58,12 +58,13 @@ test "numbers count up from the first, and outgrow their digits" {
 test "steps run in order, and a number by itself has no separator" {
   clear = Step { action: :set_name("") }
   number = Step { action: :number(Number {}) }
-  expect new_name([clear, number], "scan.pdf", 0) == "001.pdf"
-  expect new_name([number, clear], "scan.pdf", 0) == ".pdf"
+  expect new_names([clear, number], ["scan.pdf"]) == ["001.pdf"]
+  expect new_names([number, clear], ["scan.pdf"]) == [".pdf"]
 }
 
-test "a step that's switched off does nothing" (steps: List<Step>, name: Text, position: u16) {
-  expect new_name(steps, name, position)
-    == new_name(steps.filter(step => step.is_on), name, position)
-  expect new_name(steps.map(step => Step { ..step, is_on: false }), name, position) == name
+test "a step that's switched off does nothing" (steps: List<Step>, texts: List<Text>) {
+  var names = List<Str>()
+  for text in texts { names.push(text) }
+  expect new_names(steps, names) == new_names(steps.filter(step => step.is_on), names)
+  expect new_names(steps.map(step => Step { ..step, is_on: false }), names) == texts
 }

@@ -40,7 +40,7 @@ pub fn Recipe.wishes(self, listing: Listing) -> List<Wish> {
     if not @left_out.has(file.name) { old_names.push(file.name) }
   }
 
-  new_names = steps.new_names(@steps, old_names)
+  new_names = steps.new_names(@steps, old_names, listing.names())
   var wishes = List<Wish>(), position = 0
   for file in take files {
     if @left_out.has(file.name) {

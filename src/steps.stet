@@ -1,5 +1,6 @@
 // The renaming steps, and what a stack of them does to a name.
 import unicode
+import ./series { Member }
 
 // The most bytes that common disks allow in a name.
 pub const max_name_bytes = 255
@@ -22,6 +23,8 @@ pub data Number {
   digits: Length = 3,
   separator: Text = " ",
   side: Side = :end,
+  // If so, it goes on from the numbers that the folder's names already have.
+  goes_on: Bool = false,
 }
 
 pub type Action =
@@ -35,16 +38,31 @@ pub type Action =
 pub data Step { action: Action, is_on: Bool = true }
 
 // Returns the names that the steps give a batch's files, which are numbered in this order.
-pub fn new_names(steps: [Step], old_names: [Str]) -> List<Text> {
+// `folder_names` is all that the folder holds, in the batch or not.
+pub fn new_names(steps: [Step], old_names: [Str], folder_names: [Text]) -> List<Text> {
   claim result.size == old_names.size
 
   var names = old_names.map(name => Name.split(name))
   for step in steps {
     if not step.is_on { continue }
-    for position in 0..names.size { names[position].apply(step.action, position) }
+    if step.action is :number(options) and options.goes_on {
+      number_by_series(edit names, old_names, folder_names, options)
+    } else {
+      for position in 0..names.size { names[position].apply(step.action, position) }
+    }
   }
 
   names.map(name => name.joined())
+}
+
+fn number_by_series(edit names: [Name], old_names: [Str], folder_names: [Text], options: Number) {
+  members = List.filled_by(names.size, at => Member.of(names[at].stem, old_names[at], options))
+  for at, number in series.numbers(members, folder_names, options) {
+    names[at].add(number.zero_pad(options.digits), options.side, options.separator)
+
+    // Otherwise "Invoice.001" would become "Invoice.001.001".
+    if members[at].own is some(own) and not own.has_extension { names[at].extension.clear() }
+  }
 }
 
 // A name is split once, before the first step, so a dot that a step adds starts no extension.
@@ -86,10 +104,14 @@ fn Name.apply(edit self, action: Action, position: Size) {
 }
 
 fn Name.add(edit self, text: Str, side: Side, separator: Str) {
-  @stem = match side {
-    _ if @stem.is_empty() => text
-    :start => "{text}{separator}{@stem}"
-    :end => "{@stem}{separator}{text}"
+  @stem = with_added(@stem, text, side, separator)
+}
+
+pub fn with_added(stem: Str, text: Str, side: Side, separator: Str) -> Text {
+  match side {
+    _ if stem.is_empty() => text
+    :start => "{text}{separator}{stem}"
+    :end => "{stem}{separator}{text}"
   }
 }
 

@@ -1,0 +1,76 @@
+// Numbers that go on from those that the folder already has.
+import ./listing { without_case }
+import ./steps { FirstNumber, Name, Number, Side }
+
+// One way to read a present name as a number in a series. A series is known by all that goes beside
+// the number, with the separator, and without case.
+pub data Reading { series: Text, number: FirstNumber, has_extension: Bool }
+
+// A file that's to be numbered. If its present name is in its series already, `own` says how.
+pub data Member { series: Text, own: Reading? }
+
+// `stem` is what the earlier steps have made of the file's name.
+pub fn Member.of(stem: Str, present_name: Str, step: Number) -> Member {
+  series = without_case(steps.with_added(stem, "", step.side, step.separator))
+  found = readings(present_name, step.side)
+  own: Reading? = found.first_where(reading => reading.series == series)
+  Member { series, own }
+}
+
+// Returns each member's number. `names` is all that the folder holds.
+pub fn numbers(members: [Member], names: [Text], step: Number) -> List<Int> {
+  var highest = highest_numbers(members, names, step.side), given = List<Int>()
+  for member in members {
+    if member.own is some(own) {
+      given.push(own.number)
+    } else {
+      number = max(highest[member.series] + 1, step.first)
+      highest[member.series] = number
+      given.push(number)
+    }
+  }
+
+  given
+}
+
+// Maps each member's series to its highest number, or to -1 if it has none.
+fn highest_numbers(members: [Member], names: [Text], side: Side) -> Map<Text, Int> {
+  var highest = Map<Text, Int>()
+  for member in members { highest[member.series] = -1 }
+  for name in names {
+    for reading in readings(name, side) {
+      if edit highest.get(reading.series) is some(number) { number = max(number, reading.number) }
+    }
+  }
+
+  highest
+}
+
+// A name can be in several series. With no separator, "a12" is 12 in "a" and 2 in "a1". And what
+// looks like an extension may be none, as in "v1.2_007".
+fn readings(name: Str, side: Side) -> List<Reading> {
+  whole = without_case(name)
+  parts = Name.split(whole)
+  var found = stem_readings(whole, side, has_extension: false)
+  if not parts.extension.is_empty() {
+    found += stem_readings(parts.stem, side, has_extension: true)
+  }
+
+  found
+}
+
+fn stem_readings(stem: Str, side: Side, has_extension: Bool) -> List<Reading> {
+  var found = List<Reading>()
+  for length in 1..=stem.size {
+    cut = if side is :start { length } else { stem.size - length }
+    (some(start), some(end)) = (stem.slice(0, cut), stem.slice(cut, stem.size)) else break
+    (digits, series) = if side is :start { (start, end) } else { (end, start) }
+
+    // The limit is on the value, so that padding doesn't count toward a number's 15 digits.
+    value = digits.parse_digits(10) else break
+    number = FirstNumber.of(value) else break
+    found.push(Reading { series, number, has_extension })
+  }
+
+  found
+}

@@ -11,7 +11,11 @@ pub fn describe(action: Action) -> Text {
     :add(step) => "Add \"{step.text}\" at the {step.side.name}"
     :cut(step) => "Cut {step.count.with_noun("character", "characters")} from the {step.side.name}"
     :change_case(step) => "Put the {step.part.name} in {step.case.name} case"
-    :number(step) => "Number from {step.first.zero_pad(step.digits)} at the {step.side.name}, set off by \"{step.separator}\""
+    :number(step) => {
+      verb = if step.goes_on { "Number, going on," } else { "Number" }
+      first = step.first.zero_pad(step.digits)
+      "{verb} from {first} at the {step.side.name}, set off by \"{step.separator}\""
+    }
   }
 }
 
@@ -42,6 +46,7 @@ pub fn show(edit action: Action) -> Bool {
       step.digits = form.number("Digits", step.digits, max_name_bytes)
       form.text("Separator", edit step.separator)
       step.side = form.side(step.side)
+      step.goes_on = form.choice("Go on", ["no", "yes"], if step.goes_on { 1 } else { 0 }) == 1
     }
   }
 

@@ -730,6 +730,48 @@ test "a pick of any length leaves room for two files in 16 rows" {
   expect screen.files_in_sight() >= 2 and screen.shows(`3 of 4 files match "scan`)
 }
 
+// Goes from a number step's first field to its last, and says yes.
+const go_on: Text = down.repeat(4) + right
+const usual_steps: Text = "wInvoice\rn{go_on}\r"
+
+test "a number step goes on only once it's told to, and its line says so" {
+  var screen = Screen.of(["Invoice 001.pdf", "scan1.pdf"])
+  screen.press("/scan\rwInvoice\rn\r")
+  expect screen.shows("Blocked by 1 file") and not screen.shows("going on")
+  screen.press("\r{go_on}")
+  expect screen.shows("Go on no yes") and screen.shows("scan1.pdf → Invoice 002.pdf")
+  screen.press("\r\r50\r")
+  expect screen.shows("scan1.pdf → Invoice 050.pdf") and screen.shows("2. [on ] Number, going on,")
+}
+
+test "files in the series keep their numbers, and a subfolder's counts" {
+  folder_with([]).make_folders("Invoice 012")
+  var screen = Screen.of(["a.pdf", "invoice 7.jpg", "Invoice 009.pdf", "Invoice 99 copy.pdf"])
+  screen.press(usual_steps)
+  expect screen.final_names()
+    == ["Invoice 013.pdf", "Invoice 007.jpg", "Invoice 009.pdf", "Invoice 014.pdf"]
+  expect screen.shows("Invoice 009.pdf = Invoice 009.pdf")
+}
+
+test "the number of a file that's left out stays in use" {
+  var screen = Screen.of(["Invoice 5.jpg", "scan.pdf"])
+  screen.press(" {usual_steps}")
+  expect screen.final_names() == ["Invoice 5.jpg", "Invoice 006.pdf"]
+}
+
+test "each series is numbered apart" {
+  var screen = Screen.of(["04_Acme.pdf", "new Acme.jpg", "new acme.pdf", "new Bolt.pdf"])
+  screen.press("/new\rrnew \rn{down}2{down}{backspace}_{down}{left}{down}{right}\r")
+  expect screen.final_names() == ["05_Acme.jpg", "06_acme.pdf", "01_Bolt.pdf"]
+}
+
+test "bare numbers go on too, in the list's order" {
+  var screen = Screen.of(["007.pdf", "scan1.pdf", "scan2.pdf", "scan3.pdf"])
+  screen.press("/scan\r{down} ow\rn{go_on}\r")
+  expect screen.shows("scan3.pdf → 008.pdf") and screen.shows("scan1.pdf → 009.pdf")
+  expect screen.shows("scan2.pdf - scan2.pdf left out")
+}
+
 // Single keys, and a few runs of them that random keys would seldom find.
 const moves: List<Text> = [
   "r",
@@ -769,6 +811,7 @@ const moves: List<Text> = [
   "ugy",
   "/00\r",
   "/*1\r",
+  "w\rn{go_on}\r",
 ]
 
 test "whatever is typed, no file is lost, and undo brings every name back" (choices: List<u8>) {

@@ -242,10 +242,12 @@ pub fn App.work(edit self, now: Moment) {
 }
 
 fn App.rename(edit self, now: Moment) {
-  claim before batch.rename(_, shown, _) { shown.rows == (old @preview).rows }
+  claim before batch.rename(_, shown, used, _) {
+    shown.rows == (old @preview).rows and used == (old @recipe).routine()
+  }
 
   count = @preview.move_count()
-  batch.rename(io.Folder.open_to_edit(@path), @preview, now) catch e {
+  batch.rename(io.Folder.open_to_edit(@path), @preview, @recipe.routine(), now) catch e {
     @report(match e {
       Refusal(refusal) => "Nothing was renamed, because {refusal.message}."
       io.Error(cause) => "Nothing was renamed: {cause}."

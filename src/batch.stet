@@ -5,6 +5,7 @@ import io
 import ./journal { Entry, Heading, Record, Run, Stage }
 import ./listing { File, Listing }
 import ./preview { Preview, Wish }
+import ./routine { Routine }
 import ./undo { Truth, Undo, is_left_by }
 
 // Why a run didn't start. Nothing has moved.
@@ -53,8 +54,8 @@ spec fn comes_after(run: Run, last: Run) -> Bool {
 spec fn is_locked() -> Bool { io.Folder.lock(shared: false) returned _ }
 
 // Gives the files the names that `shown` has for them. If one can't be renamed, it tries to put the
-// others back.
-pub fn rename(folder: io.Folder, shown: Preview, now: Moment) {
+// others back. `used` is what the preview was made by, and is kept for another day.
+pub fn rename(folder: io.Folder, shown: Preview, used: Routine, now: Moment) {
   // `undo_restores` takes over from here.
   claim before carry_out(_, run) {
     carry_out failed _
@@ -80,6 +81,11 @@ pub fn rename(folder: io.Folder, shown: Preview, now: Moment) {
     }
   }
 
+  // A batch that finishes has kept its routine, wherever the program stops.
+  claim before carry_out(_, run) {
+    routine.keep(batch: run.heading.batch, used: used) returned _
+  }
+
   claim if succeeds {
     any carry_out(_, run) returned _ { follows_preview(run.record.entries, shown) }
   }
@@ -91,8 +97,9 @@ pub fn rename(folder: io.Folder, shown: Preview, now: Moment) {
   if journal.is_unfinished(folder) { fail Refusal.unfinished }
 
   entries = plan(Listing.read(folder), requests_in(shown))
-  newest = journal.headings(folder).first()?.batch else 0
+  newest = max(journal.headings(folder).first()?.batch else 0, routine.newest_batch(folder))
   batch = newest.checked_add(1) else fail Refusal.out_of_numbers
+  routine.keep(folder, batch, used)
   heading = Heading { batch, run: 1 }
   carry_out_or_roll_back(folder, Run { heading, record: Record { renamed_at: now, entries } })
 }

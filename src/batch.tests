@@ -1,12 +1,16 @@
 import file_details
 import system { FakeDisk }
 import tasks
-import ./helpers { contents, does_stick_keep, folder_with, preview_of }
+import ./helpers { contents, does_stick_keep, folder_with, preview_of, routine_changes, routine_of }
 
 with Fs, Disk, FileInfo, FileControl = FakeDisk.new()
 
 fn rename_as(folder: io.Folder, renames: Str) {
-  rename(folder, preview_of(folder, renames), Moment.epoch())
+  rename(folder, preview_of(folder, renames), routine_of(renames), Moment.epoch())
+}
+
+fn rename_shown(folder: io.Folder, shown: Preview) {
+  rename(folder, shown, routine_of(""), Moment.epoch())
 }
 
 test "swaps, chains and rings go through, and survive a power cut" {
@@ -46,7 +50,7 @@ test "temporary names keep clear of real ones" {
   folder = folder_with(["a", "b", "renaming-1-1 a"])
   var wishes = preview_of(folder, "a>x b>y").rows.map(row => row.wish)
   wishes[0].new_name = "renaming-2-2 b"
-  rename(folder, Preview.of(Listing.read(folder), wishes), Moment.epoch())
+  rename_shown(folder, Preview.of(Listing.read(folder), wishes))
   expect contents(folder) == "renaming-1-1 a=renaming-1-1 a renaming-2-2 b=a y=b"
 }
 
@@ -66,7 +70,7 @@ test "a name is red just if the disk can't list a file under it, or a stick woul
   listing = Listing.read(folder)
   shown = Preview.of(listing, [Wish { file: listing.files[0], new_name: name }])
   if shown.problem_count() == 0 {
-    rename(folder, shown, Moment.epoch())
+    rename_shown(folder, shown)
     expect does_stick_keep(name) and contents(folder) == "{name}=old" and recover() == "old=old"
   } else if does_stick_keep(name) {
     _ = has_succeeded(() => folder.rename_new("old", name))
@@ -110,7 +114,7 @@ test "a batch goes through just if nothing is red, and can then be undone" (
     Wish { file, new_name, is_left_out }
   }))
 
-  is_renamed = has_succeeded(() => rename(folder, shown, Moment.epoch()))
+  is_renamed = has_succeeded(() => rename_shown(folder, shown))
   expect is_renamed == (shown.problem_count() == 0)
   if is_renamed and shown.move_count() > 0 { undo_last(folder) }
   expect listing.files.all(file => folder.read_text(file.name) == file.name)
@@ -132,7 +136,7 @@ test "a batch is refused if a file has arrived, changed or gone since the previe
   }
 
   before = contents(folder)
-  expect rename(folder, shown, Moment.epoch()) fails Refusal.folder_changed
+  expect rename_shown(folder, shown) fails Refusal.folder_changed
   expect contents(folder) == before
 }
 
@@ -140,7 +144,7 @@ test "a new file that's in nobody's way doesn't stop a batch" {
   folder = folder_with(["a"])
   shown = preview_of(folder, "a>x")
   folder.save_new("b", "b")
-  rename(folder, shown, Moment.epoch())
+  rename_shown(folder, shown)
   expect contents(folder) == "b=b x=a"
 }
 
@@ -285,8 +289,8 @@ test "a job is refused if the journal has no number left for it" {
 const tangle = "a>b b>a c>d d>e"
 const before_tangle = "a=a b=b c=c d=d f=f"
 const after_tangle = "a=b b=a d=c e=d f=f"
-const max_changes = 26
-const max_calls = 150
+const max_changes = routine_changes + 26
+const max_calls = 170
 
 fn tangled_folder() -> io.Folder { folder_with(["a", "b", "c", "d", "f"]) }
 
@@ -362,7 +366,7 @@ test "on a disk that renames by linking, a kill leaves at most one spare name" {
 test "a file that's edited while it has a spare name doesn't clash with itself" {
   Fs.supports_new_renames = false
   folder = folder_with(["a", "b"])
-  Disk.snapshot_at = 12
+  Disk.snapshot_at = routine_changes + 13  // On this disk a save takes one more.
   rename_as(folder, "a>b b>a")
   with Fs, Disk, FileInfo, FileControl = Disk.at_snapshot() {
     folder_with([]).open_to_write("b").write_at(1, "!")
@@ -376,7 +380,7 @@ test "whichever call fails, the folder is as the failure says" {
   shown = preview_of(folder, tangle)
   Fs.failing_calls = [each(0..max_calls)]
   var expected: Str? = after_tangle
-  rename(folder, shown, Moment.epoch()) catch e {
+  rename_shown(folder, shown) catch e {
     // Once an open folder has failed to sync it never syncs again, so only then is the rest left
     // to undo, which opens it afresh.
     if e is Stopped(stopped) { expect stopped.cause.path == "scans" }
@@ -400,6 +404,40 @@ test "if putting back fails too, undo does it later" {
   expect recover() == before_tangle
 }
 
+// The folder has had a batch already, so there's a routine to lose.
+fn used_folder() -> io.Folder {
+  folder = tangled_folder()
+  rename_as(folder, "f>g")
+  undo_last(folder)
+  folder
+}
+
+fn expect_routine_of_last_finished() {
+  heading = journal.headings(folder_with([]))[0]
+  is_finished = heading.batch == 2 and heading.stage is :done
+  expected = routine_of(if is_finished { tangle } else { "f>g" })
+  expect not is_finished or contents(folder_with([])) == after_tangle
+  expect routine.latest(folder_with([])) == expected
+  _ = recover()
+  expect routine.latest(folder_with([])) == expected
+  rename_as(folder_with([]), "a>z")
+  expect routine.latest(folder_with([])) == routine_of("a>z")
+}
+
+test "after a kill or a power cut, a batch's routine counts just if the batch finished" {
+  folder = used_folder()
+  if each(true, false) {
+    Disk.snapshot_at = each(0..=max_changes)
+    rename_as(folder, tangle)
+    with Fs, Disk, FileInfo, FileControl = Disk.at_snapshot() { expect_routine_of_last_finished() }
+  } else {
+    Disk.power_loss_after = each(0..=max_changes)
+    _ = has_succeeded(() => rename_as(folder, tangle))
+    Disk.restart(each(0..4))
+    expect_routine_of_last_finished()
+  }
+}
+
 // Renames a to x and b to y, but another program makes a file just after the last check.
 fn race_with_newcomer(folder: io.Folder, name: Str) {
   requests = requests_in(preview_of(folder, "a>x b>y"))
@@ -420,7 +458,7 @@ test "a file that arrives during a run isn't overwritten, or mistaken for one of
 
 test "a failed batch isn't put back without a file that has been taken away" {
   folder = folder_with(["a", "b"])
-  Disk.snapshot_at = 15
+  Disk.snapshot_at = routine_changes + 15
   rename_as(folder, "a>x b>y")
   with Fs, Disk, FileInfo, FileControl = Disk.at_snapshot() {
     stopped = folder_with([])
@@ -435,7 +473,7 @@ test "a failed batch isn't put back without a file that has been taken away" {
 
 test "a failed batch isn't put back if a newcomer may be standing in for one of its files" {
   folder = folder_with(["a", "b"])
-  Disk.snapshot_at = 12
+  Disk.snapshot_at = routine_changes + 12
   rename_as(folder, "a>x b>y")
   with Fs, Disk, FileInfo, FileControl = Disk.at_snapshot() {
     stopped = folder_with([])
@@ -448,7 +486,7 @@ test "a failed batch isn't put back if a newcomer may be standing in for one of 
 test "a parked file isn't mistaken for a newcomer with the same size and date" {
   folder = folder_with(["a"])
   (changes, name) = each((11, "a"), (13, "x"))  // The file is parked, at either stage.
-  Disk.snapshot_at = changes
+  Disk.snapshot_at = routine_changes + changes
   rename_as(folder, "a>x")
   with Fs, Disk, FileInfo, FileControl = Disk.at_snapshot() {
     reopened = folder_with([])
@@ -466,11 +504,14 @@ test "of two renamers at once, one does its whole batch and the other does nothi
   simulate(only: [], () => {
     results = tasks.map_index(
       2,
-      at => has_succeeded(() => rename(folder_with([]), previews[at], Moment.epoch())),
+      at => has_succeeded(
+        () => rename(folder_with([]), previews[at], routine_of("{at}"), Moment.epoch())
+      ),
     )
   })
 
   expect results[0] != results[1]
+  expect routine.latest(folder) == routine_of(if results[0] { "0" } else { "1" })
   expect contents(folder) == if results[0] { "x=a y=b" } else { "x=b z=a" }
   expect recover() == "a=a b=b"
 }
@@ -485,7 +526,7 @@ test "of an undo, a new batch and a forget at once, just one happens" {
     folders = List.filled_by(3, _ => folder_with([]))
     results = tasks.map_index(3, at => has_succeeded(() => match at {
       0 => undo(folders[at], shown)
-      1 => rename(folders[at], next, Moment.epoch())
+      1 => rename_shown(folders[at], next)
       else => forget(folders[at], shown.run)
     }))
   })
@@ -497,7 +538,7 @@ test "of an undo, a new batch and a forget at once, just one happens" {
 
 test "a run that stopped halfway can't be forgotten" {
   folder = tangled_folder()
-  Disk.power_loss_after = max_changes / 2
+  Disk.power_loss_after = routine_changes + 13
   expect rename_as(folder, tangle) fails Stopped { .. }
   Disk.restart(0)
   reopened = folder_with([])

@@ -2,6 +2,7 @@
 import io
 import ./listing { Listing }
 import ./preview { Preview, Wish }
+import ./routine { Routine }
 
 // Makes the folder with these files. Each holds its first name, so it can be recognized later.
 pub fn folder_with(names: [Str]) -> io.Folder {
@@ -28,6 +29,12 @@ pub fn preview_of(folder: io.Folder, renames: Str) -> Preview {
 
   Preview.of(listing, wishes)
 }
+
+// How many changes to the disk a batch makes to keep its routine, before its run begins.
+pub const routine_changes = 6
+
+// A routine that can be told from others by its pick.
+pub fn routine_of(pick: Str) -> Routine { Routine { steps: [], order: :name, pick } }
 
 // Lists what a memory stick takes, where the code lists what it doesn't.
 pub fn does_stick_keep(name: Str) -> Bool {

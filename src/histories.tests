@@ -6,10 +6,11 @@ import io
 import random
 import system { FakeDisk, FileTime }
 import ./batch { Refusal }
-import ./helpers { folder_with }
+import ./helpers { folder_with, routine_changes, routine_of }
 import ./journal { Heading, Run }
 import ./listing { Listing }
 import ./preview { Preview, Wish }
+import ./routine
 import ./undo { Truth, Undo, is_left_by }
 
 with Fs, Disk, FileInfo, FileControl = FakeDisk.new()
@@ -22,8 +23,8 @@ const turns = 24
 
 // A run of `max_files` files ends within this many changes to the disk, and this many calls, or
 // twice as many if the disk renames by linking.
-const max_changes = 30
-const max_calls = 150
+const max_changes = routine_changes + 30
+const max_calls = 170
 
 // A file holds its id and its version, each in two digits.
 data Contents { id: Int, version: Int }
@@ -208,7 +209,8 @@ fn History.promise(edit self, job: Job) -> List<Promise> {
   var promises = List<Promise>(), run = (0, 0)
   match job {
     :rename(shown) => {
-      run = ((journal.headings(folder()).map(heading => heading.batch).max() else 0) + 1, 1)
+      newest = journal.headings(folder()).map(heading => heading.batch).max() else 0
+      run = (max(newest, routine.newest_batch(folder())) + 1, 1)
       for row in shown.rows {
         (from, to) = (row.wish.file.name, row.wish.new_name)
         if not row.wish.is_left_out and from != to {
@@ -268,7 +270,7 @@ fn History.attempt(edit self, job: Job, stop: Stop) {
   var is_done = true, is_refused = false
   {
     match job {
-      :rename(shown) => batch.rename(scans, shown, Moment.epoch())
+      :rename(shown) => batch.rename(scans, shown, routine_of(""), Moment.epoch())
       :undo(shown) => batch.undo(scans, shown)
       :forget(shown) => batch.forget(scans, shown)
     }

@@ -68,7 +68,7 @@ fn Heading.file_name(self) -> Text { "{@batch.zero_pad(4)}-{@run}.{@stage.name}.
 
 fn Heading.path(self) -> Text { "{folder_name}/{@file_name()}" }
 
-fn Heading.parse(file_name: Str) -> Heading? {
+pub fn Heading.parse(file_name: Str) -> Heading? {
   [numbers, stage, _] = file_name.split('.').list() else return none
   (batch, some(run)) = numbers.cut('-') else return none
   heading = Heading {

@@ -8,6 +8,7 @@ import ./app { App }
 import ./batch
 import ./journal
 import ./listing { Listing }
+import ./routine
 import ./view
 
 // No file is ever overwritten or deleted. These are the only calls that change the disk, and each
@@ -25,7 +26,8 @@ claim never uses files except [
 // Every rename is part of a run, so the claims on `carry_out` cover them all.
 claim never uses io.Folder.rename_new except [batch.carry_out]
 claim never uses io.Folder.rename_new except [batch.move_file, journal.advance]
-claim never uses io.Folder.save_new except [journal.begin]
+claim never uses io.Folder.save_new except [journal.begin, routine.keep]
+claim never uses routine.keep except [batch.rename]
 claim never uses journal.begin except [batch.carry_out]
 
 // A run that has any files is the plan that was just checked, against the folder as it was read

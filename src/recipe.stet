@@ -2,6 +2,7 @@
 import ./listing { File, Listing }
 import ./pick { Pick }
 import ./preview { Wish }
+import ./routine { Routine }
 import ./steps { Step }
 
 // The order in which files are shown and numbered.
@@ -53,6 +54,8 @@ pub fn Recipe.wishes(self, listing: Listing) -> List<Wish> {
 
   wishes
 }
+
+pub fn Recipe.routine(self) -> Routine { Routine { steps: @steps, order: @order, pick: @pick } }
 
 // Leaves out each of these files that was in, and takes in each that was out.
 pub fn Recipe.toggle_files(edit self, names: [Text]) {

@@ -4,7 +4,7 @@ import system { FakeDisk }
 import tasks
 import ./journal
 import ./listing { Listing }
-import ./helpers { contents, folder_with }
+import ./helpers { contents, folder_with, routine_changes }
 
 with Fs, Disk, FileInfo, FileControl = FakeDisk.new()
 
@@ -478,7 +478,7 @@ test "a file that has been put back isn't missed by the rest of the undo" {
 
 test "after a stop, a newcomer under a missing file's old name doesn't hide its loss" {
   var killed = Screen.of(["a", "b"])
-  Disk.snapshot_at = 12
+  Disk.snapshot_at = routine_changes + 12
   killed.run("n\rgy")
   with Fs, Disk, FileInfo, FileControl = Disk.at_snapshot() {
     move_away("renaming-1-1 a")
@@ -509,7 +509,7 @@ test "undo gives up only on files that it has named and counted, wherever the ba
   set_time_limit(120s)
   originals: List<Text> = ["002", "003", "004"]
   var killed = Screen.of(["002", "003", "004"])
-  Disk.snapshot_at = each(10..=22)  // That's from the first move to after the last.
+  Disk.snapshot_at = routine_changes + each(10..=22)  // From the first move to after the last.
   killed.run("w\rn\rgy")
   with Fs, Disk, FileInfo, FileControl = Disk.at_snapshot() {
     folder = folder_with([])
@@ -557,7 +557,7 @@ test "a file that's left out stays so when undo renames it" {
 
 test "after a crash it opens on undo, and renames nothing else first" {
   var crashed = Screen.of(["a", "b"])
-  Disk.power_loss_after = 12
+  Disk.power_loss_after = routine_changes + 12
   crashed.run("n\rgy")
   Disk.restart(0)
   expect files() == "renaming-1-1 a=a renaming-1-2 b=b"
@@ -591,7 +591,7 @@ test "it opens on undo too if it was killed while undoing an earlier batch" {
 // Earlier versions let this happen.
 test "a batch on top of an unfinished one is undone first" {
   var killed = Screen.of(["a", "b"])
-  Disk.snapshot_at = 12
+  Disk.snapshot_at = routine_changes + 12
   killed.run("n\rgy")
   with Fs, Disk, FileInfo, FileControl = Disk.at_snapshot() {
     folder = folder_with([])
@@ -866,7 +866,7 @@ test "eight steps leave room for two files in 16 rows" {
 
 test "the undo of a stopped run leaves room for two files in 16 rows, with all of its warnings" {
   var killed = Screen.of(["a", "b", "c"])
-  Disk.snapshot_at = 18
+  Disk.snapshot_at = routine_changes + 18
   killed.run("n\rgy")
   with Fs, Disk, FileInfo, FileControl = Disk.at_snapshot() {
     folder_with([]).save("a 001", "edited")
@@ -960,7 +960,7 @@ test "whatever the steps and the names, the preview is in sight" (seed: u32) {
 
   originals = screen.app.preview.rows.map(row => row.wish.file.name)
   new_names = screen.final_names()
-  Disk.snapshot_at = 18  // Two files have their new names by then.
+  Disk.snapshot_at = routine_changes + 18  // Two files have their new names by then.
   screen.run("gy")
   with Fs, Disk, FileInfo, FileControl = Disk.at_snapshot() {
     folder_with([]).open_to_write(new_names[0]).add("edited")

@@ -1,0 +1,21 @@
+import system { FakeDisk }
+import ./helpers { folder_with }
+
+with Fs, Disk, FileInfo, FileControl = FakeDisk.new()
+
+test "any routine reads back after a power cut, once its batch has finished" (
+  used: Routine,
+  batch: u32,
+) {
+  keep(folder_with([]), batch, used)
+  Disk.restart(0)
+  folder = folder_with([])
+  expect latest(folder) is none and newest_batch(folder) == batch
+  folder.save_new("{folder_name}/{batch.zero_pad(4)}-1.done.json", "")
+  expect latest(folder) == used
+}
+
+test "the last finished batch is the highest whose first run is done" {
+  expect last_finished(["10000-1.done.json", "10000-2.parking.json", "9999-1.done.json"]) == 10_000
+  expect last_finished(["0001-1.done.json", "0002-1.placing.json", "0002-2.done.json"]) == 1
+}

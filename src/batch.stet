@@ -167,6 +167,8 @@ fn roll_back(folder: io.Folder, batch: Int) -> Bool {
   if not found.gone.is_empty() or not found.maybe_gone.is_empty() { return false }
   if found.strays.any(stray => stray.is_left_out) { return false }
 
+  // If only its very last sync failed, the batch would look like one that finished and was undone.
+  if found.run.heading.stage is :done { routine.withdraw(folder, batch) }
   put_back(folder, listing, found)
   true
 }

@@ -438,6 +438,16 @@ test "after a kill or a power cut, a batch's routine counts just if the batch fi
   }
 }
 
+test "whichever call fails, the failed batch's routine doesn't count" {
+  Fs.supports_new_renames = each(true, false)
+  folder = used_folder()
+  shown = preview_of(folder, tangle)
+  Fs.failing_calls = [each(0..2 * max_calls)]
+  is_renamed = has_succeeded(() => rename(folder, shown, routine_of(tangle), Moment.epoch()))
+  Fs.failing_calls = []
+  expect routine.latest(folder_with([])) == routine_of(if is_renamed { tangle } else { "f>g" })
+}
+
 // Renames a to x and b to y, but another program makes a file just after the last check.
 fn race_with_newcomer(folder: io.Folder, name: Str) {
   requests = requests_in(preview_of(folder, "a>x b>y"))

@@ -26,8 +26,9 @@ claim never uses files except [
 // Every rename is part of a run, so the claims on `carry_out` cover them all.
 claim never uses io.Folder.rename_new except [batch.carry_out]
 claim never uses io.Folder.rename_new except [batch.move_file, journal.advance]
-claim never uses io.Folder.save_new except [journal.begin, routine.keep]
+claim never uses io.Folder.save_new except [journal.begin, routine.keep, routine.withdraw]
 claim never uses routine.keep except [batch.rename]
+claim never uses routine.withdraw except [batch.roll_back]
 claim never uses journal.begin except [batch.carry_out]
 
 // A run that has any files is the plan that was just checked, against the folder as it was read

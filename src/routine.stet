@@ -15,6 +15,8 @@ pub Routine is Json { is_saved = true }
 
 fn file_name(batch: Int) -> Text { "{batch.zero_pad(4)}.steps.json" }
 
+fn failure_mark(batch: Int) -> Text { "{batch.zero_pad(4)}.failed" }
+
 fn saved_names(folder: io.Folder) -> List<Text> {
   folder.list_names(folder_name) catch io.Error { reason: :missing, .. } { [] }
 }
@@ -42,6 +44,11 @@ pub fn keep(folder: io.Folder, batch: Int, used: Routine) {
   folder.save_new("{folder_name}/{file_name(batch)}", json.pretty(json.encode(used)))
 }
 
+// Says that a batch didn't finish, though its first run is marked as done.
+pub fn withdraw(folder: io.Folder, batch: Int) {
+  folder.save_new("{folder_name}/{failure_mark(batch)}", "")
+}
+
 // Returns what the last finished batch kept, or none if there's no such batch or it kept nothing.
 pub fn latest(folder: io.Folder) -> Routine? {
   batch = try last_finished(saved_names(folder))
@@ -52,9 +59,11 @@ pub fn latest(folder: io.Folder) -> Routine? {
 
 // A batch's later runs undo or forget it, and play no part.
 fn last_finished(names: [Text]) -> Int? {
+  marks = Set.of(names)
   names
     .filter_map(name => Heading.parse(name))
     .filter(heading => heading.run == 1 and heading.stage is :done)
     .map(heading => heading.batch)
+    .filter(batch => not marks.has(failure_mark(batch)))
     .max()
 }

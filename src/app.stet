@@ -5,6 +5,7 @@ import ./journal
 import ./listing { Listing }
 import ./preview { Preview }
 import ./recipe { Recipe }
+import ./routine
 import ./steps { Action, Step }
 import ./undo { Missing, Undo }
 
@@ -167,6 +168,23 @@ pub fn App.move_step(edit self, by: Int) {
 
 pub fn App.next_order(edit self) {
   @recipe.order = @recipe.order.next()
+  @update_preview()
+}
+
+// Brings back the steps, order and pick of the last finished batch.
+pub fn App.recall(edit self) {
+  found = routine.latest(io.Folder.open_to_read(@path)) catch e {
+    return @report("The last batch's steps can't be read: {e}.")
+  }
+
+  kept = found else {
+    // While a run is unfinished, its warning has the notice's place.
+    message = "Nothing was kept from last time."
+    if @is_unfinished { @report(message) } else { @notice = message }
+    return
+  }
+
+  (@recipe, @selected_step, @selected_file) = (@recipe.with_routine(kept), 0, 0)
   @update_preview()
 }
 

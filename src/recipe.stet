@@ -57,6 +57,10 @@ pub fn Recipe.wishes(self, listing: Listing) -> List<Wish> {
 
 pub fn Recipe.routine(self) -> Routine { Routine { steps: @steps, order: @order, pick: @pick } }
 
+pub fn Recipe.with_routine(self, kept: Routine) -> Recipe {
+  Recipe { steps: kept.steps, order: kept.order, pick: kept.pick, left_out: @left_out }
+}
+
 // Leaves out each of these files that was in, and takes in each that was out.
 pub fn Recipe.toggle_files(edit self, names: [Text]) {
   @left_out.edit_value(

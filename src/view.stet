@@ -58,14 +58,16 @@ fn browse(edit app: App, rows: Size) {
   }
 
   if ui.is_pressed(:char('/')) { app.edit_pick() }
+  if ui.is_pressed(:char('s')) { app.recall() }
   if ui.is_pressed(:char('o')) { app.next_order() }
   if ui.is_pressed(:char('g')) { app.ask_to_rename() }
   if ui.is_pressed(:char('u')) { app.open_undo() }
   if ui.is_pressed(:char('l')) { app.reload() }
   if ui.is_pressed(:char('q')) { ui.quit() }
   key_line([
-    ("g", "go ahead and rename"),
+    ("g", "go ahead"),
     ("/", "pick"),
+    ("s", "same as last time"),
     ("u", "undo"),
     ("o", "order"),
     ("l", "look again"),

@@ -1,7 +1,7 @@
 // What the user has asked for: the steps, the order of the files, and which are picked or left out.
 import ./listing { File, Listing }
 import ./pick { Pick }
-import ./preview { Wish }
+import ./preview { Preview, Wish }
 import ./routine { Routine }
 import ./steps { Step }
 
@@ -21,21 +21,24 @@ pub data Recipe {
   left_out: Frozen<Set<Text>> = Frozen.of(Set()),
 }
 
+fn Recipe.picked(self, listing: Listing) -> List<File> {
+  pick = Pick.of(@pick)
+  listing.files.filter(file => pick.has(file.name))
+}
+
 // Only the picked files get a wish. One that's left out uses up no number.
 pub fn Recipe.wishes(self, listing: Listing) -> List<Wish> {
-  claim is_permutation(
-    result.map(wish => wish.file),
-    listing.files.filter(file => Pick.of(@pick).has(file.name)),
-  )
+  claim is_permutation(result.map(wish => wish.file), @picked(listing))
   claim every wish in result {
     if @left_out.has(wish.file.name) { wish.final_name() == wish.file.name }
   }
 
+  claim every wish in result { Pick.of(@pick).has(wish.file.name) }
+
   // So every rule about new names applies.
   claim every wish in result { not wish.is_old_name }
 
-  pick = Pick.of(@pick)
-  files = in_order(listing.files.filter(file => pick.has(file.name)), @order)
+  files = in_order(@picked(listing), @order)
   var old_names = List<Str>()
   for file in files {
     if not @left_out.has(file.name) { old_names.push(file.name) }
@@ -43,7 +46,9 @@ pub fn Recipe.wishes(self, listing: Listing) -> List<Wish> {
 
   new_names = steps.new_names(@steps, old_names, listing.names())
   var wishes = List<Wish>(), position = 0
-  for file in take files {
+  for at, file in files {
+    invariant wishes.map(wish => wish.file) == files[..at]
+
     if @left_out.has(file.name) {
       wishes.push(Wish { file, new_name: file.name, is_left_out: true })
     } else {
@@ -53,6 +58,19 @@ pub fn Recipe.wishes(self, listing: Listing) -> List<Wish> {
   }
 
   wishes
+}
+
+// A file that isn't picked has no row, so no batch moves it, and a row that wants its name is red.
+pub proof fn unpicked_is_safe(recipe: Recipe, listing: Listing, name: Text) {
+  require listing.names().has(name), not Pick.of(recipe.pick).has(name)
+
+  spec key = listing.key(name)
+  claim if recipe.wishes(listing) returns wishes and Preview.of(listing, wishes) returns shown {
+    every row in shown.rows {
+      row.wish.file.name != name
+        and if row.wish.moves() and listing.key(row.wish.new_name) == key { row.mark.is_problem() }
+    }
+  }
 }
 
 pub fn Recipe.routine(self) -> Routine { Routine { steps: @steps, order: @order, pick: @pick } }

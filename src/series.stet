@@ -11,16 +11,60 @@ pub data Member { series: Text, own: Reading? }
 
 // `stem` is what the earlier steps have made of the file's name.
 pub fn Member.of(stem: Str, present_name: Str, step: Number) -> Member {
+  claim if result.own is some(own) {
+    own.series == result.series and readings(present_name, step.side).has(own)
+  } else {
+    every reading in readings(present_name, step.side) { reading.series != result.series }
+  }
+
   series = without_case(steps.with_added(stem, "", step.side, step.separator))
   found = readings(present_name, step.side)
   own: Reading? = found.first_where(reading => reading.series == series)
   Member { series, own }
 }
 
+// No name has a number in the series that's above `limit`.
+spec fn ends_by(limit: Int, series: Str, names: [Text], side: Side) -> Bool {
+  every name in names {
+    every reading in readings(name, side) { reading.series != series or reading.number <= limit }
+  }
+}
+
 // Returns each member's number. `names` is all that the folder holds.
 pub fn numbers(members: [Member], names: [Text], step: Number) -> List<Int> {
+  claim result.size == members.size
+
+  // A file keeps the number that it has, and any other gets one above all that are in use.
+  claim every at, member in members {
+    if member.own is some(own) {
+      result[at] == own.number
+    } else {
+      result[at] >= step.first and ends_by(result[at] - 1, member.series, names, step.side)
+    }
+  }
+
+  // New numbers rise in the list's order, so none is handed out twice.
+  claim every b in 0..members.size {
+    every a in 0..b {
+      if members[a].own is none
+          and members[b].own is none
+          and members[a].series == members[b].series {
+        result[a] < result[b]
+      }
+    }
+  }
+
   var highest = highest_numbers(members, names, step.side), given = List<Int>()
-  for member in members {
+  for at, member in members {
+    invariant given.size == at
+    invariant every each in members {
+      highest.get(each.series) is some(limit) and ends_by(limit, each.series, names, step.side)
+    }
+
+    invariant every a in 0..at {
+      members[a].own is not none or given[a] <= highest[members[a].series]
+    }
+
     if member.own is some(own) {
       given.push(own.number)
     } else {
@@ -35,15 +79,32 @@ pub fn numbers(members: [Member], names: [Text], step: Number) -> List<Int> {
 
 // Maps each member's series to its highest number, or to -1 if it has none.
 fn highest_numbers(members: [Member], names: [Text], side: Side) -> Map<Text, Int> {
+  claim every member in members {
+    result.get(member.series) is some(limit) and ends_by(limit, member.series, names, side)
+  }
+
   var highest = Map<Text, Int>()
   for member in members { highest[member.series] = -1 }
-  for name in names {
-    for reading in readings(name, side) {
-      if edit highest.get(reading.series) is some(number) { number = max(number, reading.number) }
-    }
+  for at, name in names {
+    invariant every member in members { highest.has(member.series) }
+    invariant every series, limit in highest { ends_by(limit, series, names[..at], side) }
+
+    raise(edit highest, readings(name, side))
   }
 
   highest
+}
+
+fn raise(edit highest: Map<Text, Int>, found: [Reading]) {
+  claim every series, limit in old highest { highest.has(series) and highest[series] >= limit }
+  claim every series, limit in highest {
+    (old highest).has(series)
+      and every reading in found { reading.series != series or reading.number <= limit }
+  }
+
+  for reading in found {
+    if edit highest.get(reading.series) is some(number) { number = max(number, reading.number) }
+  }
 }
 
 // A name can be in several series. With no separator, "a12" is 12 in "a" and 2 in "a1". And what

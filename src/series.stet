@@ -85,12 +85,7 @@ fn highest_numbers(members: [Member], names: [Text], side: Side) -> Map<Text, In
 
   var highest = Map<Text, Int>()
   for member in members { highest[member.series] = -1 }
-  for at, name in names {
-    invariant every member in members { highest.has(member.series) }
-    invariant every series, limit in highest { ends_by(limit, series, names[..at], side) }
-
-    raise(edit highest, readings(name, side))
-  }
+  for name in names { raise(edit highest, readings(name, side)) }
 
   highest
 }

@@ -127,7 +127,21 @@ def kills_the_undo_of_an_earlier_batch():
     assert contents("earlier") == {name: name for name in names}
 
 
+def adds_scans_to_a_large_folder_on_two_days():
+    tidy = [f"Invoice {n:03}.pdf" for n in range(1, 20_001)] + ["Thumbs.db", "caf\udce9 7"]
+    make_folder("tidy", tidy + ["SCAN_1.PDF"])
+    with Renamer("tidy") as renamer:
+        renamer.press("/scan\rwInvoice\rn\t\t\t\t\x1b[C\rgy", "Renamed")
+    with open("tidy/SCAN_1.PDF", "w") as file:
+        file.write("second day")
+    with Renamer("tidy") as renamer:
+        renamer.press("sgy", "Renamed")
+    added = {"Invoice 20001.PDF": "SCAN_1.PDF", "Invoice 20002.PDF": "second day"}
+    assert contents("tidy") == {name: name for name in tidy} | added
+
+
 renames_odd_names_and_undoes_it()
+adds_scans_to_a_large_folder_on_two_days()
 stops_a_large_batch("parking", signal.SIGKILL)
 stops_a_large_batch("placing", signal.SIGKILL)
 stops_a_large_batch("parking", signal.SIGTERM)

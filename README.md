@@ -10,13 +10,18 @@ undone another day, even if it stopped halfway.
 To turn `SCAN_1.PDF`, `SCAN_2.PDF` … into `Invoice 001.PDF`, `Invoice 002.PDF` …, press `w`, type
 `Invoice` and press Enter, press `n` and Enter, and then `g` and `y`. To undo it: `u`, `g`, `y`.
 
+To add new scans to a folder that's already tidy, first press `/`, type `scan` and press Enter, and
+set the number step's "Go on" to yes. On later days, `s`, `g` and `y` do it all again.
+
 ## Keys
 | Key | What it does |
 |-|-|
 | `r` `w` `a` `x` `c` `n` | Add a step: replace text, set the whole name, add text, cut characters, change case, number |
 | Tab, arrows | Go between the steps and the files, and through them |
 | Enter, Space, `[` `]`, `d` | On a step: edit it, switch it on or off, move it up or down, delete it |
-| Space, `i` | On a file: leave it out or take it in, or do that to every file |
+| Space, `i` | On a file: leave it out or take it in, or do that to every picked file |
+| `/` | Pick files by name. Enter keeps the pick, and Esc brings back the one before |
+| `s` | Same as last time: bring back the steps, order and pick of the last finished batch |
 | `o` | Order the files, and so their numbers, by name or by date, in either direction |
 | `p` | Go to the next red file |
 | `g` | Go ahead, after asking |
@@ -29,12 +34,31 @@ is a clash, an impossible name, or a file whose present name undo couldn't tell 
 blocks the whole batch. In an undo, `?` is a missing file. Bring it back and press `l` before you go
 on, since it can't be put back later.
 
+## Picking files
+A pick such as `scan` lists the files that have it anywhere in their names, ignoring case. One with
+a `*`, such as `*.pdf`, has to match the whole name, and each `*` stands for any characters or none.
+The other files keep their names, which stay taken. Undo ignores the pick, and a finished batch
+clears it.
+
+## Numbers that go on
+With "Go on", a file's *series* is its name as the earlier steps leave it, such as `Invoice`. Any
+name in the folder that's this text with a number, joined as the step would join them, is in the
+series, whatever its case or extension. That includes subfolders, and files that aren't picked or
+are left out. A file that's in its own series already keeps its number. The others follow the
+series' highest number, or start at "First number" if that's greater. Gaps aren't filled.
+
 ## The journal
 It's in `.renamer-journal`, inside the folder, as one JSON file for each run. A run saves its
 journal, moves each file to a name such as `renaming-1-7 SCAN_7.PDF`, and only then to its new
 name. If it's interrupted, open the folder again: the program starts on the undo screen.
 
+A batch's steps, order and pick are there too, in a file such as `0007.steps.json`. They stay when
+the batch is undone or forgotten, and undo doesn't need them.
+
 ## Limits
+- Steps after one that goes on don't affect its series. If they turn `Invoice 001` into
+  `Invoice 001 paid`, the next batch won't see that number, so put the number step last.
+- A number in a series has at most 15 digits, apart from leading zeros.
 - A file that was edited or replaced after its batch starts left out of an undo, since the program
   can't tell which happened. Space takes it in.
 - Subfolders, links and hidden files aren't renamed, and their names are taken.
@@ -55,7 +79,9 @@ as one. Both are only tested.
 rename one, and each is the kind that fails if the name is taken.
 
 **The preview is true.**
-- It's given each listed file once, and a file that's left out keeps its present name in it.
+- It's given each picked file once, and a file that's left out keeps its present name in it.
+- A file that isn't picked has no row, and any file that would take its name is marked as a problem.
+  Which names a pick matches is only tested.
 - It marks as a problem every file that would land on a name that something else will have, and
   every clash that it reports is real.
 - A file that's to get a new name is marked as a problem if undo would take its present name for
@@ -79,6 +105,7 @@ undo that's shown, is only tested.
 - That plan is what's saved in the journal, and no file moves until the save has reached the disk.
 - Every move is one that the journal has for its present stage. The stage changes only after all of
   its moves are made and the folder is synced, and a run that reports success has made them all.
+- No file of a batch moves until its steps, order and pick are saved.
 - No batch starts while the journal shows any batch's last run as unfinished.
 - A job takes the lock before it lists the folder or the journal.
 - A failed batch counts as put back only if undo found all of its files, and its run for those that
@@ -87,6 +114,11 @@ undo that's shown, is only tested.
 The proof stops at the calls to the disk. These are only tested: that a journal's file name and JSON
 read back as they were written, that the lock keeps other renamers out until the run ends, and that
 a good batch meets no other refusal.
+
+**Numbers that go on aren't reused.** A file that's found in its own series keeps its number. Any
+other gets one that's at least "First number", above all that are found in its series, and above
+those given to the files before it there. Finding series and numbers in the folder's names, writing
+the number into the new name, and that no number is skipped, are only tested.
 
 **Undo can put everything back** (src/recovery.stet). Whichever of a stage's moves were made, undo
 finds each file, even if it has been edited or others have arrived. With every file taken in, its
@@ -111,7 +143,10 @@ panics before anything moves if they don't. The proof about undo rests on that c
 ## What's only tested
 - What the steps do to a name, the order of the files, the screen and the keys. That includes room
   for two files from 80 columns by 16 rows, and for the whole new name from 80 by 24.
-- Whole histories of a folder, on a fake disk. Drawn batches are renamed, undone in whole or in part
+- Picks and series, against slow models.
+- That `s` gives the last finished batch's preview, and that a batch counts for it only if it
+  finished, with a kill, a power cut or a disk error at every point.
+ a folder, on a fake disk. Drawn batches are renamed, undone in whole or in part
   and forgotten, with a power cut, a kill or a disk error at any point, while files arrive and are
   edited. The disk may ignore case, or rename by linking. Other tests stop one batch at every point,
   and its undo too.
@@ -126,8 +161,9 @@ One that renames by linking can lose a save to the old name in that instant.
 ## The code
 | In src/ | What it has |
 |-|-|
-| steps, recipe | What the steps do, and which name each file is to get |
+| steps, series, pick, recipe | What the steps do, which files are picked, and which name each is to get |
 | listing, clashes, preview | What the folder holds, and what would become of each file |
 | journal, undo, batch | The journal, finding files by it, and the runs that move them |
+| routine | The steps, order and pick that each batch keeps |
 | recovery | The proof that undo can put everything back |
 | app, view, step_form, file_table, main | The interface |

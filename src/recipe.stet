@@ -44,7 +44,7 @@ pub fn Recipe.wishes(self, listing: Listing) -> List<Wish> {
     if not @left_out.has(file.name) { old_names.push(file.name) }
   }
 
-  new_names = steps.new_names(@steps, old_names, listing.names())
+  var new_names = steps.new_names(@steps, old_names, listing)
   var wishes = List<Wish>(), position = 0
   for at, file in files {
     invariant wishes.map(wish => wish.file) == files[..at]
@@ -52,7 +52,7 @@ pub fn Recipe.wishes(self, listing: Listing) -> List<Wish> {
     if @left_out.has(file.name) {
       wishes.push(Wish { file, new_name: file.name, is_left_out: true })
     } else {
-      wishes.push(Wish { file, new_name: new_names[position] })
+      wishes.push(Wish { file, new_name: replace(edit new_names[position], "") })
       position += 1
     }
   }

@@ -1,4 +1,5 @@
 import random
+import ./listing { Listing }
 import ./steps { Add, Step }
 
 fn going_on(stem: Str, step: Number = Number {}) -> List<Step> {
@@ -7,7 +8,8 @@ fn going_on(stem: Str, step: Number = Number {}) -> List<Step> {
 
 // Returns the new names of a batch, in a folder that has `others` too.
 fn renamed(stack: [Step], batch: [Str], others: [Text] = []) -> List<Text> {
-  steps.new_names(stack, batch, batch.map(name => copy name) + others)
+  other_names = batch.map(name => copy name) + others
+  steps.new_names(stack, batch, Listing { files: [], other_names })
 }
 
 test "a series starts after its highest number, or at the first if that's greater" {

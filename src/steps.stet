@@ -1,5 +1,6 @@
 // The renaming steps, and what a stack of them does to a name.
 import unicode
+import ./listing { Listing }
 import ./series { Member }
 
 // The most bytes that common disks allow in a name.
@@ -38,15 +39,14 @@ pub type Action =
 pub data Step { action: Action, is_on: Bool = true }
 
 // Returns the names that the steps give a batch's files, which are numbered in this order.
-// `folder_names` is all that the folder holds, in the batch or not.
-pub fn new_names(steps: [Step], old_names: [Str], folder_names: [Text]) -> List<Text> {
+pub fn new_names(steps: [Step], old_names: [Str], listing: Listing) -> List<Text> {
   claim result.size == old_names.size
 
   var names = old_names.map(name => Name.split(name))
   for step in steps {
     if not step.is_on { continue }
     if step.action is :number(options) and options.goes_on {
-      number_by_series(edit names, old_names, folder_names, options)
+      number_by_series(edit names, old_names, listing, options)
     } else {
       for position in 0..names.size { names[position].apply(step.action, position) }
     }
@@ -55,9 +55,9 @@ pub fn new_names(steps: [Step], old_names: [Str], folder_names: [Text]) -> List<
   names.map(name => name.joined())
 }
 
-fn number_by_series(edit names: [Name], old_names: [Str], folder_names: [Text], options: Number) {
+fn number_by_series(edit names: [Name], old_names: [Str], listing: Listing, options: Number) {
   members = List.filled_by(names.size, at => Member.of(names[at].stem, old_names[at], options))
-  for at, number in series.numbers(members, folder_names, options) {
+  for at, number in series.numbers(members, listing.names(), options) {
     names[at].add(number.zero_pad(options.digits), options.side, options.separator)
 
     // Otherwise "Invoice.001" would become "Invoice.001.001".

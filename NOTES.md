@@ -1,10 +1,12 @@
 # Notes
 
 ## Open questions
-- Do leading zeros count toward a number's "1 to 15 digits, however padded"? Here they don't, so
-  that a step with 16 digits or more still knows the numbers that it gave.
-- What follows 999,999,999,999,999 in a series? Here it's the next number, as with a step that
-  doesn't go on. That has 16 digits, so later batches don't see it as part of the series.
+- Should `s` bring back a batch's typed names once that batch is undone? They're to be dropped when
+  a batch or an undo finishes, and to stay through changes to the steps, but rule 11 has `s` give
+  exactly the last batch's preview. Here the rule wins, only where `s` lists the very files that the
+  batch listed: those get the typed names that they had then, and no others.
+- Should a file that's edited keep its typed name? The program can't tell an edit from a new scan
+  under the same name, so by rule 13 it doesn't, even if that edit is why a batch was refused.
 
 ## Rules that must always hold
 1. No file is ever overwritten or deleted, while renaming or while undoing.
@@ -22,6 +24,8 @@
     one that's in use there, or the same one twice.
 11. On the same folder, with the same files left out, `s` gives exactly the last finished batch's
     preview.
+12. A file that's renamed by a typed name gets just what was typed, with its extension.
+13. A typed name never goes to any file but the one that it was typed for.
 
 ## Other rules
 - Steps leave the extension alone, unless a replace or case step is set to work on it. The
@@ -35,6 +39,16 @@
 - A series takes a name's extension as steps do, so "Invoice 001.pdf.bak" isn't in "Invoice". But if
   a file's whole name is in its own series, as "Invoice.001" can be, a step that goes on takes it to
   have no extension.
+- A file with a typed name uses no number. Both its present name and the typed one count in a series.
+- A typed name stays through `l`, changes to the steps, order and pick, a batch that's refused or
+  fails, and forgetting a batch. It has no effect while its file is left out or isn't picked. All
+  are dropped when a batch or an undo finishes.
+- A typed name knows its file by its name, size and date, and has no effect while that file is away
+  or has another name. A file that has the name but isn't the same is named by the steps, is marked
+  "changed", and starts with an empty line.
+- For `s`, the files are the ones that the batch listed if the pick finds the same names, sizes and
+  dates. It says so if that costs a name that was typed since. A batch from before names could be
+  typed doesn't say which files it listed, so there typed names always stay.
 - A new name can't be empty, start with a dot, have a slash, or be over 255 bytes. Nor can it have
   a NUL, or be one that the disk would give back in another spelling.
 - On every disk, a new name can't end in a dot or a space, or have a control character (U+0000 to
@@ -78,4 +92,5 @@
 - On a disk that renames by linking, such as NFS, a crash can leave one file with a spare
   `renaming-…` name beside its real one. The program never deletes it.
 - From 80 columns by 16 rows, every screen has room for two files, and the selected step is in
-  sight. From 80 by 24, the selected file's new name is shown whole, up to 255 bytes.
+  sight, as is the file whose name is being typed. From 80 by 24, the selected file's new name is
+  shown whole, up to 255 bytes.

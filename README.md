@@ -58,7 +58,8 @@ the batch is undone or forgotten, and undo doesn't need them.
 ## Limits
 - Steps after one that goes on don't affect its series. If they turn `Invoice 001` into
   `Invoice 001 paid`, the next batch won't see that number, so put the number step last.
-- A number in a series has at most 15 digits, apart from leading zeros.
+- A number in a series has at most 15 digits, apart from leading zeros. A series runs on past
+  999,999,999,999,999, but later batches don't see those longer numbers, and may give them again.
 - A file that was edited or replaced after its batch starts left out of an undo, since the program
   can't tell which happened. Space takes it in.
 - Subfolders, links and hidden files aren't renamed, and their names are taken.

@@ -14,6 +14,8 @@ pub data Wish {
   // The file has had this name before, so the disk takes it, and the rules for new names don't
   // apply.
   is_old_name: Bool = false,
+  // The user typed the name, and the steps had no part in it.
+  is_typed: Bool = false,
 }
 
 // The signs that a memory stick refuses in a name.

@@ -1,9 +1,11 @@
-// What the user has asked for: the steps, the order of the files, and which are picked or left out.
+// What the user has asked for: the steps, the order of the files, which are picked or left out, and
+// the names that she has typed.
 import ./listing { File, Listing }
 import ./pick { Pick }
 import ./preview { Preview, Wish }
 import ./routine { Routine }
 import ./steps { Step }
+import ./typed { TypedName }
 
 // The order in which files are shown and numbered.
 pub table Order | title: Str {
@@ -19,6 +21,8 @@ pub data Recipe {
   pick: Text = "",
   // The present names of the files that are left out.
   left_out: Frozen<Set<Text>> = Frozen.of(Set()),
+  // Each is under its file's name.
+  typed: Frozen<Map<Text, TypedName>> = Frozen.of(Map()),
 }
 
 fn Recipe.picked(self, listing: Listing) -> List<File> {
@@ -26,7 +30,21 @@ fn Recipe.picked(self, listing: Listing) -> List<File> {
   listing.files.filter(file => pick.has(file.name))
 }
 
-// Only the picked files get a wish. One that's left out uses up no number.
+fn Recipe.typed_for(self, file: File, listing: Listing) -> read TypedName? {
+  typed = try @typed.get(file.name)
+  if typed.is_for(file, listing) { typed } else { none }
+}
+
+// An empty text leaves the file to the steps.
+pub fn Recipe.type_name(edit self, file: File, text: Str) {
+  @typed.edit_value((edit typed) => if text.is_empty() {
+    _ = typed.swap_remove(file.name)
+  } else {
+    typed[file.name] = TypedName { file, text }
+  })
+}
+
+// Only the picked files get a wish. One that's left out, or has a typed name, uses up no number.
 pub fn Recipe.wishes(self, listing: Listing) -> List<Wish> {
   claim is_permutation(result.map(wish => wish.file), @picked(listing))
   claim every wish in result {
@@ -39,18 +57,25 @@ pub fn Recipe.wishes(self, listing: Listing) -> List<Wish> {
   claim every wish in result { not wish.is_old_name }
 
   files = in_order(@picked(listing), @order)
-  var old_names = List<Str>()
+  var old_names = List<Str>(), typed_names = List<Text>()
   for file in files {
-    if not @left_out.has(file.name) { old_names.push(file.name) }
+    if @left_out.has(file.name) { continue }
+    if @typed_for(file, listing) is some(typed) {
+      typed_names.push(typed.new_name())
+    } else {
+      old_names.push(file.name)
+    }
   }
 
-  var new_names = steps.new_names(@steps, old_names, listing)
+  var new_names = steps.new_names(@steps, old_names, listing, typed_names)
   var wishes = List<Wish>(), position = 0
   for at, file in files {
     invariant wishes.map(wish => wish.file) == files[..at]
 
     if @left_out.has(file.name) {
       wishes.push(Wish { file, new_name: file.name, is_left_out: true })
+    } else if @typed_for(file, listing) is some(typed) {
+      wishes.push(Wish { file, new_name: typed.new_name(), is_typed: true })
     } else {
       wishes.push(Wish { file, new_name: replace(edit new_names[position], "") })
       position += 1
@@ -76,7 +101,7 @@ pub proof fn unpicked_is_safe(recipe: Recipe, listing: Listing, name: Text) {
 pub fn Recipe.routine(self) -> Routine { Routine { steps: @steps, order: @order, pick: @pick } }
 
 pub fn Recipe.with_routine(self, kept: Routine) -> Recipe {
-  Recipe { steps: kept.steps, order: kept.order, pick: kept.pick, left_out: @left_out }
+  Recipe { ..self, steps: kept.steps, order: kept.order, pick: kept.pick }
 }
 
 // Leaves out each of these files that was in, and takes in each that was out.

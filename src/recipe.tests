@@ -30,3 +30,55 @@ test "a file that isn't picked gets no wish, and uses no number" {
   expect numbered(each(Order.all), pick: "C") == ["c 1"]
   expect numbered(:name, ["a"], pick: "b") == ["b 1"]
 }
+
+fn file_of(name: Str, inode: Int = 0, size: Int = 0, time: Int = 0) -> File {
+  File { name, stamp: Stamp { size, modified: FileTime.from_seconds(time) }, inode }
+}
+
+fn Recipe.names_for(self, files: [File]) -> List<Text> {
+  @wishes(Listing { files }).map(wish => wish.new_name)
+}
+
+test "a typed name gets the file's extension, whatever the steps are" (steps: List<Step>) {
+  (name, expected) = each(
+    ("a.PDF", "v1.2 .PDF"),
+    ("a.tar.gz", "v1.2 .gz"),
+    ("README", "v1.2 "),
+    ("Minutes 3.5 final", "v1.2 "),
+  )
+
+  var recipe = Recipe { steps }
+  recipe.type_name(file_of(name), "v1.2 ")
+  expect recipe.names_for([file_of(name)]) == [expected]
+}
+
+test "a typed name uses no number, and counts in a series only while it has effect" {
+  files = [file_of("a.jpg"), file_of("b"), file_of("x 2")]
+  var recipe = Recipe {
+    steps: [Step { action: :set_name("x") }, Step { action: :number(Number {}) }],
+  }
+
+  recipe.type_name(files[0], "X 7")
+  recipe.type_name(files[2], "Memo")
+  expect recipe.names_for(files) == ["X 7.jpg", "x 001", "Memo"]
+  recipe.steps[1].action = :number(Number { goes_on: true })
+  expect recipe.names_for(files) == ["X 7.jpg", "x 008", "Memo"]
+  expect Recipe { ..recipe, pick: "b" }.names_for(files) == ["x 003"]
+  recipe.toggle_files(["a.jpg"])
+  expect recipe.names_for(files) == ["a.jpg", "x 003", "Memo"]
+}
+
+test "a typed name isn't for a file that has only taken its file's name" {
+  var recipe = Recipe {}
+  recipe.type_name(file_of("a", inode: 1), "Memo")
+  expect recipe.names_for([file_of("a", inode: 1, size: 1)]) == ["a"]
+  expect recipe.names_for([file_of("a", inode: 1, time: 1)]) == ["a"]
+  expect recipe.names_for([file_of("a", inode: 2), file_of("b", inode: 1)]) == ["a", "b"]
+}
+
+test "a typed name stays with a file that has a second link, or whose inode is renumbered" {
+  var recipe = Recipe {}
+  recipe.type_name(file_of("a", inode: 1), "Memo")
+  expect recipe.names_for([file_of("a", inode: 1), file_of("b", inode: 1)]) == ["Memo", "b"]
+  expect recipe.names_for([file_of("a", inode: 3), file_of("b", inode: 4)]) == ["Memo", "b"]
+}

@@ -30,7 +30,7 @@ spec fn ends_by(limit: Int, series: Str, names: [Text], side: Side) -> Bool {
   }
 }
 
-// Returns each member's number. `names` is all that the folder holds.
+// Returns each member's number. `names` is all that the folder holds, and the typed names.
 pub fn numbers(members: [Member], names: [Text], step: Number) -> List<Int> {
   claim result.size == members.size
 

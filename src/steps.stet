@@ -39,14 +39,20 @@ pub type Action =
 pub data Step { action: Action, is_on: Bool = true }
 
 // Returns the names that the steps give a batch's files, which are numbered in this order.
-pub fn new_names(steps: [Step], old_names: [Str], listing: Listing) -> List<Text> {
+// `typed_names` are those that other files are about to get, and count in a series.
+pub fn new_names(
+  steps: [Step],
+  old_names: [Str],
+  listing: Listing,
+  typed_names: [Text] = [],
+) -> List<Text> {
   claim result.size == old_names.size
 
   var names = old_names.map(name => Name.split(name))
   for step in steps {
     if not step.is_on { continue }
     if step.action is :number(options) and options.goes_on {
-      number_by_series(edit names, old_names, listing, options)
+      number_by_series(edit names, old_names, listing.names() + typed_names, options)
     } else {
       for position in 0..names.size { names[position].apply(step.action, position) }
     }
@@ -55,9 +61,9 @@ pub fn new_names(steps: [Step], old_names: [Str], listing: Listing) -> List<Text
   names.map(name => name.joined())
 }
 
-fn number_by_series(edit names: [Name], old_names: [Str], listing: Listing, options: Number) {
+fn number_by_series(edit names: [Name], old_names: [Str], in_use: [Text], options: Number) {
   members = List.filled_by(names.size, at => Member.of(names[at].stem, old_names[at], options))
-  for at, number in series.numbers(members, listing.names(), options) {
+  for at, number in series.numbers(members, in_use, options) {
     names[at].add(number.zero_pad(options.digits), options.side, options.separator)
 
     // Otherwise "Invoice.001" would become "Invoice.001.001".
@@ -80,7 +86,7 @@ pub fn Name.split(name: Str) -> Name {
   Name { stem: name, extension: "" }
 }
 
-fn Name.joined(self) -> Text {
+pub fn Name.joined(self) -> Text {
   if @extension.is_empty() { @stem } else { "{@stem}.{@extension}" }
 }
 

@@ -184,7 +184,7 @@ pub fn App.recall(edit self) {
     return
   }
 
-  (@recipe, @selected_step, @selected_file) = (@recipe.with_routine(kept), 0, 0)
+  (@recipe, @selected_step, @selected_file) = (@recipe.with_routine(kept, @listing), 0, 0)
   @update_preview()
 }
 
@@ -261,11 +261,11 @@ pub fn App.work(edit self, now: Moment) {
 
 fn App.rename(edit self, now: Moment) {
   claim before batch.rename(_, shown, used, _) {
-    shown.rows == (old @preview).rows and used == (old @recipe).routine()
+    shown.rows == (old @preview).rows and used == (old @recipe).routine(old @listing)
   }
 
   count = @preview.move_count()
-  batch.rename(io.Folder.open_to_edit(@path), @preview, @recipe.routine(), now) catch e {
+  batch.rename(io.Folder.open_to_edit(@path), @preview, @recipe.routine(@listing), now) catch e {
     @report(match e {
       Refusal(refusal) => "Nothing was renamed, because {refusal.message}."
       io.Error(cause) => "Nothing was renamed: {cause}."

@@ -1,6 +1,8 @@
 // What a folder holds at one moment.
+import codec
 import io
 import json { Json }
+import sha256 { Sha256 }
 import system { FileTime }
 import unicode
 import ./steps { Name }
@@ -16,6 +18,16 @@ pub data File { name: Text, stamp: Stamp, inode: Int = 0 }
 
 pub fn File.is_link_to(self, other: File) -> Bool {
   @inode == other.inode and @stamp == other.stamp
+}
+
+// Returns a short text that tells these names, sizes and dates from any others.
+pub fn fingerprint_of(files: [File]) -> Text {
+  var hash = Sha256.new()
+  for file in files {
+    hash.add("{file.name}/{file.stamp.size}/{file.stamp.modified}/")
+  }
+
+  codec.hex(hash.digest())
 }
 
 pub data Listing {

@@ -1,6 +1,6 @@
 // What the user has asked for: the steps, the order of the files, which are picked or left out, and
 // the names that she has typed.
-import ./listing { File, Listing }
+import ./listing { File, Listing, fingerprint_of }
 import ./pick { Pick }
 import ./preview { Preview, Wish }
 import ./routine { Routine }
@@ -33,6 +33,11 @@ fn Recipe.picked(self, listing: Listing) -> List<File> {
 fn Recipe.typed_for(self, file: File, listing: Listing) -> read TypedName? {
   typed = try @typed.get(file.name)
   if typed.is_for(file, listing) { typed } else { none }
+}
+
+// It's empty if nothing is typed for the file.
+pub fn Recipe.typed_text(self, file: File, listing: Listing) -> Text {
+  @typed_for(file, listing)?.text else ""
 }
 
 // An empty text leaves the file to the steps.
@@ -98,10 +103,31 @@ pub proof fn unpicked_is_safe(recipe: Recipe, listing: Listing, name: Text) {
   }
 }
 
-pub fn Recipe.routine(self) -> Routine { Routine { steps: @steps, order: @order, pick: @pick } }
+pub fn Recipe.routine(self, listing: Listing) -> Routine {
+  files = @picked(listing)
+  var typed = List<TypedName>()
+  for file in files {
+    if not @left_out.has(file.name) and @typed_for(file, listing) is some(name) {
+      typed.push(TypedName { file, text: name.text })
+    }
+  }
 
-pub fn Recipe.with_routine(self, kept: Routine) -> Recipe {
-  Recipe { ..self, steps: kept.steps, order: kept.order, pick: kept.pick }
+  Routine { steps: @steps, order: @order, pick: @pick, typed, fingerprint: fingerprint_of(files) }
+}
+
+// Typed names stay as they are, unless the files are the very ones that the kept batch listed, as
+// they are after its undo. Then the preview has to be that batch's, typed names and all.
+pub fn Recipe.with_routine(self, kept: Routine, listing: Listing) -> Recipe {
+  var recipe = Recipe { ..self, steps: kept.steps, order: kept.order, pick: kept.pick }
+  files = recipe.picked(listing)
+  if kept.fingerprint != fingerprint_of(files) { return recipe }
+
+  earlier = Recipe { typed: Frozen.of(Map.of(kept.typed, typed => (typed.file.name, typed))) }
+  for file in files {
+    if not @left_out.has(file.name) { recipe.type_name(file, earlier.typed_text(file, listing)) }
+  }
+
+  recipe
 }
 
 // Leaves out each of these files that was in, and takes in each that was out.

@@ -82,3 +82,43 @@ test "a typed name stays with a file that has a second link, or whose inode is r
   expect recipe.names_for([file_of("a", inode: 1), file_of("b", inode: 1)]) == ["Memo", "b"]
   expect recipe.names_for([file_of("a", inode: 3), file_of("b", inode: 4)]) == ["Memo", "b"]
 }
+
+// A batch of the files with "scan" in their names, in which the first is to become "Memo".
+fn kept_batch(files: [File]) -> Routine {
+  var recipe = Recipe { pick: "scan" }
+  recipe.type_name(files[0], "Memo")
+  recipe.routine(Listing { files })
+}
+
+test "on the files that a batch listed, its routine brings back its typed names and no others" {
+  kept = kept_batch([file_of("scan1", inode: 1), file_of("scan2", inode: 2)])
+  files = [file_of("scan1", inode: each(1, 5)), file_of("scan2", inode: 2), file_of("x")]
+  var recipe = Recipe {}
+  for file in files { recipe.type_name(file, "new") }
+  recipe = recipe.with_routine(kept, Listing { files })
+  expect recipe.names_for(files) == ["Memo", "scan2"]
+  expect Recipe { ..recipe, pick: "x" }.names_for(files) == ["new"]
+}
+
+test "on any other files, a routine leaves typed names as they are" {
+  kept = kept_batch([file_of("scan1"), file_of("scan2")])
+  other = each(file_of("scan3"), file_of("scan2", size: 1), file_of("scan2", time: 1))
+  files = [file_of("scan1"), other]
+  var recipe = Recipe {}
+  recipe.type_name(other, "new")
+  expect recipe.with_routine(kept, Listing { files }).names_for(files) == ["scan1", "new"]
+}
+
+test "a routine's typed name doesn't go to the other file of a swap, with one size and date" {
+  kept = kept_batch([file_of("scan1", inode: 1), file_of("scan2", inode: 2)])
+  files = [file_of("scan1", inode: 2), file_of("scan2", inode: 1)]
+  expect Recipe {}.with_routine(kept, Listing { files }).typed.is_empty()
+}
+
+test "a routine doesn't keep a typed name that had no effect" {
+  files = [file_of("a"), file_of("scan1"), file_of("scan2", size: 1)]
+  var recipe = Recipe { pick: "scan" }
+  for file in files { recipe.type_name(file_of(file.name), "Memo") }
+  recipe.toggle_files(["scan1"])
+  expect recipe.routine(Listing { files }).typed.is_empty()
+}

@@ -1,4 +1,4 @@
-// Keeps each batch's steps, order and pick, so that they can be used again.
+// Keeps each batch's steps, order, pick and typed names, so that they can be used again.
 //
 // They're in a file of their own beside the batch's runs, such as 0007.steps.json, so damage to it
 // never stops an undo. It's saved before the batch begins and counts only once the first run is
@@ -8,8 +8,17 @@ import json { Json }
 import ./journal { Damaged, Heading, folder_name }
 import ./recipe { Order }
 import ./steps { Step }
+import ./typed { TypedName }
 
-pub data Routine { steps: List<Step>, order: Order, pick: Text }
+pub data Routine {
+  steps: List<Step>,
+  order: Order,
+  pick: Text,
+  // Those that had effect. They're only for a repeat of the batch on the very same files.
+  typed: List<TypedName> = [],
+  // Stands for the files that the batch listed. Earlier versions kept none.
+  fingerprint: Text? = none,
+}
 
 pub Routine is Json { is_saved = true }
 

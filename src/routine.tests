@@ -1,12 +1,19 @@
-import system { FakeDisk }
+import system { FakeDisk, FileTime }
 import ./helpers { folder_with }
 
 with Fs, Disk, FileInfo, FileControl = FakeDisk.new()
 
 test "any routine reads back after a power cut, once its batch has finished" (
-  used: Routine,
+  drawn: Routine,
   batch: u32,
 ) {
+  // A FileTime's fields are drawn freely, but a real one has less than a second of nanoseconds.
+  var used = drawn
+  for edit typed in used.typed {
+    edit time = typed.file.stamp.modified
+    time = FileTime.from_seconds(time.seconds, time.subsecond_nanos.floor_mod(1_000_000_000))
+  }
+
   keep(folder_with([]), batch, used)
   Disk.restart(0)
   folder = folder_with([])
@@ -18,4 +25,12 @@ test "any routine reads back after a power cut, once its batch has finished" (
 test "the last finished batch is the highest whose first run is done" {
   expect last_finished(["10000-1.done.json", "10000-2.parking.json", "9999-1.done.json"]) == 10_000
   expect last_finished(["0001-1.done.json", "0002-1.placing.json", "0002-2.done.json"]) == 1
+}
+
+test "a routine from before names could be typed still reads" {
+  folder = folder_with([])
+  folder.make_folders(folder_name)
+  folder.save_new("{folder_name}/0001.steps.json", `{"steps": [], "order": "name", "pick": "a"}`)
+  folder.save_new("{folder_name}/0001-1.done.json", "")
+  expect latest(folder) == Routine { steps: [], order: :name, pick: "a" }
 }

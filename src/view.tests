@@ -5,6 +5,8 @@ import system { FakeDisk }
 import tasks
 import ./journal
 import ./listing { Listing }
+import ./recipe { Order }
+import ./steps { Step }
 import ./helpers { contents, folder_with, routine_changes }
 
 with Fs, Disk, FileInfo, FileControl = FakeDisk.new()
@@ -808,16 +810,20 @@ test "each day's scans are added to a tidy folder, the same way as last time" {
   expect later.shows("SCAN_1.PDF → Invoice 341.PDF") and later.shows("SCAN_2.PDF → Invoice 342.PDF")
 }
 
+fn Screen.settings(self) -> (List<Step>, Order, Text) {
+  (@app.recipe.steps, @app.recipe.order, @app.recipe.pick)
+}
+
 test "s replaces the steps, the order and the pick, but not what's left out" {
   var screen = Screen.of(["a1", "a2", "a3", "b"])
   screen.press(" /a\rox\r n\r")
-  ran = screen.app.recipe.routine()
+  ran = screen.settings()
   screen.run("gy")
   screen.run(each("", "ugy", "ufy"))
 
   var later = Screen.of([])
   later.press("/b\r c\roos")
-  expect later.app.recipe.routine() == ran and later.app.recipe.left_out.keys() == ["b"]
+  expect later.settings() == ran and later.app.recipe.left_out.keys() == ["b"]
   expect later.shows("1. [off] Cut") and later.shows("a1 → a1 003")
 }
 
@@ -870,9 +876,9 @@ test "if the latest steps can't be read, s says so, and renaming and undoing go 
   (folder, path) = (folder_with([]), "{journal.folder_name}/0002.steps.json")
   too_wide = folder.read_text(path).replace(`"digits": 3`, `"digits": 999`)
   folder.save(path, each(too_wide, "", "oops", "\{}"))
-  before = screen.app.recipe.routine()
+  before = screen.settings()
   screen.press("s")
-  expect screen.shows("steps can't be read") and screen.app.recipe.routine() == before
+  expect screen.shows("steps can't be read") and screen.settings() == before
   screen.run("\rugy")
   screen.run("az\rgy")
   screen.press("s")

@@ -2,11 +2,12 @@
 import io
 import ./batch { Refusal, RolledBack, Stopped }
 import ./journal
-import ./listing { Listing }
+import ./listing { File, Listing }
 import ./preview { Preview }
 import ./recipe { Recipe }
 import ./routine
 import ./steps { Action, Step }
+import ./typed { TypedName }
 import ./undo { Missing, Undo }
 
 pub type Mode =
@@ -16,6 +17,8 @@ pub type Mode =
   | editing(before: Action?)
   // So is the pick.
   | picking(before: Text)
+  // And so is this file's typed name. `before` has those of all the files.
+  | typing(file: File, before: Frozen<Map<Text, TypedName>>)
   // The preview is of this undo, and not of the steps.
   | undoing(Frozen<Undo>)
 
@@ -134,6 +137,19 @@ pub fn App.change_pick(edit self, pick: Str) {
   @update_preview()
 }
 
+pub fn App.edit_name(edit self) {
+  row = @preview.rows.get(@selected_file) else return
+  if not row.wish.is_left_out { @mode = :typing(row.wish.file, @recipe.typed) }
+}
+
+pub fn App.typed_text(self, file: File) -> Text { @recipe.typed_text(file, @listing) }
+
+pub fn App.change_name(edit self, file: File, text: Str) {
+  if text == @typed_text(file) { return }
+  @recipe.type_name(file, text)
+  @update_preview()
+}
+
 pub fn App.keep_edit(edit self) { @mode = :browsing }
 
 pub fn App.cancel_edit(edit self) {
@@ -141,6 +157,10 @@ pub fn App.cancel_edit(edit self) {
     :editing(some(action)) => @change_step(action)
     :editing(none) => @delete_step()
     :picking(pick) => @change_pick(pick)
+    :typing(_, before) => {
+      @recipe.typed = before
+      @update_preview()
+    }
     :browsing | :undoing(_) => panic("nothing is being edited")
   }
 }
@@ -280,8 +300,10 @@ fn App.rename(edit self, now: Moment) {
   // If the steps stayed on, the preview would apply them a second time.
   for edit step in @recipe.steps { step.is_on = false }
   @recipe.pick.clear()
+  @recipe.drop_typed()
   @reload()
-  @notice = "Renamed {count.with_noun("file", "files")}. The steps are switched off."
+  @notice = "Renamed {count.with_noun("file", "files")}."
+  if not @recipe.steps.is_empty() { @notice.add(" The steps are switched off.") }
 }
 
 fn App.undo(edit self) {
@@ -299,6 +321,7 @@ fn App.undo(edit self) {
 
   moves = chosen.strays.map(stray => stray.wish()).filter(wish => wish.moves())
   @recipe.follow(moves)
+  @recipe.drop_typed()
   @reload()
   @notice = "Put back {moves.size.with_noun("file", "files")}."
 }

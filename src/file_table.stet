@@ -124,6 +124,10 @@ fn cell(row: Row, column: Size) {
   match column {
     0 => name_label(row.wish.file.name, if row.mark is :renamed { Style {} } else { look.style })
     1 => ui.label(look.sign, style: look.style)
+    2 if row.wish.is_typed => ui.row(gap: 1, () => {
+      name_label(row.wish.final_name(), look.style)
+      ui.label("typed", style: Style { ..look.style, italic: true }, width: :fit)
+    })
     2 => name_label(row.wish.final_name(), look.style)
     else => ui.label(look.word, style: look.style)
   }

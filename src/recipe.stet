@@ -49,6 +49,8 @@ pub fn Recipe.type_name(edit self, file: File, text: Str) {
   })
 }
 
+pub fn Recipe.drop_typed(edit self) { @typed = Frozen.of(Map()) }
+
 // Only the picked files get a wish. One that's left out, or has a typed name, uses up no number.
 pub fn Recipe.wishes(self, listing: Listing) -> List<Wish> {
   claim is_permutation(result.map(wish => wish.file), @picked(listing))

@@ -5,6 +5,7 @@ import extra/term_ui as ui
 import extra/tui { Run, Style }
 import ./app { App, Dialog, Job }
 import ./file_table { missing_style, problem_style }
+import ./listing { File }
 import ./step_form
 import ./steps { Action, Add, ChangeCase, Cut, Number, Replace }
 import ./undo { Missing, Undo }
@@ -32,6 +33,7 @@ pub fn show(edit app: App) {
     :browsing => ui.with_size((_, rows) => browse(edit app, rows))
     :editing(_) => edit_step(edit app)
     :picking(_) => edit_pick(edit app)
+    :typing(file, _) => edit_name(edit app, file)
     :undoing(undo) => undo_screen(edit app, undo)
   }
 
@@ -51,7 +53,7 @@ fn browse(edit app: App, rows: Size) {
   })
 
   ui.key_help()
-  ui.autofocus(if app.recipe.steps.is_empty() { "files" } else { "steps" })
+  ui.autofocus(first_focus(app))
 
   for kind in NewStep.all {
     if ui.is_pressed(:char(kind.key)) { app.add_step(starting_action(kind)) }
@@ -73,6 +75,10 @@ fn browse(edit app: App, rows: Size) {
     ("l", "look again"),
     ("q", "quit"),
   ])
+}
+
+fn first_focus(app: App) -> Str {
+  if app.recipe.steps.is_empty() { "files" } else { "steps" }
 }
 
 fn jump_to_problem(edit app: App) {
@@ -134,6 +140,27 @@ fn edit_pick(edit app: App) {
   summary(app)
   key_line([("enter", "keep"), ("esc", "cancel")])
   keep_or_cancel(edit app, is_submitted)
+}
+
+fn edit_name(edit app: App, file: File) {
+  var text = app.typed_text(file), is_submitted = false
+  ui.panel("Name for {file_table.quoted(file.name, 60)}", height: :fit, padding: (1, 0), () => {
+    is_submitted = ui.text_input("name", edit text, placeholder: "(as the steps name it)")
+    ui.label("Type the name without its extension.", style: ui.theme().muted)
+  })
+
+  // An autofocus acts only when it's new. Keeping up the first screen's lets her go back to the
+  // file.
+  ui.autofocus(first_focus(app))
+
+  // The list never gets the focus, so no key can move off the file, or leave it out.
+  ui.focus("name")
+  app.change_name(file, text)
+  file_panel(edit app)
+  summary(app)
+  key_line([("enter", "keep"), ("esc", "cancel")])
+  keep_or_cancel(edit app, is_submitted)
+  if app.mode is :browsing { ui.focus("files") }
 }
 
 fn keep_or_cancel(edit app: App, is_submitted: Bool) {
@@ -263,6 +290,7 @@ fn file_panel(edit app: App) {
   title = printf.replace_control_chars("{listed_files(app)} in {app.title()}")
   ui.panel(title, padding: (1, 0), () => {
     app.selected_file = file_table.show(app.preview, app.gone(), app.selected_file, verb(app))
+    if app.mode is :browsing and ui.is_pressed(:enter, help: "type name") { app.edit_name() }
     if ui.is_pressed(:char(' '), help: "leave out/take in") { app.toggle_file() }
     if ui.is_pressed(:char('i'), help: "invert") { app.toggle_all_files() }
     if not is_undoing and not app.recipe.steps.is_empty() and ui.is_pressed(:tab, help: "steps") {

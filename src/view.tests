@@ -894,6 +894,131 @@ test "steps whose journal was moved away aren't in the next batch's way" {
   expect screen.shows("zxa → zzxa")
 }
 
+// Goes to the list of files, and down it to this one.
+fn Screen.select(edit self, name: Str) {
+  if @session.focused_name() != "files" { @press("\t") }
+  at = @listed().find(name) else panic("{name} isn't listed")
+  @press(up.repeat(@listed().size) + down.repeat(at))
+}
+
+fn Screen.type_name(edit self, name: Str, text: Str) {
+  @select(name)
+  @press("\r{text}\r")
+}
+
+test "one scan gets a typed name, and tomorrow's is named like any other" {
+  var screen = Screen.of(["Invoice 001.pdf", "SCAN_1.PDF", "SCAN_2.PDF", "SCAN_3.PDF"])
+  screen.press("/scan\r{usual_steps}")
+  screen.type_name("SCAN_2.PDF", "Credit note")
+  expect screen.final_names() == ["Invoice 002.PDF", "Credit note.PDF", "Invoice 003.PDF"]
+  expect screen.shows("SCAN_2.PDF → Credit note.PDF typed")
+  expect screen.frame.text().count("typed") == 1
+  screen.press("g")
+  expect screen.shows("Rename 3 files?")
+  screen.run("y")
+  expect files()
+    == [
+      "Credit note.PDF=SCAN_2.PDF",
+      "Invoice 001.pdf=Invoice 001.pdf",
+      "Invoice 002.PDF=SCAN_1.PDF",
+      "Invoice 003.PDF=SCAN_3.PDF",
+    ].join(" ")
+
+  for name in ["SCAN_1.PDF", "SCAN_2.PDF"] { folder_with([]).save_new(name, "another day's") }
+  screen.press("ls")
+  expect screen.final_names() == ["Invoice 004.PDF", "Invoice 005.PDF"]
+  expect not screen.shows("typed") and not screen.shows("changed")
+}
+
+test "typed names clash, swap and are undone as any others are" {
+  var screen = Screen.of(["a.pdf", "b.pdf"])
+  screen.type_name("a.pdf", "b")
+  expect screen.shows("a.pdf ✗ b.pdf typed CLASH") and screen.shows("b.pdf ✗ b.pdf CLASH")
+  screen.run("gy")
+  expect screen.shows("while a file is red")
+  screen.press("\r")
+  screen.type_name("b.pdf", "a")
+  expect screen.shows("a.pdf ⇄ b.pdf typed swap") and screen.shows("b.pdf ⇄ a.pdf typed swap")
+  screen.run("gy")
+  expect files() == "a.pdf=b.pdf b.pdf=a.pdf" and screen.app.notice == "Renamed 2 files."
+  screen.run("ugy")
+  screen.press("g")
+  expect files() == "a.pdf=a.pdf b.pdf=b.pdf" and screen.shows("No name would change.")
+}
+
+test "the preview follows each key of a name, Esc brings back the one before, and it can be emptied" {
+  var screen = Screen.of(["a.pdf", "b.pdf", "c.pdf"])
+  screen.press("n\r\t\rq")
+  expect screen.shows("a.pdf → q.pdf typed") and not screen.session.has_quit()
+  screen.press("{escape}")
+  expect screen.final_names() == ["a 001.pdf", "b 002.pdf", "c 003.pdf"]
+  screen.press("\rMemo\r")
+  expect screen.final_names() == ["Memo.pdf", "b 001.pdf", "c 002.pdf"]
+  screen.press("\rs")
+  expect screen.shows("a.pdf → Memos.pdf")
+  screen.press(escape)
+  expect screen.shows("a.pdf → Memo.pdf")
+  screen.press("\r{backspace.repeat(4)}")
+  expect screen.shows("a.pdf → a 001.pdf")
+  screen.press("\r")
+  expect screen.final_names() == ["a 001.pdf", "b 002.pdf", "c 003.pdf"]
+    and not screen.shows("typed")
+}
+
+test "no step touches a typed name, but the rules for new names do" {
+  var screen = Screen.of(["a.pdf", "b.pdf", "README"])
+  screen.press("c{right}{down}{right}\r")
+  for name in ["a.pdf", "README"] { screen.type_name(name, "quote v1.2") }
+  expect screen.final_names() == ["quote v1.2.pdf", "b.PDF", "quote v1.2"]
+  screen.type_name("b.pdf", "Q1: totals")
+  expect screen.is_red("Q1: totals.pdf") and screen.shows("can't have a colon (:)")
+}
+
+test "a typed name waits while its file is left out or isn't picked" {
+  var screen = Screen.of(["a.pdf", "b.pdf"])
+  screen.press("\rMemo\r \r")
+  expect screen.shows("a.pdf - a.pdf left out") and screen.app.mode is :browsing
+  screen.press(" /b\rg")
+  expect screen.shows("No name would change.")
+  screen.press("/{backspace}\rol")
+  expect screen.shows("a.pdf → Memo.pdf typed") and screen.shows("b.pdf = b.pdf")
+}
+
+test "a typed name counts in a series, unless its file is left out" {
+  var screen = Screen.of(["Invoice 001.pdf", "scan1.pdf", "scan2.jpg"])
+  screen.press("/scan\r{usual_steps}")
+  screen.type_name("scan2.jpg", "Invoice 5")
+  expect screen.final_names() == ["Invoice 006.pdf", "Invoice 5.jpg"]
+  screen.press(" ")
+  expect screen.final_names() == ["Invoice 002.pdf", "scan2.jpg"]
+}
+
+test "Enter types no name on the undo screen, in another form, or where there's no file" {
+  var screen = Screen.of(["a"])
+  screen.run("n\rgy")
+  screen.press("u\r")
+  expect screen.app.mode is :undoing(_)
+  screen.press("{escape}{each("w\t", "/\t", "/z\r\t")}\r")
+  expect screen.app.mode is not :typing(_, _)
+}
+
+test "the key is named at 80 columns, and the file stays in sight in 16 rows" {
+  for name in scans(40) { _ = folder_with([name]) }
+  var screen = Screen.of([])
+  screen.resize(80, 16)
+  screen.press("a\r".repeat(each(0, 8)))
+  name = each("scan1.pdf", "scan20.pdf", "scan40.pdf")
+  screen.select(name)
+  expect screen.shows("enter type name space leave out/take in i invert") and screen.shows("q quit")
+  for keys in ["\rx", down.repeat(9), "\t{up.repeat(9)} i", "\x1b[6~", "long ".repeat(60), "\r"] {
+    screen.press(keys)
+    expect screen.files_in_sight() >= 2 and not screen.shows("left out")
+    expect screen.shows("{name} → x") or screen.shows("{name} ✗ x")
+  }
+
+  expect screen.app.recipe.typed.keys() == [name]
+}
+
 // Single keys, and a few runs of them that random keys would seldom find.
 const moves: List<Text> = [
   "r",

@@ -84,7 +84,9 @@ pub fn Recipe.wishes(self, listing: Listing) -> List<Wish> {
     } else if @typed_for(file, listing) is some(typed) {
       wishes.push(Wish { file, new_name: typed.new_name(), is_typed: true })
     } else {
-      wishes.push(Wish { file, new_name: replace(edit new_names[position], "") })
+      // If a name was typed for a file like this one, she has to see that it isn't used.
+      is_doubtful = @typed.has(file.name)
+      wishes.push(Wish { file, new_name: replace(edit new_names[position], ""), is_doubtful })
       position += 1
     }
   }

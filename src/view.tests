@@ -1002,6 +1002,77 @@ test "Enter types no name on the undo screen, in another form, or where there's 
   expect screen.app.mode is not :typing(_, _)
 }
 
+test "a typed name stays through other keys, and through a batch that's refused or fails" {
+  var screen = Screen.of(["a", "b"])
+  screen.run("n\rgy")
+  screen.type_name("a 001", "Memo")
+  screen.run(each("l", "s", "x\rd", "u{escape}", "ufy"))
+  screen.press("n\rg")
+  setback = each("full", "changed", "failing")
+  match setback {
+    "full" => Fs.free_bytes = 0
+    "changed" => folder_with([]).save("b 002", "edited")
+    else => Fs.failing_changes = [routine_changes + 10]
+  }
+
+  screen.run("y")
+  expect screen.shows(if setback == "failing" { "Renaming failed" } else { "Nothing was renamed" })
+  screen.press("\r")
+  expect screen.shows("a 001 → Memo typed")
+}
+
+test "a batch or an undo drops every typed name, even of a file that it didn't move" {
+  var screen = Screen.of(["a"])
+  screen.run("n\rgy")
+  _ = folder_with(["b"])
+  screen.press("l")
+  screen.type_name("b", "Memo")
+  screen.run(" x\r{each("gy", "ugy")}")
+  screen.press("d")
+  screen.select("b")
+  screen.press(" ")
+  expect screen.shows("b = b") and screen.app.recipe.typed.is_empty()
+}
+
+test "a file that replaces one with a typed name is marked as changed, and named by the steps" {
+  var screen = Screen.of(["scan.pdf"])
+  screen.press("\rMemo\rn\r")
+  move_away("scan.pdf")
+  folder_with([]).save_new("scan.pdf", "another scan")
+  screen.run(each("l", "gy"))
+  screen.press(escape)
+  expect screen.shows("scan.pdf → scan 001.pdf changed") and screen.shows("Was edited or replaced")
+  expect files() == "scan.pdf=another scan"
+  screen.select("scan.pdf")
+  screen.press("\rx")
+  expect screen.shows("scan.pdf → x.pdf typed") and not screen.shows("changed")
+  screen.press(escape)
+  move_back("scan.pdf")
+  screen.press("l")
+  expect screen.shows("scan.pdf → Memo.pdf typed")
+}
+
+test "wherever a swap of files with one size and date fails, a typed name goes only to its own" {
+  set_time_limit(120s)
+  for name in ["a", "b"] { Fs.files["scans/{name}"] = copy name.bytes }
+  var screen = Screen.of([])
+  expect screen.app.preview.rows[0].wish.file.stamp == screen.app.preview.rows[1].wish.file.stamp
+  screen.type_name("a", "b")
+  screen.type_name("b", "a")
+
+  // If the disk goes on failing, the files can't be put back.
+  Fs.failing_changes = [routine_changes + each(0..24)] + List.filled(each(0, 50), 0)
+  screen.run("gy")
+  Fs.failing_changes = []
+  screen.press("{escape}{escape}l")
+  for row in screen.app.preview.rows {
+    text = folder_with([]).read_text(row.wish.file.name)
+    expect not row.wish.is_typed or row.wish.new_name == if text == "a" { "b" } else { "a" }
+  }
+
+  if files() == "a=a b=b" { expect screen.final_names() == ["b", "a"] }
+}
+
 test "the key is named at 80 columns, and the file stays in sight in 16 rows" {
   for name in scans(40) { _ = folder_with([name]) }
   var screen = Screen.of([])

@@ -204,8 +204,11 @@ pub fn App.recall(edit self) {
     return
   }
 
-  (@recipe, @selected_step, @selected_file) = (@recipe.with_routine(kept, @listing), 0, 0)
+  recipe = @recipe.with_routine(kept, @listing)
+  is_name_lost = @recipe.typed.any((name, typed) => recipe.typed.get(name)?.text != typed.text)
+  (@recipe, @selected_step, @selected_file) = (recipe, 0, 0)
   @update_preview()
+  if is_name_lost { @notice = "Typed names are as in the last batch, too." }
 }
 
 pub fn App.toggle_file(edit self) {

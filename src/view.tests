@@ -1073,6 +1073,31 @@ test "wherever a swap of files with one size and date fails, a typed name goes o
   if files() == "a=a b=b" { expect screen.final_names() == ["b", "a"] }
 }
 
+test "once a batch is undone its typed names are gone, but s gives its whole preview again" {
+  var screen = Screen.of(["a", "b", "c"])
+  screen.press("\rMemo\rn\r")
+  rows = copy screen.app.preview.rows
+  screen.run("gy")
+  screen.run("ugy")
+  expect screen.final_names() == ["a", "b", "c"]
+
+  if each(true, false) { screen = Screen.of([]) }
+  (name, text) = each(("a", ""), ("a", "Other"), ("b", "Other"))
+  screen.type_name(name, text)
+  screen.press("s")
+  expect screen.app.preview.rows == rows
+  expect screen.shows("Typed names are as in the last batch") == not text.is_empty()
+}
+
+test "s brings no typed name back once another file has arrived" {
+  var screen = Screen.of(["a"])
+  screen.run("\rMemo\rn\rgy")
+  screen.run("ugy")
+  var later = Screen.of(["b"])
+  later.press("s")
+  expect later.final_names() == ["a 001", "b 002"]
+}
+
 test "the key is named at 80 columns, and the file stays in sight in 16 rows" {
   for name in scans(40) { _ = folder_with([name]) }
   var screen = Screen.of([])
@@ -1131,6 +1156,8 @@ const moves: List<Text> = [
   "/00\r",
   "/*1\r",
   "w\rn{go_on}\r",
+  "\r002\r",
+  "\t\rMemo\r",
 ]
 
 test "whatever is typed, no file is lost, and undo brings every name back" (choices: List<u8>) {

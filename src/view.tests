@@ -1208,6 +1208,80 @@ test "whatever was typed, s gives the batch's preview again once it's undone" (c
   }
 }
 
+type Event =
+  | types(u8)
+  | cancels
+  | toggles
+  | adds_step
+  | reorders
+  | replaced
+  | swapped
+  | runs
+  | undoes
+
+// Each file is known by what it holds, which the program never reads.
+test "whatever happens, a file gets just what was typed for it, and no other does" (
+  events: List<(Event, u8)>,
+) {
+  set_time_limit(120s)
+  for at, name in ["a.pdf", "b.pdf", "c"] { Fs.files["scans/{name}"] = copy "{at}".bytes }
+  var screen = Screen.of([])
+  folder = folder_with([])
+
+  // For each name, what its file held and what was typed.
+  var typed = Map<Text, (Text, Text)>()
+  for at, (event, choice) in events.first_items(12) {
+    listed = screen.listed()
+    (name, next) = (listed[choice % 3], listed[(choice + 1) % 3])
+    is_left_out = screen.app.recipe.left_out.has(name)
+    screen.select(name)
+    match event {
+      :types(which) => {
+        text = ["a", "b", "Memo 2", "v1.2"][which % 4]
+        screen.press(if is_left_out { "\r" } else { "\r{backspace.repeat(6)}{text}\r" })
+        if not is_left_out { typed[name] = (folder.read_text(name), text) }
+      }
+      :cancels => screen.press("\rz{escape}")
+      :toggles => screen.press(" ")
+      :adds_step => screen.press("n{go_on}\r")
+      :reorders => screen.press("o")
+      :replaced => folder.save(name, "new".repeat(at + 1))
+      :swapped => for (from, to) in [(name[..], "t"), (next[..], name[..]), ("t", next[..])] {
+        folder.rename_new(from, to)
+      }
+      :runs | :undoes => {
+        if event is :undoes { screen.press("u") }
+        if event is :runs or screen.app.mode is :undoing(_) { screen.press("g") }
+        if screen.app.dialog is some(:asking(_)) {
+          shown = screen.app.preview.rows.map(
+            row => (copy row.wish.final_name(), folder.read_text(row.wish.file.name))
+          )
+          screen.run("y")
+          for (new_name, held) in shown { expect folder.read_text(new_name) == held }
+          typed.clear()
+        }
+      }
+    }
+
+    screen.press("{escape}{escape}l")
+    for row in screen.app.preview.rows {
+      present = row.wish.file.name
+      if typed.get(present) is some((held, text))
+          and held == folder.read_text(present)
+          and not row.wish.is_left_out {
+        expect row.wish.is_typed and row.wish.new_name == text + extension_of(present)
+      } else {
+        expect not row.wish.is_typed
+      }
+    }
+  }
+}
+
+fn extension_of(name: Str) -> Text {
+  (_, some(end)) = name.cut_last('.') else return ""
+  if end.has(' ') { "" } else { ".{end}" }
+}
+
 // Counts the rows of the list of files, by the sign between the two names.
 fn Screen.files_in_sight(self) -> Size {
   @frame.text()
@@ -1257,6 +1331,15 @@ test "a long new name can be read whole in 24 rows" {
   name = "Minutes of the meeting ".repeat(10) + "end"
   screen.press("w{name}\r\t")
   expect screen.shows_whole("{name}.pdf")
+}
+
+test "a long typed name can be read whole in 24 rows" {
+  var screen = Screen.of(["scan1.pdf"])
+  name = "Minutes of the meeting ".repeat(10) + "end"
+  screen.press("\r{name}")
+  expect screen.shows_whole("{name}.pdf") and screen.shows("end.pdf typed")
+  screen.press("\r")
+  expect screen.shows_whole("{name}.pdf") and screen.shows("end.pdf typed")
 }
 
 test "the selection stays in sight when a long name or a smaller window takes its room" {

@@ -140,7 +140,19 @@ def adds_scans_to_a_large_folder_on_two_days():
     assert contents("tidy") == {name: name for name in tidy} | added
 
 
+def types_one_name_in_a_large_folder_and_repeats_the_batch():
+    names = [f"scan{n}.pdf" for n in range(1, 20_001)]
+    make_folder("typed", names)
+    expected = {f"Invoice {n:03}.pdf": name for n, name in enumerate(names[:1] + names[2:], 1)}
+    for keys in ("wInvoice\rn\r\t\x1b[B\rСчёт\r", "s"):
+        with Renamer("typed") as renamer:
+            renamer.press(keys + "gy", "Renamed")
+        assert contents("typed") == expected | {"Счёт.pdf": "scan2.pdf"}
+        undo("typed")
+
+
 renames_odd_names_and_undoes_it()
+types_one_name_in_a_large_folder_and_repeats_the_batch()
 adds_scans_to_a_large_folder_on_two_days()
 stops_a_large_batch("parking", signal.SIGKILL)
 stops_a_large_batch("placing", signal.SIGKILL)

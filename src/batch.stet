@@ -303,6 +303,15 @@ fn plan(listing: Listing, requests: [Request]) -> List<Entry> {
     }
   }
 
+  // Nothing is sent anywhere unless it still has the size and date that it was shown with.
+  claim if succeeds {
+    every request in requests {
+      shown = request.wish.file
+      not request.wish.moves()
+        or listing.files.any(file => file.name == shown.name and file.stamp == shown.stamp)
+    }
+  }
+
   // No two files are sent to one name.
   claim if succeeds {
     every a in 0..result.size {

@@ -5,7 +5,7 @@ import ./pick { Pick }
 import ./preview { Preview, Wish }
 import ./routine { Routine }
 import ./steps { Step }
-import ./typed { TypedName }
+import ./typed { TypedName, is_text_with_extension }
 
 // The order in which files are shown and numbered.
 pub table Order | title: Str {
@@ -42,6 +42,16 @@ pub fn Recipe.typed_text(self, file: File, listing: Listing) -> Text {
 
 // An empty text leaves the file to the steps.
 pub fn Recipe.type_name(edit self, file: File, text: Str) {
+  claim if @typed.get(file.name) is some(typed) {
+    typed.file == file and typed.text == text
+  } else {
+    text.is_empty()
+  }
+
+  claim every other: Text {
+    other == file.name or @typed.get(other) == (old @typed).get(other)
+  }
+
   @typed.edit_value((edit typed) => if text.is_empty() {
     _ = typed.swap_remove(file.name)
   } else {
@@ -59,6 +69,27 @@ pub fn Recipe.wishes(self, listing: Listing) -> List<Wish> {
   }
 
   claim every wish in result { Pick.of(@pick).has(wish.file.name) }
+
+  // A typed name goes only to a file with the name, size and date of the one that it was typed for,
+  // and not while that one is seen under another name. It's just the text, with the extension.
+  claim every wish in result {
+    if wish.is_typed {
+      @typed.get(wish.file.name) is some(typed)
+        and typed.file.name == wish.file.name
+        and typed.file.stamp == wish.file.stamp
+        and (typed.file.inode == wish.file.inode or every other in listing.files {
+          other.inode != typed.file.inode or other.stamp != typed.file.stamp
+        })
+        and is_text_with_extension(wish.final_name(), typed.text, wish.file.name)
+    }
+  }
+
+  // And that file does get it, whatever the steps are, unless it's left out.
+  claim every wish in result {
+    if @typed.get(wish.file.name) is some(typed) and typed.file == wish.file {
+      wish.is_typed == not @left_out.has(wish.file.name)
+    }
+  }
 
   // So every rule about new names applies.
   claim every wish in result { not wish.is_old_name }

@@ -14,4 +14,13 @@ pub fn TypedName.is_for(self, file: File, listing: Listing) -> Bool {
   file.inode == @file.inode or not listing.files.any(other => other.is_link_to(@file))
 }
 
-pub fn TypedName.new_name(self) -> Text { Name { ..Name.split(@file.name), stem: @text }.joined() }
+pub fn TypedName.new_name(self) -> Text {
+  claim is_text_with_extension(result, @text, @file.name)
+
+  Name { ..Name.split(@file.name), stem: @text }.joined()
+}
+
+pub spec fn is_text_with_extension(name: Str, text: Str, present_name: Str) -> Bool {
+  extension = Name.split(present_name).extension
+  name.bytes == if extension.size == 0 { text.bytes } else { text.bytes + ['.'] + extension.bytes }
+}

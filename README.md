@@ -20,6 +20,7 @@ set the number step's "Go on" to yes. On later days, `s`, `g` and `y` do it all 
 | Tab, arrows | Go between the steps and the files, and through them |
 | Enter, Space, `[` `]`, `d` | On a step: edit it, switch it on or off, move it up or down, delete it |
 | Space, `i` | On a file: leave it out or take it in, or do that to every picked file |
+| Enter | On a file: type its name. Enter keeps it, and Esc brings back the one before |
 | `/` | Pick files by name. Enter keeps the pick, and Esc brings back the one before |
 | `s` | Same as last time: bring back the steps, order and pick of the last finished batch |
 | `o` | Order the files, and so their numbers, by name or by date, in either direction |
@@ -40,6 +41,14 @@ a `*`, such as `*.pdf`, has to match the whole name, and each `*` stands for any
 The other files keep their names, which stay taken. Undo ignores the pick, and a finished batch
 clears it.
 
+## Typing one file's name
+Enter on a file lets you type its name, without the extension. It gets just that text and its
+present extension, whatever the steps are, and its row says "typed". It uses no number, and its new
+name counts in a series. Empty the line to leave the file to the steps again.
+
+Typed names are dropped once a batch or an undo finishes. Only if `s` finds the very files that the
+last batch listed, as it does after undoing it, do they get that batch's typed names again.
+
 ## Numbers that go on
 With "Go on", a file's *series* is its name as the earlier steps leave it, such as `Invoice`. Any
 name in the folder that's this text with a number, joined as the step would join them, is in the
@@ -52,8 +61,8 @@ It's in `.renamer-journal`, inside the folder, as one JSON file for each run. A 
 journal, moves each file to a name such as `renaming-1-7 SCAN_7.PDF`, and only then to its new
 name. If it's interrupted, open the folder again: the program starts on the undo screen.
 
-A batch's steps, order and pick are there too, in a file such as `0007.steps.json`. They stay when
-the batch is undone or forgotten, and undo doesn't need them.
+A batch's steps, order and pick are there too, in a file such as `0007.steps.json`, along with its
+typed names. They stay when the batch is undone or forgotten, and undo doesn't need them.
 
 ## Limits
 - Steps after one that goes on don't affect its series. If they turn `Invoice 001` into
@@ -62,6 +71,11 @@ the batch is undone or forgotten, and undo doesn't need them.
   999,999,999,999,999, but later batches don't see those longer numbers, and may give them again.
 - A file that was edited or replaced after its batch starts left out of an undo, since the program
   can't tell which happened. Space takes it in.
+- A file that's edited or replaced after you type its name is marked "changed", and the steps name
+  it until you type its name again.
+- A typed name knows its file by its name, size and date, and can't tell that it was replaced by
+  another with all three. It does notice that two such files have traded names, if the folder is
+  looked at again and the disk keeps its inode numbers, which a memory stick may not.
 - Subfolders, links and hidden files aren't renamed, and their names are taken.
 - Only one computer may rename in a folder at a time. On a shared folder, the lock may keep out only
   the renamers on the same computer.
@@ -99,10 +113,16 @@ rename one, and each is the kind that fails if the name is taken.
 The proof stops at the preview's rows. That the screen draws them, and that the keys hand over the
 undo that's shown, is only tested.
 
+**A typed name is exact, and stays with its file.** In the preview, a picked file that's taken in
+gets the text typed for it and its extension, whatever the steps are. No file gets that as a typed
+name unless it has the name, size and date of the one that it was typed for. Which part of a name is
+its extension, that Enter types for the selected file, and when typed names are kept, dropped or
+brought back, are only tested.
+
 **A run does what was previewed.**
 - Its plan has exactly the preview's names. It's checked again after the folder is locked and read,
-  and never sends two files to one name. A batch with nothing red passes that check, if the folder
-  is as it was listed.
+  never sends two files to one name, and moves no file whose size or date has changed. A batch with
+  nothing red passes that check, if the folder is as it was listed.
 - That plan is what's saved in the journal, and no file moves until the save has reached the disk.
 - Every move is one that the journal has for its present stage. The stage changes only after all of
   its moves are made and the folder is synced, and a run that reports success has made them all.
@@ -118,8 +138,8 @@ a good batch meets no other refusal.
 
 **Numbers that go on aren't reused.** A file that's found in its own series keeps its number. Any
 other gets one that's at least "First number", above all that are found in its series, and above
-those given to the files before it there. Finding series and numbers in the folder's names, writing
-the number into the new name, and that no number is skipped, are only tested.
+those given to the files before it there. Finding series and numbers in the folder's names and the
+typed ones, writing the number into the new name, and that no number is skipped, are only tested.
 
 **Undo can put everything back** (src/recovery.stet). Whichever of a stage's moves were made, undo
 finds each file, even if it has been edited or others have arrived. With every file taken in, its
@@ -144,10 +164,10 @@ panics before anything moves if they don't. The proof about undo rests on that c
 ## What's only tested
 - What the steps do to a name, the order of the files, the screen and the keys. That includes room
   for two files from 80 columns by 16 rows, and for the whole new name from 80 by 24.
-- Picks and series, against slow models.
+- Picks, series and typed names, against slow models.
 - That `s` gives the last finished batch's preview, and that a batch counts for it only if it
   finished, with a kill, a power cut or a disk error at every point.
- a folder, on a fake disk. Drawn batches are renamed, undone in whole or in part
+- Whole histories of a folder, on a fake disk. Drawn batches are renamed, undone in whole or in part
   and forgotten, with a power cut, a kill or a disk error at any point, while files arrive and are
   edited. The disk may ignore case, or rename by linking. Other tests stop one batch at every point,
   and its undo too.
@@ -162,9 +182,9 @@ One that renames by linking can lose a save to the old name in that instant.
 ## The code
 | In src/ | What it has |
 |-|-|
-| steps, series, pick, recipe | What the steps do, which files are picked, and which name each is to get |
+| steps, series, pick, typed, recipe | What the steps do, which files are picked, and which name each is to get |
 | listing, clashes, preview | What the folder holds, and what would become of each file |
 | journal, undo, batch | The journal, finding files by it, and the runs that move them |
-| routine | The steps, order and pick that each batch keeps |
+| routine | The steps, order, pick and typed names that each batch keeps |
 | recovery | The proof that undo can put everything back |
 | app, view, step_form, file_table, main | The interface |

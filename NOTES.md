@@ -43,9 +43,10 @@
 - A typed name stays through `l`, changes to the steps, order and pick, a batch that's refused or
   fails, and forgetting a batch. It has no effect while its file is left out or isn't picked. All
   are dropped when a batch or an undo finishes.
-- A typed name knows its file by its name, size and date, and has no effect while that file is away
-  or has another name. A file that has the name but isn't the same is named by the steps, is marked
-  "changed", and starts with an empty line.
+- A typed name knows its file by its name, size, date and inode, and has no effect while that file
+  is away or has another name. A new inode is let off only if every file has one, or for `s`. A file
+  that has the name but isn't the same is named by the steps, is marked "changed", and starts with
+  an empty line.
 - For `s`, the files are the ones that the batch listed if the pick finds the same names, sizes and
   dates. It says so if that costs a name that was typed since. A batch from before names could be
   typed doesn't say which files it listed, so there typed names always stay.

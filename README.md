@@ -73,9 +73,9 @@ typed names. They stay when the batch is undone or forgotten, and undo doesn't n
   can't tell which happened. Space takes it in.
 - A file that's edited or replaced after you type its name is marked "changed", and the steps name
   it until you type its name again.
-- A typed name knows its file by its name, size and date, and can't tell that it was replaced by
-  another with all three. It does notice that two such files have traded names, if the folder is
-  looked at again and the disk keeps its inode numbers, which a memory stick may not.
+- A file with the same name, size and date as one with a typed name is told from it only by its
+  inode, at `l` or another look at the folder. That doesn't work if every inode is new, as on a
+  memory stick that was plugged in again. `s` notices only if the first file is still in the folder.
 - Subfolders, links and hidden files aren't renamed, and their names are taken.
 - Only one computer may rename in a folder at a time. On a shared folder, the lock may keep out only
   the renamers on the same computer.
@@ -115,9 +115,9 @@ undo that's shown, is only tested.
 
 **A typed name is exact, and stays with its file.** In the preview, a picked file that's taken in
 gets the text typed for it and its extension, whatever the steps are. No file gets that as a typed
-name unless it has the name, size and date of the one that it was typed for. Which part of a name is
-its extension, that Enter types for the selected file, and when typed names are kept, dropped or
-brought back, are only tested.
+name unless it has the name, size, date and inode that are held with the text. Which part of a name
+is its extension, that Enter types for the selected file, and when typed names are kept, dropped,
+brought back or moved to a new inode, are only tested.
 
 **A run does what was previewed.**
 - Its plan has exactly the preview's names. It's checked again after the folder is locked and read,

@@ -66,7 +66,9 @@ fn App.read_folder(edit self) -> io.Folder {
   @mode = :browsing
   @update_preview()  // Even if the folder can't be read, an undo's preview mustn't stay.
   folder = io.Folder.open_to_read(@path)
-  (@listing, @is_unfinished) = (Frozen.of(Listing.read(folder)), journal.is_unfinished(folder))
+  (fresh, is_unfinished) = (Listing.read(folder), journal.is_unfinished(folder))
+  @recipe.follow_inodes(@listing, fresh)
+  (@listing, @is_unfinished) = (Frozen.of(fresh), is_unfinished)
   @update_preview()
   folder
 }
@@ -142,10 +144,8 @@ pub fn App.edit_name(edit self) {
   if not row.wish.is_left_out { @mode = :typing(row.wish.file, @recipe.typed) }
 }
 
-pub fn App.typed_text(self, file: File) -> Text { @recipe.typed_text(file, @listing) }
-
 pub fn App.change_name(edit self, file: File, text: Str) {
-  if text == @typed_text(file) { return }
+  if text == @recipe.typed_text(file) { return }
   @recipe.type_name(file, text)
   @update_preview()
 }

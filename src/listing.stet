@@ -13,7 +13,7 @@ pub data Stamp { size: Int, modified: FileTime }
 
 pub Stamp is Json
 
-// `inode` only says whether two names in one listing are links to one file.
+// `inode` says whether two names in one listing are links to one file. It may not last to the next.
 pub data File { name: Text, stamp: Stamp, inode: Int = 0 }
 
 pub fn File.is_link_to(self, other: File) -> Bool {

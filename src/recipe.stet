@@ -30,15 +30,13 @@ fn Recipe.picked(self, listing: Listing) -> List<File> {
   listing.files.filter(file => pick.has(file.name))
 }
 
-fn Recipe.typed_for(self, file: File, listing: Listing) -> read TypedName? {
+fn Recipe.typed_for(self, file: File) -> read TypedName? {
   typed = try @typed.get(file.name)
-  if typed.is_for(file, listing) { typed } else { none }
+  if typed.file == file { typed } else { none }
 }
 
 // It's empty if nothing is typed for the file.
-pub fn Recipe.typed_text(self, file: File, listing: Listing) -> Text {
-  @typed_for(file, listing)?.text else ""
-}
+pub fn Recipe.typed_text(self, file: File) -> Text { @typed_for(file)?.text else "" }
 
 // An empty text leaves the file to the steps.
 pub fn Recipe.type_name(edit self, file: File, text: Str) {
@@ -61,6 +59,17 @@ pub fn Recipe.type_name(edit self, file: File, text: Str) {
 
 pub fn Recipe.drop_typed(edit self) { @typed = Frozen.of(Map()) }
 
+// Keeps typed names with their files if every inode has changed between two listings. While any
+// file keeps its inode, one with a new inode is another file.
+pub fn Recipe.follow_inodes(edit self, before: Listing, now: Listing) {
+  if @typed.is_empty() { return }
+  known = Set.of(before.files.map(file => (file.inode, file.stamp.size, file.stamp.modified)))
+  if now.files.any(file => known.has((file.inode, file.stamp.size, file.stamp.modified))) { return }
+  for file in before.files {
+    if @typed_for(file)?.renumbered(now) is some(found) { @type_name(found.file, found.text) }
+  }
+}
+
 // Only the picked files get a wish. One that's left out, or has a typed name, uses up no number.
 pub fn Recipe.wishes(self, listing: Listing) -> List<Wish> {
   claim is_permutation(result.map(wish => wish.file), @picked(listing))
@@ -70,16 +79,12 @@ pub fn Recipe.wishes(self, listing: Listing) -> List<Wish> {
 
   claim every wish in result { Pick.of(@pick).has(wish.file.name) }
 
-  // A typed name goes only to a file with the name, size and date of the one that it was typed for,
-  // and not while that one is seen under another name. It's just the text, with the extension.
+  // A typed name goes only to the file that it was typed for. It's just the text, with the
+  // extension.
   claim every wish in result {
     if wish.is_typed {
       @typed.get(wish.file.name) is some(typed)
-        and typed.file.name == wish.file.name
-        and typed.file.stamp == wish.file.stamp
-        and (typed.file.inode == wish.file.inode or every other in listing.files {
-          other.inode != typed.file.inode or other.stamp != typed.file.stamp
-        })
+        and typed.file == wish.file
         and is_text_with_extension(wish.final_name(), typed.text, wish.file.name)
     }
   }
@@ -98,7 +103,7 @@ pub fn Recipe.wishes(self, listing: Listing) -> List<Wish> {
   var old_names = List<Str>(), typed_names = List<Text>()
   for file in files {
     if @left_out.has(file.name) { continue }
-    if @typed_for(file, listing) is some(typed) {
+    if @typed_for(file) is some(typed) {
       typed_names.push(typed.new_name())
     } else {
       old_names.push(file.name)
@@ -112,7 +117,7 @@ pub fn Recipe.wishes(self, listing: Listing) -> List<Wish> {
 
     if @left_out.has(file.name) {
       wishes.push(Wish { file, new_name: file.name, is_left_out: true })
-    } else if @typed_for(file, listing) is some(typed) {
+    } else if @typed_for(file) is some(typed) {
       wishes.push(Wish { file, new_name: typed.new_name(), is_typed: true })
     } else {
       // If a name was typed for a file like this one, she has to see that it isn't used.
@@ -142,7 +147,7 @@ pub fn Recipe.routine(self, listing: Listing) -> Routine {
   files = @picked(listing)
   var typed = List<TypedName>()
   for file in files {
-    if not @left_out.has(file.name) and @typed_for(file, listing) is some(name) {
+    if not @left_out.has(file.name) and @typed_for(file) is some(name) {
       typed.push(TypedName { file, text: name.text })
     }
   }
@@ -157,9 +162,10 @@ pub fn Recipe.with_routine(self, kept: Routine, listing: Listing) -> Recipe {
   files = recipe.picked(listing)
   if kept.fingerprint != fingerprint_of(files) { return recipe }
 
-  earlier = Recipe { typed: Frozen.of(Map.of(kept.typed, typed => (typed.file.name, typed))) }
+  found = kept.typed.filter_map(typed => typed.renumbered(listing))
+  texts = Map.of(found, typed => (typed.file.name, typed.text))
   for file in files {
-    if not @left_out.has(file.name) { recipe.type_name(file, earlier.typed_text(file, listing)) }
+    if not @left_out.has(file.name) { recipe.type_name(file, texts.get(file.name) else "") }
   }
 
   recipe

@@ -68,19 +68,26 @@ test "a typed name uses no number, and counts in a series only while it has effe
   expect recipe.names_for(files) == ["a.jpg", "x 003", "Memo"]
 }
 
-test "a typed name isn't for a file that has only taken its file's name" {
+// Types "Memo" for a, whose size and date are b's too, and then looks at the folder again.
+fn names_after(files: [File]) -> List<Text> {
+  before = Listing { files: [file_of("a", inode: 1), file_of("b", inode: 2)] }
   var recipe = Recipe {}
-  recipe.type_name(file_of("a", inode: 1), "Memo")
-  expect recipe.names_for([file_of("a", inode: 1, size: 1)]) == ["a"]
-  expect recipe.names_for([file_of("a", inode: 1, time: 1)]) == ["a"]
-  expect recipe.names_for([file_of("a", inode: 2), file_of("b", inode: 1)]) == ["a", "b"]
+  recipe.type_name(before.files[0], "Memo")
+  recipe.follow_inodes(before, Listing { files })
+  recipe.names_for(files)
+}
+
+test "a typed name isn't for a file that has only taken its file's name" {
+  expect names_after([file_of("a", inode: each(1, 3), size: 1)]) == ["a"]
+  expect names_after([file_of("a", inode: each(1, 3), time: 1)]) == ["a"]
+  expect names_after([file_of("a", inode: 2), file_of("b", inode: 1)]) == ["a", "b"]
+  expect names_after([file_of("a", inode: 2)]) == ["a"]
+  expect names_after([file_of("a", inode: 3), file_of("b", inode: 2)]) == ["a", "b"]
 }
 
 test "a typed name stays with a file that has a second link, or whose inode is renumbered" {
-  var recipe = Recipe {}
-  recipe.type_name(file_of("a", inode: 1), "Memo")
-  expect recipe.names_for([file_of("a", inode: 1), file_of("b", inode: 1)]) == ["Memo", "b"]
-  expect recipe.names_for([file_of("a", inode: 3), file_of("b", inode: 4)]) == ["Memo", "b"]
+  expect names_after([file_of("a", inode: 1), file_of("b", inode: 1)]) == ["Memo", "b"]
+  expect names_after([file_of("a", inode: 3), file_of("b", inode: 4)]) == ["Memo", "b"]
 }
 
 // A batch of the files with "scan" in their names, in which the first is to become "Memo".

@@ -2,16 +2,21 @@
 import ./listing { File, Listing }
 import ./steps { Name }
 
-// `file` is as it was listed when the text was typed.
+// It's for just this `file`, down to its size, date and inode, since one that differs in any of
+// them may be another scan under the same name.
 pub data TypedName { file: File, text: Text }
 
-// A file that has changed may be a new scan under the same name, so it doesn't count.
-pub fn TypedName.is_for(self, file: File, listing: Listing) -> Bool {
-  if file.name != @file.name or file.stamp != @file.stamp { return false }
+// Finds the file where inodes may have changed, as a memory stick's do. If its old inode is under
+// another name, then what has its name has only taken its place, as in a swap.
+pub fn TypedName.renumbered(self, listing: Listing) -> TypedName? {
+  claim if result is some(found) {
+    found.text == @text and found.file.name == @file.name and found.file.stamp == @file.stamp
+  }
 
-  // A memory stick's inodes can change, so a new one alone means nothing. But if the old one is
-  // under another name, this file has only taken its place, as in a swap.
-  file.inode == @file.inode or not listing.files.any(other => other.is_link_to(@file))
+  file =
+    try listing.files.first_where(each => each.name == @file.name and each.stamp == @file.stamp)
+  if file != @file and listing.files.any(other => other.is_link_to(@file)) { return none }
+  TypedName { file, text: @text }
 }
 
 pub fn TypedName.new_name(self) -> Text {

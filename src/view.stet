@@ -143,7 +143,7 @@ fn edit_pick(edit app: App) {
 }
 
 fn edit_name(edit app: App, file: File) {
-  var text = app.typed_text(file), is_submitted = false
+  var text = app.recipe.typed_text(file), is_submitted = false
   ui.panel("Name for {file_table.quoted(file.name, 60)}", height: :fit, padding: (1, 0), () => {
     is_submitted = ui.text_input("name", edit text, placeholder: "(as the steps name it)")
     ui.label("Type the name without its extension.", style: ui.theme().muted)

@@ -1052,6 +1052,33 @@ test "a file that replaces one with a typed name is marked as changed, and named
   expect screen.shows("scan.pdf → Memo.pdf typed")
 }
 
+// Makes files that have one size and date, and new inodes. None is freed until all are made.
+fn make_twins(names: [Str]) {
+  for name in names { Fs.files[name] = copy name.bytes }
+  for name in names { move_back(name) }
+}
+
+test "a typed name doesn't pass to a file with its size and date, once its own is gone" {
+  _ = folder_with([])
+  make_twins(["a", "b"])
+  var screen = Screen.of([])
+  screen.type_name("a", "Memo")
+  io.rename("scans/b", "scans/a")
+  screen.press("l")
+  expect screen.shows("a = a changed")
+}
+
+test "a typed name stays when the disk gives every file a new inode" {
+  _ = folder_with([])
+  make_twins(["a", "b"])
+  var screen = Screen.of([])
+  screen.type_name("a", "Memo")
+  inode = screen.app.preview.rows[0].wish.file.inode
+  make_twins(["a", "b"])
+  screen.press("l")
+  expect screen.shows("a → Memo typed") and screen.app.preview.rows[0].wish.file.inode != inode
+}
+
 test "wherever a swap of files with one size and date fails, a typed name goes only to its own" {
   set_time_limit(120s)
   for name in ["a", "b"] { Fs.files["scans/{name}"] = copy name.bytes }
@@ -1232,7 +1259,7 @@ test "whatever happens, a file gets just what was typed for it, and no other doe
   var typed = Map<Text, (Text, Text)>()
   for at, (event, choice) in events.first_items(12) {
     listed = screen.listed()
-    (name, next) = (listed[choice % 3], listed[(choice + 1) % 3])
+    (name, next) = (listed[choice % 3], listed[(Int(choice) + 1) % 3])
     is_left_out = screen.app.recipe.left_out.has(name)
     screen.select(name)
     match event {

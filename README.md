@@ -74,8 +74,9 @@ typed names. They stay when the batch is undone or forgotten, and undo doesn't n
 - A file that's edited or replaced after you type its name is marked "changed", and the steps name
   it until you type its name again.
 - A file with the same name, size and date as one with a typed name is told from it only by its
-  inode, at `l` or another look at the folder. That doesn't work if every inode is new, as on a
-  memory stick that was plugged in again. `s` notices only if the first file is still in the folder.
+  inode, the disk's own number for it, at `l` or another look at the folder. That doesn't work if it
+  got the inode of a deleted file, or if every inode is new, as on a memory stick that was plugged
+  in again. `s` notices only if the first file is still in the folder, unedited.
 - Subfolders, links and hidden files aren't renamed, and their names are taken.
 - Only one computer may rename in a folder at a time. On a shared folder, the lock may keep out only
   the renamers on the same computer.
@@ -87,8 +88,12 @@ typed names. They stay when the batch is undone or forgotten, and undo doesn't n
   reserved names, aren't checked.
 
 ## What's proved
-The proofs take as given that a listing says what the folder holds, and which names the disk treats
-as one. Both are only tested.
+Reading the folder, and finding out which names the disk treats as one, are only tested.
+
+What's proved about the preview, typed names and numbers holds for the folder as it was at the last
+look. When you say yes, only the files' names, sizes and dates are checked again. So a number that
+has come into use since then can be given twice, under another extension, and a typed name can go to
+a replacement with the same size and date. If the folder may have changed, press `l` first.
 
 **Nothing is overwritten.** The only calls that change the disk make a folder, save a new file or
 rename one, and each is the kind that fails if the name is taken.
@@ -113,19 +118,23 @@ rename one, and each is the kind that fails if the name is taken.
 The proof stops at the preview's rows. That the screen draws them, and that the keys hand over the
 undo that's shown, is only tested.
 
-**A typed name is exact, and stays with its file.** In the preview, a picked file that's taken in
-gets the text typed for it and its extension, whatever the steps are. No file gets that as a typed
-name unless it has the name, size, date and inode that are held with the text. Which part of a name
-is its extension, that Enter types for the selected file, and when typed names are kept, dropped,
-brought back or moved to a new inode, are only tested.
+**A typed name is exact, and stays with its file.**
+- A picked file that isn't left out gets just the text that's typed for it, with its extension,
+  whatever the steps are.
+- The text goes only to a file with the same name, size and date. That it goes to the very same file
+  is proved only in part, and Limits says when another can pass for it.
+
+These are only tested: which part of a name is its extension, that Enter types for the selected
+file, and when typed names are kept, dropped, brought back or moved to a new inode.
 
 **A run does what was previewed.**
 - Its plan has exactly the preview's names. It's checked again after the folder is locked and read,
   never sends two files to one name, and moves no file whose size or date has changed. A batch with
   nothing red passes that check, if the folder is as it was listed.
 - That plan is what's saved in the journal, and no file moves until the save has reached the disk.
-- Every move is one that the journal has for its present stage. The stage changes only after all of
-  its moves are made and the folder is synced, and a run that reports success has made them all.
+- A run has two stages: to the temporary names, and then to the new ones. Every move is one that the
+  journal has for the present stage. A stage ends only once all of its moves are made and on the
+  disk, and a run that reports success has made them all.
 - No file of a batch moves until its steps, order and pick are saved.
 - No batch starts while the journal shows any batch's last run as unfinished.
 - A job takes the lock before it lists the folder or the journal.
@@ -136,19 +145,24 @@ The proof stops at the calls to the disk. These are only tested: that a journal'
 read back as they were written, that the lock keeps other renamers out until the run ends, and that
 a good batch meets no other refusal.
 
-**Numbers that go on aren't reused.** A file that's found in its own series keeps its number. Any
-other gets one that's at least "First number", above all that are found in its series, and above
-those given to the files before it there. Finding series and numbers in the folder's names and the
-typed ones, writing the number into the new name, and that no number is skipped, are only tested.
+**Numbers that go on aren't reused.**
+- A file that's found in its own series keeps its number.
+- Any other gets a number above all that were found in its series, and above those given to the
+  files before it there. It's at least "First number".
+
+These are only tested: finding the series and numbers in present and typed names, writing the number
+into the new name, and that no number is skipped. Limits says which numbers aren't found.
 
 **Undo can put everything back** (src/recovery.stet). Whichever of a stage's moves were made, undo
 finds each file, even if it has been edited or others have arrived. With every file taken in, its
 plan is accepted and sends each to its old name. The same holds if that undo stops in its turn. The
 proof assumes that:
-- a stop leaves each file under just one of the two names that its stage allows. That's up to the
-  disk, and the tests check it on a fake one.
+- a stop leaves each file under just one name, either from before its move or after it. That's up
+  to the disk, and the tests check it on a fake one.
+- nobody has moved or deleted the files since.
 - nothing else has taken an old name or a temporary name. A taken old name is a clash, as usual.
-- if a parked file has been edited, no newcomer at its other name has its earlier size and date.
+- if a file has been edited under its temporary name, no newcomer under its old or new name has its
+  earlier size and date.
 - the old names are ones that a listed file can have.
 
 It's about one run at a time. Going back through several batches is only tested.

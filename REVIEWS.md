@@ -74,3 +74,87 @@ the same name, size and date, as from a scanner with no clock that writes files 
 - 100,000 names of 254 bytes: the batch and its undo took 10 s each, and every name came back.
 
 Not tried: a real disk that ignores case, a shared folder, a full disk and a power cut.
+
+## 2027-01-06, second review, at 61c3bb4
+Four more bugs, numbered on from those above, which still stand. None loses or overwrites a file,
+but bug 4 can lose a batch's undo. All were seen in the built program, in a terminal. To make its
+Nth sync fail, as a failing stick or a shared folder might, it was run as:
+
+    strace -f -o /dev/null -e inject=fsync:error=EIO:when=N tmp/main FOLDER
+
+### Bugs, worst first
+**4. An undo or a forget that took effect is reported as failed, and a retry hits the batch before.**
+- Input: pick `scan`, and rename `SCAN_1.PDF` and `SCAN_2.PDF` by the usual steps. Add `SCAN_3.PDF`
+  and `SCAN_4.PDF`, and press `l`, `s`, `g` and `y`. Open the folder again with N = 10, which is a
+  job's last sync, and press `u`, `g` and `y`.
+- Right: it should say that batch 2's files are back, though the disk didn't confirm it. What it
+  calls trying again must never act on another batch.
+- Seen: "Undo stopped halfway: … It's safe to try again." But batch 2 is wholly undone, and the
+  screen behind the message has gone on to batch 1. Enter and `g` ask "Put back 2 files?" as before,
+  and `y` undoes batch 1 too. Only the heading and the rows show the change.
+- With `u`, `f` and `y`, it says "The journal couldn't be finished", and goes on to batch 1 in the
+  same way. A second `f` and `y` forget that one for good, and leave "There's nothing to undo."
+- With N = 4, `u`, `f` and `y` say "The batch is kept", and it isn't. Batch 2 has "no files to put
+  back", even after a restart, and they stay `Invoice 003.PDF` and `Invoice 004.PDF`.
+
+**5. A typed name goes to another file, of any size and date, that takes its place during the run.**
+- Input: of `SCAN_1.PDF` to `SCAN_500.PDF`, type `Credit note` for the last. Add the usual steps and
+  confirm. As soon as `.renamer-journal/0001.steps.json` appears, have a script move `SCAN_500.PDF`
+  away, and put a longer file under that name.
+- Right: by rule 13 and the ticket, the newcomer never gets the typed name. README.md's limits let
+  off only a twin, and it calls it proved that the text goes only to the same name, size and date.
+- Seen, three times of three: "Renamed 500 files.", and the newcomer is `Credit note.PDF`. The time
+  in which this can happen grows with the batch. On a fast local disk it was about 12 ms for 500
+  files, and 0.3 s for 20,000.
+
+**6. A batch that fails can cost its typed names, with no warning.**
+- Input: of `SCAN_1.PDF` to `SCAN_3.PDF`, type `Credit note` for the second. Add the usual steps,
+  and confirm with N = 7. It says "Nothing was renamed", and then "Press u to put its files back."
+  Press `u`, `g` and `y`, since no batch can start until then. Try the batch again with `g` and `y`.
+- Right: "A batch that's refused or fails leaves them in place", says the ticket. It also has an
+  undo drop them, but this undo only clears up the failure, and she can't decline it. When the
+  program puts a failed batch back by itself, they stay. At the least, it should say they're gone.
+- Seen: "Put back 0 files.", with the steps still on and the typed name gone. The second try makes
+  the credit note `Invoice 002.PDF`. With N = 8 the batch stops halfway, and ends the same way.
+
+**7. A file that's left out of an undo is taken in again, if it's away for one look.**
+- Input: in bug 4's folder, with no fault, press `u`, and Space on `Invoice 003.PDF`. Move that file
+  out of the folder and press `l`. Bring it back, as the screen suggests, and press `l`, `g` and `y`.
+- Right: it keeps its name. NOTES.md says that what's left out of an undo stays so until the undo
+  screen closes.
+- Seen: it comes back taken in, and is renamed to `SCAN_3.PDF`.
+
+### Gaps for the owner to decide
+Each was tried. For the first three, strace had the disk refuse the calls that such a disk lacks,
+and slowed or killed the program at the moment that matters.
+- **A file is lost on a disk that can neither link nor refuse to overwrite,** as README.md warns. A
+  newcomer made as `Invoice 001.PDF` just before that rename was replaced, under "Renamed 1 file."
+  The program doesn't tell her that she's on such a disk.
+- **A save is lost on a disk that renames by linking,** as README.md warns too. A new `SCAN_1.PDF`,
+  saved between the link and the unlink, was deleted, under the same message.
+- **A spare name becomes a second invoice.** On that disk, a kill leaves `renaming-1-1 SCAN_1.PDF`
+  beside `SCAN_1.PDF`, as NOTES.md says. Undo doesn't mention it, and the pick `scan` lists it, so
+  one scan became both `Invoice 001.PDF` and `Invoice 002.PDF`.
+- **Typing in a form can invert what's left out.** Leave out one file, press `w`, click on the list
+  and type `Invoice`. The `i` takes that file in and leaves out all the others, and Esc doesn't
+  bring them back. Tab and `i` in a pick do the same. Neither form names that key.
+- **Being left out passes to the next file of that name.** Leave out `SCAN_2.PDF`, rename the rest,
+  delete it and press `l`. If the program stays open, the next `SCAN_2.PDF` starts left out.
+- **Accented letters sort after Z,** though NOTES.md says "as a person would". The numbers went to
+  `Adam`, `Frank`, `Myers`, `Müller`, `Zoe` and `Émile` in that order. An `Éva` whose accent is a
+  character of its own came after `Adam`.
+
+### What else was tried, and held
+- An error at each sync and each rename, and a full disk at each write, in a batch, an undo and a
+  forget. No file was lost. A lock that the disk doesn't support, and a file that can't be looked
+  up, are reported before anything moves.
+- A kill at each rename of a chain of three, and then at four points of its undo: all 40 came back.
+  So did the files after a kill or an error at each unlink on a disk that renames by linking.
+- Ctrl-C, Ctrl-Z and SIGHUP during a slow batch, which finishes. SIGTERM during one that outlasts
+  its five seconds, which undo puts back. A parked file that's given its old name by hand.
+- Names with direction marks, line separators, joined emoji, a leading accent, 255 stray bytes and
+  the runtime's own escape characters. Dates in 1601, in 10000 and at both ends of 64 bits.
+- 50,000 files: under 0.1 s a key, even while all clash, and about 2 s each for a batch and its
+  undo. A paste of 200,000 characters as the whole name of 500 files took 5 s.
+
+Not tried: a real disk that ignores case, a real shared folder, two users and a power cut.

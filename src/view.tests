@@ -810,6 +810,51 @@ test "each day's scans are added to a tidy folder, the same way as last time" {
   expect later.shows("SCAN_1.PDF → Invoice 341.PDF") and later.shows("SCAN_2.PDF → Invoice 342.PDF")
 }
 
+fn two_batches() -> Screen {
+  var screen = Screen.of(["SCAN_1.PDF", "SCAN_2.PDF"])
+  screen.run("/scan\r{usual_steps}gy")
+  _ = folder_with(["SCAN_3.PDF", "SCAN_4.PDF"])
+  screen.run("lsgy")
+  screen
+}
+
+const first_batch = "Invoice 001.PDF=SCAN_1.PDF Invoice 002.PDF=SCAN_2.PDF"
+const both_batches: Text = "{first_batch} Invoice 003.PDF=SCAN_3.PDF Invoice 004.PDF=SCAN_4.PDF"
+const second_undone: Text = "{first_batch} SCAN_3.PDF=SCAN_3.PDF SCAN_4.PDF=SCAN_4.PDF"
+
+// How many changes to the disk an undo of two files makes. The last is a sync.
+const undo_changes = 19
+
+test "an undo whose last sync fails says that the files are back, and closes its screen" {
+  var screen = two_batches()
+  Fs.failing_changes = [undo_changes - 1]
+  screen.run("ugy")
+  expect files() == second_undone
+  expect screen.shows("Put back 2 files, but the disk didn't confirm it")
+  screen.press("\rg")
+  expect screen.shows("No name would change.")
+}
+
+test "a forget that meets a disk error says whether the batch is forgotten or kept" {
+  var screen = two_batches()
+  Fs.failing_changes = [each(0..undo_changes)]
+  screen.run("ufy")
+  Fs.failing_changes = []
+  is_forgotten = screen.shows("Batch 2 is forgotten")
+  expect files() == both_batches and is_forgotten != screen.shows("The batch is kept")
+  expect is_forgotten == (screen.app.mode is :browsing)
+
+  if screen.app.dialog is not none { screen.press("\r") }
+  if each(true, false) { screen = Screen.of([]) }
+  if screen.app.mode is :browsing { screen.press("u") }
+  if is_forgotten {
+    expect screen.listed() == ["Invoice 001.PDF", "Invoice 002.PDF"]
+  } else {
+    screen.run("gy")
+    expect files() == second_undone
+  }
+}
+
 fn Screen.settings(self) -> (List<Step>, Order, Text) {
   (@app.recipe.steps, @app.recipe.order, @app.recipe.pick)
 }

@@ -855,6 +855,90 @@ test "a forget that meets a disk error says whether the batch is forgotten or ke
   }
 }
 
+// Draws calls to the disk that are to fail: one, two that are close together, or all from there on.
+fn drawn_failures(edit rng: random.Rng) -> List<Int> {
+  [rng.below(140)] + match rng.below(4) {
+    0 | 1 => List<Int>()
+    2 => [rng.below(160)]
+    else => List.filled(500, 0)
+  }
+}
+
+fn Screen.message(self) -> Text {
+  if @app.dialog is some(:trouble(text)) { text } else { @app.notice }
+}
+
+fn Screen.batch_on_offer(self) -> Int? {
+  if @app.mode is :undoing(undo) { undo.run.heading.batch } else { none }
+}
+
+// Returns the batch that undo offers once the folder is opened again, and how many files it has.
+fn offer_after_reopening() -> (Int?, Size) {
+  var later = Screen.of([])
+  if later.app.mode is :browsing { later.press("u") }
+  (later.batch_on_offer(), later.listed().size)
+}
+
+test "whatever fails, what's said of an undo or a forget is true, and a retry keeps to its batch" (
+  seed: u32,
+) {
+  set_time_limit(120s)
+  var rng = random.new(seed), screen = two_batches()
+  (keys, wanted) = each(
+    ("ugy", second_undone),
+    ("u gy", "{first_batch} Invoice 003.PDF=SCAN_3.PDF SCAN_4.PDF=SCAN_4.PDF"),
+    ("ufy", both_batches),
+  )
+
+  failures = drawn_failures(edit rng)
+  screen.press(keys)
+  Fs.failing_calls = copy failures
+  screen.run("")
+  Fs.failing_calls = []
+
+  (message, offer) = (screen.message(), screen.batch_on_offer())
+  is_put_back = keys != "ufy" and files() == wanted
+  is_forgotten = offer_after_reopening().0 == 1 and files() == both_batches
+  expect message.starts_with("Put back") == is_put_back
+  expect not message.starts_with("Nothing was") or files() == both_batches
+  if message.starts_with("Batch 2 is forgotten") { expect is_forgotten }
+  if message.starts_with("The batch is kept") { expect offer_after_reopening() == (2, 2) }
+  expect offer == 2 or (offer is none and not message.contains("try again"))
+
+  // After just one failure, the program can always find out what happened.
+  if failures.size == 1 {
+    expect message.starts_with("Batch 2 is forgotten") == is_forgotten
+    expect (offer is none) == (is_put_back or is_forgotten) or message.contains("can't be read")
+  }
+
+  if offer is none { return }
+  screen.run("\r{keys.last_bytes(2)}")
+  expect files() == wanted and screen.app.mode is :browsing and not screen.app.is_unfinished
+  expect offer_after_reopening() == if keys == "u gy" { (2, 1) } else { (1, 2) }
+}
+
+test "an undo or a forget that another renamer has overtaken doesn't go on to another batch" {
+  var screen = two_batches()
+  screen.press("u{each("g", "f")}")
+  var other = Screen.of([])
+  other.run(each("ugy", "ufy", "ax\rgy"))
+  before = (files(), offer_after_reopening())
+  screen.run("y")
+  expect screen.message().starts_with("Nothing was") and screen.app.mode is :browsing
+  expect (files(), offer_after_reopening()) == before
+}
+
+test "however putting back a failed batch fails, no other batch is offered in its place" {
+  set_time_limit(120s)
+  var screen = two_batches()
+  screen.press("/004\rax\rgy")
+  Fs.failing_changes = [routine_changes + 10, each(0..=undo_changes)]
+  screen.run("")
+  offer = screen.batch_on_offer()
+  expect offer == 3 or (offer is none and files() == both_batches)
+  expect screen.message().contains("Undo can put") == (offer == 3)
+}
+
 fn Screen.settings(self) -> (List<Step>, Order, Text) {
   (@app.recipe.steps, @app.recipe.order, @app.recipe.pick)
 }

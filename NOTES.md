@@ -26,6 +26,8 @@
     preview.
 12. A file that's renamed by a typed name gets just what was typed, with its extension.
 13. A typed name never goes to any file but the one that it was typed for.
+14. What the user is told after an undo or a forget is true, and trying again never acts on another
+    batch.
 
 ## Other rules
 - Steps leave the extension alone, unless a replace or case step is set to work on it. The
@@ -75,6 +77,12 @@
 - Undo goes back one batch at a time, newest first, and is blocked by clashes as renaming is. Files
   that are left out of it can be put back later, and the batch before is reached only once they
   are, or once their batch is forgotten. A run that stopped halfway can't be forgotten.
+- An undo has taken effect once all of its files have moved, and a forget once it's in the journal.
+  If the disk then fails, the message adds that it didn't confirm it, and the undo screen closes. If
+  it goes on failing, that undo's run stays unfinished until `u`, `g` and `y` end it, and it may not
+  be known whether a batch is forgotten, which the message then says.
+- After any other failure the undo screen stays on its batch. It closes if the journal can't be
+  read, or if that batch is no longer the next to undo, as when another renamer has undone it.
 - What's left out of an undo, or taken in, stays so until the undo screen closes, even if a try
   fails. A file that changes in the meantime is left out.
 - Undo knows a file by its name, size and date. It can't tell that one was replaced by another with

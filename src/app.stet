@@ -1,6 +1,6 @@
 // The state of the interface, and what the user can do to it.
 import io
-import ./batch { Refusal, RolledBack, Stopped }
+import ./batch { Refusal, RolledBack, Stopped, Unconfirmed, Unknown }
 import ./journal
 import ./listing { File, Listing }
 import ./preview { Preview }
@@ -94,6 +94,21 @@ pub fn App.open_undo(edit self) {
   if earlier is :undoing(shown) { undo.keep_choices(shown) }
   (@mode, @selected_file) = (:undoing(Frozen.of(undo)), 0)
   @update_preview()
+}
+
+// Opens the undo screen after a job on this batch has failed, and then gives the advice. If undo
+// has gone on to another batch, it goes back to the steps, so that trying again can't act on that.
+fn App.offer_undo(edit self, number: Int, advice: Str? = none) {
+  claim if @mode is :undoing(undo) { undo.run.heading.batch == number }
+
+  @open_undo()
+  :undoing(undo) = @mode else return
+  if undo.run.heading.batch != number {
+    @report("Batch {number} is no longer the next to undo.")
+    @reload()
+  } else if advice is some(sentence) {
+    @report(sentence)
+  }
 }
 
 // Adds to what's already being reported, so that one failure never hides another.
@@ -294,10 +309,11 @@ fn App.rename(edit self, now: Moment) {
       io.Error(cause) => "Nothing was renamed: {cause}."
       RolledBack(failure) =>
         "Renaming failed, so the files were given their old names again: {failure.cause}."
-      Stopped(failure) => "Renaming stopped halfway: {failure.cause}. Undo can put the files back."
+      Stopped(failure) => "Renaming stopped halfway: {failure.cause}."
     })
 
-    return if e is Stopped(_) { @open_undo() } else { @reload() }
+    Stopped(failure) = e else return @reload()
+    return @offer_undo(failure.batch, "Undo can put the files back.")
   }
 
   // If the steps stayed on, the preview would apply them a second time.
@@ -311,37 +327,62 @@ fn App.rename(edit self, now: Moment) {
 
 fn App.undo(edit self) {
   :undoing(chosen) = copy @mode else panic("an undo is confirmed only on its own screen")
-  batch.undo(io.Folder.open_to_edit(@path), chosen) catch e {
+  var doubt: io.Error? = none
+  {
+    folder = io.Folder.open_to_edit(@path)
+    batch.undo(folder, chosen) catch Unconfirmed(failure) { doubt = failure.cause }
+  } catch e {
     @report(match e {
       Refusal(refusal) => "Nothing was put back, because {refusal.message}."
       io.Error(cause) => "Nothing was put back: {cause}."
       journal.Damaged(cause) => "Nothing was put back: {cause}."
-      Stopped(failure) => "Undo stopped halfway: {failure.cause}. It's safe to try again."
+      Stopped(failure) => "Undo stopped halfway: {failure.cause}."
     })
 
-    return @open_undo()
+    advice: Str? = if e is Stopped(_) { "It's safe to try again." } else { none }
+    return @offer_undo(chosen.run.heading.batch, advice)
+  }
+
+  // She hears of the first failure. If this fails too, the screen says that a run is unfinished.
+  if doubt is not none {
+    batch.finish_undo(io.Folder.open_to_edit(@path), chosen.run) catch _ {}
   }
 
   moves = chosen.strays.map(stray => stray.wish()).filter(wish => wish.moves())
   @recipe.follow(moves)
   @recipe.drop_typed()
-  @reload()
-  @notice = "Put back {moves.size.with_noun("file", "files")}."
+  @close_undo("Put back {moves.size.with_noun("file", "files")}", doubt)
 }
 
 fn App.forget(edit self) {
   :undoing(shown) = copy @mode else panic("a batch is forgotten only on the undo screen")
-  batch.forget(io.Folder.open_to_edit(@path), shown.run) catch e {
+  number = shown.run.heading.batch
+  var doubt: io.Error? = none
+  {
+    folder = io.Folder.open_to_edit(@path)
+    batch.forget(folder, shown.run) catch Unconfirmed(failure) { doubt = failure.cause }
+  } catch e {
     @report(match e {
+      // Another renamer may have undone or forgotten it.
+      Refusal(:folder_changed) => "Nothing was forgotten, because {Refusal.folder_changed.message}."
       Refusal(refusal) => "The batch is kept, because {refusal.message}."
       io.Error(cause) => "The batch is kept: {cause}."
       journal.Damaged(cause) => "The batch is kept: {cause}."
-      Stopped(failure) => "The journal couldn't be finished: {failure.cause}."
+      Unknown(failure) => "It isn't known whether the batch is forgotten: {failure.cause}."
     })
 
-    return @open_undo()
+    return @offer_undo(number)
+  }
+
+  @close_undo("Batch {number} is forgotten", doubt, detail: ", and its files keep their names")
+}
+
+// Says what has taken effect. `doubt` is why the disk didn't confirm it.
+fn App.close_undo(edit self, outcome: Str, doubt: io.Error?, detail: Str = "") {
+  if doubt is some(cause) {
+    @report("{outcome}, but the disk didn't confirm it: {cause}.")
   }
 
   @reload()
-  @notice = "Batch {shown.run.heading.batch} is forgotten, and its files keep their names."
+  @notice = "{outcome}{detail}."
 }

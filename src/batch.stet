@@ -17,7 +17,13 @@ pub table Refusal | message: Str {
 }
 
 // The run began, but didn't finish. The journal says where each file is.
-pub data Stopped { cause: io.Error }
+pub data Stopped { batch: Int, cause: io.Error, has_moved_all: Bool = false }
+
+// The undo or the forget took effect, but may not last through a power cut.
+pub data Unconfirmed { cause: io.Error }
+
+// The forget failed, and so did the look at whether it took effect.
+pub data Unknown { cause: io.Error }
 
 // The run didn't finish, and its files have their old names again.
 pub data RolledBack { cause: io.Error }
@@ -199,16 +205,39 @@ pub fn undo(folder: io.Folder, shown: Undo) {
     fail Refusal.folder_changed
   }
 
-  put_back(folder, listing, shown)
+  put_back(folder, listing, shown) catch Stopped(stopped) {
+    if stopped.has_moved_all { fail Unconfirmed { cause: stopped.cause } }
+    fail stopped
+  }
+}
+
+// An unconfirmed undo of `undone` may have left its run unfinished, which would block new batches.
+// This ends it by a run that moves nothing, unless that would give up on a file.
+pub fn finish_undo(folder: io.Folder, undone: Run) {
+  claim before undo(_, chosen) {
+    comes_after(chosen.run, undone)
+      and chosen.gone.is_empty()
+      and chosen.maybe_gone.is_empty()
+      and every stray in chosen.strays { stray.is_left_out }
+  }
+
+  var found = find_undo(folder, Listing.read(folder)) else return
+  next = undone.followed_by([]) else return
+  if found.run.heading != (Heading { ..next.heading, stage: :placing }) { return }
+  if not found.gone.is_empty() or not found.maybe_gone.is_empty() { return }
+  for edit stray in found.strays { stray.is_left_out = true }
+  undo(folder, found)
 }
 
 // Leaves the batch's files as they are for good, so that undo can reach the batch before it.
 pub fn forget(folder: io.Folder, shown: Run) {
-  claim before carry_out(_, run) {
+  claim before journal.begin(_, run) {
     run.record.entries.is_empty()
+      and run.heading.stage is :done
       and comes_after(run, shown)
       and journal.run_to_undo returned shown
       and shown.heading.stage is :done
+      and is_locked()
   }
 
   claim before journal.headings(_) { is_locked() }
@@ -216,8 +245,15 @@ pub fn forget(folder: io.Folder, shown: Run) {
   _lock = lock(folder)
   if journal.run_to_undo(folder) != shown { fail Refusal.folder_changed }
   if shown.heading.stage is not :done { fail Refusal.unfinished }
-  next = shown.followed_by([]) else fail Refusal.out_of_numbers
-  carry_out(folder, next)
+
+  // Its run is saved as done, so no stop can leave the batch half forgotten.
+  var next = shown.followed_by([]) else fail Refusal.out_of_numbers
+  next.heading.stage = :done
+  journal.begin(folder, next) catch cause {
+    lasts = journal.headings(folder) catch _ { fail Unknown { cause } }
+    if lasts.has(next.heading) { fail Unconfirmed { cause } }
+    fail cause
+  }
 }
 
 fn put_back(folder: io.Folder, listing: Listing, chosen: Undo) {
@@ -459,6 +495,7 @@ fn carry_out(folder: io.Folder, run: Run) {
   }
 
   claim if succeeds { journal.advance(stage: :done) returned _ }
+  claim if fails Stopped { has_moved_all: true, .. } { journal.advance(stage: :done) called }
 
   journal.begin(folder, run)
   moves = run.record.entries.filter(entry => entry.from != entry.to)
@@ -476,10 +513,12 @@ fn carry_out(folder: io.Folder, run: Run) {
 
       move_file(folder, entry.via, entry.to)
     }
-
-    journal.advance(folder, edit heading, :done)
   } catch cause {
-    fail Stopped { cause }
+    fail Stopped { batch: run.heading.batch, cause }
+  }
+
+  journal.advance(folder, edit heading, :done) catch cause {
+    fail Stopped { batch: run.heading.batch, cause, has_moved_all: true }
   }
 }
 

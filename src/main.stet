@@ -29,16 +29,14 @@ claim never uses io.Folder.rename_new except [batch.move_file, journal.advance]
 claim never uses io.Folder.save_new except [journal.begin, routine.keep, routine.withdraw]
 claim never uses routine.keep except [batch.rename]
 claim never uses routine.withdraw except [batch.roll_back]
-claim never uses journal.begin except [batch.carry_out]
+claim never uses journal.begin except [batch.carry_out, batch.forget]
 
-// A run that has any files is the plan that was just checked, against the folder as it was read
-// under the lock.
-claim before batch.carry_out(_, run) inside batch.rename, batch.undo, batch.forget {
+// A run is the plan that was just checked, against the folder as it was read under the lock.
+claim before batch.carry_out(_, run) inside batch.rename, batch.undo {
   io.Folder.lock returned _
-    and (run.record.entries.is_empty()
-      or (last batch.plan(judged_by, _) returned entries
-        and entries == run.record.entries
-        and last Listing.read returned judged_by))
+    and last batch.plan(judged_by, _) returned entries
+    and entries == run.record.entries
+    and last Listing.read returned judged_by
 }
 
 // Renames the files in FOLDER by a stack of steps, with a preview and a journal for undo.

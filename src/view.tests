@@ -855,17 +855,21 @@ test "a forget that meets a disk error says whether the batch is forgotten or ke
   }
 }
 
-// Draws calls to the disk that are to fail: one, two that are close together, or all from there on.
+// Such an undo, and the look at the folder after it, end within this many calls to the disk.
+const max_calls = 80
+
+// Draws calls to the disk that are to fail: one, two, or all from there on.
 fn drawn_failures(edit rng: random.Rng) -> List<Int> {
-  [rng.below(140)] + match rng.below(4) {
+  [rng.below(max_calls)] + match rng.below(4) {
     0 | 1 => List<Int>()
-    2 => [rng.below(160)]
+    2 => [rng.below(max_calls)]
     else => List.filled(500, 0)
   }
 }
 
+// A job that went well can still be followed by trouble, if the folder can't be read again.
 fn Screen.message(self) -> Text {
-  if @app.dialog is some(:trouble(text)) { text } else { @app.notice }
+  if @app.dialog is some(:trouble(text)) { @app.notice + text } else { @app.notice }
 }
 
 fn Screen.batch_on_offer(self) -> Int? {
@@ -934,6 +938,7 @@ test "however putting back a failed batch fails, no other batch is offered in it
   screen.press("/004\rax\rgy")
   Fs.failing_changes = [routine_changes + 10, each(0..=undo_changes)]
   screen.run("")
+  Fs.failing_changes = []
   offer = screen.batch_on_offer()
   expect offer == 3 or (offer is none and files() == both_batches)
   expect screen.message().contains("Undo can put") == (offer == 3)

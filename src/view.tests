@@ -778,6 +778,40 @@ test "bare numbers go on too, in the list's order" {
   expect screen.shows("scan2.pdf - scan2.pdf left out")
 }
 
+fn scan_after_one_invoice() -> Screen {
+  var screen = Screen.of(["Invoice 001.pdf", "SCAN_1.PDF"])
+  screen.press("/scan\r{usual_steps}")
+  expect screen.final_names() == ["Invoice 002.PDF"]
+  screen
+}
+
+test "a number that has come into use since the preview stops the batch, and isn't offered again" {
+  _ = folder_with(["photo.jpg"])
+  var screen = scan_after_one_invoice()
+  newcomer: Str? = each("Invoice 002.pdf", "invoice 2.jpg", none)
+  if newcomer is some(name) {
+    _ = folder_with([name])
+  } else {
+    var other = Screen.of([])
+    other.run("/photo\r{usual_steps}gy")
+    expect files().contains("Invoice 002.jpg=photo.jpg")
+  }
+
+  before = files()
+  screen.run("gy")
+  expect files() == before and screen.shows("Nothing was renamed, because the folder has changed")
+  expect screen.final_names() == ["Invoice 003.PDF"]
+  screen.run("\rgy")
+  expect files().contains("Invoice 003.PDF=SCAN_1.PDF")
+}
+
+test "a higher number, or one in another series, doesn't stop a batch" {
+  var screen = scan_after_one_invoice()
+  _ = folder_with(["Invoice 009.pdf", "Receipt 002.pdf"])
+  screen.run("gy")
+  expect files().contains("Invoice 002.PDF=SCAN_1.PDF")
+}
+
 test "each day's scans are added to a tidy folder, the same way as last time" {
   var tidy: List<Text> = ["notes.txt", "Thumbs.db"]
   for number in 1..=300 {

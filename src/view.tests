@@ -6,7 +6,7 @@ import tasks
 import ./journal
 import ./listing { Listing }
 import ./recipe { Order }
-import ./steps { Step }
+import ./steps { Side, Step }
 import ./helpers { contents, folder_with, routine_changes }
 
 with Fs, Disk, FileInfo, FileControl = FakeDisk.new()
@@ -810,6 +810,66 @@ test "a higher number, or one in another series, doesn't stop a batch" {
   _ = folder_with(["Invoice 009.pdf", "Receipt 002.pdf"])
   screen.run("gy")
   expect files().contains("Invoice 002.PDF=SCAN_1.PDF")
+}
+
+// A name in a series, by its parts, so that the test needn't read any name.
+data Document { series: Text, number: Int }
+
+fn Document.name(self, step: Number, digits: Int) -> Text {
+  (series, joint, number) = (@series, step.separator, @number.zero_pad(digits))
+  if step.side is :start { "{number}{joint}{series}" } else { "{series}{joint}{number}" }
+}
+
+test "whatever arrives before the yes, a batch is refused just if it would share a number" (
+  seed: u32,
+) {
+  set_time_limit(120s)
+  var rng = random.new(seed)
+  step = Number {
+    first: rng.below(4),
+    separator: ["", " ", "_"][rng.below(3)],
+    side: Side.all[rng.below(2)],
+    goes_on: true,
+  }
+
+  // Each series may have a number already, and gets up to two scans.
+  var handed_out = List<Document>()
+  for series in ["Acme", "Bolt"] {
+    var next: Int = step.first
+    if rng.chance(0.5) {
+      number = rng.below(3)
+      _ = folder_with(["{Document { series, number }.name(step, 3)}.old"])
+      next = max(next, number + 1)
+    }
+
+    for at in 0..rng.below(3) {
+      _ = folder_with(["{series}.scan{at}"])
+      handed_out.push(Document { series, number: next + at })
+    }
+  }
+
+  _ = folder_with(["Cogs.scan"])
+  var screen = Screen.of([])
+  screen.press("/.scan\r")
+  screen.type_name("Cogs.scan", "Memo")
+  screen.app.add_step(:number(step))
+  screen.press("\r{each("", "apaid \r")}g")
+
+  var is_shared = false
+  for at in 0..2 {
+    newcomer = Document { series: ["Acme", "Bolt", "Cogs"][rng.below(3)], number: rng.below(6) }
+    if handed_out.has(newcomer) { is_shared = true }
+    spelling = newcomer.name(step, 1 + rng.below(4))
+    name = "{if rng.chance(0.5) { spelling.upper_ascii() } else { spelling }}.new{at}"
+    if rng.chance(0.2) { folder_with([]).make_folders(name) } else { _ = folder_with([name]) }
+  }
+
+  before = Listing.read(folder_with([])).files
+  screen.run("y")
+  expect screen.shows("Nothing was renamed") == is_shared
+  expect (Listing.read(folder_with([])).files == before) == is_shared
+  if is_shared { screen.run("\rgy") }
+  expect screen.shows("Renamed {(handed_out.size + 1).with_noun("file", "files")}.")
 }
 
 test "each day's scans are added to a tidy folder, the same way as last time" {

@@ -21,7 +21,7 @@
 8. No rule about new names keeps a file from getting its old name back.
 9. A batch never renames or overwrites a file that isn't picked.
 10. A step that goes on never changes the number that a file has in its series, and never hands out
-    one that's in use there, or the same one twice.
+    one that's in use there when the user says yes, or the same one twice.
 11. On the same folder, with the same files left out, `s` gives exactly the last finished batch's
     preview.
 12. A file that's renamed by a typed name gets just what was typed, with its extension.
@@ -62,8 +62,9 @@
 - A file that would be renamed is red if undo couldn't tell its present name from another in the
   folder, as with "скан" and "СКАН" there. Its reason gives the other name. It isn't red for that if
   it's left out, or in an undo.
-- If a file of the batch has changed or gone since the preview, or a new name has been taken,
-  nothing is renamed and the preview is refreshed. Other new files are left alone.
+- If a file of the batch has changed or gone since the preview, or a new name has been taken, or a
+  number that a step that goes on would hand out has come into use in its series, nothing is renamed
+  and the preview is refreshed. Other new files are left alone, even if they're higher in the series.
 - If a rename fails, the batch is put back at once. If that fails too, or one of its files has gone
   or is in doubt, it's left to the undo screen.
 - No batch starts while any batch's last run is unfinished, even if that's the undo of an older

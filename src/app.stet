@@ -298,12 +298,15 @@ pub fn App.work(edit self, now: Moment) {
 }
 
 fn App.rename(edit self, now: Moment) {
-  claim before batch.rename(_, shown, used, _) {
-    shown.rows == (old @preview).rows and used == (old @recipe).routine(old @listing)
+  claim before batch.rename(_, shown, used, new_numbers, _) {
+    shown.rows == (old @preview).rows
+      and used == (old @recipe).routine(old @listing)
+      and new_numbers == (old @recipe).new_numbers(old @listing)
   }
 
   count = @preview.move_count()
-  batch.rename(io.Folder.open_to_edit(@path), @preview, @recipe.routine(@listing), now) catch e {
+  (used, new_numbers) = (@recipe.routine(@listing), @recipe.new_numbers(@listing))
+  batch.rename(io.Folder.open_to_edit(@path), @preview, used, new_numbers, now) catch e {
     @report(match e {
       Refusal(refusal) => "Nothing was renamed, because {refusal.message}."
       io.Error(cause) => "Nothing was renamed: {cause}."

@@ -6,6 +6,7 @@ import ./journal { Entry, Heading, Record, Run, Stage }
 import ./listing { File, Listing }
 import ./preview { Preview, Wish }
 import ./routine { Routine }
+import ./series { NewNumber }
 import ./undo { Truth, Undo, is_left_by }
 
 // Why a run didn't start. Nothing has moved.
@@ -61,7 +62,14 @@ spec fn is_locked() -> Bool { io.Folder.lock(shared: false) returned _ }
 
 // Gives the files the names that `shown` has for them. If one can't be renamed, it tries to put the
 // others back. `used` is what the preview was made by, and is kept for another day.
-pub fn rename(folder: io.Folder, shown: Preview, used: Routine, now: Moment) {
+// `new_numbers` are those that its steps hand out.
+pub fn rename(
+  folder: io.Folder,
+  shown: Preview,
+  used: Routine,
+  new_numbers: [NewNumber],
+  now: Moment,
+) {
   // `undo_restores` takes over from here.
   claim before carry_out(_, run) {
     carry_out failed _
@@ -78,6 +86,13 @@ pub fn rename(folder: io.Folder, shown: Preview, used: Routine, now: Moment) {
     } else {
       follows_preview(run.record.entries, shown) and journal.is_unfinished returned false
     }
+  }
+
+  // No number is handed out that's in use in the folder, as it was read under the lock.
+  claim before carry_out(_, _) {
+    carry_out failed _
+      or (last Listing.read returned listing
+        and not series.is_any_in_use(new_numbers, listing.names()))
   }
 
   // A new batch comes after every other, so it's the first that undo reaches, and hides none.
@@ -102,7 +117,10 @@ pub fn rename(folder: io.Folder, shown: Preview, used: Routine, now: Moment) {
   _lock = lock(folder)
   if journal.is_unfinished(folder) { fail Refusal.unfinished }
 
-  entries = plan(Listing.read(folder), requests_in(shown))
+  listing = Listing.read(folder)
+  if series.is_any_in_use(new_numbers, listing.names()) { fail Refusal.folder_changed }
+
+  entries = plan(listing, requests_in(shown))
   newest = max(journal.headings(folder).first()?.batch else 0, routine.newest_batch(folder))
   batch = newest.checked_add(1) else fail Refusal.out_of_numbers
   routine.keep(folder, batch, used)

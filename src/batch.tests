@@ -6,11 +6,11 @@ import ./helpers { contents, does_stick_keep, folder_with, preview_of, routine_c
 with Fs, Disk, FileInfo, FileControl = FakeDisk.new()
 
 fn rename_as(folder: io.Folder, renames: Str) {
-  rename(folder, preview_of(folder, renames), routine_of(renames), Moment.epoch())
+  rename(folder, preview_of(folder, renames), routine_of(renames), [], Moment.epoch())
 }
 
 fn rename_shown(folder: io.Folder, shown: Preview) {
-  rename(folder, shown, routine_of(""), Moment.epoch())
+  rename(folder, shown, routine_of(""), [], Moment.epoch())
 }
 
 test "swaps, chains and rings go through, and survive a power cut" {
@@ -443,7 +443,7 @@ test "whichever call fails, the failed batch's routine doesn't count" {
   folder = used_folder()
   shown = preview_of(folder, tangle)
   Fs.failing_calls = [each(0..2 * max_calls)]
-  is_renamed = has_succeeded(() => rename(folder, shown, routine_of(tangle), Moment.epoch()))
+  is_renamed = has_succeeded(() => rename(folder, shown, routine_of(tangle), [], Moment.epoch()))
   Fs.failing_calls = []
   expect routine.latest(folder_with([])) == routine_of(if is_renamed { tangle } else { "f>g" })
 }
@@ -515,7 +515,7 @@ test "of two renamers at once, one does its whole batch and the other does nothi
     results = tasks.map_index(
       2,
       at => has_succeeded(
-        () => rename(folder_with([]), previews[at], routine_of("{at}"), Moment.epoch())
+        () => rename(folder_with([]), previews[at], routine_of("{at}"), [], Moment.epoch())
       ),
     )
   })

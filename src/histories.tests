@@ -270,7 +270,7 @@ fn History.attempt(edit self, job: Job, stop: Stop) {
   var is_done = true, is_refused = false
   {
     match job {
-      :rename(shown) => batch.rename(scans, shown, routine_of(""), Moment.epoch())
+      :rename(shown) => batch.rename(scans, shown, routine_of(""), [], Moment.epoch())
       :undo(shown) => batch.undo(scans, shown)
       :forget(shown) => batch.forget(scans, shown)
     }

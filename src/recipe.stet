@@ -4,6 +4,7 @@ import ./listing { File, Listing, fingerprint_of }
 import ./pick { Pick }
 import ./preview { Preview, Wish }
 import ./routine { Routine }
+import ./series { NewNumber }
 import ./steps { Step }
 import ./typed { TypedName, is_text_with_extension }
 
@@ -100,16 +101,7 @@ pub fn Recipe.wishes(self, listing: Listing) -> List<Wish> {
   claim every wish in result { not wish.is_old_name }
 
   files = in_order(@picked(listing), @order)
-  var old_names = List<Str>(), typed_names = List<Text>()
-  for file in files {
-    if @left_out.has(file.name) { continue }
-    if @typed_for(file) is some(typed) {
-      typed_names.push(typed.new_name())
-    } else {
-      old_names.push(file.name)
-    }
-  }
-
+  (old_names, typed_names) = @names_for_steps(files)
   var new_names = steps.new_names(@steps, old_names, listing, typed_names)
   var wishes = List<Wish>(), position = 0
   for at, file in files {
@@ -128,6 +120,28 @@ pub fn Recipe.wishes(self, listing: Listing) -> List<Wish> {
   }
 
   wishes
+}
+
+// Returns the numbers that those wishes take from their series.
+pub fn Recipe.new_numbers(self, listing: Listing) -> List<NewNumber> {
+  files = in_order(@picked(listing), @order)
+  (old_names, typed_names) = @names_for_steps(files)
+  steps.new_numbers(@steps, old_names, listing, typed_names)
+}
+
+// Returns the present names of the files that the steps name, and the typed names of the others.
+fn Recipe.names_for_steps(self, files: [File]) -> (List<Str>, List<Text>) {
+  var old_names = List<Str>(), typed_names = List<Text>()
+  for file in files {
+    if @left_out.has(file.name) { continue }
+    if @typed_for(file) is some(typed) {
+      typed_names.push(typed.new_name())
+    } else {
+      old_names.push(file.name)
+    }
+  }
+
+  (old_names, typed_names)
 }
 
 // A file that isn't picked has no row, so no batch moves it, and a row that wants its name is red.

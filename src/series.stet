@@ -9,6 +9,9 @@ pub data Reading { series: Text, number: FirstNumber, has_extension: Bool }
 // A file that's to be numbered. If its present name is in its series already, `own` says how.
 pub data Member { series: Text, own: Reading? }
 
+// A number that a step hands out, to a file that had none in the series.
+pub data NewNumber { series: Text, side: Side, number: Int }
+
 // `stem` is what the earlier steps have made of the file's name.
 pub fn Member.of(stem: Str, present_name: Str, step: Number) -> Member {
   claim if result.own is some(own) {
@@ -75,6 +78,29 @@ pub fn numbers(members: [Member], names: [Text], step: Number) -> List<Int> {
   }
 
   given
+}
+
+// Says whether any of these names has one of the numbers, in its series.
+pub fn is_any_in_use(new_numbers: [NewNumber], names: [Text]) -> Bool {
+  claim result == any new in new_numbers {
+    any name in names {
+      any reading in readings(name, new.side) {
+        reading.series == new.series and reading.number == new.number
+      }
+    }
+  }
+
+  wanted = Set.of(new_numbers)
+  is_used_at(:start, wanted, names) or is_used_at(:end, wanted, names)
+}
+
+fn is_used_at(side: Side, wanted: Set<NewNumber>, names: [Text]) -> Bool {
+  wanted.any(new => new.side == side)
+    and names.any(name => readings(name, side).any(reading => wanted.has(NewNumber {
+      series: reading.series,
+      side,
+      number: reading.number,
+    })))
 }
 
 // Maps each member's series to its highest number, or to -1 if it has none.

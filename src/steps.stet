@@ -1,7 +1,7 @@
 // The renaming steps, and what a stack of them does to a name.
 import unicode
 import ./listing { Listing }
-import ./series { Member }
+import ./series { Member, NewNumber }
 
 // The most bytes that common disks allow in a name.
 pub const max_name_bytes = 255
@@ -48,27 +48,58 @@ pub fn new_names(
 ) -> List<Text> {
   claim result.size == old_names.size
 
-  var names = old_names.map(name => Name.split(name))
+  run_steps(steps, old_names, listing, typed_names).0.map(name => name.joined())
+}
+
+// Returns the numbers that the steps that go on hand out, on the way to those names.
+pub fn new_numbers(
+  steps: [Step],
+  old_names: [Str],
+  listing: Listing,
+  typed_names: [Text],
+) -> List<NewNumber> {
+  run_steps(steps, old_names, listing, typed_names).1
+}
+
+fn run_steps(
+  steps: [Step],
+  old_names: [Str],
+  listing: Listing,
+  typed_names: [Text],
+) -> (List<Name>, List<NewNumber>) {
+  var names = old_names.map(name => Name.split(name)), handed_out = List<NewNumber>()
   for step in steps {
     if not step.is_on { continue }
     if step.action is :number(options) and options.goes_on {
-      number_by_series(edit names, old_names, listing.names() + typed_names, options)
+      handed_out += number_by_series(edit names, old_names, listing.names() + typed_names, options)
     } else {
       for position in 0..names.size { names[position].apply(step.action, position) }
     }
   }
 
-  names.map(name => name.joined())
+  (names, handed_out)
 }
 
-fn number_by_series(edit names: [Name], old_names: [Str], in_use: [Text], options: Number) {
+fn number_by_series(
+  edit names: [Name],
+  old_names: [Str],
+  in_use: [Text],
+  options: Number,
+) -> List<NewNumber> {
+  var handed_out = List<NewNumber>()
   members = List.filled_by(names.size, at => Member.of(names[at].stem, old_names[at], options))
   for at, number in series.numbers(members, in_use, options) {
     names[at].add(number.zero_pad(options.digits), options.side, options.separator)
 
-    // Otherwise "Invoice.001" would become "Invoice.001.001".
-    if members[at].own is some(own) and not own.has_extension { names[at].extension.clear() }
+    if members[at].own is some(own) {
+      // Otherwise "Invoice.001" would become "Invoice.001.001".
+      if not own.has_extension { names[at].extension.clear() }
+    } else {
+      handed_out.push(NewNumber { series: members[at].series, side: options.side, number })
+    }
   }
+
+  handed_out
 }
 
 // A name is split once, before the first step, so a dot that a step adds starts no extension.

@@ -1280,6 +1280,40 @@ test "a file that replaces one with a typed name is marked as changed, and named
   expect screen.shows("scan.pdf → Memo.pdf typed")
 }
 
+// Says yes, and has another program act at the batch's first wait after this many changes.
+fn Screen.confirm_beside(edit self, changes: Int, intrude: concurrent fn() fails io.Error) {
+  due = Disk.changes_tried + changes
+  _ = tasks.all(
+    () => @run("y"),
+    () => {
+      while Disk.changes_tried < due { _ = tasks.sleep(10us) }
+      intrude()
+    },
+  )
+}
+
+// It doesn't wait for the disk, so a batch can't go on in the middle.
+fn replace_with_longer(name: Str) {
+  io.rename("scans/{name}", "./{name}", durable: false)
+  Fs.files["scans/{name}"] = copy "a longer newcomer".bytes
+}
+
+test "a batch is put back if a newcomer takes the place of a file with a typed name" {
+  names = List.filled_by(500, at => "SCAN_{at + 1}.PDF")
+  for name in names { Fs.files["scans/{name}"] = copy name.bytes }
+  var screen = Screen.of([])
+  screen.press("\x1b[F\rCredit note\r{usual_steps}g")
+  screen.confirm_beside(routine_changes, () => replace_with_longer("SCAN_500.PDF"))
+
+  folder = folder_with([])
+  expect not folder.exists("Credit note.PDF")
+  expect screen.listed() == names and names[..499].all(name => folder.read_text(name) == name)
+  expect folder.read_text("SCAN_500.PDF") == "a longer newcomer"
+  expect screen.shows("given their old names") and screen.shows("SCAN_500.PDF\"")
+  screen.press("\r")
+  expect screen.shows("2. [on ]") and screen.shows("SCAN_500.PDF → Invoice 500.PDF changed")
+}
+
 // Makes files that have one size and date, and new inodes. None is freed until all are made.
 fn make_twins(names: [Str]) {
   for name in names { Fs.files[name] = copy name.bytes }

@@ -1,7 +1,8 @@
+import file_details
 import io
 import json
 import random
-import system { FakeDisk }
+import system { FakeDisk, FileTime }
 import tasks
 import ./journal
 import ./listing { Listing }
@@ -1312,6 +1313,49 @@ test "a batch is put back if a newcomer takes the place of a file with a typed n
   expect screen.shows("given their old names") and screen.shows("SCAN_500.PDF\"")
   screen.press("\r")
   expect screen.shows("2. [on ]") and screen.shows("SCAN_500.PDF → Invoice 500.PDF changed")
+}
+
+test "whenever files are replaced during a batch, no typed name goes to a newcomer" {
+  set_time_limit(120s)
+  names: List<Text> = ["a", "b", "c"]
+  var screen = Screen.of(["a", "b", "c"])
+  screen.type_name("a", "b")
+  screen.type_name("b", each("a", "Memo"))
+  screen.press("n\rg")
+  typed = screen.final_names()
+
+  // A newcomer differs in its size or in its date, and comes only while its file is still there.
+  (targets, is_longer) = (each("a", "b", "c", "a b", "b c", "a b c"), each(true, false))
+  folder = folder_with([])
+  screen.confirm_beside(
+    routine_changes + each(0..=20),
+    () => for name in targets.words() {
+      if not folder.exists(name) or folder.read_text(name) != name { continue }
+      modified = folder.stat(name)?.modified
+      replace_with_longer(name)
+      if not is_longer { Fs.files["scans/{name}"] = copy "?".bytes }
+      date: FileTime? = if is_longer { modified } else { FileTime.from_seconds(1) }
+      file_details.set_metadata(folder, name, modified: date)
+    },
+  )
+
+  held = names.map(name => {
+    if not io.exists("./{name}") {
+      copy name
+    } else if is_longer {
+      "a longer newcomer"
+    } else {
+      "?"
+    }
+  })
+
+  if held[..2] == names[..2] {
+    expect screen.shows("Renamed 3 files.") and typed.map(name => folder.read_text(name)) == held
+  } else {
+    expect screen.listed() == names and names.map(name => folder.read_text(name)) == held
+    expect screen.message().contains("\"{if held[0] == "a" { "b" } else { "a" }}\"")
+    expect offer_after_reopening() == (none, 3)
+  }
 }
 
 // Makes files that have one size and date, and new inodes. None is freed until all are made.

@@ -65,6 +65,9 @@
 - If a file of the batch has changed or gone since the preview, or a new name has been taken, or a
   number that a step that goes on would hand out has come into use in its series, nothing is renamed
   and the preview is refreshed. Other new files are left alone, even if they're higher in the series.
+- If a file with a typed name has another size or date when it leaves its old name, the batch is
+  put back, newcomer and all, and the message names the first such file. A folder or a link that has
+  taken its place isn't moved, and the file counts as gone.
 - If a rename fails, the batch is put back at once. If that fails too, or one of its files has gone
   or is in doubt, it's left to the undo screen.
 - No batch starts while any batch's last run is unfinished, even if that's the undo of an older

@@ -3,7 +3,7 @@ part recovery
 
 import io
 import ./journal { Entry, Heading, Record, Run, Stage }
-import ./listing { File, Listing }
+import ./listing { File, Listing, Stamp }
 import ./preview { Preview, Wish }
 import ./routine { Routine }
 import ./series { NewNumber }
@@ -95,6 +95,17 @@ pub fn rename(
         and not series.is_any_in_use(new_numbers, listing.names()))
   }
 
+  // The run knows which files have typed names, and the size and date that each was shown with.
+  claim before carry_out(_, run, typed) {
+    carry_out failed _ or every entry in run.record.entries {
+      any row in shown.rows {
+        row.wish.file.name == entry.from
+          and row.wish.file.stamp == entry.stamp
+          and (not row.wish.is_typed or typed.has(entry.from))
+      }
+    }
+  }
+
   // A new batch comes after every other, so it's the first that undo reaches, and hides none.
   claim before carry_out(_, run) {
     carry_out failed _ or any journal.headings(_) returned found {
@@ -124,8 +135,9 @@ pub fn rename(
   newest = max(journal.headings(folder).first()?.batch else 0, routine.newest_batch(folder))
   batch = newest.checked_add(1) else fail Refusal.out_of_numbers
   routine.keep(folder, batch, used)
-  heading = Heading { batch, run: 1 }
-  carry_out_or_roll_back(folder, Run { heading, record: Record { renamed_at: now, entries } })
+  run = Run { heading: Heading { batch, run: 1 }, record: Record { renamed_at: now, entries } }
+  typed = Set.of(shown.rows.filter(row => row.wish.is_typed).map(row => row.wish.file.name))
+  carry_out_or_roll_back(folder, run, typed)
 }
 
 // These are all new names, so none is let off as an old one is.
@@ -155,11 +167,11 @@ pub proof fn green_is_accepted(listing: Listing, wishes: [Wish]) {
   }
 }
 
-fn carry_out_or_roll_back(folder: io.Folder, run: Run) {
+fn carry_out_or_roll_back(folder: io.Folder, run: Run, typed: Set<Text>) {
   proved require run.heading.stage is :parking
   claim if fails RolledBack(_) { roll_back returned true }
 
-  carry_out(folder, run) catch Stopped(stopped) {
+  carry_out(folder, run, typed) catch Stopped(stopped) {
     // The user needs to hear of the first failure. If the second lasts, she meets it in undo.
     is_back = roll_back(folder, run.heading.batch) catch _ { false }
     if is_back { fail RolledBack { cause: stopped.cause } }
@@ -480,7 +492,8 @@ fn parking_name(prefix: Str, position: Size, original: Str) -> Text {
 // The journal has been told that every file is parked.
 spec fn is_placing() -> Bool { journal.advance(stage: :placing) returned _ }
 
-fn carry_out(folder: io.Folder, run: Run) {
+// `typed` has the present names of the files that are to get typed ones.
+fn carry_out(folder: io.Folder, run: Run, typed: Set<Text> = Set()) {
   proved require run.heading.stage is :parking
 
   // No file moves before the run's journal is saved.
@@ -495,6 +508,15 @@ fn carry_out(folder: io.Folder, run: Run) {
         } else {
           from == entry.from and to == entry.via and journal.advance never called
         }
+    }
+  }
+
+  // No file gets its new name until each with a typed one is seen, parked, with its size and date.
+  claim before journal.advance(_, _, _) {
+    every entry in run.record.entries {
+      entry.from == entry.to
+        or not typed.has(entry.from)
+        or Stamp.read(name: entry.via) returned entry.stamp
     }
   }
 
@@ -522,7 +544,25 @@ fn carry_out(folder: io.Folder, run: Run) {
     for at, entry in moves {
       invariant every made in moves[..at] { move_file(from: made.from, to: made.via) returned _ }
 
+      // Undo wouldn't bring back a folder or a link that has taken the file's place.
+      if typed.has(entry.from)
+          and folder.stat(entry.from) is some(stat)
+          and stat.kind is not :file {
+        fail changed(entry.from)
+      }
+
       move_file(folder, entry.from, entry.via)
+    }
+
+    // A file can be replaced up to the instant when it moves, so only now is a look at it final.
+    for at, entry in moves {
+      invariant every seen in moves[..at] {
+        not typed.has(seen.from) or Stamp.read(name: seen.via) returned seen.stamp
+      }
+
+      if typed.has(entry.from) and Stamp.read(folder, entry.via) != entry.stamp {
+        fail changed(entry.from)
+      }
     }
 
     journal.advance(folder, edit heading, :placing)
@@ -539,6 +579,8 @@ fn carry_out(folder: io.Folder, run: Run) {
     fail Stopped { batch: run.heading.batch, cause, has_moved_all: true }
   }
 }
+
+fn changed(name: Str) -> io.Error { io.Error { path: name, reason: :changed } }
 
 // `journal.advance` syncs the folder, which is much quicker than a sync for each file.
 fn move_file(folder: io.Folder, from: Str, to: Str) {

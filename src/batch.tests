@@ -453,7 +453,7 @@ fn race_with_newcomer(folder: io.Folder, name: Str) {
   requests = requests_in(preview_of(folder, "a>x b>y"))
   record = Record { renamed_at: Moment.epoch(), entries: plan(Listing.read(folder), requests) }
   folder.save_new(name, "newcomer")
-  carry_out_or_roll_back(folder, Run { heading: Heading { batch: 1, run: 1 }, record })
+  carry_out_or_roll_back(folder, Run { heading: Heading { batch: 1, run: 1 }, record }, Set())
 }
 
 test "a file that arrives during a run isn't overwritten, or mistaken for one of the batch" {

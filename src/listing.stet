@@ -13,6 +13,14 @@ pub data Stamp { size: Int, modified: FileTime }
 
 pub Stamp is Json
 
+fn Stamp.of(stat: io.Stat) -> Stamp { Stamp { size: stat.size, modified: stat.modified } }
+
+// Returns none unless a plain file has the name.
+pub fn Stamp.read(folder: io.Folder, name: Str) -> Stamp? {
+  stat = try folder.stat(name)
+  if stat.kind is :file { Stamp.of(stat) } else { none }
+}
+
 // `inode` says whether two names in one listing are links to one file. It may not last to the next.
 pub data File { name: Text, stamp: Stamp, inode: Int = 0 }
 
@@ -44,8 +52,7 @@ pub fn Listing.read(folder: io.Folder) -> Listing {
   entries = folder.list()
   for entry in entries {
     if entry.stat.kind is :file and not entry.name.starts_with(".") {
-      stamp = Stamp { size: entry.stat.size, modified: entry.stat.modified }
-      files.push(File { name: entry.name, stamp, inode: entry.stat.inode })
+      files.push(File { name: entry.name, stamp: Stamp.of(entry.stat), inode: entry.stat.inode })
     } else {
       other_names.push(entry.name)
     }

@@ -2,6 +2,7 @@ import file_details
 import io
 import json
 import random
+import sim
 import system { FakeDisk, FileTime }
 import tasks
 import ./journal
@@ -1288,12 +1289,12 @@ fn Screen.confirm_beside(edit self, changes: Int, intrude: concurrent fn() fails
     () => @run("y"),
     () => {
       while Disk.changes_tried < due { _ = tasks.sleep(10us) }
+      sim.set_max_delay(0ms)  // So the batch can't go on in the middle.
       intrude()
     },
   )
 }
 
-// It doesn't wait for the disk, so a batch can't go on in the middle.
 fn replace_with_longer(name: Str) {
   io.rename("scans/{name}", "./{name}", durable: false)
   Fs.files["scans/{name}"] = copy "a longer newcomer".bytes
@@ -1330,7 +1331,7 @@ test "whenever files are replaced during a batch, no typed name goes to a newcom
   screen.confirm_beside(
     routine_changes + each(0..=20),
     () => for name in targets.words() {
-      if not folder.exists(name) or folder.read_text(name) != name { continue }
+      if Fs.files.get("scans/{name}") != (copy name.bytes) { continue }
       modified = folder.stat(name)?.modified
       replace_with_longer(name)
       if not is_longer { Fs.files["scans/{name}"] = copy "?".bytes }
@@ -1356,6 +1357,20 @@ test "whenever files are replaced during a batch, no typed name goes to a newcom
     expect screen.message().contains("\"{if held[0] == "a" { "b" } else { "a" }}\"")
     expect offer_after_reopening() == (none, 3)
   }
+}
+
+test "a folder that takes the place of a file with a typed name isn't moved" {
+  var screen = Screen.of(["a", "b"])
+  screen.type_name("b", "Memo")
+  screen.press("n\rg")
+  screen.confirm_beside(routine_changes, () => {
+    io.rename("scans/b", "./b", durable: false)
+    Fs.files["scans/b/page"] = []
+  })
+
+  expect screen.message().contains(`"b": it has changed`) and screen.batch_on_offer() == 1
+  screen.run("\rgy")
+  expect screen.listed() == ["a"] and io.exists("scans/b/page")
 }
 
 // Makes files that have one size and date, and new inodes. None is freed until all are made.

@@ -1463,6 +1463,66 @@ test "the key is named at 80 columns, and the file stays in sight in 16 rows" {
   expect screen.app.recipe.typed.keys() == [name]
 }
 
+const shift_tab = "\x1b[Z"
+
+// Returns what a terminal sends for a button of the mouse, over the first line that has the text.
+fn Screen.mouse(self, button: Int, text: Str) -> Text {
+  row = @frame.text().lines().find_where(line => line.contains(text)) else panic("no {text} shows")
+  "\x1b[<{button};5;{row + 1}M"
+}
+
+fn Screen.click(edit self, text: Str) {
+  press = @mouse(0, text)
+  @press(press + press.replace("M", "m"))
+}
+
+fn Screen.wheel_down(edit self, notches: Size) { @press(@mouse(65, "New name").repeat(notches)) }
+
+fn four_scans_but_the_first() -> Screen {
+  var screen = Screen.of(["SCAN_1.PDF", "SCAN_2.PDF", "SCAN_3.PDF", "SCAN_4.PDF"])
+  screen.press(" ")
+  screen
+}
+
+test "after Tab or a click on the list, what's typed still goes to the step" {
+  var screen = four_scans_but_the_first()
+  screen.press("w")
+  if each(true, false) { screen.press("\t") } else { screen.click("SCAN_3.PDF") }
+  for keys in ["Big invoice", escape] {
+    screen.press(keys)
+    expect screen.shows(`whole name to "Big invoice"`) == (keys != escape)
+    expect screen.app.recipe.left_out.keys() == ["SCAN_1.PDF"]
+  }
+}
+
+test "after Tab, what's typed still goes to the pick" {
+  var screen = four_scans_but_the_first()
+  screen.press("/\tinv")
+  expect screen.app.recipe.pick == "inv"
+  screen.press(escape)
+  expect screen.app.recipe.left_out.keys() == ["SCAN_1.PDF"]
+}
+
+test "Tab goes round a form's own fields" {
+  var screen = four_scans_but_the_first()
+  screen.press("r{each("\t\t\t", shift_tab.repeat(3))}i")
+  expect screen.shows(`Replace "i" with ""`)
+}
+
+test "the mouse does nothing to the list while a name is typed" {
+  for number in 1..=40 { _ = folder_with(["SCAN_{number}.PDF"]) }
+  var screen = Screen.of([])
+  screen.resize(80, 16)
+  screen.press("\rMemo")
+  screen.wheel_down(4)
+  expect screen.shows("SCAN_1.PDF → Memo.PDF")
+  screen.click("SCAN_2.PDF")
+  screen.press("s")
+  expect screen.shows("SCAN_1.PDF → Memos.PDF") and screen.shows(`Becomes "Memos.PDF".`)
+  screen.press("\r ")
+  expect screen.app.recipe.left_out.keys() == ["SCAN_1.PDF"]
+}
+
 // Single keys, and a few runs of them that random keys would seldom find.
 const moves: List<Text> = [
   "r",

@@ -28,6 +28,7 @@
 13. A typed name never goes to any file but the one that it was typed for.
 14. What the user is told after an undo or a forget is true, and trying again never acts on another
     batch.
+15. Typing in a form never changes what's left out.
 
 ## Other rules
 - Steps leave the extension alone, unless a replace or case step is set to work on it. The
@@ -104,6 +105,8 @@
   batches only if its run was unfinished.
 - On a disk that renames by linking, such as NFS, a crash can leave one file with a spare
   `renaming-…` name beside its real one. The program never deletes it.
+- While a step's form, the pick or a file's name is open, keys go to it alone, and Tab goes round
+  its own fields. The mouse can scroll the list and select a file, except while a name is typed.
 - From 80 columns by 16 rows, every screen has room for two files, and the selected step is in
   sight, as is the file whose name is being typed. From 80 by 24, the selected file's new name is
   shown whole, up to 255 bytes.

@@ -44,7 +44,13 @@ fn look_of_mark(mark: Mark) -> Look {
 
 // Returns the row that's selected now. Missing files come after the preview's rows, and are no part
 // of it, so they can't clash or be taken in. `verb` is what's to be done to the files.
-pub fn show(preview: Preview, gone: [Missing], selected: Size, verb: Str) -> Size {
+pub fn show(
+  preview: Preview,
+  gone: [Missing],
+  selected: Size,
+  verb: Str,
+  takes_focus: Bool,
+) -> Size {
   rows = preview.rows
   if rows.is_empty() and gone.is_empty() {
     ui.text("There are no files to {verb}.")
@@ -59,6 +65,7 @@ pub fn show(preview: Preview, gone: [Missing], selected: Size, verb: Str) -> Siz
       columns,
       rows.size + gone.size,
       selected,
+      takes_focus: takes_focus,
       (at, column) => {
         if at < rows.size {
           cell(rows[at], column)

@@ -152,9 +152,6 @@ fn edit_name(edit app: App, file: File) {
   // An autofocus acts only when it's new. Keeping up the first screen's lets her go back to the
   // file.
   ui.autofocus(first_focus(app))
-
-  // The list never gets the focus, so no key can move off the file, or leave it out.
-  ui.focus("name")
   app.change_name(file, text)
   file_panel(edit app)
   summary(app)
@@ -287,9 +284,24 @@ fn listed_files(app: App) -> Text {
 
 fn file_panel(edit app: App) {
   is_undoing = app.mode is :undoing(_)
+  is_in_form = not is_undoing and app.mode is not :browsing
   title = printf.replace_control_chars("{listed_files(app)} in {app.title()}")
   ui.panel(title, padding: (1, 0), () => {
-    app.selected_file = file_table.show(app.preview, app.gone(), app.selected_file, verb(app))
+    // A list that takes no focus would still get the keys that the form has no use for.
+    if is_in_form {
+      ui.on_event(event => event is :key(:up | :down | :home | :end | :page_up | :page_down, _))
+    }
+
+    selected = file_table.show(
+      app.preview,
+      app.gone(),
+      app.selected_file,
+      verb(app),
+      takes_focus: not is_in_form,
+    )
+    if app.mode is not :typing(_, _) { app.selected_file = selected }
+    if is_in_form { return }
+
     if app.mode is :browsing and ui.is_pressed(:enter, help: "type name") { app.edit_name() }
     if ui.is_pressed(:char(' '), help: "leave out/take in") { app.toggle_file() }
     if ui.is_pressed(:char('i'), help: "invert") { app.toggle_all_files() }

@@ -418,6 +418,33 @@ fn move_away(name: Str) { io.rename("scans/{name}", "./{name}") }
 
 fn move_back(name: Str) { io.rename("./{name}", "scans/{name}") }
 
+test "a file that's left out of an undo stays so, though it's away for a look" {
+  var screen = Screen.of(["a.pdf", "b.pdf"])
+  screen.run("n\rgy")
+  screen.press("u ")
+  move_away("a 001.pdf")
+  screen.press("l")
+  move_back("a 001.pdf")
+  screen.press("l")
+  expect screen.shows("a 001.pdf - a 001.pdf left out")
+  screen.run("gy")
+  expect files() == "a 001.pdf=a.pdf b.pdf=b.pdf"
+}
+
+test "an edited file that's taken in stays so while it's away, unless it's edited again" {
+  var screen = Screen.of(["a.pdf", "b.pdf"])
+  screen.run("n\rgy")
+  folder_with([]).save("a 001.pdf", "edited")
+  screen.press("u ")
+  move_away("a 001.pdf")
+  screen.press("l")
+  is_edited_again = each(false, true)
+  if is_edited_again { io.save("a 001.pdf", "edited again") }
+  move_back("a 001.pdf")
+  screen.press("l")
+  expect screen.final_names() == [if is_edited_again { "a 001.pdf" } else { "a.pdf" }, "b.pdf"]
+}
+
 test "undo warns of a missing file, which can be brought back" {
   var screen = Screen.of(["scan1.pdf", "scan2.pdf", "scan3.pdf"])
   start = files()

@@ -445,6 +445,65 @@ test "an edited file that's taken in stays so while it's away, unless it's edite
   expect screen.final_names() == [if is_edited_again { "a 001.pdf" } else { "a.pdf" }, "b.pdf"]
 }
 
+type Happening = toggles | inverts | comes_or_goes | edited | refused | other_batch
+
+// `is_in` is her choice, or the one that she was last shown.
+data Tracked { is_in: Bool = true, is_away: Bool = false, is_edited: Bool = false }
+
+test "whatever comes and goes, a file of an undo is in or out as she chose, until it's edited" (
+  happenings: List<(Happening, u8)>,
+) {
+  set_time_limit(120s)
+  names: List<Text> = ["a 001", "b 002", "c 003"]
+  var screen = Screen.of(["a", "b", "c"]), tracked = List.filled(3, Tracked {})
+  screen.run("n\rgy")
+  screen.press("u")
+  for turn, (happening, choice) in happenings.first_items(12) {
+    (at, name) = (choice % 3, names[choice % 3])
+    match happening {
+      :toggles => if not tracked[at].is_away {
+        screen.select(name)
+        screen.press(" ")
+        tracked[at].is_in = not tracked[at].is_in
+      }
+      :inverts => {
+        screen.press("i")
+        for edit file in tracked { file.is_in = file.is_in == file.is_away }
+      }
+      :comes_or_goes => {
+        if tracked[at].is_away { move_back(name) } else { move_away(name) }
+        tracked[at].is_away = not tracked[at].is_away
+      }
+      :edited => {
+        text = "edit".repeat(turn + 1)
+        if tracked[at].is_away { io.save("./{name}", text) } else { io.save("scans/{name}", text) }
+        tracked[at].is_edited = true
+      }
+      :refused => {
+        _other = folder_with([]).lock()
+        screen.run("gy")
+        screen.press("\r")
+      }
+      :other_batch => {
+        var other = Screen.of(["z{turn}"])
+        other.run("/z{turn}\rax\rgy")
+        screen.press("l")
+        other.run("ugy")
+      }
+    }
+
+    screen.press("l")
+    var expected = List<(Text, Bool)>()
+    for position, edit file in tracked {
+      if file.is_away { continue }
+      if replace(edit file.is_edited, false) { file.is_in = false }
+      expected.push((names[position], file.is_in))
+    }
+
+    expect screen.app.preview.rows.map(row => (row.wish.file.name, row.wish.moves())) == expected
+  }
+}
+
 test "undo warns of a missing file, which can be brought back" {
   var screen = Screen.of(["scan1.pdf", "scan2.pdf", "scan3.pdf"])
   start = files()

@@ -28,7 +28,7 @@
 13. A typed name never goes to any file but the one that it was typed for.
 14. What the user is told after an undo or a forget is true, and trying again never acts on another
     batch.
-15. Typing in a form never changes what's left out.
+15. Typing in a form, or a file's being away, never changes what's left out.
 
 ## Other rules
 - Steps leave the extension alone, unless a replace or case step is set to work on it. The
@@ -89,7 +89,7 @@
 - After any other failure the undo screen stays on its batch. It closes if the journal can't be
   read, or if that batch is no longer the next to undo, as when another renamer has undone it.
 - What's left out of an undo, or taken in, stays so until the undo screen closes, even if a try
-  fails. A file that changes in the meantime is left out.
+  fails or the file is away for a while. A file that changes in the meantime is left out.
 - Undo knows a file by its name, size and date. It can't tell that one was replaced by another with
   all three. After a stop it prefers the file under the temporary name, unless that one has changed
   and the other has the size and date that the journal expects.

@@ -14,7 +14,15 @@ pub data Missing { original: Text, name: Text, other_name: Text? }
 // Once an undo is carried out, the journal no longer has the files that are `gone` or `maybe_gone`.
 // The latter are of a stopped run, and a changed file has their original name. That's either the
 // file itself, or a newcomer that hides its loss.
-pub data Undo { run: Run, strays: List<Stray>, gone: List<Missing>, maybe_gone: List<Missing> }
+pub data Undo {
+  run: Run,
+  strays: List<Stray>,
+  gone: List<Missing>,
+  maybe_gone: List<Missing>,
+  // The files that earlier looks had and this one hasn't, by batch and original name, each with
+  // what the user chose for it.
+  out_of_sight: Map<(Int, Text), Stray> = Map(),
+}
 
 // An entry of a run, and the file that it's really about, as that is now.
 pub data Truth { entry: Entry, file: File }
@@ -133,17 +141,22 @@ fn Missing.of(entry: Entry, stage: Stage) -> Missing {
   Missing { original, name, other_name }
 }
 
-// Carries over what the user chose on an earlier look at the same batch. She took a file in as it
-// was then, so one that has changed again is left out again.
+// Carries over what the user chose on every earlier look. She took a file in as it was then, so one
+// that has changed again is left out again.
 pub fn Undo.keep_choices(edit self, earlier: Undo) {
-  if earlier.run.heading.batch != @run.heading.batch { return }
-  choices = Map.of(earlier.strays, stray => (stray.entry.original, stray))
+  var choices = copy earlier.out_of_sight
+  for stray in earlier.strays {
+    choices[(earlier.run.heading.batch, stray.entry.original)] = stray
+  }
+
   for edit stray in @strays {
-    chosen = choices.get(stray.entry.original) else continue
+    chosen = choices.swap_remove((@run.heading.batch, stray.entry.original)) else continue
     if chosen.is_left_out or chosen.file.stamp == stray.file.stamp {
       stray.is_left_out = chosen.is_left_out
     }
   }
+
+  @out_of_sight = choices
 }
 
 // This leaves out the inodes, since a memory stick's can change from one listing to the next.

@@ -151,9 +151,49 @@ def types_one_name_in_a_large_folder_and_repeats_the_batch():
         undo("typed")
 
 
+def refuses_a_large_batch_whose_last_number_has_come_into_use():
+    names = [f"scan{n}.pdf" for n in range(1, 20_001)]
+    make_folder("taken", names)
+    with Renamer("taken") as renamer:
+        renamer.press("wInvoice\rn\t\t\t\t\x1b[C\rg", "sure?")
+        with open("taken/invoice 20000.jpg", "w") as file:
+            file.write("invoice 20000.jpg")
+        renamer.press("y", "Problem")
+    assert contents("taken") == {name: name for name in names + ["invoice 20000.jpg"]}
+
+
+def puts_back_a_large_batch_whose_typed_file_is_replaced():
+    names = [f"scan{n}.pdf" for n in range(1, 20_001)]
+    make_folder("replaced", names)
+    with open("newcomer", "w") as file:
+        file.write("a longer newcomer")
+    with Renamer("replaced") as renamer:
+        renamer.press("\x1b[F\rCredit note\rwInvoice\rn\rg", "sure?")
+        renamer.press("y", "wait")
+        deadline = time.monotonic() + 60
+        while not os.path.exists(f"replaced/{JOURNAL}/0001.steps.json"):
+            assert time.monotonic() < deadline, "the batch didn't start"
+        renamer.process.send_signal(signal.SIGSTOP)
+        os.waitpid(renamer.process.pid, os.WUNTRACED)
+
+        # On a busy machine the batch may get there first, and then it has the right file.
+        is_in_time = os.path.exists("replaced/scan20000.pdf")
+        if is_in_time:
+            os.replace("newcomer", "replaced/scan20000.pdf")
+        renamer.process.send_signal(signal.SIGCONT)
+        if b"Renamed" not in renamer.drawn:
+            renamer.press("", 'scan20000.pdf":' if is_in_time else "Renamed")
+    if is_in_time:
+        assert contents("replaced") == {name: name for name in names} | {names[-1]: "a longer newcomer"}
+    else:
+        assert contents("replaced")["Credit note.pdf"] == names[-1]
+
+
 renames_odd_names_and_undoes_it()
 types_one_name_in_a_large_folder_and_repeats_the_batch()
 adds_scans_to_a_large_folder_on_two_days()
+refuses_a_large_batch_whose_last_number_has_come_into_use()
+puts_back_a_large_batch_whose_typed_file_is_replaced()
 stops_a_large_batch("parking", signal.SIGKILL)
 stops_a_large_batch("placing", signal.SIGKILL)
 stops_a_large_batch("parking", signal.SIGTERM)

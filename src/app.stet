@@ -328,7 +328,16 @@ fn App.rename(edit self, now: Moment) {
   if not @recipe.steps.is_empty() { @notice.add(" The steps are switched off.") }
 }
 
+// If the undo screen is open, it's on the batch that it was on before.
+spec fn keeps_to_batch(now: Mode, before: Mode) -> Bool {
+  if now is :undoing(undo) {
+    before is :undoing(shown) and shown.run.heading.batch == undo.run.heading.batch
+  }
+}
+
 fn App.undo(edit self) {
+  claim keeps_to_batch(@mode, old @mode)
+
   :undoing(chosen) = copy @mode else panic("an undo is confirmed only on its own screen")
   var doubt: io.Error? = none
   {
@@ -358,6 +367,8 @@ fn App.undo(edit self) {
 }
 
 fn App.forget(edit self) {
+  claim keeps_to_batch(@mode, old @mode)
+
   :undoing(shown) = copy @mode else panic("a batch is forgotten only on the undo screen")
   number = shown.run.heading.batch
   var doubt: io.Error? = none

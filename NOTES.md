@@ -1,12 +1,7 @@
 # Notes
 
 ## Open questions
-- Should `s` bring back a batch's typed names once that batch is undone? They're to be dropped when
-  a batch or an undo finishes, and to stay through changes to the steps, but rule 11 has `s` give
-  exactly the last batch's preview. Here the rule wins, only where `s` lists the very files that the
-  batch listed: those get the typed names that they had then, and no others.
-- Should a file that's edited keep its typed name? The program can't tell an edit from a new scan
-  under the same name, so by rule 13 it doesn't, even if that edit is why a batch was refused.
+None.
 
 ## Rules that must always hold
 1. No file is ever overwritten or deleted, while renaming or while undoing.
@@ -48,8 +43,8 @@
   are dropped when a batch or an undo finishes.
 - A typed name knows its file by its name, size, date and inode, and has no effect while that file
   is away or has another name. A new inode is let off only if every file has one, or for `s`. A file
-  that has the name but isn't the same is named by the steps, is marked "changed", and starts with
-  an empty line.
+  that has the name but isn't the same, even if it was only edited, is named by the steps, is marked
+  "changed", and starts with an empty line.
 - For `s`, the files are the ones that the batch listed if the pick finds the same names, sizes and
   dates. It says so if that costs a name that was typed since. A batch from before names could be
   typed doesn't say which files it listed, so there typed names always stay.

@@ -30,6 +30,9 @@ set the number step's "Go on" to yes. On later days, `s`, `g` and `y` do it all 
 | `l` | Look at the folder again |
 | `q` | Quit |
 
+While a step's form, the pick or a file's name is open, the keys go to it alone, and Tab goes round
+its fields.
+
 `→` is a plain rename, `⇄` a swap, and `↪` takes a name that another file is giving up. A red `✗`
 is a clash, an impossible name, or a file whose present name undo couldn't tell from another's, and
 blocks the whole batch. In an undo, `?` is a missing file. Bring it back and press `l` before you go
@@ -56,6 +59,9 @@ series, whatever its case or extension. That includes subfolders, and files that
 are left out. A file that's in its own series already keeps its number. The others follow the
 series' highest number, or start at "First number" if that's greater. Gaps aren't filled.
 
+If one of the new numbers has come into use in its series by the time you say yes, nothing is
+renamed, and the preview is refreshed.
+
 ## The journal
 It's in `.renamer-journal`, inside the folder, as one JSON file for each run. A run saves its
 journal, moves each file to a name such as `renaming-1-7 SCAN_7.PDF`, and only then to its new
@@ -67,12 +73,16 @@ typed names. They stay when the batch is undone or forgotten, and undo doesn't n
 ## Limits
 - Steps after one that goes on don't affect its series. If they turn `Invoice 001` into
   `Invoice 001 paid`, the next batch won't see that number, so put the number step last.
+- Whether a number is in use is judged when you say yes. A file that arrives with it after that,
+  while the batch is running, stops the batch only if it has the very same name.
 - A number in a series has at most 15 digits, apart from leading zeros. A series runs on past
   999,999,999,999,999, but later batches don't see those longer numbers, and may give them again.
 - A file that was edited or replaced after its batch starts left out of an undo, since the program
   can't tell which happened. Space takes it in.
 - A file that's edited or replaced after you type its name is marked "changed", and the steps name
-  it until you type its name again.
+  it until you type its name again. If that happens during the batch, before the file has left its
+  old name, the batch is put back. A replacement with the same size and date isn't noticed once
+  you've had the last look, and gets the typed name.
 - A file with the same name, size and date as one with a typed name is told from it only by its
   inode, the disk's own number for it, at `l` or another look at the folder. That doesn't work if it
   got the inode of a deleted file, or if every inode is new, as on a memory stick that was plugged
@@ -91,9 +101,8 @@ typed names. They stay when the batch is undone or forgotten, and undo doesn't n
 Reading the folder, and finding out which names the disk treats as one, are only tested.
 
 What's proved about the preview, typed names and numbers holds for the folder as it was at the last
-look. When you say yes, only the files' names, sizes and dates are checked again. So a number that
-has come into use since then can be given twice, under another extension, and a typed name can go to
-a replacement with the same size and date. If the folder may have changed, press `l` first.
+look. When you say yes, the files' names, sizes and dates are checked again, and so are the new
+numbers. Inodes aren't, so if a file with a typed name may have been replaced, press `l` first.
 
 **Nothing is overwritten.** The only calls that change the disk make a folder, save a new file or
 rename one, and each is the kind that fails if the name is taken.
@@ -123,14 +132,17 @@ undo that's shown, is only tested.
   whatever the steps are.
 - The text goes only to a file with the same name, size and date. That it goes to the very same file
   is proved only in part, and Limits says when another can pass for it.
+- No file of a batch gets its new name until each that's renamed by a typed name has left its old
+  one, and been seen under its temporary name with the size and date that the preview had.
 
 These are only tested: which part of a name is its extension, that Enter types for the selected
-file, and when typed names are kept, dropped, brought back or moved to a new inode.
+file, when typed names are kept, dropped, brought back or moved to a new inode, and that a batch is
+put back if such a file has changed.
 
 **A run does what was previewed.**
 - Its plan has exactly the preview's names. It's checked again after the folder is locked and read,
-  never sends two files to one name, and moves no file whose size or date has changed. A batch with
-  nothing red passes that check, if the folder is as it was listed.
+  never sends two files to one name, and moves no file whose size or date had changed by then. A
+  batch with nothing red passes that check, if the folder is as it was listed.
 - That plan is what's saved in the journal, and no file moves until the save has reached the disk.
 - A run has two stages: to the temporary names, and then to the new ones. Every move is one that the
   journal has for the present stage. A stage ends only once all of its moves are made and on the
@@ -149,9 +161,12 @@ a good batch meets no other refusal.
 - A file that's found in its own series keeps its number.
 - Any other gets a number above all that were found in its series, and above those given to the
   files before it there. It's at least "First number".
+- No batch starts if one of its new numbers is found in its series, once the folder is locked and
+  read again.
 
 These are only tested: finding the series and numbers in present and typed names, writing the number
-into the new name, and that no number is skipped. Limits says which numbers aren't found.
+into the new name, that the numbers which are checked again are the ones that were written, and that
+no number is skipped. Limits says which numbers aren't found.
 
 **Undo can put everything back** (src/recovery.stet). Whichever of a stage's moves were made, undo
 finds each file, even if it has been edited or others have arrived. With every file taken in, its
@@ -171,6 +186,9 @@ It's about one run at a time. Going back through several batches is only tested.
 listed as missing or maybe missing, or else has its old name as far as names, sizes and dates can
 tell. That the screen warns of the missing ones before undoing is only tested.
 
+**Trying again keeps to its batch.** However an undo or a forget ends, the undo screen is then closed
+or on the same batch. That the message says truly whether it took effect is only tested.
+
 ## What's checked at run time
 Every plan checks that its temporary names differ from each other and from its other names, and
 panics before anything moves if they don't. The proof about undo rests on that check.
@@ -186,7 +204,8 @@ panics before anything moves if they don't. The proof about undo rests on that c
   edited. The disk may ignore case, or rename by linking. Other tests stop one batch at every point,
   and its undo too.
 - That a changed file is refused or doubted, that a damaged journal is reported, and that the undo
-  screen keeps the user's choices when it's refreshed.
+  screen keeps the user's choices when it's refreshed, while files come and go.
+- That no key in a form reaches the list, and what the mouse does there.
 - A script kills the built program during a batch of 20,000 files, and while it undoes an older one.
 
 Refusing to overwrite is up to the disk. A few, such as some shared folders, can't check a name and

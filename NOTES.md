@@ -60,7 +60,7 @@ None.
   it's left out, or in an undo.
 - If a file of the batch has changed or gone since the preview, or a new name has been taken, or a
   number that a step that goes on would hand out has come into use in its series, nothing is renamed
-  and the preview is refreshed. Other new files are left alone, even if they're higher in the series.
+  and the preview is refreshed. Other new files are left alone, even those higher in the series.
 - If a file with a typed name has another size or date when it leaves its old name, the batch is
   put back, newcomer and all, and the message names the first such file. A folder or a link that has
   taken its place isn't moved, and the file counts as gone.

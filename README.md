@@ -186,8 +186,8 @@ It's about one run at a time. Going back through several batches is only tested.
 listed as missing or maybe missing, or else has its old name as far as names, sizes and dates can
 tell. That the screen warns of the missing ones before undoing is only tested.
 
-**Trying again keeps to its batch.** However an undo or a forget ends, the undo screen is then closed
-or on the same batch. That the message says truly whether it took effect is only tested.
+**Trying again keeps to its batch.** However an undo or a forget ends, the undo screen is then
+closed or on the same batch. That the message says truly whether it took effect is only tested.
 
 ## What's checked at run time
 Every plan checks that its temporary names differ from each other and from its other names, and

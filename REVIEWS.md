@@ -1,6 +1,6 @@
 # Reviews
-Each review is as it was written. Of their bugs, 3 and 6 are still open. The others are fixed, and so
-is the gap "Typing in a form can invert what's left out".
+Each review is as it was written. Of their bugs, 3 and 6 are still open. The others are fixed, and
+so is the gap "Typing in a form can invert what's left out".
 
 ## 2027-01-06, at 06873d2
 Three bugs, none of which loses or overwrites a file. All were seen in the built program, in a

@@ -4,69 +4,17 @@ import json
 import random
 import sim
 import system { FakeDisk, FileTime }
-import tasks
+import ./helpers { folder_with, routine_changes }
 import ./journal
 import ./listing { Listing }
 import ./recipe { Order }
 import ./steps { Side, Step }
-import ./helpers { contents, folder_with, routine_changes }
+import ./view_tests/screen {
+  Screen, backspace, down, escape, files, go_on, left, move_away, move_back, offer_after_reopening,
+  right, scans, shift_tab, up, usual_steps,
+}
 
 with Fs, Disk, FileInfo, FileControl = FakeDisk.new()
-
-type Screen { app: App, session: ui.Session, frame: tui.Frame }
-
-// Opens the program on the folder, with these files added to it.
-fn Screen.of(names: [Str]) -> Screen {
-  _ = folder_with(names)
-  size = (80, 24)
-  var screen = Screen {
-    app: App.open("scans"),
-    session: ui.Session.new(size),
-    frame: tui.Frame.new(size),
-  }
-
-  screen.press("")
-  screen
-}
-
-fn Screen.resize(edit self, columns: Int, rows: Int) {
-  @session.resize((columns, rows))
-  @press("")
-}
-
-fn Screen.press(edit self, keys: Str) {
-  @session.send_keys(keys, uses_alt: false)
-  @frame = @session.render((edit provider) => with ui.View = edit provider { show(edit @app) })
-}
-
-// Types the keys, and lets the job that they confirm run.
-fn Screen.run(edit self, keys: Str) {
-  @press(keys)
-  @session.advance(1s)
-  @press("")
-}
-
-fn files() -> Text { contents(folder_with([])) }
-
-// Looks for the text, taking any run of spaces on the screen as one.
-fn Screen.shows(self, text: Str) -> Bool {
-  @frame.text().lines().any(line => line.words().list().join(" ").contains(text))
-}
-
-fn Screen.is_red(self, text: Str) -> Bool {
-  @frame.runs().any(row => row.any(run => run.text.contains(text) and run.style.color is :red))
-}
-
-fn Screen.final_names(self) -> List<Text> {
-  @app.preview.rows.map(row => copy row.wish.final_name())
-}
-
-const up = "\x1b[A"
-const down = "\x1b[B"
-const right = "\x1b[C"
-const left = "\x1b[D"
-const escape = "\x1b"
-const backspace = "\x7f"
 
 test "the screen lists the files, and shows no control characters" {
   screen = Screen.of(["a.pdf", "b\x1b[2J"])
@@ -412,12 +360,6 @@ test "undo points out files that have changed or gone" {
   expect files() == "a=edited b=b"
 }
 
-fn scans(count: Size) -> List<Text> { List.filled_by(count, at => "scan{at + 1}.pdf") }
-
-fn move_away(name: Str) { io.rename("scans/{name}", "./{name}") }
-
-fn move_back(name: Str) { io.rename("./{name}", "scans/{name}") }
-
 test "a file that's left out of an undo stays so, though it's away for a look" {
   var screen = Screen.of(["a.pdf", "b.pdf"])
   screen.run("n\rgy")
@@ -585,17 +527,6 @@ test "after a stop, a newcomer under a missing file's old name doesn't hide its 
   }
 }
 
-// Goes down the list, and returns all that the screen shows on the way, as one line.
-fn Screen.read_through(edit self, rows: Size) -> Text {
-  var seen = ""
-  for _ in 0..rows {
-    seen.add(@frame.text().replace("│", " "))
-    @press(down)
-  }
-
-  seen.words().list().join(" ")
-}
-
 test "undo gives up only on files that it has named and counted, wherever the batch stopped" {
   set_time_limit(120s)
   originals: List<Text> = ["002", "003", "004"]
@@ -737,8 +668,6 @@ test "forgetting a batch moves nothing, and uncovers the one before" {
   expect files() == "a=a b 001=b"
 }
 
-fn Screen.listed(self) -> List<Text> { @app.preview.rows.map(row => row.wish.file.name) }
-
 fn mixed_folder() -> Screen {
   Screen.of(["a.pdf", "a.pdf.bak", "B.PDF", "c[1].txt", "Скан.jpg"])
 }
@@ -820,10 +749,6 @@ test "a pick of any length leaves room for two files in 16 rows" {
   screen.press("\r")
   expect screen.files_in_sight() >= 2 and screen.shows(`3 of 4 files match "scan`)
 }
-
-// Goes from a number step's first field to its last, and says yes.
-const go_on: Text = down.repeat(4) + right
-const usual_steps: Text = "wInvoice\rn{go_on}\r"
 
 test "a number step goes on only once it's told to, and its line says so" {
   var screen = Screen.of(["Invoice 001.pdf", "scan1.pdf"])
@@ -1049,22 +974,6 @@ fn drawn_failures(edit rng: random.Rng) -> List<Int> {
   }
 }
 
-// A job that went well can still be followed by trouble, if the folder can't be read again.
-fn Screen.message(self) -> Text {
-  if @app.dialog is some(:trouble(text)) { @app.notice + text } else { @app.notice }
-}
-
-fn Screen.batch_on_offer(self) -> Int? {
-  if @app.mode is :undoing(undo) { undo.run.heading.batch } else { none }
-}
-
-// Returns the batch that undo offers once the folder is opened again, and how many files it has.
-fn offer_after_reopening() -> (Int?, Size) {
-  var later = Screen.of([])
-  if later.app.mode is :browsing { later.press("u") }
-  (later.batch_on_offer(), later.listed().size)
-}
-
 test "whatever fails, what's said of an undo or a forget is true, and a retry keeps to its batch" (
   seed: u32,
 ) {
@@ -1208,18 +1117,6 @@ test "steps whose journal was moved away aren't in the next batch's way" {
   screen.run("az\rgy")
   screen.press("s")
   expect screen.shows("zxa → zzxa")
-}
-
-// Goes to the list of files, and down it to this one.
-fn Screen.select(edit self, name: Str) {
-  if @session.focused_name() != "files" { @press("\t") }
-  at = @listed().find(name) else panic("{name} isn't listed")
-  @press(up.repeat(@listed().size) + down.repeat(at))
-}
-
-fn Screen.type_name(edit self, name: Str, text: Str) {
-  @select(name)
-  @press("\r{text}\r")
 }
 
 test "one scan gets a typed name, and tomorrow's is named like any other" {
@@ -1548,8 +1445,6 @@ test "the key is named at 80 columns, and the file stays in sight in 16 rows" {
 
   expect screen.app.recipe.typed.keys() == [name]
 }
-
-const shift_tab = "\x1b[Z"
 
 fn Screen.row_of(self, text: Str) -> Size {
   @frame.text().lines().find_where(line => line.contains(text)) else panic("no {text} shows")

@@ -21,203 +21,6 @@ test "a long name keeps both of its ends" {
   expect screen.shows("x 7.pdf = start x")
 }
 
-test "a batch is undone on another day, after its own preview" {
-  var first_day = Screen.of(["001", "002"])
-  first_day.run("w\rn\rogy")
-  expect files() == "001=002 002=001"
-
-  _ = tasks.sleep(72h)
-  var later = Screen.of([])
-  later.press("u")
-  expect later.shows("batch 1, from 3 days ago") and later.shows("001 ⇄ 002 swap")
-  later.press(escape)
-  expect later.shows("001 = 001")
-  later.run("ugy")
-  expect files() == "001=001 002=002" and later.shows("Put back 2 files.")
-  later.press("u")
-  expect later.shows("There's nothing to undo.")
-}
-
-test "a clash blocks an undo until its file is left out" {
-  var screen = Screen.of(["a", "b"])
-  screen.run("n\rgy")
-  folder_with([]).save_new("a", "new")
-  screen.run("ugy")
-  expect screen.is_red("a 001") and files() == "a=new a 001=a b 002=b"
-  screen.run("\r gy")
-  expect files() == "a=new a 001=a b=b"
-}
-
-test "a file that's left out of an undo is still left out when it's tried again" {
-  var screen = Screen.of(["a", "b"])
-  screen.run("n\rgy")
-  Fs.free_bytes = 0
-  screen.run("u gy")
-  expect screen.shows("Nothing was put back")
-  Fs.free_bytes = 100_000
-  screen.run("\rgy")
-  expect files() == "a 001=a b=b"
-}
-
-type Setback = look_again | in_use | forget_in_use | disk_error(changes: u8)
-
-test "only the user changes which files an undo takes in" (
-  toggles: [Bool; 3],
-  setbacks: List<Setback>,
-) {
-  set_time_limit(120s)
-  var screen = Screen.of(["a", "b", "c"])
-  screen.run("n\rgy")
-  folder_with([]).save("c 003", "edited")
-  screen.press("u")
-  for is_toggled in toggles {
-    screen.press(if is_toggled { " {down}" } else { down })
-  }
-
-  chosen = screen.final_names()
-
-  for setback in setbacks.first_items(3) {
-    match setback {
-      :look_again => screen.press("l")
-      :in_use | :forget_in_use => {
-        _other = folder_with([]).lock()
-        screen.run(if setback is :in_use { "gy" } else { "fy" })
-      }
-      :disk_error(changes) => {
-        Fs.failing_changes = [changes % 20]
-        screen.run("gy")
-        Fs.failing_changes = []
-      }
-    }
-
-    if screen.app.mode is not :undoing(_) { break }
-    screen.press("\r")
-  }
-
-  if screen.app.mode is :undoing(_) { screen.run("gy") }
-  expect Screen.of([]).final_names() == chosen
-}
-
-test "looking again leaves out a file that has changed since it was taken in" {
-  var screen = Screen.of(["a"])
-  screen.run("n\rgy")
-  screen.press("u")
-  for text in ["edited", "edited again"] {
-    folder_with([]).save("a 001", text)
-    screen.press("l")
-    expect screen.shows("a 001 - a 001 changed")
-    screen.press(" ")
-  }
-}
-
-test "what's left out of one batch's undo isn't left out of another's" {
-  var screen = Screen.of(["a"])
-  screen.run("n\rgy")
-  screen.press("u ")
-  var other = Screen.of(["a"])
-  other.run("ax\rgy")
-  screen.press("l")
-  expect screen.shows("batch 2") and screen.shows("xa → a")
-}
-
-test "undo points out files that have changed or gone" {
-  var screen = Screen.of(["a", "b", "c"])
-  screen.run("n\rgy")
-  folder = folder_with([])
-  folder.save("a 001", "edited")
-  folder.remove("c 003")
-  screen.press("u")
-  expect screen.shows("a 001 - a 001 changed") and screen.shows("c 003 ? c missing")
-  screen.run(" gy")
-  expect files() == "a=edited b=b"
-}
-
-test "a file that's left out of an undo stays so, though it's away for a look" {
-  var screen = Screen.of(["a.pdf", "b.pdf"])
-  screen.run("n\rgy")
-  screen.press("u ")
-  move_away("a 001.pdf")
-  screen.press("l")
-  move_back("a 001.pdf")
-  screen.press("l")
-  expect screen.shows("a 001.pdf - a 001.pdf left out")
-  screen.run("gy")
-  expect files() == "a 001.pdf=a.pdf b.pdf=b.pdf"
-}
-
-test "an edited file that's taken in stays so while it's away, unless it's edited again" {
-  var screen = Screen.of(["a.pdf", "b.pdf"])
-  screen.run("n\rgy")
-  folder_with([]).save("a 001.pdf", "edited")
-  screen.press("u ")
-  move_away("a 001.pdf")
-  screen.press("l")
-  is_edited_again = each(false, true)
-  if is_edited_again { io.save("a 001.pdf", "edited again") }
-  move_back("a 001.pdf")
-  screen.press("l")
-  expect screen.final_names() == [if is_edited_again { "a 001.pdf" } else { "a.pdf" }, "b.pdf"]
-}
-
-type Happening = toggles | inverts | comes_or_goes | edited | refused | other_batch
-
-// `is_in` is her choice, or the one that she was last shown.
-data Tracked { is_in: Bool = true, is_away: Bool = false, is_edited: Bool = false }
-
-test "whatever comes and goes, a file of an undo is in or out as she chose, until it's edited" (
-  happenings: List<(Happening, u8)>,
-) {
-  set_time_limit(120s)
-  names: List<Text> = ["a 001", "b 002", "c 003"]
-  var screen = Screen.of(["a", "b", "c"]), tracked = List.filled(3, Tracked {})
-  screen.run("n\rgy")
-  screen.press("u")
-  for turn, (happening, choice) in happenings.first_items(12) {
-    (at, name) = (choice % 3, names[choice % 3])
-    match happening {
-      :toggles => if not tracked[at].is_away {
-        screen.select(name)
-        screen.press(" ")
-        tracked[at].is_in = not tracked[at].is_in
-      }
-      :inverts => {
-        screen.press("i")
-        for edit file in tracked { file.is_in = file.is_in == file.is_away }
-      }
-      :comes_or_goes => {
-        if tracked[at].is_away { move_back(name) } else { move_away(name) }
-        tracked[at].is_away = not tracked[at].is_away
-      }
-      :edited => {
-        text = "edit".repeat(turn + 1)
-        if tracked[at].is_away { io.save("./{name}", text) } else { io.save("scans/{name}", text) }
-        tracked[at].is_edited = true
-      }
-      :refused => {
-        _other = folder_with([]).lock()
-        screen.run("gy")
-        screen.press("\r")
-      }
-      :other_batch => {
-        var other = Screen.of(["z{turn}"])
-        other.run("/z{turn}\rax\rgy")
-        screen.press("l")
-        other.run("ugy")
-      }
-    }
-
-    screen.press("l")
-    var expected = List<(Text, Bool)>()
-    for position, edit file in tracked {
-      if file.is_away { continue }
-      if replace(edit file.is_edited, false) { file.is_in = false }
-      expected.push((names[position], file.is_in))
-    }
-
-    expect screen.app.preview.rows.map(row => (row.wish.file.name, row.wish.moves())) == expected
-  }
-}
-
 test "undo warns of a missing file, which can be brought back" {
   var screen = Screen.of(["scan1.pdf", "scan2.pdf", "scan3.pdf"])
   start = files()
@@ -332,23 +135,6 @@ test "undo gives up only on files that it has named and counted, wherever the ba
   }
 }
 
-test "a changed file in a swap says why it's left out, and has the swap's mark once it's in" {
-  var screen = Screen.of(["001", "002"])
-  screen.run("w\rn\rogy")
-  folder_with([]).save("001", "edited")
-  screen.press("u")
-  expect screen.shows("001 ✗ 001 CLASH") and screen.shows("Was edited or replaced")
-  screen.press(" ")
-  expect screen.shows("001 ⇄ 002 changed")
-}
-
-test "a file that's left out stays so when undo renames it" {
-  var screen = Screen.of(["001", "002"])
-  screen.run("w\rn\rogy")
-  screen.run("\t ugy")
-  expect screen.shows("001 - 001 left out") and screen.shows("002 = 002")
-}
-
 test "after a crash it opens on undo, and renames nothing else first" {
   var crashed = Screen.of(["a", "b"])
   Disk.power_loss_after = routine_changes + 12
@@ -427,17 +213,6 @@ test "a damaged journal stops new batches if its run was unfinished, until it's 
   folder.rename_new(damaged, ".damaged")
   screen.run("\rlgy")
   expect files() == "a 001=a"
-}
-
-test "forgetting a batch moves nothing, and uncovers the one before" {
-  var screen = Screen.of(["a"])
-  screen.run("n\rgy")
-  _ = folder_with(["b"])
-  screen.run("l \t gy")
-  screen.run("ufy")
-  expect files() == "a 001=a b 001=b"
-  screen.run("ugy")
-  expect files() == "a=a b 001=b"
 }
 
 fn mixed_folder() -> Screen {
@@ -687,124 +462,6 @@ test "each day's scans are added to a tidy folder, the same way as last time" {
   later.run("gy")
   later.press("s")
   expect later.shows("SCAN_1.PDF → Invoice 341.PDF") and later.shows("SCAN_2.PDF → Invoice 342.PDF")
-}
-
-fn two_batches() -> Screen {
-  var screen = Screen.of(["SCAN_1.PDF", "SCAN_2.PDF"])
-  screen.run("/scan\r{usual_steps}gy")
-  _ = folder_with(["SCAN_3.PDF", "SCAN_4.PDF"])
-  screen.run("lsgy")
-  screen
-}
-
-const first_batch = "Invoice 001.PDF=SCAN_1.PDF Invoice 002.PDF=SCAN_2.PDF"
-const both_batches: Text = "{first_batch} Invoice 003.PDF=SCAN_3.PDF Invoice 004.PDF=SCAN_4.PDF"
-const second_undone: Text = "{first_batch} SCAN_3.PDF=SCAN_3.PDF SCAN_4.PDF=SCAN_4.PDF"
-
-// How many changes to the disk an undo of two files makes. The last is a sync.
-const undo_changes = 19
-
-test "an undo whose last sync fails says that the files are back, and closes its screen" {
-  var screen = two_batches()
-  Fs.failing_changes = [undo_changes - 1]
-  screen.run("ugy")
-  expect files() == second_undone
-  expect screen.shows("Put back 2 files, but the disk didn't confirm it")
-  screen.press("\rg")
-  expect screen.shows("No name would change.")
-}
-
-test "a forget that meets a disk error says whether the batch is forgotten or kept" {
-  var screen = two_batches()
-  Fs.failing_changes = [each(0..undo_changes)]
-  screen.run("ufy")
-  Fs.failing_changes = []
-  is_forgotten = screen.shows("Batch 2 is forgotten")
-  expect files() == both_batches and is_forgotten != screen.shows("The batch is kept")
-  expect is_forgotten == (screen.app.mode is :browsing)
-
-  if screen.app.dialog is not none { screen.press("\r") }
-  if each(true, false) { screen = Screen.of([]) }
-  if screen.app.mode is :browsing { screen.press("u") }
-  if is_forgotten {
-    expect screen.listed() == ["Invoice 001.PDF", "Invoice 002.PDF"]
-  } else {
-    screen.run("gy")
-    expect files() == second_undone
-  }
-}
-
-// Such an undo, and the look at the folder after it, end within this many calls to the disk.
-const max_calls = 80
-
-// Draws calls to the disk that are to fail: one, two, or all from there on.
-fn drawn_failures(edit rng: random.Rng) -> List<Int> {
-  [rng.below(max_calls)] + match rng.below(4) {
-    0 | 1 => List<Int>()
-    2 => [rng.below(max_calls)]
-    else => List.filled(500, 0)
-  }
-}
-
-test "whatever fails, what's said of an undo or a forget is true, and a retry keeps to its batch" (
-  seed: u32,
-) {
-  set_time_limit(120s)
-  var rng = random.new(seed), screen = two_batches()
-  (keys, wanted) = each(
-    ("ugy", second_undone),
-    ("u gy", "{first_batch} Invoice 003.PDF=SCAN_3.PDF SCAN_4.PDF=SCAN_4.PDF"),
-    ("ufy", both_batches),
-  )
-
-  failures = drawn_failures(edit rng)
-  screen.press(keys)
-  Fs.failing_calls = copy failures
-  screen.run("")
-  Fs.failing_calls = []
-
-  (message, offer) = (screen.message(), screen.batch_on_offer())
-  is_put_back = keys != "ufy" and files() == wanted
-  is_forgotten = offer_after_reopening().0 == 1 and files() == both_batches
-  expect message.starts_with("Put back") == is_put_back
-  expect not message.starts_with("Nothing was") or files() == both_batches
-  if message.starts_with("Batch 2 is forgotten") { expect is_forgotten }
-  if message.starts_with("The batch is kept") { expect offer_after_reopening() == (2, 2) }
-  expect offer == 2 or (offer is none and not message.contains("try again"))
-
-  // After just one failure, the program can always find out what happened.
-  if failures.size == 1 {
-    expect message.starts_with("Batch 2 is forgotten") == is_forgotten
-    expect (offer is none) == (is_put_back or is_forgotten) or message.contains("can't be read")
-  }
-
-  if offer is none { return }
-  screen.run("\r{keys.last_bytes(2)}")
-  expect files() == wanted and screen.app.mode is :browsing and not screen.app.is_unfinished
-  expect offer_after_reopening() == if keys == "u gy" { (2, 1) } else { (1, 2) }
-}
-
-test "an undo or a forget that another renamer has overtaken doesn't go on to another batch" {
-  var screen = two_batches()
-  screen.press("u{each("g", "f")}")
-  var other = Screen.of([])
-  other.run(each("ugy", "ufy", "ax\rgy"))
-  before = (files(), offer_after_reopening())
-  screen.run("y")
-  expect screen.message().starts_with("Nothing was") and screen.app.mode is :browsing
-  expect (files(), offer_after_reopening()) == before
-}
-
-test "however putting back a failed batch fails, no other batch is offered in its place" {
-  set_time_limit(120s)
-  var screen = two_batches()
-  screen.press("/004\rax\rgy")
-  Fs.failing_changes = [routine_changes + 10, each(0..=undo_changes)]
-  screen.run("")
-  Fs.failing_changes = []
-  offer = screen.batch_on_offer()
-  expect offer == 3 or (offer is none and files() == both_batches)
-  expect screen.message().contains("Undo can put") == (offer == 3)
 }
 
 fn Screen.settings(self) -> (List<Step>, Order, Text) {

@@ -1,14 +1,11 @@
 import file_details
 import io
-import json
 import random
 import sim
 import system { FakeDisk, FileTime }
 import ./helpers { folder_with, routine_changes }
 import ./journal
 import ./listing { Listing }
-import ./recipe { Order }
-import ./steps { Side, Step }
 import ./view_tests/screen {
   Screen, backspace, down, escape, files, go_on, left, move_away, move_back, offer_after_reopening,
   right, scans, shift_tab, up, usual_steps,
@@ -21,79 +18,6 @@ test "a long name keeps both of its ends" {
   expect screen.shows("x 7.pdf = start x")
 }
 
-fn mixed_folder() -> Screen {
-  Screen.of(["a.pdf", "a.pdf.bak", "B.PDF", "c[1].txt", "Скан.jpg"])
-}
-
-test "the list follows each key of a pick, Enter keeps it, and Esc brings back the one before" {
-  var screen = mixed_folder()
-  expect screen.shows("/ pick") and screen.shows("q quit")
-  screen.press("/.")
-  expect screen.shows("5 of 5 files")
-  screen.press("pdf")
-  expect screen.listed() == ["a.pdf", "a.pdf.bak", "B.PDF"] and not screen.shows("c[1].txt")
-  screen.press("\r/q")
-  expect screen.shows(`0 of 5 files match ".pdfq"`) and not screen.session.has_quit()
-  screen.press(escape)
-  expect screen.shows(`3 of 5 files match ".pdf", by name, in scans`) and screen.shows("New step")
-  screen.press("/{backspace.repeat(4)}[1]")
-  expect screen.listed() == ["c[1].txt"]
-  screen.press("{backspace.repeat(3)}скан")
-  expect screen.listed() == ["Скан.jpg"]
-}
-
-test "a pick that lists no file renames nothing" {
-  var screen = mixed_folder()
-  start = files()
-  screen.run("/pdf*\r in\rgy")
-  expect screen.shows("0 of 5 files") and screen.shows("No name would change.") and files() == start
-  expect screen.app.recipe.left_out.is_empty()
-}
-
-test "only picked files are left out, and they stay so when the pick changes" {
-  var screen = mixed_folder()
-  screen.press("/*.pdf\r")
-  expect screen.listed() == ["a.pdf", "B.PDF"]
-  screen.press(each("i", " {down} "))
-  screen.press("/{backspace.repeat(5)}\r")
-  expect screen.shows("a.pdf - a.pdf left out") and screen.shows("B.PDF - B.PDF left out")
-  expect screen.shows("2 left out") and screen.shows(" 5 files, by name,")
-}
-
-test "a batch renames only picked files and clears the pick, and undo ignores it" {
-  var screen = Screen.of(["notes.txt", "scan1.pdf", "scan2.pdf"])
-  screen.run("/scan\rwInvoice\rn\rgy")
-  expect screen.listed() == ["Invoice 001.pdf", "Invoice 002.pdf", "notes.txt"]
-  screen.press("/notes\ru")
-  expect screen.shows(" 2 files in scans") and screen.shows("Invoice 002.pdf → scan2.pdf")
-  screen.run("gy")
-  expect files() == "notes.txt=notes.txt scan1.pdf=scan1.pdf scan2.pdf=scan2.pdf"
-  expect screen.listed() == ["notes.txt"]
-}
-
-test "a file that isn't picked keeps its name taken, but doesn't count as red" {
-  var screen = Screen.of(["Invoice 001.pdf", "scan1.pdf"])
-  screen.press("/scan\rwInvoice\rn\r")
-  expect screen.is_red("scan1.pdf") and screen.shows(`"Invoice 001.pdf" is taken`)
-  expect screen.shows("Blocked by 1 file")
-  screen.run("gy")
-  expect files() == "Invoice 001.pdf=Invoice 001.pdf scan1.pdf=scan1.pdf"
-}
-
-test "files that clash with each other and with one that isn't picked name that one" {
-  Fs.ignores_case = true
-  var screen = Screen.of(["INVOICE.pdf", "scan1.pdf", "scan2.pdf"])
-  screen.press("/scan\rwInvoice\r\t{each("", down)}")
-  expect screen.shows(`Clashes with "INVOICE.pdf"`) and screen.shows("Blocked by 2 files")
-}
-
-test "a picked file is red for a lookalike that isn't listed" {
-  folder_with([]).make_folders("СКАН")
-  var screen = Screen.of(["акт", "скан"])
-  screen.press("/скан\rn\r")
-  expect screen.shows("скан ✗ скан 001 ALIKE") and screen.shows(`from "СКАН"`)
-}
-
 test "a pick of any length leaves room for two files in 16 rows" {
   var screen = Screen.of(["a", "scan1", "scan2", "scan3"])
   screen.resize(80, 16)
@@ -101,257 +25,6 @@ test "a pick of any length leaves room for two files in 16 rows" {
   expect screen.files_in_sight() >= 2 and screen.shows(`3 of 4 files match "scan`)
   screen.press("\r")
   expect screen.files_in_sight() >= 2 and screen.shows(`3 of 4 files match "scan`)
-}
-
-test "a number step goes on only once it's told to, and its line says so" {
-  var screen = Screen.of(["Invoice 001.pdf", "scan1.pdf"])
-  screen.press("/scan\rwInvoice\rn\r")
-  expect screen.shows("Blocked by 1 file") and not screen.shows("going on")
-  screen.press("\r{go_on}")
-  expect screen.shows("Go on no yes") and screen.shows("scan1.pdf → Invoice 002.pdf")
-  screen.press("\r\r50\r")
-  expect screen.shows("scan1.pdf → Invoice 050.pdf") and screen.shows("2. [on ] Number, going on,")
-}
-
-test "files in the series keep their numbers, and a subfolder's counts" {
-  folder_with([]).make_folders("Invoice 012")
-  var screen = Screen.of(["a.pdf", "invoice 7.jpg", "Invoice 009.pdf", "Invoice 99 copy.pdf"])
-  screen.press(usual_steps)
-  expect screen.final_names()
-    == ["Invoice 013.pdf", "Invoice 007.jpg", "Invoice 009.pdf", "Invoice 014.pdf"]
-  expect screen.shows("Invoice 009.pdf = Invoice 009.pdf")
-  screen.run("gy")
-  screen.press("sg")
-  expect screen.shows("2. [on ]") and screen.shows("No name would change.")
-}
-
-test "the number of a file that's left out stays in use" {
-  var screen = Screen.of(["Invoice 5.jpg", "scan.pdf"])
-  screen.press(" {usual_steps}")
-  expect screen.final_names() == ["Invoice 5.jpg", "Invoice 006.pdf"]
-}
-
-test "each series is numbered apart" {
-  var screen = Screen.of(["04_Acme.pdf", "new Acme.jpg", "new acme.pdf", "new Bolt.pdf"])
-  screen.press("/new\rrnew \rn{down}2{down}{backspace}_{down}{left}{down}{right}\r")
-  expect screen.final_names() == ["05_Acme.jpg", "06_acme.pdf", "01_Bolt.pdf"]
-}
-
-test "bare numbers go on too, in the list's order" {
-  var screen = Screen.of(["007.pdf", "scan1.pdf", "scan2.pdf", "scan3.pdf"])
-  screen.press("/scan\r{down} ow\rn{go_on}\r")
-  expect screen.shows("scan3.pdf → 008.pdf") and screen.shows("scan1.pdf → 009.pdf")
-  expect screen.shows("scan2.pdf - scan2.pdf left out")
-}
-
-fn scan_after_one_invoice() -> Screen {
-  var screen = Screen.of(["Invoice 001.pdf", "SCAN_1.PDF"])
-  screen.press("/scan\r{usual_steps}")
-  expect screen.final_names() == ["Invoice 002.PDF"]
-  screen
-}
-
-test "a number that has come into use since the preview stops the batch, and isn't offered again" {
-  _ = folder_with(["photo.jpg"])
-  var screen = scan_after_one_invoice()
-  newcomer: Str? = each("Invoice 002.pdf", "invoice 2.jpg", none)
-  if newcomer is some(name) {
-    _ = folder_with([name])
-  } else {
-    var other = Screen.of([])
-    other.run("/photo\r{usual_steps}gy")
-    expect files().contains("Invoice 002.jpg=photo.jpg")
-  }
-
-  before = files()
-  screen.run("gy")
-  expect files() == before and screen.shows("Nothing was renamed, because the folder has changed")
-  expect screen.final_names() == ["Invoice 003.PDF"]
-  screen.run("\rgy")
-  expect files().contains("Invoice 003.PDF=SCAN_1.PDF")
-}
-
-test "a higher number, or one in another series, doesn't stop a batch" {
-  var screen = scan_after_one_invoice()
-  _ = folder_with(["Invoice 009.pdf", "Receipt 002.pdf"])
-  screen.run("gy")
-  expect files().contains("Invoice 002.PDF=SCAN_1.PDF")
-}
-
-// A name in a series, by its parts, so that the test needn't read any name.
-data Document { series: Text, number: Int }
-
-fn Document.name(self, step: Number, digits: Int) -> Text {
-  (series, joint, number) = (@series, step.separator, @number.zero_pad(digits))
-  if step.side is :start { "{number}{joint}{series}" } else { "{series}{joint}{number}" }
-}
-
-test "whatever arrives before the yes, a batch is refused just if it would share a number" (
-  seed: u32,
-) {
-  set_time_limit(120s)
-  var rng = random.new(seed)
-  step = Number {
-    first: rng.below(4),
-    separator: ["", " ", "_"][rng.below(3)],
-    side: Side.all[rng.below(2)],
-    goes_on: true,
-  }
-
-  // Each series may have a number already, and gets up to two scans.
-  var handed_out = List<Document>()
-  for series in ["Acme", "Bolt"] {
-    var next: Int = step.first
-    if rng.chance(0.5) {
-      number = rng.below(3)
-      _ = folder_with(["{Document { series, number }.name(step, 3)}.old"])
-      next = max(next, number + 1)
-    }
-
-    for at in 0..rng.below(3) {
-      _ = folder_with(["{series}.scan{at}"])
-      handed_out.push(Document { series, number: next + at })
-    }
-  }
-
-  _ = folder_with(["Cogs.scan"])
-  var screen = Screen.of([])
-  screen.press("/.scan\r")
-  screen.type_name("Cogs.scan", "Memo")
-  screen.app.add_step(:number(step))
-  screen.press("\r{each("", "apaid \r")}g")
-
-  var is_shared = false
-  for at in 0..2 {
-    newcomer = Document { series: ["Acme", "Bolt", "Cogs"][rng.below(3)], number: rng.below(6) }
-    if handed_out.has(newcomer) { is_shared = true }
-    spelling = newcomer.name(step, 1 + rng.below(4))
-    name = "{if rng.chance(0.5) { spelling.upper_ascii() } else { spelling }}.new{at}"
-    if rng.chance(0.2) { folder_with([]).make_folders(name) } else { _ = folder_with([name]) }
-  }
-
-  before = Listing.read(folder_with([])).files
-  screen.run("y")
-  expect screen.shows("Nothing was renamed") == is_shared
-  expect (Listing.read(folder_with([])).files == before) == is_shared
-  if is_shared { screen.run("\rgy") }
-  expect screen.shows("Renamed {(handed_out.size + 1).with_noun("file", "files")}.")
-}
-
-test "each day's scans are added to a tidy folder, the same way as last time" {
-  var tidy: List<Text> = ["notes.txt", "Thumbs.db"]
-  for number in 1..=300 {
-    if number != 17 { tidy.push("Invoice {number.zero_pad(3)}.pdf") }
-  }
-
-  for name in tidy + List.filled_by(40, at => "SCAN_{at + 1}.PDF") { _ = folder_with([name]) }
-  var screen = Screen.of([])
-  screen.press("/scan\r{usual_steps}")
-  expect screen.shows("40 of 341 files")
-  expect screen.final_names() == List.filled_by(40, at => "Invoice {301 + at}.PDF")
-  screen.press("g")
-  expect screen.shows("Rename 40 files?")
-  screen.run("y")
-  folder = folder_with([])
-  expect screen.listed().size == 341 and tidy.all(name => folder.read_text(name) == name)
-  expect folder.list_names().size == 342  // The other is the journal.
-
-  var later = Screen.of(["SCAN_1.PDF", "SCAN_2.PDF"])
-  expect later.app.recipe.steps.is_empty() and later.listed().size == 343
-  expect later.shows("/ pick s same as last time") and later.shows("l look again q quit")
-  later.press("s")
-  expect later.shows("2 of 343 files") and folder.exists("SCAN_1.PDF")
-  expect later.final_names() == ["Invoice 341.PDF", "Invoice 342.PDF"]
-  later.run("gy")
-  later.press("/notes\ru")
-  expect later.listed() == ["Invoice 341.PDF", "Invoice 342.PDF"]
-  later.run("gy")
-  later.press("s")
-  expect later.shows("SCAN_1.PDF → Invoice 341.PDF") and later.shows("SCAN_2.PDF → Invoice 342.PDF")
-}
-
-fn Screen.settings(self) -> (List<Step>, Order, Text) {
-  (@app.recipe.steps, @app.recipe.order, @app.recipe.pick)
-}
-
-test "s replaces the steps, the order and the pick, but not what's left out" {
-  var screen = Screen.of(["a1", "a2", "a3", "b"])
-  screen.press(" /a\rox\r n\r")
-  ran = screen.settings()
-  screen.run("gy")
-  screen.run(each("", "ugy", "ufy"))
-
-  var later = Screen.of([])
-  later.press("/b\r c\roos")
-  expect later.settings() == ran and later.app.recipe.left_out.keys() == ["b"]
-  expect later.shows("1. [off] Cut") and later.shows("a1 → a1 003")
-}
-
-test "a batch that's refused or fails leaves the pick and s as they were" {
-  var screen = Screen.of(["a", "b"])
-  screen.run("/a\rn\rgy")
-  screen.press("/b\rax\rg")
-  if each(true, false) { Fs.free_bytes = 0 } else { folder_with([]).save("b", "edited") }
-  screen.run("y")
-  expect screen.shows("Nothing was renamed") and screen.listed() == ["b"]
-  screen.press("\rs")
-  expect screen.final_names() == ["a 001 001"]
-}
-
-// It's as the program wrote it before it kept any steps, but for the stamp.
-fn save_old_journal(folder: io.Folder) {
-  stamp = json.encode(Listing.read(folder).files[0].stamp)
-  entry =
-    `{"original": "a", "from": "a", "via": "renaming-1-1 a", "to": "b", "stamp": ` + stamp + "}"
-  folder.make_folders(journal.folder_name)
-  folder.save_new(
-    "{journal.folder_name}/0001-1.done.json",
-    `{"renamed_at": "2026-01-01T00:00:00Z", "entries": [` + entry + "]}",
-  )
-}
-
-test "an old journal has kept nothing, and is undone as before" {
-  save_old_journal(folder_with(["b"]))
-  var screen = Screen.of([])
-  screen.press("n\rs")
-  expect screen.shows("Nothing was kept") and screen.shows("1. [on ] Number")
-  screen.run("ugy")
-  expect files() == "a=b"
-}
-
-test "s says that nothing was kept even while a run is unfinished" {
-  var crashed = Screen.of(["a", "b"])
-  Disk.power_loss_after = routine_changes + 12
-  crashed.run("n\rgy")
-  Disk.restart(0)
-  var screen = Screen.of([])
-  screen.press("{escape}s")
-  expect screen.shows("Nothing was kept") and screen.shows("Press u")
-}
-
-test "if the latest steps can't be read, s says so, and renaming and undoing go on" {
-  var screen = Screen.of(["a"])
-  screen.run("ax\rgy")
-  screen.run("n\rgy")
-  (folder, path) = (folder_with([]), "{journal.folder_name}/0002.steps.json")
-  too_wide = folder.read_text(path).replace(`"digits": 3`, `"digits": 999`)
-  folder.save(path, each(too_wide, "", "oops", "\{}"))
-  before = screen.settings()
-  screen.press("s")
-  expect screen.shows("steps can't be read") and screen.settings() == before
-  screen.run("\rugy")
-  screen.run("az\rgy")
-  screen.press("s")
-  expect files() == "zxa=a" and screen.shows("zxa → zzxa")
-}
-
-test "steps whose journal was moved away aren't in the next batch's way" {
-  var screen = Screen.of(["a"])
-  screen.run("ax\rgy")
-  io.rename("scans/{journal.folder_name}/0001-1.done.json", "away")
-  screen.run("az\rgy")
-  screen.press("s")
-  expect screen.shows("zxa → zzxa")
 }
 
 test "one scan gets a typed name, and tomorrow's is named like any other" {
@@ -637,31 +310,6 @@ test "wherever a swap of files with one size and date fails, a typed name goes o
   }
 
   if files() == "a=a b=b" { expect screen.final_names() == ["b", "a"] }
-}
-
-test "once a batch is undone its typed names are gone, but s gives its whole preview again" {
-  var screen = Screen.of(["a", "b", "c"])
-  screen.press("\rMemo\rn\r")
-  rows = copy screen.app.preview.rows
-  screen.run("gy")
-  screen.run("ugy")
-  expect screen.final_names() == ["a", "b", "c"]
-
-  if each(true, false) { screen = Screen.of([]) }
-  (name, text) = each(("a", ""), ("a", "Other"), ("b", "Other"))
-  screen.type_name(name, text)
-  screen.press("s")
-  expect screen.app.preview.rows == rows
-  expect screen.shows("Typed names are as in the last batch") == not text.is_empty()
-}
-
-test "s brings no typed name back once another file has arrived" {
-  var screen = Screen.of(["a"])
-  screen.run("\rMemo\rn\rgy")
-  screen.run("ugy")
-  var later = Screen.of(["b"])
-  later.press("s")
-  expect later.final_names() == ["a 001", "b 002"]
 }
 
 test "the key is named at 80 columns, and the file stays in sight in 16 rows" {

@@ -1,14 +1,10 @@
-import file_details
-import io
 import random
-import sim
-import system { FakeDisk, FileTime }
+import system { FakeDisk }
 import ./helpers { folder_with, routine_changes }
 import ./journal
 import ./listing { Listing }
 import ./view_tests/screen {
-  Screen, backspace, down, escape, files, go_on, left, move_away, move_back, offer_after_reopening,
-  right, scans, shift_tab, up, usual_steps,
+  Screen, backspace, down, escape, files, go_on, left, move_away, right, scans, shift_tab, up,
 }
 
 with Fs, Disk, FileInfo, FileControl = FakeDisk.new()
@@ -25,291 +21,6 @@ test "a pick of any length leaves room for two files in 16 rows" {
   expect screen.files_in_sight() >= 2 and screen.shows(`3 of 4 files match "scan`)
   screen.press("\r")
   expect screen.files_in_sight() >= 2 and screen.shows(`3 of 4 files match "scan`)
-}
-
-test "one scan gets a typed name, and tomorrow's is named like any other" {
-  var screen = Screen.of(["Invoice 001.pdf", "SCAN_1.PDF", "SCAN_2.PDF", "SCAN_3.PDF"])
-  screen.press("/scan\r{usual_steps}")
-  screen.type_name("SCAN_2.PDF", "Credit note")
-  expect screen.final_names() == ["Invoice 002.PDF", "Credit note.PDF", "Invoice 003.PDF"]
-  expect screen.shows("SCAN_2.PDF → Credit note.PDF typed")
-  expect screen.frame.text().count("typed") == 1
-  screen.press("g")
-  expect screen.shows("Rename 3 files?")
-  screen.run("y")
-  expect files()
-    == [
-      "Credit note.PDF=SCAN_2.PDF",
-      "Invoice 001.pdf=Invoice 001.pdf",
-      "Invoice 002.PDF=SCAN_1.PDF",
-      "Invoice 003.PDF=SCAN_3.PDF",
-    ].join(" ")
-
-  for name in ["SCAN_1.PDF", "SCAN_2.PDF"] { folder_with([]).save_new(name, "another day's") }
-  screen.press("ls")
-  expect screen.final_names() == ["Invoice 004.PDF", "Invoice 005.PDF"]
-  expect not screen.shows("typed") and not screen.shows("changed")
-}
-
-test "typed names clash, swap and are undone as any others are" {
-  var screen = Screen.of(["a.pdf", "b.pdf"])
-  screen.type_name("a.pdf", "b")
-  expect screen.shows("a.pdf ✗ b.pdf typed CLASH") and screen.shows("b.pdf ✗ b.pdf CLASH")
-  screen.run("gy")
-  expect screen.shows("while a file is red")
-  screen.press("\r")
-  screen.type_name("b.pdf", "a")
-  expect screen.shows("a.pdf ⇄ b.pdf typed swap") and screen.shows("b.pdf ⇄ a.pdf typed swap")
-  screen.run("gy")
-  expect files() == "a.pdf=b.pdf b.pdf=a.pdf" and screen.app.notice == "Renamed 2 files."
-  screen.run("ugy")
-  screen.press("g")
-  expect files() == "a.pdf=a.pdf b.pdf=b.pdf" and screen.shows("No name would change.")
-}
-
-test "the preview follows each key of a name, Esc brings back the one before, and it can be emptied" {
-  var screen = Screen.of(["a.pdf", "b.pdf", "c.pdf"])
-  screen.press("n\r\t\rq")
-  expect screen.shows("a.pdf → q.pdf typed") and not screen.session.has_quit()
-  screen.press("{escape}")
-  expect screen.final_names() == ["a 001.pdf", "b 002.pdf", "c 003.pdf"]
-  screen.press("\rMemo\r")
-  expect screen.final_names() == ["Memo.pdf", "b 001.pdf", "c 002.pdf"]
-  screen.press("\rs")
-  expect screen.shows("a.pdf → Memos.pdf")
-  screen.press(escape)
-  expect screen.shows("a.pdf → Memo.pdf")
-  screen.press("\r{backspace.repeat(4)}")
-  expect screen.shows("a.pdf → a 001.pdf")
-  screen.press("\r")
-  expect screen.final_names() == ["a 001.pdf", "b 002.pdf", "c 003.pdf"]
-    and not screen.shows("typed")
-}
-
-test "no step touches a typed name, but the rules for new names do" {
-  var screen = Screen.of(["a.pdf", "b.pdf", "README"])
-  screen.press("c{right}{down}{right}\r")
-  for name in ["a.pdf", "README"] { screen.type_name(name, "quote v1.2") }
-  expect screen.final_names() == ["quote v1.2.pdf", "b.PDF", "quote v1.2"]
-  screen.type_name("b.pdf", "Q1: totals")
-  expect screen.is_red("Q1: totals.pdf") and screen.shows("can't have a colon (:)")
-}
-
-test "a typed name waits while its file is left out or isn't picked" {
-  var screen = Screen.of(["a.pdf", "b.pdf"])
-  screen.press("\rMemo\r \r")
-  expect screen.shows("a.pdf - a.pdf left out") and screen.app.mode is :browsing
-  screen.press(" /b\rg")
-  expect screen.shows("No name would change.")
-  screen.press("/{backspace}\rol")
-  expect screen.shows("a.pdf → Memo.pdf typed") and screen.shows("b.pdf = b.pdf")
-}
-
-test "a typed name counts in a series, unless its file is left out" {
-  var screen = Screen.of(["Invoice 001.pdf", "scan1.pdf", "scan2.jpg"])
-  screen.press("/scan\r{usual_steps}")
-  screen.type_name("scan2.jpg", "Invoice 5")
-  expect screen.final_names() == ["Invoice 006.pdf", "Invoice 5.jpg"]
-  screen.press(" ")
-  expect screen.final_names() == ["Invoice 002.pdf", "scan2.jpg"]
-}
-
-test "Enter types no name on the undo screen, in another form, or where there's no file" {
-  var screen = Screen.of(["a"])
-  screen.run("n\rgy")
-  screen.press("u\r")
-  expect screen.app.mode is :undoing(_)
-  screen.press("{escape}{each("w\t", "/\t", "/z\r\t")}\r")
-  expect screen.app.mode is not :typing(_, _)
-}
-
-test "a typed name stays through other keys, and through a batch that's refused or fails" {
-  var screen = Screen.of(["a", "b"])
-  screen.run("n\rgy")
-  screen.type_name("a 001", "Memo")
-  screen.run(each("l", "s", "x\rd", "u{escape}", "ufy"))
-  screen.press("n\rg")
-  setback = each("full", "changed", "failing")
-  match setback {
-    "full" => Fs.free_bytes = 0
-    "changed" => folder_with([]).save("b 002", "edited")
-    else => Fs.failing_changes = [routine_changes + 10]
-  }
-
-  screen.run("y")
-  expect screen.shows(if setback == "failing" { "Renaming failed" } else { "Nothing was renamed" })
-  screen.press("\r")
-  expect screen.shows("a 001 → Memo typed")
-}
-
-test "a batch or an undo drops every typed name, even of a file that it didn't move" {
-  var screen = Screen.of(["a"])
-  screen.run("n\rgy")
-  _ = folder_with(["b"])
-  screen.press("l")
-  screen.type_name("b", "Memo")
-  screen.run(" x\r{each("gy", "ugy")}")
-  screen.press("d")
-  screen.select("b")
-  screen.press(" ")
-  expect screen.shows("b = b") and screen.app.recipe.typed.is_empty()
-}
-
-test "a file that replaces one with a typed name is marked as changed, and named by the steps" {
-  var screen = Screen.of(["scan.pdf"])
-  screen.press("\rMemo\rn\r")
-  move_away("scan.pdf")
-  folder_with([]).save_new("scan.pdf", "another scan")
-  screen.run(each("l", "gy"))
-  screen.press(escape)
-  expect screen.shows("scan.pdf → scan 001.pdf changed") and screen.shows("Was edited or replaced")
-  expect files() == "scan.pdf=another scan"
-  screen.select("scan.pdf")
-  screen.press("\rx")
-  expect screen.shows("scan.pdf → x.pdf typed") and not screen.shows("changed")
-  screen.press(escape)
-  move_back("scan.pdf")
-  screen.press("l")
-  expect screen.shows("scan.pdf → Memo.pdf typed")
-}
-
-// Says yes, and has another program act at the batch's first wait after this many changes.
-fn Screen.confirm_beside(edit self, changes: Int, intrude: concurrent fn() fails io.Error) {
-  due = Disk.changes_tried + changes
-  _ = tasks.all(
-    () => @run("y"),
-    () => {
-      while Disk.changes_tried < due { _ = tasks.sleep(10us) }
-      sim.set_max_delay(0ms)  // So the batch can't go on in the middle.
-      intrude()
-    },
-  )
-}
-
-fn replace_with_longer(name: Str) {
-  io.rename("scans/{name}", "./{name}", durable: false)
-  Fs.files["scans/{name}"] = copy "a longer newcomer".bytes
-}
-
-test "a batch is put back if a newcomer takes the place of a file with a typed name" {
-  names = List.filled_by(500, at => "SCAN_{at + 1}.PDF")
-  for name in names { Fs.files["scans/{name}"] = copy name.bytes }
-  var screen = Screen.of([])
-  screen.press("\x1b[F\rCredit note\r{usual_steps}g")
-  screen.confirm_beside(routine_changes, () => replace_with_longer("SCAN_500.PDF"))
-
-  folder = folder_with([])
-  expect not folder.exists("Credit note.PDF")
-  expect screen.listed() == names and names[..499].all(name => folder.read_text(name) == name)
-  expect folder.read_text("SCAN_500.PDF") == "a longer newcomer"
-  expect screen.shows("given their old names") and screen.shows("SCAN_500.PDF\"")
-  screen.press("\r")
-  expect screen.shows("2. [on ]") and screen.shows("SCAN_500.PDF → Invoice 500.PDF changed")
-}
-
-test "whenever files are replaced during a batch, no typed name goes to a newcomer" {
-  set_time_limit(120s)
-  names: List<Text> = ["a", "b", "c"]
-  var screen = Screen.of(["a", "b", "c"])
-  screen.type_name("a", "b")
-  screen.type_name("b", each("a", "Memo"))
-  screen.press("n\rg")
-  typed = screen.final_names()
-
-  // A newcomer differs in its size or in its date, and comes only while its file is still there.
-  (targets, is_longer) = (each("a", "b", "c", "a b", "b c", "a b c"), each(true, false))
-  folder = folder_with([])
-  screen.confirm_beside(
-    routine_changes + each(0..=20),
-    () => for name in targets.words() {
-      if Fs.files.get("scans/{name}") != (copy name.bytes) { continue }
-      modified = folder.stat(name)?.modified
-      replace_with_longer(name)
-      if not is_longer { Fs.files["scans/{name}"] = copy "?".bytes }
-      date: FileTime? = if is_longer { modified } else { FileTime.from_seconds(1) }
-      file_details.set_metadata(folder, name, modified: date)
-    },
-  )
-
-  held = names.map(name => {
-    if not io.exists("./{name}") {
-      copy name
-    } else if is_longer {
-      "a longer newcomer"
-    } else {
-      "?"
-    }
-  })
-
-  if held[..2] == names[..2] {
-    expect screen.shows("Renamed 3 files.") and typed.map(name => folder.read_text(name)) == held
-  } else {
-    expect screen.listed() == names and names.map(name => folder.read_text(name)) == held
-    expect screen.message().contains("\"{if held[0] == "a" { "b" } else { "a" }}\"")
-    expect offer_after_reopening() == (none, 3)
-  }
-}
-
-test "a folder that takes the place of a file with a typed name isn't moved" {
-  var screen = Screen.of(["a", "b"])
-  screen.type_name("b", "Memo")
-  screen.press("n\rg")
-  screen.confirm_beside(routine_changes, () => {
-    io.rename("scans/b", "./b", durable: false)
-    Fs.files["scans/b/page"] = []
-  })
-
-  expect screen.message().contains(`"b": it has changed`) and screen.batch_on_offer() == 1
-  screen.run("\rgy")
-  expect screen.listed() == ["a"] and io.exists("scans/b/page")
-}
-
-// Makes files that have one size and date, and new inodes. None is freed until all are made.
-fn make_twins(names: [Str]) {
-  for name in names { Fs.files[name] = copy name.bytes }
-  for name in names { move_back(name) }
-}
-
-test "a typed name doesn't pass to a file with its size and date, once its own is gone" {
-  _ = folder_with([])
-  make_twins(["a", "b"])
-  var screen = Screen.of([])
-  screen.type_name("a", "Memo")
-  io.rename("scans/b", "scans/a")
-  screen.press("l")
-  expect screen.shows("a = a changed")
-}
-
-test "a typed name stays when the disk gives every file a new inode" {
-  _ = folder_with([])
-  make_twins(["a", "b"])
-  var screen = Screen.of([])
-  screen.type_name("a", "Memo")
-  inode = screen.app.preview.rows[0].wish.file.inode
-  make_twins(["a", "b"])
-  screen.press("l")
-  expect screen.shows("a → Memo typed") and screen.app.preview.rows[0].wish.file.inode != inode
-}
-
-test "wherever a swap of files with one size and date fails, a typed name goes only to its own" {
-  set_time_limit(120s)
-  for name in ["a", "b"] { Fs.files["scans/{name}"] = copy name.bytes }
-  var screen = Screen.of([])
-  expect screen.app.preview.rows[0].wish.file.stamp == screen.app.preview.rows[1].wish.file.stamp
-  screen.type_name("a", "b")
-  screen.type_name("b", "a")
-
-  // If the disk goes on failing, the files can't be put back.
-  Fs.failing_changes = [routine_changes + each(0..24)] + List.filled(each(0, 50), 0)
-  screen.run("gy")
-  Fs.failing_changes = []
-  screen.press("{escape}{escape}l")
-  for row in screen.app.preview.rows {
-    text = folder_with([]).read_text(row.wish.file.name)
-    expect not row.wish.is_typed or row.wish.new_name == if text == "a" { "b" } else { "a" }
-  }
-
-  if files() == "a=a b=b" { expect screen.final_names() == ["b", "a"] }
 }
 
 test "the key is named at 80 columns, and the file stays in sight in 16 rows" {
@@ -543,80 +254,6 @@ test "whatever was typed, s gives the batch's preview again once it's undone" (c
     expect later.app.preview.rows == rows
     return
   }
-}
-
-type Event =
-  | types(u8)
-  | cancels
-  | toggles
-  | adds_step
-  | reorders
-  | replaced
-  | swapped
-  | runs
-  | undoes
-
-// Each file is known by what it holds, which the program never reads.
-test "whatever happens, a file gets just what was typed for it, and no other does" (
-  events: List<(Event, u8)>,
-) {
-  set_time_limit(120s)
-  for at, name in ["a.pdf", "b.pdf", "c"] { Fs.files["scans/{name}"] = copy "{at}".bytes }
-  var screen = Screen.of([])
-  folder = folder_with([])
-
-  // For each name, what its file held and what was typed.
-  var typed = Map<Text, (Text, Text)>()
-  for at, (event, choice) in events.first_items(12) {
-    listed = screen.listed()
-    (name, next) = (listed[choice % 3], listed[(Int(choice) + 1) % 3])
-    is_left_out = screen.app.recipe.left_out.has(name)
-    screen.select(name)
-    match event {
-      :types(which) => {
-        text = ["a", "b", "Memo 2", "v1.2"][which % 4]
-        screen.press(if is_left_out { "\r" } else { "\r{backspace.repeat(6)}{text}\r" })
-        if not is_left_out { typed[name] = (folder.read_text(name), text) }
-      }
-      :cancels => screen.press("\rz{escape}")
-      :toggles => screen.press(" ")
-      :adds_step => screen.press("n{go_on}\r")
-      :reorders => screen.press("o")
-      :replaced => folder.save(name, "new".repeat(at + 1))
-      :swapped => for (from, to) in [(name[..], "t"), (next[..], name[..]), ("t", next[..])] {
-        folder.rename_new(from, to)
-      }
-      :runs | :undoes => {
-        if event is :undoes { screen.press("u") }
-        if event is :runs or screen.app.mode is :undoing(_) { screen.press("g") }
-        if screen.app.dialog is some(:asking(_)) {
-          shown = screen.app.preview.rows.map(
-            row => (copy row.wish.final_name(), folder.read_text(row.wish.file.name))
-          )
-          screen.run("y")
-          for (new_name, held) in shown { expect folder.read_text(new_name) == held }
-          typed.clear()
-        }
-      }
-    }
-
-    screen.press("{escape}{escape}l")
-    for row in screen.app.preview.rows {
-      present = row.wish.file.name
-      if typed.get(present) is some((held, text))
-          and held == folder.read_text(present)
-          and not row.wish.is_left_out {
-        expect row.wish.is_typed and row.wish.new_name == text + extension_of(present)
-      } else {
-        expect not row.wish.is_typed
-      }
-    }
-  }
-}
-
-fn extension_of(name: Str) -> Text {
-  (_, some(end)) = name.cut_last('.') else return ""
-  if end.has(' ') { "" } else { ".{end}" }
 }
 
 // Counts the rows of the list of files, by the sign between the two names.

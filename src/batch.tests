@@ -1,7 +1,9 @@
 import file_details
 import system { FakeDisk }
 import tasks
-import ./helpers { contents, does_stick_keep, folder_with, preview_of, routine_changes, routine_of }
+import ./helpers {
+  contents, does_stick_keep, folder_with, open_folder, preview_of, routine_changes, routine_of,
+}
 
 with Fs, Disk, FileInfo, FileControl = FakeDisk.new()
 
@@ -18,7 +20,7 @@ test "swaps, chains and rings go through, and survive a power cut" {
   folder = folder_with(["a", "b", "c", "d", "e", "f", "g", "h"])
   rename_as(folder, "a>b b>a c>d d>z e>f f>g g>e h>h")
   Disk.restart(0)
-  expect contents(folder_with([])) == "a=b b=a d=c e=g f=e g=f h=h z=d"
+  expect contents(open_folder()) == "a=b b=a d=c e=g f=e g=f h=h z=d"
 }
 
 test "a name can change just its case on a disk that ignores case" {
@@ -55,7 +57,7 @@ test "temporary names keep clear of real ones" {
 }
 
 test "the longest names can be swapped" {
-  folder = folder_with([])
+  folder = open_folder()
   (first, second) = ("é".repeat(127) + "1", "x".repeat(255))
   for name in [first, second] { folder.create_new(name, replacing: none).add(name) }
   rename_as(folder, "{first}>{second} {second}>{first}")
@@ -98,7 +100,7 @@ test "a batch goes through just if nothing is red, and can then be undone" (
 ) {
   Fs.ignores_case = ignores_case
   pool = awkward_names[..each(6, awkward_names.size)]
-  folder = folder_with([])
+  folder = open_folder()
   var new_names = Map<Text, (Text, Bool)>()
   for (from, to, role) in choices {
     name = pool[from % pool.size]
@@ -157,7 +159,7 @@ test "nothing moves if the journal can't be written" {
 
 test "nothing moves while another renamer is at work" {
   folder = folder_with(["a"])
-  _other = folder_with([]).lock()
+  _other = open_folder().lock()
   expect rename_as(folder, "a>x") fails Refusal.in_use
 }
 
@@ -296,7 +298,7 @@ fn tangled_folder() -> io.Folder { folder_with(["a", "b", "c", "d", "f"]) }
 
 // Opens the folder as a new process would, and undoes whatever there is to undo.
 fn recover() -> Text {
-  folder = folder_with([])
+  folder = open_folder()
   if find_undo(folder, Listing.read(folder)) is some(found) { undo(folder, found) }
   contents(folder)
 }
@@ -321,7 +323,7 @@ test "after a power cut at any point, undo puts everything back" {
   Disk.power_loss_after = each(0..=max_changes)
   is_renamed = has_succeeded(() => rename_as(folder, tangle))
   Disk.restart(each(0..8))
-  if is_renamed { expect contents(folder_with([])) == after_tangle }
+  if is_renamed { expect contents(open_folder()) == after_tangle }
   expect recover() == before_tangle
 }
 
@@ -369,8 +371,8 @@ test "a file that's edited while it has a spare name doesn't clash with itself" 
   Disk.snapshot_at = routine_changes + 13  // On this disk a save takes one more.
   rename_as(folder, "a>b b>a")
   with Fs, Disk, FileInfo, FileControl = Disk.at_snapshot() {
-    folder_with([]).open_to_write("b").write_at(1, "!")
-    expect contents(folder_with([])) == "b=b! renaming-1-1 a=a renaming-1-2 b=b!"
+    open_folder().open_to_write("b").write_at(1, "!")
+    expect contents(open_folder()) == "b=b! renaming-1-1 a=a renaming-1-2 b=b!"
     expect recover() == "a=a b=b! renaming-1-2 b=b!"
   }
 }
@@ -390,7 +392,7 @@ test "whichever call fails, the folder is as the failure says" {
   Fs.failing_calls = []
   if expected is some(files) { expect contents(folder) == files }
   Disk.restart(each(0..3))
-  if expected is some(files) { expect contents(folder_with([])) == files }
+  if expected is some(files) { expect contents(open_folder()) == files }
   expect recover() == before_tangle
 }
 
@@ -413,15 +415,15 @@ fn used_folder() -> io.Folder {
 }
 
 fn expect_routine_of_last_finished() {
-  heading = journal.headings(folder_with([]))[0]
+  heading = journal.headings(open_folder())[0]
   is_finished = heading.batch == 2 and heading.stage is :done
   expected = routine_of(if is_finished { tangle } else { "f>g" })
-  expect not is_finished or contents(folder_with([])) == after_tangle
-  expect routine.latest(folder_with([])) == expected
+  expect not is_finished or contents(open_folder()) == after_tangle
+  expect routine.latest(open_folder()) == expected
   _ = recover()
-  expect routine.latest(folder_with([])) == expected
-  rename_as(folder_with([]), "a>z")
-  expect routine.latest(folder_with([])) == routine_of("a>z")
+  expect routine.latest(open_folder()) == expected
+  rename_as(open_folder(), "a>z")
+  expect routine.latest(open_folder()) == routine_of("a>z")
 }
 
 test "after a kill or a power cut, a batch's routine counts just if the batch finished" {
@@ -445,7 +447,7 @@ test "whichever call fails, the failed batch's routine doesn't count" {
   Fs.failing_calls = [each(0..2 * max_calls)]
   is_renamed = has_succeeded(() => rename(folder, shown, routine_of(tangle), [], Moment.epoch()))
   Fs.failing_calls = []
-  expect routine.latest(folder_with([])) == routine_of(if is_renamed { tangle } else { "f>g" })
+  expect routine.latest(open_folder()) == routine_of(if is_renamed { tangle } else { "f>g" })
 }
 
 // Renames a to x and b to y, but another program makes a file just after the last check.
@@ -471,7 +473,7 @@ test "a failed batch isn't put back without a file that has been taken away" {
   Disk.snapshot_at = routine_changes + 15
   rename_as(folder, "a>x b>y")
   with Fs, Disk, FileInfo, FileControl = Disk.at_snapshot() {
-    stopped = folder_with([])
+    stopped = open_folder()
     expect contents(stopped) == "renaming-1-2 b=b x=a"
     io.rename("scans/x", "x")
     expect not roll_back(stopped, 1)
@@ -486,7 +488,7 @@ test "a failed batch isn't put back if a newcomer may be standing in for one of 
   Disk.snapshot_at = routine_changes + 12
   rename_as(folder, "a>x b>y")
   with Fs, Disk, FileInfo, FileControl = Disk.at_snapshot() {
-    stopped = folder_with([])
+    stopped = open_folder()
     io.rename("scans/renaming-1-1 a", "parked")
     stopped.save_new("a", "newcomer")
     expect not roll_back(stopped, 1) and contents(stopped) == "a=newcomer renaming-1-2 b=b"
@@ -499,7 +501,7 @@ test "a parked file isn't mistaken for a newcomer with the same size and date" {
   Disk.snapshot_at = routine_changes + changes
   rename_as(folder, "a>x")
   with Fs, Disk, FileInfo, FileControl = Disk.at_snapshot() {
-    reopened = folder_with([])
+    reopened = open_folder()
     expect contents(reopened) == "renaming-1-1 a=a"
     reopened.save_new(name, "b")
     file_details.set_metadata(reopened, name, modified: reopened.stat("renaming-1-1 a")?.modified)
@@ -515,7 +517,7 @@ test "of two renamers at once, one does its whole batch and the other does nothi
     results = tasks.map_index(
       2,
       at => has_succeeded(
-        () => rename(folder_with([]), previews[at], routine_of("{at}"), [], Moment.epoch())
+        () => rename(open_folder(), previews[at], routine_of("{at}"), [], Moment.epoch())
       ),
     )
   })
@@ -533,7 +535,7 @@ test "of an undo, a new batch and a forget at once, just one happens" {
   var results = List<Bool>()
   simulate(only: [], () => {
     // All three are under way before any can finish.
-    folders = List.filled_by(3, _ => folder_with([]))
+    folders = List.filled_by(3, _ => open_folder())
     results = tasks.map_index(3, at => has_succeeded(() => match at {
       0 => undo(folders[at], shown)
       1 => rename_shown(folders[at], next)
@@ -551,6 +553,6 @@ test "a run that stopped halfway can't be forgotten" {
   Disk.power_loss_after = routine_changes + 13
   expect rename_as(folder, tangle) fails Stopped { .. }
   Disk.restart(0)
-  reopened = folder_with([])
+  reopened = open_folder()
   expect forget(reopened, pending_undo(reopened).run) fails Refusal.unfinished
 }

@@ -4,12 +4,17 @@ import ./listing { Listing }
 import ./preview { Preview, Wish }
 import ./routine { Routine }
 
+// Opens the folder afresh, as another process would, and makes it if it isn't there.
+pub fn open_folder() -> io.Folder { io.Folder.open_or_create("scans") }
+
 // Makes the folder with these files. Each holds its first name, so it can be recognized later.
 pub fn folder_with(names: [Str]) -> io.Folder {
-  folder = io.Folder.open_or_create("scans")
+  folder = open_folder()
   for name in names { folder.save_new(name, name) }
   folder
 }
+
+pub fn add_files(names: [Str]) { _ = folder_with(names) }
 
 // Returns each visible file as "name=contents", in order, with spaces between them.
 pub fn contents(folder: io.Folder) -> Text {

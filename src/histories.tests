@@ -2,11 +2,10 @@
 // any run may be stopped at any point, and files arrive and are edited in between. The test knows
 // each file by its contents, so it can tell where a file really is without asking the journal.
 import file_details
-import io
 import random
 import system { FakeDisk, FileTime }
 import ./batch { Refusal }
-import ./helpers { folder_with, routine_changes, routine_of }
+import ./helpers { open_folder, routine_changes, routine_of }
 import ./journal { Heading, Run }
 import ./listing { Listing }
 import ./preview { Preview, Wish }
@@ -52,11 +51,9 @@ type History {
   has_forgotten: Bool = false,
 }
 
-fn folder() -> io.Folder { folder_with([]) }
-
 // Maps each name to what it holds.
 fn files() -> Map<Text, Contents> {
-  scans = folder()
+  scans = open_folder()
   Map.of(scans.list_names().filter(name => not name.starts_with(".")), name => {
     number = scans.read_text(name).to_int() else panic("{name} is damaged")
     (name, Contents { id: number / 100, version: number % 100 })
@@ -73,7 +70,7 @@ fn is_one_name(a: Str, b: Str) -> Bool {
 
 fn History.write(self, name: Str, id: Int, is_in_place: Bool = false) {
   number = id * 100 + @versions[id]
-  scans = folder()
+  scans = open_folder()
   text = number.zero_pad(4)
   if is_in_place { scans.open_to_write(name).write_at(0, text) } else { scans.save(name, text) }
   time = FileTime.from_seconds(if @looks_alike { 0 } else { number })
@@ -82,7 +79,7 @@ fn History.write(self, name: Str, id: Int, is_in_place: Bool = false) {
 }
 
 fn History.add_file(edit self, name: Str) {
-  if @versions.size == max_files or folder().exists(name) { return }
+  if @versions.size == max_files or open_folder().exists(name) { return }
   @versions.push(0)
   @write(name, @versions.size - 1)
 }
@@ -100,7 +97,7 @@ fn History.remove_spare_name(edit self) {
   twins = now.keys().filter(name => now.count((_, other) => other == now[name]) > 1)
   if twins.is_empty() { return }
 
-  run = journal.run_to_undo(folder()) else panic("no run has stopped")
+  run = journal.run_to_undo(open_folder()) else panic("no run has stopped")
   spares = twins.filter(name => run.record.entries.any(entry => entry.via == name))
   expect twins.size == 2 and spares.size == 1
   if @rng.chance(0.5) {
@@ -109,14 +106,14 @@ fn History.remove_spare_name(edit self) {
     @write(spares[0], id, is_in_place: true)
   }
 
-  with_spare = batch.find_undo(folder(), Listing.read(folder()))
-  folder().remove(spares[0])
+  with_spare = batch.find_undo(open_folder(), Listing.read(open_folder()))
+  open_folder().remove(spares[0])
   expect with_spare?.strays == @checked_undo()?.strays
 }
 
 // Returns the last run of the newest batch that stopped, or that left a file under a new name.
 fn History.due_for_undo(self) -> Heading? {
-  journal.headings(folder()).first_where(heading => {
+  journal.headings(open_folder()).first_where(heading => {
     heading.stage is not :done
       or @promises[(heading.batch, heading.run)].any(promise => promise.to != promise.original)
   })
@@ -135,11 +132,11 @@ fn expect_as_proofs_assume(run: Run, listing: Listing, truths: [Truth]) {
 
 // Returns what the undo screen would show, once that's been compared with the truth.
 fn History.checked_undo(self) -> Undo? {
-  found = batch.find_undo(folder(), Listing.read(folder()))
+  found = batch.find_undo(open_folder(), Listing.read(open_folder()))
   expect found?.run.heading == @due_for_undo()
   undo = try found
   heading = undo.run.heading
-  expect journal.is_unfinished(folder()) == (heading.stage is not :done)
+  expect journal.is_unfinished(open_folder()) == (heading.stage is not :done)
 
   now = files()
   var strays = List<(Text, Text)>(), gone = List<Text>(), places = Map<Text, Text>()
@@ -167,7 +164,7 @@ fn History.checked_undo(self) -> Undo? {
   expect undo.gone.map(file => file.original) == gone
 
   if heading.stage is not :done {
-    listing = Listing.read(folder())
+    listing = Listing.read(open_folder())
     expect_as_proofs_assume(undo.run, listing, truths_of(undo.run, listing, places))
   }
 
@@ -175,7 +172,7 @@ fn History.checked_undo(self) -> Undo? {
 }
 
 fn History.draw_rename(edit self) -> Preview {
-  listing = Listing.read(folder())
+  listing = Listing.read(open_folder())
   var wishes = List<Wish>()
   for at, name in @rng.sample(names, listing.files.size) {
     wishes.push(Wish {
@@ -209,8 +206,8 @@ fn History.promise(edit self, job: Job) -> List<Promise> {
   var promises = List<Promise>(), run = (0, 0)
   match job {
     :rename(shown) => {
-      newest = journal.headings(folder()).map(heading => heading.batch).max() else 0
-      run = (max(newest, routine.newest_batch(folder())) + 1, 1)
+      newest = journal.headings(open_folder()).map(heading => heading.batch).max() else 0
+      run = (max(newest, routine.newest_batch(open_folder())) + 1, 1)
       for row in shown.rows {
         (from, to) = (row.wish.file.name, row.wish.new_name)
         if not row.wish.is_left_out and from != to {
@@ -258,7 +255,7 @@ fn History.attempt(edit self, job: Job, stop: Stop) {
   has_clash = after.any(((name, _)) => after.count(((other, _)) => is_one_name(name, other)) > 1)
   must_refuse = has_clash or (is_unfinished and job is not :undo(_))
 
-  scans = folder()
+  scans = open_folder()
   scale = if Fs.supports_new_renames { 1 } else { 2 }
   match stop {
     :not_stopped => {}
@@ -308,7 +305,7 @@ fn History.undo_everything(edit self) {
     for name, contents in files() {
       if undo.strays.all(stray => stray.file.name != name)
           and undo.strays.any(stray => is_one_name(stray.entry.original, name)) {
-        folder().rename_new(name, "aside {contents.id}")
+        open_folder().rename_new(name, "aside {contents.id}")
       }
     }
 

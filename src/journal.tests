@@ -1,5 +1,5 @@
 import system { FakeDisk, FileTime }
-import ./helpers { folder_with }
+import ./helpers { open_folder }
 
 with Fs, Disk, FileInfo, FileControl = FakeDisk.new()
 
@@ -21,9 +21,9 @@ fn finish(folder: io.Folder, take run: Run) -> Run {
 
 test "a run reads back after a power cut, whatever its names" (name: List<u8>) {
   run = run_of(1, 1, system.decode_file_name(name))
-  begin(folder_with([]), run)
+  begin(open_folder(), run)
   Disk.restart(0)
-  expect run_to_undo(folder_with([])) == run
+  expect run_to_undo(open_folder()) == run
 }
 
 test "a run reads back whatever its numbers, its stage and its files' sizes and dates" (
@@ -40,12 +40,12 @@ test "a run reads back whatever its numbers, its stage and its files' sizes and 
     modified: FileTime.from_seconds(seconds, nanos % 1_000_000_000),
   }
 
-  begin(folder_with([]), run)
-  expect run_to_undo(folder_with([])) == run
+  begin(open_folder(), run)
+  expect run_to_undo(open_folder()) == run
 }
 
 test "batches are undone newest first, and a finished undo uncovers the one before" {
-  folder = folder_with([])
+  folder = open_folder()
   expect run_to_undo(folder) is none
   earlier = finish(folder, run_of(9_999, 1, "b"))
   later = finish(folder, run_of(10_000, 9, "c"))
@@ -59,7 +59,7 @@ test "batches are undone newest first, and a finished undo uncovers the one befo
 }
 
 test "other files in the journal's folder are ignored" {
-  folder = folder_with([])
+  folder = open_folder()
   run = finish(folder, run_of(1, 1, "b"))
   for name in [".DS_Store", "0002-1.done.bak", "2-1.done.json", "0002-1.done (copy).json"] {
     folder.save_new("{folder_name}/{name}", "")
@@ -69,7 +69,7 @@ test "other files in the journal's folder are ignored" {
 }
 
 test "a damaged journal is reported, and not skipped" {
-  folder = folder_with([])
+  folder = open_folder()
   _ = finish(folder, run_of(1, 1, "b"))
   folder.save_new("{folder_name}/0002-1.done.json", "\{")
   expect run_to_undo(folder) fails Damaged { path: ".renamer-journal/0002-1.done.json", .. }

@@ -1,6 +1,6 @@
 import file_details
 import system { FakeDisk }
-import ./helpers { folder_with }
+import ./helpers { folder_with, open_folder }
 
 with Fs, Disk, FileInfo, FileControl = FakeDisk.new()
 
@@ -24,7 +24,7 @@ test "a series is listed in its order, however it's written" (numbers: List<u16>
     series.extend(["{stem}{ending}.pdf", "{stem}{ending} - Copy.jpg"])
   }
 
-  folder = folder_with([])
+  folder = open_folder()
   for name in series { folder.save_new(name, "") }
   expect Listing.read(folder).files.map(file => file.name) == series
 }

@@ -2,7 +2,7 @@
 import sockets { FakeSignals }
 import system { FakeDisk, FakeEnv, FakeLog, FakeStdin, FakeStdout }
 import unix { FakeTerminal }
-import ./helpers { contents, folder_with }
+import ./helpers { add_files, contents, folder_with }
 
 with Env = FakeEnv { vars: Map(), arguments: ["scans"] },
   Fs, Disk, FileInfo, FileControl = FakeDisk.new(),
@@ -13,7 +13,7 @@ with Env = FakeEnv { vars: Map(), arguments: ["scans"] },
   Terminal = FakeTerminal.new()
 
 test "q quits, and the terminal is put back" {
-  _ = folder_with(["a.pdf"])
+  add_files(["a.pdf"])
 
   // If the q were lost, the program would rightly keep running.
   run_as_written()
@@ -23,14 +23,14 @@ test "q quits, and the terminal is put back" {
 }
 
 test "Ctrl-C isn't a success" {
-  _ = folder_with(["a.pdf"])
+  add_files(["a.pdf"])
   run_as_written()
   Stdin.after(1s, "\x03")
   expect main() == 130
 }
 
 test "the terminal is put back after SIGTERM" {
-  _ = folder_with(["a.pdf"])
+  add_files(["a.pdf"])
   run_as_written()  // If the signal were lost, the program would rightly keep running.
   Signals.after(1s, :term)
   _ = main()
@@ -38,7 +38,7 @@ test "the terminal is put back after SIGTERM" {
 }
 
 test "it says so if there's no terminal" {
-  _ = folder_with(["a.pdf"])
+  add_files(["a.pdf"])
   Terminal.attached = false
   expect main() == 1 and Log.lines.any(line => line.contains("can't use the terminal"))
 }

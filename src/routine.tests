@@ -1,5 +1,5 @@
 import system { FakeDisk, FileTime }
-import ./helpers { folder_with }
+import ./helpers { open_folder }
 
 with Fs, Disk, FileInfo, FileControl = FakeDisk.new()
 
@@ -14,9 +14,9 @@ test "any routine reads back after a power cut, once its batch has finished" (
     time = FileTime.from_seconds(time.seconds, time.subsecond_nanos.floor_mod(1_000_000_000))
   }
 
-  keep(folder_with([]), batch, used)
+  keep(open_folder(), batch, used)
   Disk.restart(0)
-  folder = folder_with([])
+  folder = open_folder()
   expect latest(folder) is none and newest_batch(folder) == batch
   folder.save_new("{folder_name}/{batch.zero_pad(4)}-1.done.json", "")
   expect latest(folder) == used
@@ -28,7 +28,7 @@ test "the last finished batch is the highest whose first run is done" {
 }
 
 test "a routine from before names could be typed still reads" {
-  folder = folder_with([])
+  folder = open_folder()
   folder.make_folders(folder_name)
   folder.save_new("{folder_name}/0001.steps.json", `{"steps": [], "order": "name", "pick": "a"}`)
   folder.save_new("{folder_name}/0001-1.done.json", "")

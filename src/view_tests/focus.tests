@@ -1,7 +1,7 @@
 // Where keys and the mouse go while a form is open.
 import random
 import system { FakeDisk }
-import ../helpers { folder_with }
+import ../helpers { add_files }
 import ./screen { Screen, backspace, down, escape, left, right, scans, shift_tab, up }
 
 with Fs, Disk, FileInfo, FileControl = FakeDisk.new()
@@ -54,7 +54,7 @@ test "Tab goes round a form's own fields" {
 }
 
 test "the mouse does nothing to the list while a name is typed" {
-  for number in 1..=40 { _ = folder_with(["SCAN_{number}.PDF"]) }
+  for number in 1..=40 { add_files(["SCAN_{number}.PDF"]) }
   var screen = Screen.of([])
   screen.resize(80, 16)
   screen.press("\rMemo")
@@ -120,7 +120,7 @@ test "in any form, keys never reach the list, and the mouse there never changes 
 }
 
 test "in a step's form or the pick, the mouse still scrolls the list and selects a file" {
-  for name in scans(40) { _ = folder_with([name]) }
+  for name in scans(40) { add_files([name]) }
   var screen = Screen.of([])
   screen.press(each("n", "/"))
   screen.click("scan3.pdf")

@@ -2,7 +2,7 @@
 import io
 import json
 import system { FakeDisk }
-import ../helpers { folder_with, routine_changes }
+import ../helpers { add_files, folder_with, open_folder, routine_changes }
 import ../journal
 import ../listing { Listing }
 import ../recipe { Order }
@@ -17,7 +17,7 @@ test "each day's scans are added to a tidy folder, the same way as last time" {
     if number != 17 { tidy.push("Invoice {number.zero_pad(3)}.pdf") }
   }
 
-  for name in tidy + List.filled_by(40, at => "SCAN_{at + 1}.PDF") { _ = folder_with([name]) }
+  for name in tidy + List.filled_by(40, at => "SCAN_{at + 1}.PDF") { add_files([name]) }
   var screen = Screen.of([])
   screen.press("/scan\r{usual_steps}")
   expect screen.shows("40 of 341 files")
@@ -25,7 +25,7 @@ test "each day's scans are added to a tidy folder, the same way as last time" {
   screen.press("g")
   expect screen.shows("Rename 40 files?")
   screen.run("y")
-  folder = folder_with([])
+  folder = open_folder()
   expect screen.listed().size == 341 and tidy.all(name => folder.read_text(name) == name)
   expect folder.list_names().size == 342  // The other is the journal.
 
@@ -64,7 +64,7 @@ test "a batch that's refused or fails leaves the pick and s as they were" {
   var screen = Screen.of(["a", "b"])
   screen.run("/a\rn\rgy")
   screen.press("/b\rax\rg")
-  if each(true, false) { Fs.free_bytes = 0 } else { folder_with([]).save("b", "edited") }
+  if each(true, false) { Fs.free_bytes = 0 } else { open_folder().save("b", "edited") }
   screen.run("y")
   expect screen.shows("Nothing was renamed") and screen.listed() == ["b"]
   screen.press("\rs")
@@ -106,7 +106,7 @@ test "if the latest steps can't be read, s says so, and renaming and undoing go 
   var screen = Screen.of(["a"])
   screen.run("ax\rgy")
   screen.run("n\rgy")
-  (folder, path) = (folder_with([]), "{journal.folder_name}/0002.steps.json")
+  (folder, path) = (open_folder(), "{journal.folder_name}/0002.steps.json")
   too_wide = folder.read_text(path).replace(`"digits": 3`, `"digits": 999`)
   folder.save(path, each(too_wide, "", "oops", "\{}"))
   before = screen.settings()

@@ -1,7 +1,7 @@
 // What stays in sight in a small window, and with long names.
 import random
 import system { FakeDisk }
-import ../helpers { folder_with, routine_changes }
+import ../helpers { add_files, open_folder, routine_changes }
 import ../steps { Step }
 import ./screen { Screen, down, files, move_away, scans, up }
 
@@ -25,7 +25,7 @@ test "a long name keeps both of its ends" {
 }
 
 test "eight steps leave room for two files in 16 rows" {
-  for name in scans(39) { _ = folder_with([name]) }
+  for name in scans(39) { add_files([name]) }
   var screen = Screen.of([])
   screen.resize(80, 16)
   screen.press("r\rwInvoice\ra\rx\rc\rn\rn\rn\r")
@@ -47,7 +47,7 @@ test "a pick of any length leaves room for two files in 16 rows" {
 }
 
 test "the key is named at 80 columns, and the file stays in sight in 16 rows" {
-  for name in scans(40) { _ = folder_with([name]) }
+  for name in scans(40) { add_files([name]) }
   var screen = Screen.of([])
   screen.resize(80, 16)
   screen.press("a\r".repeat(each(0, 8)))
@@ -68,7 +68,7 @@ test "the undo of a stopped run leaves room for two files in 16 rows, with all o
   Disk.snapshot_at = routine_changes + 18
   killed.run("n\rgy")
   with Fs, Disk, FileInfo, FileControl = Disk.at_snapshot() {
-    folder_with([]).save("a 001", "edited")
+    open_folder().save("a 001", "edited")
     move_away("b 002")
     var screen = Screen.of([])
     screen.resize(80, 16)
@@ -99,8 +99,8 @@ test "a long typed name can be read whole in 24 rows" {
 }
 
 test "the selection stays in sight when a long name or a smaller window takes its room" {
-  for name in scans(20) { _ = folder_with([name]) }
-  _ = folder_with(["scan9 {"x".repeat(200)} long.pdf"])
+  for name in scans(20) { add_files([name]) }
+  add_files(["scan9 {"x".repeat(200)} long.pdf"])
   var screen = Screen.of([])
   screen.press("{"a\r".repeat(8)}\t")
   for row in copy screen.app.preview.rows {
@@ -146,7 +146,7 @@ test "whatever the steps and the names, the preview is in sight" (seed: u32) {
   Fs.ignores_case = true
   stem = long_name(edit rng, 253)
   for end in ["α", if rng.chance(0.5) { "Α" } else { "β" }, "γ"] {
-    _ = folder_with([]).create_new(stem + end, replacing: none)
+    _ = open_folder().create_new(stem + end, replacing: none)
   }
 
   var screen = Screen.of([])
@@ -171,7 +171,7 @@ test "whatever the steps and the names, the preview is in sight" (seed: u32) {
   Disk.snapshot_at = routine_changes + 18  // Two files have their new names by then.
   screen.run("gy")
   with Fs, Disk, FileInfo, FileControl = Disk.at_snapshot() {
-    folder_with([]).open_to_write(new_names[0]).add("edited")
+    open_folder().open_to_write(new_names[0]).add("edited")
     move_away(new_names[1])
     var later = Screen.of([])
     later.resize(columns, rows)

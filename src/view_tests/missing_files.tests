@@ -1,6 +1,6 @@
 // Files that undo can't find.
 import system { FakeDisk }
-import ../helpers { folder_with, routine_changes }
+import ../helpers { add_files, open_folder, routine_changes }
 import ../listing { Listing }
 import ./screen { Screen, down, files, move_away, move_back, scans }
 
@@ -28,7 +28,7 @@ test "undo warns of a missing file, which can be brought back" {
 }
 
 test "each of many missing files can be reached, and none can be taken in" {
-  for name in scans(40) { _ = folder_with([name]) }
+  for name in scans(40) { add_files([name]) }
   var screen = Screen.of([])
   screen.run("wInvoice\rn\rgy")
   for number in 1..=30 { move_away("Invoice {number.zero_pad(3)}.pdf") }
@@ -52,7 +52,7 @@ test "a missing file's name is free for another, and p goes on from its row" {
   var screen = Screen.of(["002", "003", "x", "y", "z"])
   screen.run("w\rn\rgy")
   move_away("002")
-  _ = folder_with(["x", "y"])
+  add_files(["x", "y"])
   screen.press("u")
   expect screen.shows("001 → 002") and screen.shows("002 ? 003 missing")
   expect screen.shows("Blocked by 2 files")
@@ -75,7 +75,7 @@ test "after a stop, a newcomer under a missing file's old name doesn't hide its 
   killed.run("n\rgy")
   with Fs, Disk, FileInfo, FileControl = Disk.at_snapshot() {
     move_away("renaming-1-1 a")
-    folder_with([]).save_new("a", "another scan")
+    open_folder().save_new("a", "another scan")
     var screen = Screen.of([])
     screen.press("g")
     expect screen.shows(`"renaming-1-1 a"`) and screen.shows("can't be put back later")
@@ -94,7 +94,7 @@ test "undo gives up only on files that it has named and counted, wherever the ba
   Disk.snapshot_at = routine_changes + each(10..=22)  // From the first move to after the last.
   killed.run("w\rn\rgy")
   with Fs, Disk, FileInfo, FileControl = Disk.at_snapshot() {
-    folder = folder_with([])
+    folder = open_folder()
     names = Map.of(Listing.read(folder).files, file => (folder.read_text(file.name), file.name))
     var moved = List<Text>()
     for original in originals {

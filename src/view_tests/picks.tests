@@ -1,6 +1,6 @@
 // Picking files by name.
 import system { FakeDisk }
-import ../helpers { folder_with }
+import ../helpers { open_folder }
 import ./screen { Screen, backspace, down, escape, files }
 
 with Fs, Disk, FileInfo, FileControl = FakeDisk.new()
@@ -72,7 +72,7 @@ test "files that clash with each other and with one that isn't picked name that 
 }
 
 test "a picked file is red for a lookalike that isn't listed" {
-  folder_with([]).make_folders("СКАН")
+  open_folder().make_folders("СКАН")
   var screen = Screen.of(["акт", "скан"])
   screen.press("/скан\rn\r")
   expect screen.shows("скан ✗ скан 001 ALIKE") and screen.shows(`from "СКАН"`)

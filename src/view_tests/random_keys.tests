@@ -1,6 +1,6 @@
 // Rules that hold whatever keys are pressed.
 import system { FakeDisk }
-import ../helpers { folder_with }
+import ../helpers { open_folder }
 import ../journal
 import ../listing { Listing }
 import ./screen { Screen, backspace, down, escape, files, go_on, left, right, up }
@@ -62,7 +62,7 @@ test "whatever is typed, no file is lost, and undo brings every name back" (choi
     if screen.app.dialog is not some(:working(_)) { continue }
 
     // The job does exactly what the screen showed, and nothing to a file that wasn't listed.
-    folder = folder_with([])
+    folder = open_folder()
     shown = Map.of(screen.app.preview.rows, row => (row.wish.file.name, copy row.wish.final_name()))
     expected = Listing.read(folder).files
       .map(file => (copy (shown.get(file.name) else file.name), folder.read_text(file.name)))
@@ -73,7 +73,7 @@ test "whatever is typed, no file is lost, and undo brings every name back" (choi
   }
 
   var later = Screen.of([])
-  for _ in journal.headings(folder_with([])) { later.run("ugy") }
+  for _ in journal.headings(open_folder()) { later.run("ugy") }
   expect files() == start
 }
 

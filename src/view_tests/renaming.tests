@@ -1,6 +1,6 @@
 // The preview's marks, what blocks a batch, and going ahead with one.
 import system { FakeDisk }
-import ../helpers { folder_with }
+import ../helpers { open_folder }
 import ./screen { Screen, down, escape, files, up }
 
 with Fs, Disk, FileInfo, FileControl = FakeDisk.new()
@@ -59,12 +59,12 @@ test "an empty folder has nothing to rename" {
 test "a file that arrives after the preview stops the batch, and shows up" {
   var screen = Screen.of(["1a"])
   screen.press("x\rg")
-  folder_with([]).make_folders("a")
+  open_folder().make_folders("a")
   screen.run("y")
   expect screen.shows("Nothing was renamed, because the folder has changed")
   screen.press("\r")
   expect screen.shows("1a ✗ a CLASH")
-  folder_with([]).remove("a")
+  open_folder().remove("a")
   screen.press("l")
   expect screen.shows("1a → a")
 }
@@ -100,7 +100,7 @@ test "a lookalike is named along with a clash or a bad name" {
 test "a lookalike that arrives after the preview stops the batch, and shows up" {
   var screen = Screen.of(["α"])
   screen.press("n\rg")
-  folder_with([]).make_folders("Α")
+  open_folder().make_folders("Α")
   screen.run("y")
   expect screen.shows("Nothing was renamed, because the folder has changed") and screen.is_red("α")
   screen.press("\r")

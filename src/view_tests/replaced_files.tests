@@ -4,7 +4,7 @@ import io
 import sim
 import system { FakeDisk, FileTime }
 import tasks
-import ../helpers { folder_with, routine_changes }
+import ../helpers { open_folder, routine_changes }
 import ./screen { Screen, escape, files, move_away, move_back, offer_after_reopening, usual_steps }
 
 with Fs, Disk, FileInfo, FileControl = FakeDisk.new()
@@ -13,7 +13,7 @@ test "a file that replaces one with a typed name is marked as changed, and named
   var screen = Screen.of(["scan.pdf"])
   screen.press("\rMemo\rn\r")
   move_away("scan.pdf")
-  folder_with([]).save_new("scan.pdf", "another scan")
+  open_folder().save_new("scan.pdf", "another scan")
   screen.run(each("l", "gy"))
   screen.press(escape)
   expect screen.shows("scan.pdf → scan 001.pdf changed") and screen.shows("Was edited or replaced")
@@ -52,7 +52,7 @@ test "a batch is put back if a newcomer takes the place of a file with a typed n
   screen.press("\x1b[F\rCredit note\r{usual_steps}g")
   screen.confirm_beside(routine_changes, () => replace_with_longer("SCAN_500.PDF"))
 
-  folder = folder_with([])
+  folder = open_folder()
   expect not folder.exists("Credit note.PDF")
   expect screen.listed() == names and names[..499].all(name => folder.read_text(name) == name)
   expect folder.read_text("SCAN_500.PDF") == "a longer newcomer"
@@ -72,7 +72,7 @@ test "whenever files are replaced during a batch, no typed name goes to a newcom
 
   // A newcomer differs in its size or in its date, and comes only while its file is still there.
   (targets, is_longer) = (each("a", "b", "c", "a b", "b c", "a b c"), each(true, false))
-  folder = folder_with([])
+  folder = open_folder()
   screen.confirm_beside(
     routine_changes + each(0..=20),
     () => for name in targets.words() {
@@ -120,12 +120,12 @@ test "a folder that takes the place of a file with a typed name isn't moved" {
 
 // Makes files that have one size and date, and new inodes. None is freed until all are made.
 fn make_twins(names: [Str]) {
+  io.make_folders("scans")
   for name in names { Fs.files[name] = copy name.bytes }
   for name in names { move_back(name) }
 }
 
 test "a typed name doesn't pass to a file with its size and date, once its own is gone" {
-  _ = folder_with([])
   make_twins(["a", "b"])
   var screen = Screen.of([])
   screen.type_name("a", "Memo")
@@ -135,7 +135,6 @@ test "a typed name doesn't pass to a file with its size and date, once its own i
 }
 
 test "a typed name stays when the disk gives every file a new inode" {
-  _ = folder_with([])
   make_twins(["a", "b"])
   var screen = Screen.of([])
   screen.type_name("a", "Memo")
@@ -159,7 +158,7 @@ test "wherever a swap of files with one size and date fails, a typed name goes o
   Fs.failing_changes = []
   screen.press("{escape}{escape}l")
   for row in screen.app.preview.rows {
-    text = folder_with([]).read_text(row.wish.file.name)
+    text = open_folder().read_text(row.wish.file.name)
     expect not row.wish.is_typed or row.wish.new_name == if text == "a" { "b" } else { "a" }
   }
 

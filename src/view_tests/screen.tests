@@ -4,7 +4,7 @@ import io
 import extra/term_ui as ui
 import extra/tui
 import ../app { App }
-import ../helpers { contents, folder_with }
+import ../helpers { add_files, contents, open_folder }
 import ../view
 
 pub const up = "\x1b[A"
@@ -23,7 +23,7 @@ pub data Screen { app: App, session: ui.Session, frame: tui.Frame }
 
 // Opens the program on the folder, with these files added to it.
 pub fn Screen.of(names: [Str]) -> Screen {
-  _ = folder_with(names)
+  add_files(names)
   size = (80, 24)
   var screen = Screen {
     app: App.open("scans"),
@@ -106,7 +106,7 @@ pub fn offer_after_reopening() -> (Int?, Size) {
   (later.batch_on_offer(), later.listed().size)
 }
 
-pub fn files() -> Text { contents(folder_with([])) }
+pub fn files() -> Text { contents(open_folder()) }
 
 pub fn scans(count: Size) -> List<Text> { List.filled_by(count, at => "scan{at + 1}.pdf") }
 

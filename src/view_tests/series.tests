@@ -1,7 +1,7 @@
 // Numbers that go on from those in the folder.
 import random
 import system { FakeDisk }
-import ../helpers { folder_with }
+import ../helpers { add_files, open_folder }
 import ../listing { Listing }
 import ../steps { Number, Side }
 import ./screen { Screen, backspace, down, files, go_on, left, right, usual_steps }
@@ -19,7 +19,7 @@ test "a number step goes on only once it's told to, and its line says so" {
 }
 
 test "files in the series keep their numbers, and a subfolder's counts" {
-  folder_with([]).make_folders("Invoice 012")
+  open_folder().make_folders("Invoice 012")
   var screen = Screen.of(["a.pdf", "invoice 7.jpg", "Invoice 009.pdf", "Invoice 99 copy.pdf"])
   screen.press(usual_steps)
   expect screen.final_names()
@@ -57,11 +57,11 @@ fn scan_after_one_invoice() -> Screen {
 }
 
 test "a number that has come into use since the preview stops the batch, and isn't offered again" {
-  _ = folder_with(["photo.jpg"])
+  add_files(["photo.jpg"])
   var screen = scan_after_one_invoice()
   newcomer: Str? = each("Invoice 002.pdf", "invoice 2.jpg", none)
   if newcomer is some(name) {
-    _ = folder_with([name])
+    add_files([name])
   } else {
     var other = Screen.of([])
     other.run("/photo\r{usual_steps}gy")
@@ -78,7 +78,7 @@ test "a number that has come into use since the preview stops the batch, and isn
 
 test "a higher number, or one in another series, doesn't stop a batch" {
   var screen = scan_after_one_invoice()
-  _ = folder_with(["Invoice 009.pdf", "Receipt 002.pdf"])
+  add_files(["Invoice 009.pdf", "Receipt 002.pdf"])
   screen.run("gy")
   expect files().contains("Invoice 002.PDF=SCAN_1.PDF")
 }
@@ -109,17 +109,17 @@ test "whatever arrives before the yes, a batch is refused just if it would share
     var next: Int = step.first
     if rng.chance(0.5) {
       number = rng.below(3)
-      _ = folder_with(["{Document { series, number }.name(step, 3)}.old"])
+      add_files(["{Document { series, number }.name(step, 3)}.old"])
       next = max(next, number + 1)
     }
 
     for at in 0..rng.below(3) {
-      _ = folder_with(["{series}.scan{at}"])
+      add_files(["{series}.scan{at}"])
       handed_out.push(Document { series, number: next + at })
     }
   }
 
-  _ = folder_with(["Cogs.scan"])
+  add_files(["Cogs.scan"])
   var screen = Screen.of([])
   screen.press("/.scan\r")
   screen.type_name("Cogs.scan", "Memo")
@@ -132,13 +132,13 @@ test "whatever arrives before the yes, a batch is refused just if it would share
     if handed_out.has(newcomer) { is_shared = true }
     spelling = newcomer.name(step, 1 + rng.below(4))
     name = "{if rng.chance(0.5) { spelling.upper_ascii() } else { spelling }}.new{at}"
-    if rng.chance(0.2) { folder_with([]).make_folders(name) } else { _ = folder_with([name]) }
+    if rng.chance(0.2) { open_folder().make_folders(name) } else { add_files([name]) }
   }
 
-  before = Listing.read(folder_with([])).files
+  before = Listing.read(open_folder()).files
   screen.run("y")
   expect screen.shows("Nothing was renamed") == is_shared
-  expect (Listing.read(folder_with([])).files == before) == is_shared
+  expect (Listing.read(open_folder()).files == before) == is_shared
   if is_shared { screen.run("\rgy") }
   expect screen.shows("Renamed {(handed_out.size + 1).with_noun("file", "files")}.")
 }

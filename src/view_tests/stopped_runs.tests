@@ -1,6 +1,6 @@
 // Opening a folder after a run has stopped, or with a damaged journal.
 import system { FakeDisk }
-import ../helpers { folder_with, routine_changes }
+import ../helpers { folder_with, open_folder, routine_changes }
 import ../journal
 import ./screen { Screen, escape, files }
 
@@ -45,7 +45,7 @@ test "a batch on top of an unfinished one is undone first" {
   Disk.snapshot_at = routine_changes + 12
   killed.run("n\rgy")
   with Fs, Disk, FileInfo, FileControl = Disk.at_snapshot() {
-    folder = folder_with([])
+    folder = open_folder()
     stopped = "{journal.folder_name}/0001-1.parking.json"
     finished = "{journal.folder_name}/0001-1.done.json"
     folder.rename_new(stopped, finished)
@@ -65,7 +65,7 @@ test "a batch on top of an unfinished one is undone first" {
 test "a damaged journal is named, and doesn't stop new batches" {
   var screen = Screen.of(["a"])
   screen.run("n\rgy")
-  folder_with([]).save("{journal.folder_name}/0001-1.done.json", "oops")
+  open_folder().save("{journal.folder_name}/0001-1.done.json", "oops")
   screen.press("u")
   expect screen.shows("0001-1.done.json")
   screen.run("\r gy")

@@ -1,6 +1,6 @@
 // Typing one file's name, and how long that name lasts.
 import system { FakeDisk }
-import ../helpers { folder_with, routine_changes }
+import ../helpers { add_files, open_folder, routine_changes }
 import ./screen { Screen, backspace, down, escape, files, go_on, right, usual_steps }
 
 with Fs, Disk, FileInfo, FileControl = FakeDisk.new()
@@ -23,7 +23,7 @@ test "one scan gets a typed name, and tomorrow's is named like any other" {
       "Invoice 003.PDF=SCAN_3.PDF",
     ].join(" ")
 
-  for name in ["SCAN_1.PDF", "SCAN_2.PDF"] { folder_with([]).save_new(name, "another day's") }
+  for name in ["SCAN_1.PDF", "SCAN_2.PDF"] { open_folder().save_new(name, "another day's") }
   screen.press("ls")
   expect screen.final_names() == ["Invoice 004.PDF", "Invoice 005.PDF"]
   expect not screen.shows("typed") and not screen.shows("changed")
@@ -110,7 +110,7 @@ test "a typed name stays through other keys, and through a batch that's refused 
   setback = each("full", "changed", "failing")
   match setback {
     "full" => Fs.free_bytes = 0
-    "changed" => folder_with([]).save("b 002", "edited")
+    "changed" => open_folder().save("b 002", "edited")
     else => Fs.failing_changes = [routine_changes + 10]
   }
 
@@ -123,7 +123,7 @@ test "a typed name stays through other keys, and through a batch that's refused 
 test "a batch or an undo drops every typed name, even of a file that it didn't move" {
   var screen = Screen.of(["a"])
   screen.run("n\rgy")
-  _ = folder_with(["b"])
+  add_files(["b"])
   screen.press("l")
   screen.type_name("b", "Memo")
   screen.run(" x\r{each("gy", "ugy")}")
@@ -156,7 +156,7 @@ test "whatever happens, a file gets just what was typed for it, and no other doe
   set_time_limit(120s)
   for at, name in ["a.pdf", "b.pdf", "c"] { Fs.files["scans/{name}"] = copy "{at}".bytes }
   var screen = Screen.of([])
-  folder = folder_with([])
+  folder = open_folder()
 
   // For each name, what its file held and what was typed.
   var typed = Map<Text, (Text, Text)>()

@@ -2,7 +2,7 @@
 import io
 import system { FakeDisk }
 import tasks
-import ../helpers { folder_with }
+import ../helpers { add_files, open_folder }
 import ./screen { Screen, down, escape, files, move_away, move_back }
 
 with Fs, Disk, FileInfo, FileControl = FakeDisk.new()
@@ -27,7 +27,7 @@ test "a batch is undone on another day, after its own preview" {
 test "a clash blocks an undo until its file is left out" {
   var screen = Screen.of(["a", "b"])
   screen.run("n\rgy")
-  folder_with([]).save_new("a", "new")
+  open_folder().save_new("a", "new")
   screen.run("ugy")
   expect screen.is_red("a 001") and files() == "a=new a 001=a b 002=b"
   screen.run("\r gy")
@@ -37,7 +37,7 @@ test "a clash blocks an undo until its file is left out" {
 test "forgetting a batch moves nothing, and uncovers the one before" {
   var screen = Screen.of(["a"])
   screen.run("n\rgy")
-  _ = folder_with(["b"])
+  add_files(["b"])
   screen.run("l \t gy")
   screen.run("ufy")
   expect files() == "a 001=a b 001=b"
@@ -48,7 +48,7 @@ test "forgetting a batch moves nothing, and uncovers the one before" {
 test "undo points out files that have changed or gone" {
   var screen = Screen.of(["a", "b", "c"])
   screen.run("n\rgy")
-  folder = folder_with([])
+  folder = open_folder()
   folder.save("a 001", "edited")
   folder.remove("c 003")
   screen.press("u")
@@ -60,7 +60,7 @@ test "undo points out files that have changed or gone" {
 test "a changed file in a swap says why it's left out, and has the swap's mark once it's in" {
   var screen = Screen.of(["001", "002"])
   screen.run("w\rn\rogy")
-  folder_with([]).save("001", "edited")
+  open_folder().save("001", "edited")
   screen.press("u")
   expect screen.shows("001 ✗ 001 CLASH") and screen.shows("Was edited or replaced")
   screen.press(" ")
@@ -90,7 +90,7 @@ test "looking again leaves out a file that has changed since it was taken in" {
   screen.run("n\rgy")
   screen.press("u")
   for text in ["edited", "edited again"] {
-    folder_with([]).save("a 001", text)
+    open_folder().save("a 001", text)
     screen.press("l")
     expect screen.shows("a 001 - a 001 changed")
     screen.press(" ")
@@ -123,7 +123,7 @@ test "a file that's left out of an undo stays so, though it's away for a look" {
 test "an edited file that's taken in stays so while it's away, unless it's edited again" {
   var screen = Screen.of(["a.pdf", "b.pdf"])
   screen.run("n\rgy")
-  folder_with([]).save("a 001.pdf", "edited")
+  open_folder().save("a 001.pdf", "edited")
   screen.press("u ")
   move_away("a 001.pdf")
   screen.press("l")
@@ -143,7 +143,7 @@ test "only the user changes which files an undo takes in" (
   set_time_limit(120s)
   var screen = Screen.of(["a", "b", "c"])
   screen.run("n\rgy")
-  folder_with([]).save("c 003", "edited")
+  open_folder().save("c 003", "edited")
   screen.press("u")
   for is_toggled in toggles {
     screen.press(if is_toggled { " {down}" } else { down })
@@ -155,7 +155,7 @@ test "only the user changes which files an undo takes in" (
     match setback {
       :look_again => screen.press("l")
       :in_use | :forget_in_use => {
-        _other = folder_with([]).lock()
+        _other = open_folder().lock()
         screen.run(if setback is :in_use { "gy" } else { "fy" })
       }
       :disk_error(changes) => {
@@ -208,7 +208,7 @@ test "whatever comes and goes, a file of an undo is in or out as she chose, unti
         tracked[at].is_edited = true
       }
       :refused => {
-        _other = folder_with([]).lock()
+        _other = open_folder().lock()
         screen.run("gy")
         screen.press("\r")
       }

@@ -1,7 +1,7 @@
 // What's said and offered when an undo or a forget fails.
 import random
 import system { FakeDisk }
-import ../helpers { folder_with, routine_changes }
+import ../helpers { add_files, routine_changes }
 import ./screen { Screen, files, offer_after_reopening, usual_steps }
 
 with Fs, Disk, FileInfo, FileControl = FakeDisk.new()
@@ -9,7 +9,7 @@ with Fs, Disk, FileInfo, FileControl = FakeDisk.new()
 fn two_batches() -> Screen {
   var screen = Screen.of(["SCAN_1.PDF", "SCAN_2.PDF"])
   screen.run("/scan\r{usual_steps}gy")
-  _ = folder_with(["SCAN_3.PDF", "SCAN_4.PDF"])
+  add_files(["SCAN_3.PDF", "SCAN_4.PDF"])
   screen.run("lsgy")
   screen
 }

@@ -1,5 +1,4 @@
-import system { FileTime }
-import ./listing { File, Stamp }
+import ./helpers { file_of }
 import ./preview { Wish }
 
 // Returns the row's four cells, and then its explanation, each on a line.
@@ -26,7 +25,7 @@ test "a row shows its names, its mark, and whether it's left out or in doubt" {
     (Mark.left_out, "-", true),
   )
 
-  file = File { name: "a", stamp: Stamp { size: 0, modified: FileTime.from_seconds(0) } }
+  file = file_of("a")
   wish = Wish { file, new_name: "b", is_left_out, is_doubtful: each(true, false) }
   lines = lines_for(Row { wish, mark })
   expect lines[..3] == ["a", sign, if is_left_out { "a" } else { "b" }]

@@ -1,6 +1,7 @@
-// Helpers for tests that run on a fake disk, in the folder "scans".
+// Helpers that the tests share. Those that use the fake disk work in the folder "scans".
 import io
-import ./listing { Listing }
+import system { FileTime }
+import ./listing { File, Listing, Stamp }
 import ./preview { Preview, Wish }
 import ./routine { Routine }
 
@@ -37,6 +38,16 @@ pub fn preview_of(folder: io.Folder, renames: Str) -> Preview {
 
 // How many changes to the disk a batch makes to keep its routine, before its run begins.
 pub const routine_changes = 6
+
+// A stand-in for a file's size and date. `time` is in seconds.
+pub fn stamp_of(size: Int = 0, time: Int = 0, nanos: u32 = 0) -> Stamp {
+  Stamp { size, modified: FileTime.from_seconds(time, nanos) }
+}
+
+// A stand-in for a listed file, which is on no disk.
+pub fn file_of(name: Str, inode: Int = 0, size: Int = 0, time: Int = 0) -> File {
+  File { name, stamp: stamp_of(size, time), inode }
+}
 
 // A routine that can be told from others by its pick.
 pub fn routine_of(pick: Str) -> Routine { Routine { steps: [], order: :name, pick } }

@@ -1,11 +1,11 @@
-import system { FakeDisk, FileTime }
-import ./helpers { open_folder }
+import system { FakeDisk }
+import ./helpers { open_folder, stamp_of }
 
 with Fs, Disk, FileInfo, FileControl = FakeDisk.new()
 
 // A run that leaves the file that was called "a" at `to`.
 fn run_of(batch: Int, run: Int, to: Str) -> Run {
-  stamp = Stamp { size: 1, modified: FileTime.from_seconds(5, 6) }
+  stamp = stamp_of(size: 1, time: 5, nanos: 6)
   entry = Entry { original: "a", from: "a", via: "parked", to, stamp }
   Run {
     heading: Heading { batch, run },
@@ -35,11 +35,7 @@ test "a run reads back whatever its numbers, its stage and its files' sizes and 
 ) {
   var run = run_of(batch, number, "b")
   run.heading.stage = each(Stage.all)
-  run.record.entries[0].stamp = Stamp {
-    size,
-    modified: FileTime.from_seconds(seconds, nanos % 1_000_000_000),
-  }
-
+  run.record.entries[0].stamp = stamp_of(size, seconds, nanos % 1_000_000_000)
   begin(open_folder(), run)
   expect run_to_undo(open_folder()) == run
 }

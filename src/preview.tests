@@ -1,10 +1,7 @@
-import system { FileTime }
-import ./helpers { does_stick_keep }
-import ./listing { Stamp }
+import ./helpers { does_stick_keep, file_of }
 
 fn wish(from: Str, to: Str, is_left_out: Bool = false) -> Wish {
-  stamp = Stamp { size: 0, modified: FileTime.from_seconds(0) }
-  Wish { file: File { name: from, stamp }, new_name: to, is_left_out }
+  Wish { file: file_of(from), new_name: to, is_left_out }
 }
 
 fn marks(wishes: [Wish], other_names: [Text] = [], ignores_case: Bool = false) -> List<Mark> {

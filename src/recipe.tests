@@ -1,14 +1,9 @@
-import system { FileTime }
-import ./listing { Stamp }
+import ./helpers { file_of }
 import ./steps { Number }
 
 // Numbers the files a, b and c, of which b is the oldest and a the newest.
 fn numbered(order: Order, toggled: [Text] = [], pick: Str = "") -> List<Text> {
-  files = [("a", 3), ("b", 1), ("c", 2)].map(((name, time)) => File {
-    name,
-    stamp: Stamp { size: 0, modified: FileTime.from_seconds(time) },
-  })
-
+  files = [file_of("a", time: 3), file_of("b", time: 1), file_of("c", time: 2)]
   var recipe = Recipe { steps: [Step { action: :number(Number { digits: 1 }) }], order, pick }
   recipe.toggle_files(toggled)
   recipe.wishes(Listing { files }).map(wish => wish.new_name)
@@ -29,10 +24,6 @@ test "a file that's left out leaves no gap in the numbers" {
 test "a file that isn't picked gets no wish, and uses no number" {
   expect numbered(each(Order.all), pick: "C") == ["c 1"]
   expect numbered(:name, ["a"], pick: "b") == ["b 1"]
-}
-
-fn file_of(name: Str, inode: Int = 0, size: Int = 0, time: Int = 0) -> File {
-  File { name, stamp: Stamp { size, modified: FileTime.from_seconds(time) }, inode }
 }
 
 fn Recipe.names_for(self, files: [File]) -> List<Text> {

@@ -2,14 +2,12 @@ import file_details
 import system { FakeDisk }
 import tasks
 import ./helpers {
-  contents, does_stick_keep, folder_with, open_folder, preview_of, routine_changes, routine_of,
+  contents, does_stick_keep, folder_with, open_folder, pending_undo, preview_of, rename_as,
+  routine_of, undo_last,
 }
+import ./stops { after_placing, end_of_parking, end_of_run, parked_and_synced }
 
 with Fs, Disk, FileInfo, FileControl = FakeDisk.new()
-
-fn rename_as(folder: io.Folder, renames: Str) {
-  rename(folder, preview_of(folder, renames), routine_of(renames), [], Moment.epoch())
-}
 
 fn rename_shown(folder: io.Folder, shown: Preview) {
   rename(folder, shown, routine_of(""), [], Moment.epoch())
@@ -179,12 +177,6 @@ test "no batch starts on top of an undo that stopped, whichever batch that was o
   expect rename_as(folder, "b>z") fails Refusal.unfinished
 }
 
-fn pending_undo(folder: io.Folder) -> Undo {
-  find_undo(folder, Listing.read(folder)) else panic("there's nothing to undo")
-}
-
-fn undo_last(folder: io.Folder) { undo(folder, pending_undo(folder)) }
-
 test "undo goes back a batch at a time" {
   Fs.ignores_case = each(false, true)
   folder = folder_with(["a", "b", "c"])
@@ -291,7 +283,7 @@ test "a job is refused if the journal has no number left for it" {
 const tangle = "a>b b>a c>d d>e"
 const before_tangle = "a=a b=b c=c d=d f=f"
 const after_tangle = "a=b b=a d=c e=d f=f"
-const max_changes = routine_changes + 26
+const max_changes = end_of_run(files: 4) + 2  // with some to spare
 const max_calls = 170
 
 fn tangled_folder() -> io.Folder { folder_with(["a", "b", "c", "d", "f"]) }
@@ -368,7 +360,8 @@ test "on a disk that renames by linking, a kill leaves at most one spare name" {
 test "a file that's edited while it has a spare name doesn't clash with itself" {
   Fs.supports_new_renames = false
   folder = folder_with(["a", "b"])
-  Disk.snapshot_at = routine_changes + 13  // On this disk a save takes one more.
+  linked_but_not_unlinked = 19  // The second file has its temporary name beside its old one.
+  Disk.snapshot_at = linked_but_not_unlinked
   rename_as(folder, "a>b b>a")
   with Fs, Disk, FileInfo, FileControl = Disk.at_snapshot() {
     open_folder().open_to_write("b").write_at(1, "!")
@@ -470,7 +463,7 @@ test "a file that arrives during a run isn't overwritten, or mistaken for one of
 
 test "a failed batch isn't put back without a file that has been taken away" {
   folder = folder_with(["a", "b"])
-  Disk.snapshot_at = routine_changes + 15
+  Disk.snapshot_at = after_placing(1, of: 2)
   rename_as(folder, "a>x b>y")
   with Fs, Disk, FileInfo, FileControl = Disk.at_snapshot() {
     stopped = open_folder()
@@ -485,7 +478,7 @@ test "a failed batch isn't put back without a file that has been taken away" {
 
 test "a failed batch isn't put back if a newcomer may be standing in for one of its files" {
   folder = folder_with(["a", "b"])
-  Disk.snapshot_at = routine_changes + 12
+  Disk.snapshot_at = end_of_parking(files: 2)
   rename_as(folder, "a>x b>y")
   with Fs, Disk, FileInfo, FileControl = Disk.at_snapshot() {
     stopped = open_folder()
@@ -497,8 +490,8 @@ test "a failed batch isn't put back if a newcomer may be standing in for one of 
 
 test "a parked file isn't mistaken for a newcomer with the same size and date" {
   folder = folder_with(["a"])
-  (changes, name) = each((11, "a"), (13, "x"))  // The file is parked, at either stage.
-  Disk.snapshot_at = routine_changes + changes
+  (stop, name) = each((end_of_parking(files: 1), "a"), (after_placing(0, of: 1), "x"))
+  Disk.snapshot_at = stop
   rename_as(folder, "a>x")
   with Fs, Disk, FileInfo, FileControl = Disk.at_snapshot() {
     reopened = open_folder()
@@ -550,7 +543,7 @@ test "of an undo, a new batch and a forget at once, just one happens" {
 
 test "a run that stopped halfway can't be forgotten" {
   folder = tangled_folder()
-  Disk.power_loss_after = routine_changes + 13
+  Disk.power_loss_after = parked_and_synced(files: 4)
   expect rename_as(folder, tangle) fails Stopped { .. }
   Disk.restart(0)
   reopened = open_folder()

@@ -1,9 +1,11 @@
 // Helpers that the tests share. Those that use the fake disk work in the folder "scans".
 import io
 import system { FileTime }
+import ./batch
 import ./listing { File, Listing, Stamp }
 import ./preview { Preview, Wish }
 import ./routine { Routine }
+import ./undo { Undo }
 
 // Opens the folder afresh, as another process would, and makes it if it isn't there.
 pub fn open_folder() -> io.Folder { io.Folder.open_or_create("scans") }
@@ -36,8 +38,15 @@ pub fn preview_of(folder: io.Folder, renames: Str) -> Preview {
   Preview.of(listing, wishes)
 }
 
-// How many changes to the disk a batch makes to keep its routine, before its run begins.
-pub const routine_changes = 6
+pub fn rename_as(folder: io.Folder, renames: Str) {
+  batch.rename(folder, preview_of(folder, renames), routine_of(renames), [], Moment.epoch())
+}
+
+pub fn pending_undo(folder: io.Folder) -> Undo {
+  batch.find_undo(folder, Listing.read(folder)) else panic("there's nothing to undo")
+}
+
+pub fn undo_last(folder: io.Folder) { batch.undo(folder, pending_undo(folder)) }
 
 // A stand-in for a file's size and date. `time` is in seconds.
 pub fn stamp_of(size: Int = 0, time: Int = 0, nanos: u32 = 0) -> Stamp {

@@ -5,11 +5,12 @@ import file_details
 import random
 import system { FakeDisk, FileTime }
 import ./batch { Refusal }
-import ./helpers { open_folder, routine_changes, routine_of }
+import ./helpers { open_folder, routine_of }
 import ./journal { Heading, Run }
 import ./listing { Listing }
 import ./preview { Preview, Wish }
 import ./routine
+import ./stops { end_of_run }
 import ./undo { Truth, Undo, is_left_by }
 
 with Fs, Disk, FileInfo, FileControl = FakeDisk.new()
@@ -22,7 +23,7 @@ const turns = 24
 
 // A run of `max_files` files ends within this many changes to the disk, and this many calls, or
 // twice as many if the disk renames by linking.
-const max_changes = routine_changes + 30
+const max_changes = end_of_run(max_files)
 const max_calls = 170
 
 // A file holds its id and its version, each in two digits.

@@ -2,11 +2,12 @@
 import io
 import json
 import system { FakeDisk }
-import ../helpers { add_files, folder_with, open_folder, routine_changes }
+import ../helpers { add_files, folder_with, open_folder }
 import ../journal
 import ../listing { Listing }
 import ../recipe { Order }
 import ../steps { Step }
+import ../stops { end_of_parking }
 import ./screen { Screen, escape, files, usual_steps }
 
 with Fs, Disk, FileInfo, FileControl = FakeDisk.new()
@@ -94,7 +95,7 @@ test "an old journal has kept nothing, and is undone as before" {
 
 test "s says that nothing was kept even while a run is unfinished" {
   var crashed = Screen.of(["a", "b"])
-  Disk.power_loss_after = routine_changes + 12
+  Disk.power_loss_after = end_of_parking(files: 2)
   crashed.run("n\rgy")
   Disk.restart(0)
   var screen = Screen.of([])

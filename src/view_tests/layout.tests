@@ -1,8 +1,9 @@
 // What stays in sight in a small window, and with long names.
 import random
 import system { FakeDisk }
-import ../helpers { add_files, open_folder, routine_changes }
+import ../helpers { add_files, open_folder }
 import ../steps { Step }
+import ../stops { after_placing }
 import ./screen { Screen, down, files, move_away, scans, up }
 
 with Fs, Disk, FileInfo, FileControl = FakeDisk.new()
@@ -65,7 +66,7 @@ test "the key is named at 80 columns, and the file stays in sight in 16 rows" {
 
 test "the undo of a stopped run leaves room for two files in 16 rows, with all of its warnings" {
   var killed = Screen.of(["a", "b", "c"])
-  Disk.snapshot_at = routine_changes + 18
+  Disk.snapshot_at = after_placing(3, of: 3)
   killed.run("n\rgy")
   with Fs, Disk, FileInfo, FileControl = Disk.at_snapshot() {
     open_folder().save("a 001", "edited")
@@ -168,7 +169,7 @@ test "whatever the steps and the names, the preview is in sight" (seed: u32) {
 
   originals = screen.app.preview.rows.map(row => row.wish.file.name)
   new_names = screen.final_names()
-  Disk.snapshot_at = routine_changes + 18  // Two files have their new names by then.
+  Disk.snapshot_at = after_placing(3, of: 3)
   screen.run("gy")
   with Fs, Disk, FileInfo, FileControl = Disk.at_snapshot() {
     open_folder().open_to_write(new_names[0]).add("edited")

@@ -1,7 +1,8 @@
 // Files that undo can't find.
 import system { FakeDisk }
-import ../helpers { add_files, open_folder, routine_changes }
+import ../helpers { add_files, open_folder }
 import ../listing { Listing }
+import ../stops { after_parking, end_of_parking, end_of_run }
 import ./screen { Screen, down, files, move_away, move_back, scans }
 
 with Fs, Disk, FileInfo, FileControl = FakeDisk.new()
@@ -71,7 +72,7 @@ test "a file that has been put back isn't missed by the rest of the undo" {
 
 test "after a stop, a newcomer under a missing file's old name doesn't hide its loss" {
   var killed = Screen.of(["a", "b"])
-  Disk.snapshot_at = routine_changes + 12
+  Disk.snapshot_at = end_of_parking(files: 2)
   killed.run("n\rgy")
   with Fs, Disk, FileInfo, FileControl = Disk.at_snapshot() {
     move_away("renaming-1-1 a")
@@ -91,7 +92,7 @@ test "undo gives up only on files that it has named and counted, wherever the ba
   set_time_limit(120s)
   originals: List<Text> = ["002", "003", "004"]
   var killed = Screen.of(["002", "003", "004"])
-  Disk.snapshot_at = routine_changes + each(10..=22)  // From the first move to after the last.
+  Disk.snapshot_at = each(after_parking(1)..=end_of_run(files: 3))
   killed.run("w\rn\rgy")
   with Fs, Disk, FileInfo, FileControl = Disk.at_snapshot() {
     folder = open_folder()

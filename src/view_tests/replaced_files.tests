@@ -4,7 +4,8 @@ import io
 import sim
 import system { FakeDisk, FileTime }
 import tasks
-import ../helpers { open_folder, routine_changes }
+import ../helpers { open_folder }
+import ../stops { end_of_run, routine_saved }
 import ./screen { Screen, escape, files, move_away, move_back, offer_after_reopening, usual_steps }
 
 with Fs, Disk, FileInfo, FileControl = FakeDisk.new()
@@ -50,7 +51,7 @@ test "a batch is put back if a newcomer takes the place of a file with a typed n
   for name in names { Fs.files["scans/{name}"] = copy name.bytes }
   var screen = Screen.of([])
   screen.press("\x1b[F\rCredit note\r{usual_steps}g")
-  screen.confirm_beside(routine_changes, () => replace_with_longer("SCAN_500.PDF"))
+  screen.confirm_beside(routine_saved, () => replace_with_longer("SCAN_500.PDF"))
 
   folder = open_folder()
   expect not folder.exists("Credit note.PDF")
@@ -74,7 +75,7 @@ test "whenever files are replaced during a batch, no typed name goes to a newcom
   (targets, is_longer) = (each("a", "b", "c", "a b", "b c", "a b c"), each(true, false))
   folder = open_folder()
   screen.confirm_beside(
-    routine_changes + each(0..=20),
+    each(routine_saved..=end_of_run(files: 3)),
     () => for name in targets.words() {
       if Fs.files.get("scans/{name}") != (copy name.bytes) { continue }
       modified = folder.stat(name)?.modified
@@ -108,7 +109,7 @@ test "a folder that takes the place of a file with a typed name isn't moved" {
   var screen = Screen.of(["a", "b"])
   screen.type_name("b", "Memo")
   screen.press("n\rg")
-  screen.confirm_beside(routine_changes, () => {
+  screen.confirm_beside(routine_saved, () => {
     io.rename("scans/b", "./b", durable: false)
     Fs.files["scans/b/page"] = []
   })
@@ -152,8 +153,9 @@ test "wherever a swap of files with one size and date fails, a typed name goes o
   screen.type_name("a", "b")
   screen.type_name("b", "a")
 
-  // If the disk goes on failing, the files can't be put back.
-  Fs.failing_changes = [routine_changes + each(0..24)] + List.filled(each(0, 50), 0)
+  // If the disk goes on failing, the files can't be put back. The last few stops are past the end.
+  stop = each(routine_saved..=end_of_run(files: 2) + 3)
+  Fs.failing_changes = [stop] + List.filled(each(0, 50), 0)
   screen.run("gy")
   Fs.failing_changes = []
   screen.press("{escape}{escape}l")

@@ -1,14 +1,15 @@
 // Opening a folder after a run has stopped, or with a damaged journal.
 import system { FakeDisk }
-import ../helpers { folder_with, open_folder, routine_changes }
+import ../helpers { folder_with, open_folder }
 import ../journal
+import ../stops { end_of_parking, parked_and_synced }
 import ./screen { Screen, escape, files }
 
 with Fs, Disk, FileInfo, FileControl = FakeDisk.new()
 
 test "after a crash it opens on undo, and renames nothing else first" {
   var crashed = Screen.of(["a", "b"])
-  Disk.power_loss_after = routine_changes + 12
+  Disk.power_loss_after = end_of_parking(files: 2)
   crashed.run("n\rgy")
   Disk.restart(0)
   expect files() == "renaming-1-1 a=a renaming-1-2 b=b"
@@ -26,7 +27,7 @@ test "it opens on undo too if it was killed while undoing an earlier batch" {
   killed.run("n\rgy")
   killed.run(" gy")
   killed.run("ugy")
-  Disk.snapshot_at = 10
+  Disk.snapshot_at = parked_and_synced(files: 2, kind: :undo)
   killed.run("ugy")
   with Fs, Disk, FileInfo, FileControl = Disk.at_snapshot() {
     expect files() == "renaming-1-1 a=a renaming-1-2 b=b"
@@ -42,7 +43,7 @@ test "it opens on undo too if it was killed while undoing an earlier batch" {
 // Earlier versions let this happen.
 test "a batch on top of an unfinished one is undone first" {
   var killed = Screen.of(["a", "b"])
-  Disk.snapshot_at = routine_changes + 12
+  Disk.snapshot_at = end_of_parking(files: 2)
   killed.run("n\rgy")
   with Fs, Disk, FileInfo, FileControl = Disk.at_snapshot() {
     folder = open_folder()

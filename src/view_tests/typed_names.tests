@@ -1,6 +1,7 @@
 // Typing one file's name, and how long that name lasts.
 import system { FakeDisk }
-import ../helpers { add_files, open_folder, routine_changes }
+import ../helpers { add_files, open_folder }
+import ../stops { parked_and_synced }
 import ./screen { Screen, backspace, down, escape, files, go_on, right, usual_steps }
 
 with Fs, Disk, FileInfo, FileControl = FakeDisk.new()
@@ -111,7 +112,7 @@ test "a typed name stays through other keys, and through a batch that's refused 
   match setback {
     "full" => Fs.free_bytes = 0
     "changed" => open_folder().save("b 002", "edited")
-    else => Fs.failing_changes = [routine_changes + 10]
+    else => Fs.failing_changes = [parked_and_synced(files: 2, kind: :later_batch)]
   }
 
   screen.run("y")

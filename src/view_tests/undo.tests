@@ -3,6 +3,7 @@ import io
 import system { FakeDisk }
 import tasks
 import ../helpers { add_files, open_folder }
+import ../stops { end_of_run }
 import ./screen { Screen, down, escape, files, move_away, move_back }
 
 with Fs, Disk, FileInfo, FileControl = FakeDisk.new()
@@ -159,7 +160,7 @@ test "only the user changes which files an undo takes in" (
         screen.run(if setback is :in_use { "gy" } else { "fy" })
       }
       :disk_error(changes) => {
-        Fs.failing_changes = [changes % 20]
+        Fs.failing_changes = [changes % (end_of_run(files: 2, kind: :undo) + 1)]
         screen.run("gy")
         Fs.failing_changes = []
       }

@@ -1,7 +1,8 @@
 // What's said and offered when an undo or a forget fails.
 import random
 import system { FakeDisk }
-import ../helpers { add_files, routine_changes }
+import ../helpers { add_files }
+import ../stops { end_of_parking, end_of_run }
 import ./screen { Screen, files, offer_after_reopening, usual_steps }
 
 with Fs, Disk, FileInfo, FileControl = FakeDisk.new()
@@ -19,7 +20,7 @@ const both_batches: Text = "{first_batch} Invoice 003.PDF=SCAN_3.PDF Invoice 004
 const second_undone: Text = "{first_batch} SCAN_3.PDF=SCAN_3.PDF SCAN_4.PDF=SCAN_4.PDF"
 
 // How many changes to the disk an undo of two files makes. The last is a sync.
-const undo_changes = 19
+const undo_changes = end_of_run(files: 2, kind: :undo)
 
 test "an undo whose last sync fails says that the files are back, and closes its screen" {
   var screen = two_batches()
@@ -116,7 +117,7 @@ test "however putting back a failed batch fails, no other batch is offered in it
   set_time_limit(120s)
   var screen = two_batches()
   screen.press("/004\rax\rgy")
-  Fs.failing_changes = [routine_changes + 10, each(0..=undo_changes)]
+  Fs.failing_changes = [end_of_parking(files: 1, kind: :later_batch), each(0..=undo_changes)]
   screen.run("")
   Fs.failing_changes = []
   offer = screen.batch_on_offer()

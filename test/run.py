@@ -12,6 +12,12 @@ import time
 
 JOURNAL = ".renamer-journal"
 
+ENTER, TAB, DOWN, RIGHT, END = "\r", "\t", "\x1b[B", "\x1b[C", "\x1b[F"
+GO_ON = TAB * 4 + RIGHT  # Goes from a number step's first field to its last, and says yes.
+INVOICES = f"wInvoice{ENTER}n{ENTER}"
+INVOICES_GOING_ON = f"wInvoice{ENTER}n{GO_ON}{ENTER}"
+FIVE_DIGITS_ALONE = f"w{ENTER}n{TAB}5{ENTER}"
+
 
 class Renamer:
     def __init__(self, folder):
@@ -73,7 +79,7 @@ def renames_odd_names_and_undoes_it():
     names = ["-rf.pdf", "caf\udce9.pdf", "line\nbreak.pdf", "日本語.pdf", "x" * 251 + ".pdf"]
     make_folder("odd", names)
     with Renamer("odd") as renamer:
-        renamer.press("wInvoice\rn\rgy", "Renamed")
+        renamer.press(f"{INVOICES}gy", "Renamed")
         renamer.quit()
     assert sorted(contents("odd")) == [f"Invoice 00{n}.pdf" for n in range(1, 6)]
     assert sorted(contents("odd").values()) == sorted(names)
@@ -82,13 +88,17 @@ def renames_odd_names_and_undoes_it():
     assert contents("odd") == {name: name for name in names}
 
 
+def wait_for_journal(folder, *names):
+    """Waits until the journal has one of these files. It doesn't sleep, since a run is soon over."""
+    deadline = time.monotonic() + 60
+    while not any(os.path.exists(f"{folder}/{JOURNAL}/{name}") for name in names):
+        assert time.monotonic() < deadline, f"the journal has none of {names}"
+
+
 def stop_at(renamer, folder, run, stage, stop):
     """Confirms the job, and signals once the journal shows the run at that stage."""
     renamer.press("y", "wait")
-    marks = [f"{folder}/{JOURNAL}/{run}.{name}.json" for name in (stage, "done")]
-    deadline = time.monotonic() + 60
-    while not any(os.path.exists(mark) for mark in marks):
-        assert time.monotonic() < deadline, "the run didn't start"
+    wait_for_journal(folder, f"{run}.{stage}.json", f"{run}.done.json")
     time.sleep(0.02)
     renamer.process.send_signal(stop)
     assert renamer.process.wait(60) == -stop
@@ -100,7 +110,7 @@ def stops_a_large_batch(stage, stop):
     names = [f"{n:05}.pdf" for n in range(1, 20_001)]
     make_folder(folder, names)
     with Renamer(folder) as renamer:
-        renamer.press("w\rn\t5\rog", "sure?")
+        renamer.press(f"{FIVE_DIGITS_ALONE}og", "sure?")
         stop_at(renamer, folder, "0001-1", stage, stop)
     assert sorted(contents(folder).values()) == names
 
@@ -111,7 +121,7 @@ def stops_a_large_batch(stage, stop):
 def kills_the_undo_of_an_earlier_batch():
     names = [f"{n:05}.pdf" for n in range(1, 20_001)]
     make_folder("earlier", names)
-    for steps in ("aA\r", "aB\r"):
+    for steps in (f"aA{ENTER}", f"aB{ENTER}"):
         with Renamer("earlier") as renamer:
             renamer.press(steps + "gy", "Renamed")
     undo("earlier")
@@ -131,7 +141,7 @@ def adds_scans_to_a_large_folder_on_two_days():
     tidy = [f"Invoice {n:03}.pdf" for n in range(1, 20_001)] + ["Thumbs.db", "caf\udce9 7"]
     make_folder("tidy", tidy + ["SCAN_1.PDF"])
     with Renamer("tidy") as renamer:
-        renamer.press("/scan\rwInvoice\rn\t\t\t\t\x1b[C\rgy", "Renamed")
+        renamer.press(f"/scan{ENTER}{INVOICES_GOING_ON}gy", "Renamed")
     with open("tidy/SCAN_1.PDF", "w") as file:
         file.write("second day")
     with Renamer("tidy") as renamer:
@@ -144,7 +154,7 @@ def types_one_name_in_a_large_folder_and_repeats_the_batch():
     names = [f"scan{n}.pdf" for n in range(1, 20_001)]
     make_folder("typed", names)
     expected = {f"Invoice {n:03}.pdf": name for n, name in enumerate(names[:1] + names[2:], 1)}
-    for keys in ("wInvoice\rn\r\t\x1b[B\rСчёт\r", "s"):
+    for keys in (f"{INVOICES}{TAB}{DOWN}{ENTER}Счёт{ENTER}", "s"):
         with Renamer("typed") as renamer:
             renamer.press(keys + "gy", "Renamed")
         assert contents("typed") == expected | {"Счёт.pdf": "scan2.pdf"}
@@ -155,7 +165,7 @@ def refuses_a_large_batch_whose_last_number_has_come_into_use():
     names = [f"scan{n}.pdf" for n in range(1, 20_001)]
     make_folder("taken", names)
     with Renamer("taken") as renamer:
-        renamer.press("wInvoice\rn\t\t\t\t\x1b[C\rg", "sure?")
+        renamer.press(f"{INVOICES_GOING_ON}g", "sure?")
         with open("taken/invoice 20000.jpg", "w") as file:
             file.write("invoice 20000.jpg")
         renamer.press("y", "Problem")
@@ -168,11 +178,9 @@ def puts_back_a_large_batch_whose_typed_file_is_replaced():
     with open("newcomer", "w") as file:
         file.write("a longer newcomer")
     with Renamer("replaced") as renamer:
-        renamer.press("\x1b[F\rCredit note\rwInvoice\rn\rg", "sure?")
+        renamer.press(f"{END}{ENTER}Credit note{ENTER}{INVOICES}g", "sure?")
         renamer.press("y", "wait")
-        deadline = time.monotonic() + 60
-        while not os.path.exists(f"replaced/{JOURNAL}/0001.steps.json"):
-            assert time.monotonic() < deadline, "the batch didn't start"
+        wait_for_journal("replaced", "0001.steps.json")
         renamer.process.send_signal(signal.SIGSTOP)
         os.waitpid(renamer.process.pid, os.WUNTRACED)
 

@@ -47,6 +47,21 @@ test "it says so if there's no such folder" {
   expect main() == 1 and Log.lines.any(line => line.contains("no such file or folder"))
 }
 
+test "it says so if it's given a plain file" {
+  Fs.files["scans"] = []
+  expect main() == 1 and Log.lines.any(line => line.contains("it isn't a folder"))
+}
+
+test "it has to be given a folder" {
+  Env.arguments = []
+  expect main() == 2 and Log.lines.any(line => line.contains("too few arguments"))
+}
+
+test "it can't be given two folders" {
+  Env.arguments = ["scans", "photos"]
+  expect main() == 2 and Log.lines.any(line => line.contains("too many arguments"))
+}
+
 test "a batch is renamed in one session, and undone in the next" {
   run_as_written()
   folder = folder_with(["a.pdf"])

@@ -75,6 +75,11 @@ def undo(folder):
         renamer.quit()
 
 
+def prints_its_help():
+    result = subprocess.run([os.environ["PROGRAM"], "--help"], capture_output=True, text=True)
+    assert result.returncode == 0 and result.stdout.startswith("usage: renamer FOLDER")
+
+
 def renames_odd_names_and_undoes_it():
     names = ["-rf.pdf", "caf\udce9.pdf", "line\nbreak.pdf", "日本語.pdf", "x" * 251 + ".pdf"]
     make_folder("odd", names)
@@ -197,6 +202,7 @@ def puts_back_a_large_batch_whose_typed_file_is_replaced():
         assert contents("replaced")["Credit note.pdf"] == names[-1]
 
 
+prints_its_help()
 renames_odd_names_and_undoes_it()
 types_one_name_in_a_large_folder_and_repeats_the_batch()
 adds_scans_to_a_large_folder_on_two_days()

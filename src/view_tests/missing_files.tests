@@ -88,6 +88,25 @@ test "after a stop, a newcomer under a missing file's old name doesn't hide its 
   }
 }
 
+test "after a stop, the question counts the newcomers, and the batch can't be forgotten" {
+  var killed = Screen.of(["a.pdf", "b.pdf", "c.pdf"])
+  Disk.snapshot_at = end_of_parking(files: 3)
+  killed.run("n\rgy")
+  with Fs, Disk, FileInfo, FileControl = Disk.at_snapshot() {
+    for name in ["renaming-1-1 a.pdf", "renaming-1-2 b.pdf"] { move_away(name) }
+    for name in ["a.pdf", "b.pdf"] { open_folder().save_new(name, "a longer newcomer") }
+    var screen = Screen.of([])
+    screen.press("g")
+    expect screen.shows("Put back 1 file?")
+    expect screen.unwrapped()
+      .contains(`"a.pdf" has changed. If it's another file, then "renaming-1-1 a.pdf" has gone.`)
+    expect screen.unwrapped().contains("The same goes for 1 more file. y yes")
+    screen.run("nfy")
+    expect screen.message()
+      == "The batch is kept, because the last run stopped halfway, and has to be undone first."
+  }
+}
+
 test "undo gives up only on files that it has named and counted, wherever the batch stopped" {
   set_time_limit(120s)
   originals: List<Text> = ["002", "003", "004"]

@@ -31,6 +31,14 @@ test "a swap has its own mark, and clashes if one side is left out" {
   expect screen.shows("002 ✗ 001 CLASH") and screen.shows("Blocked by 2 files")
 }
 
+test "a chain has its own mark, and is counted and explained" {
+  var screen = Screen.of(["001.pdf", "002.pdf", "003.pdf"])
+  screen.press("w\rn2\r")
+  expect screen.shows("001.pdf ↪ 002.pdf chain") and screen.shows("002.pdf ↪ 003.pdf chain")
+  expect screen.shows("003.pdf → 004.pdf │") and screen.shows("3 files to rename, 2 in chains")
+  expect screen.shows(`Becomes "002.pdf", which another file is giving up.`)
+}
+
 test "files are renamed only after a yes, and one that's left out isn't" {
   var screen = Screen.of(["a", "b", "c"])
   screen.run("n\r\t{down} g")

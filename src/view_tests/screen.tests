@@ -13,6 +13,7 @@ pub const right = "\x1b[C"
 pub const left = "\x1b[D"
 pub const escape = "\x1b"
 pub const backspace = "\x7f"
+pub const delete = "\x1b[3~"
 pub const shift_tab = "\x1b[Z"
 
 // Goes from a number step's first field to its last, and says yes.
@@ -73,15 +74,18 @@ pub fn Screen.is_red(self, text: Str) -> Bool {
   @frame.runs().any(row => row.any(run => run.text.contains(text) and run.style.color is :red))
 }
 
+// Returns all that the screen shows as one line, so that a sentence that wraps can be found.
+pub fn Screen.unwrapped(self) -> Text { @frame.text().replace("│", " ").words().list().join(" ") }
+
 // Goes down the list, and returns all that the screen shows on the way, as one line.
 pub fn Screen.read_through(edit self, rows: Size) -> Text {
-  var seen = ""
+  var seen = List<Text>()
   for _ in 0..rows {
-    seen.add(@frame.text().replace("│", " "))
+    seen.push(@unwrapped())
     @press(down)
   }
 
-  seen.words().list().join(" ")
+  seen.join(" ")
 }
 
 pub fn Screen.listed(self) -> List<Text> { @app.preview.rows.map(row => row.wish.file.name) }

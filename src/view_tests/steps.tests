@@ -1,6 +1,8 @@
-// Adding, editing and stacking steps.
-import system { FakeDisk }
-import ./screen { Screen, backspace, down, escape, left, right, up }
+// Adding, editing and stacking steps, and the order in which they number the files.
+import file_details
+import system { FakeDisk, FileTime }
+import ../helpers { folder_with }
+import ./screen { Screen, backspace, delete, down, escape, left, right, up }
 
 with Fs, Disk, FileInfo, FileControl = FakeDisk.new()
 
@@ -14,6 +16,23 @@ test "the new names follow as steps are added, moved, switched off and deleted" 
   expect screen.shows("ab.pdf → ab 001.pdf") and screen.shows("1. [off] Cut")
   screen.press("]dd")
   expect screen.shows("ab.pdf = ab.pdf")
+}
+
+test "a step stays off while it's edited, and doesn't move past an end of the stack" {
+  var screen = Screen.of(["a.pdf"])
+  screen.press("aX\rn\r]")
+  expect screen.shows(`1. [on ] Add "X"`) and screen.shows("2. [on ] Number")
+  screen.press(" \r")
+  expect screen.shows("Step 2 (off):")
+  screen.press("5\r")
+  expect screen.shows("2. [off] Number") and screen.shows("a.pdf → Xa.pdf")
+  screen.press(" ")
+  expect screen.shows("a.pdf → Xa 005.pdf")
+  for key in [delete, "["] {
+    screen.press(key)
+    expect screen.shows(`1. [on ] Add "X"`) and not screen.shows("2. [")
+    expect screen.shows("a.pdf → Xa.pdf")
+  }
 }
 
 test "the preview follows each key that's typed into a step" {
@@ -75,4 +94,24 @@ test "case is chosen with the arrows" {
   var screen = Screen.of(["tAx form.pdf"])
   screen.press("c{right}{right}\r")
   expect screen.shows("→ Tax Form.pdf")
+}
+
+test "o goes round the four orders, and the numbers follow" {
+  folder = folder_with(["a.pdf", "b.pdf", "c.pdf"])
+  for (name, time) in [("a.pdf", 2), ("b.pdf", 2), ("c.pdf", 1)] {
+    file_details.set_metadata(folder, name, modified: FileTime.from_seconds(time))
+  }
+
+  var screen = Screen.of([])
+  screen.press("n\r")
+  for (title, stems) in [
+    ("by name, backwards", ["c", "b", "a"]),
+    ("oldest first", ["c", "a", "b"]),
+    ("newest first", ["b", "a", "c"]),
+    ("by name", ["a", "b", "c"]),
+  ] {
+    screen.press("o")
+    expect screen.shows("3 files, {title}, in scans")
+    for at, stem in stems { expect screen.shows("{stem}.pdf → {stem} 00{at + 1}.pdf") }
+  }
 }

@@ -25,6 +25,31 @@ test "a batch is undone on another day, after its own preview" {
   expect later.shows("There's nothing to undo.")
 }
 
+test "the undo screen gives a batch's age" {
+  (minutes, age) = each(
+    (0, "just now"),
+    (1, "1 minute ago"),
+    (119, "119 minutes ago"),
+    (120, "2 hours ago"),
+    (2_879, "47 hours ago"),
+    (2_880, "2 days ago"),
+  )
+
+  var screen = Screen.of(["a"])
+  screen.run("n\rgy")
+  _ = tasks.sleep(1m * minutes)
+  screen.press("u")
+  expect screen.shows("batch 1, from {age}.")
+}
+
+test "the undo screen says so if a batch is dated ahead of the clock" {
+  var screen = Screen.of(["a"])
+  screen.press("n\rgy")
+  screen.app.work(now: Clock.now() + 5m)
+  screen.press("u")
+  expect screen.unwrapped().contains("from a time that this computer's clock hasn't reached.")
+}
+
 test "a clash blocks an undo until its file is left out" {
   var screen = Screen.of(["a", "b"])
   screen.run("n\rgy")

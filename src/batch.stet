@@ -58,6 +58,10 @@ spec fn comes_after(run: Run, last: Run) -> Bool {
 // The job has taken the folder's lock, and shares it with nobody.
 spec fn is_locked() -> Bool { io.Folder.lock(shared: false) returned _ }
 
+// The batch's own run has failed, so a run that starts now is the one that puts its files back. The
+// claims about a new batch let that run off, and those on `roll_back` say what it does.
+spec fn is_rolling_back() -> Bool { carry_out failed _ }
+
 // Gives the files the names that `shown` has for them. If one can't be renamed, it tries to put the
 // others back. `used` is what the preview was made by, and is kept for another day.
 // `new_numbers` are those that its steps hand out.
@@ -70,7 +74,7 @@ pub fn rename(
 ) {
   // `undo_restores` takes over from here.
   claim before carry_out(_, run) {
-    carry_out failed _
+    is_rolling_back()
       or any Listing.read(_) returned listing {
         can_be_undone(run.record.entries, listing)
           and leaves_old_names_free(run.record.entries, listing)
@@ -79,7 +83,7 @@ pub fn rename(
 
   // The only run that isn't the preview's is the one that puts its files back.
   claim before carry_out(_, run) {
-    if carry_out failed _ {
+    if is_rolling_back() {
       any find_undo(_, _) returned some(found) { follows_undo(run.record.entries, found) }
     } else {
       follows_preview(run.record.entries, shown) and journal.is_unfinished returned false
@@ -88,14 +92,14 @@ pub fn rename(
 
   // No number is handed out that's in use in the folder, as it was read under the lock.
   claim before carry_out(_, _) {
-    carry_out failed _
+    is_rolling_back()
       or (last Listing.read returned listing
         and not series.is_any_in_use(new_numbers, listing.names()))
   }
 
   // The run knows which files have typed names, and the size and date that each was shown with.
   claim before carry_out(_, run, typed) {
-    carry_out failed _ or every entry in run.record.entries {
+    is_rolling_back() or every entry in run.record.entries {
       any row in shown.rows {
         row.wish.file.name == entry.from
           and row.wish.file.stamp == entry.stamp
@@ -106,7 +110,7 @@ pub fn rename(
 
   // A new batch comes after every other, so it's the first that undo reaches, and hides none.
   claim before carry_out(_, run) {
-    carry_out failed _ or any journal.headings(_) returned found {
+    is_rolling_back() or any journal.headings(_) returned found {
       every last in found { last.batch < run.heading.batch }
     }
   }
@@ -266,7 +270,7 @@ fn put_back(folder: io.Folder, listing: Listing, chosen: Undo) {
 
   entries = plan(listing, requests_for(chosen))
   next = chosen.run.followed_by(entries) else fail Refusal.out_of_numbers
-  carry_out(folder, next)
+  carry_out(folder, next, typed: Set())
 }
 
 fn lock(folder: io.Folder) -> io.Lock {

@@ -251,7 +251,7 @@ test "a batch from before the rules about memory sticks can be undone" {
   }
 
   record = Record { renamed_at: Moment.epoch(), entries: [entry] }
-  carry_out(folder, Run { heading: Heading { batch: 1, run: 1 }, record })
+  carry_out(folder, Run { heading: Heading { batch: 1, run: 1 }, record }, typed: Set())
   expect contents(folder) == "{to}={original}" and recover() == "{original}={original}"
 }
 

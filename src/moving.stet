@@ -6,7 +6,7 @@ part of batch
 spec fn is_placing() -> Bool { journal.advance(stage: :placing) returned _ }
 
 // `typed` has the present names of the files that are to get typed ones.
-fn carry_out(folder: io.Folder, run: Run, typed: Set<Text> = Set()) {
+fn carry_out(folder: io.Folder, run: Run, typed: Set<Text>) {
   proved require run.heading.stage is :parking
 
   // No file moves before the run's journal is saved.
@@ -54,36 +54,10 @@ fn carry_out(folder: io.Folder, run: Run, typed: Set<Text> = Set()) {
   moves = run.record.entries.filter(entry => entry.from != entry.to)
   var heading = run.heading
   {
-    for at, entry in moves {
-      invariant every made in moves[..at] { move_file(from: made.from, to: made.via) returned _ }
-
-      // Undo wouldn't bring back a folder or a link that has taken the file's place.
-      if typed.has(entry.from)
-          and folder.stat(entry.from) is some(stat)
-          and stat.kind is not :file {
-        fail changed(entry.from)
-      }
-
-      move_file(folder, entry.from, entry.via)
-    }
-
-    // A file can be replaced up to the instant when it moves, so only now is a look at it final.
-    for at, entry in moves {
-      invariant every seen in moves[..at] {
-        not typed.has(seen.from) or Stamp.read(name: seen.via) returned seen.stamp
-      }
-
-      if typed.has(entry.from) and Stamp.read(folder, entry.via) != entry.stamp {
-        fail changed(entry.from)
-      }
-    }
-
+    park(folder, moves, typed)
+    check_typed_files(folder, moves, typed)
     journal.advance(folder, edit heading, :placing)
-    for at, entry in moves {
-      invariant every made in moves[..at] { move_file(from: made.via, to: made.to) returned _ }
-
-      move_file(folder, entry.via, entry.to)
-    }
+    place(folder, moves)
   } catch cause {
     fail Stopped { batch: run.heading.batch, cause }
   }
@@ -91,6 +65,44 @@ fn carry_out(folder: io.Folder, run: Run, typed: Set<Text> = Set()) {
   journal.advance(folder, edit heading, :done) catch cause {
     fail Stopped { batch: run.heading.batch, cause, has_moved_all: true }
   }
+}
+
+// The first stage gives each file its temporary name.
+fn park(folder: io.Folder, moves: [Entry], typed: Set<Text>) {
+  for at, entry in moves {
+    invariant every made in moves[..at] { move_file(from: made.from, to: made.via) returned _ }
+
+    if typed.has(entry.from) { refuse_folder_or_link(folder, entry.from) }
+    move_file(folder, entry.from, entry.via)
+  }
+}
+
+// The second stage gives each file its new name.
+fn place(folder: io.Folder, moves: [Entry]) {
+  for at, entry in moves {
+    invariant every made in moves[..at] { move_file(from: made.via, to: made.to) returned _ }
+
+    move_file(folder, entry.via, entry.to)
+  }
+}
+
+// Fails unless each file with a typed name is parked with the size and date that it was shown with.
+// A file can be replaced up to the instant when it moves, so no earlier look at it is final.
+fn check_typed_files(folder: io.Folder, moves: [Entry], typed: Set<Text>) {
+  for at, entry in moves {
+    invariant every seen in moves[..at] {
+      not typed.has(seen.from) or Stamp.read(name: seen.via) returned seen.stamp
+    }
+
+    if typed.has(entry.from) and Stamp.read(folder, entry.via) != entry.stamp {
+      fail changed(entry.from)
+    }
+  }
+}
+
+// This can't wait for `check_typed_files`, since undo wouldn't bring back a parked folder or link.
+fn refuse_folder_or_link(folder: io.Folder, name: Str) {
+  if folder.stat(name) is some(stat) and stat.kind is not :file { fail changed(name) }
 }
 
 fn changed(name: Str) -> io.Error { io.Error { path: name, reason: :changed } }

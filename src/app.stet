@@ -1,6 +1,6 @@
 // The state of the interface, and what the user can do to it.
 import io
-import ./batch { Refusal, RolledBack, Stopped, Unconfirmed, Unknown }
+import ./batch { Confirmation, MaybeForgotten, Refusal, RolledBack, Stopped }
 import ./journal
 import ./listing { File, Listing }
 import ./preview { Preview }
@@ -339,11 +339,7 @@ fn App.undo(edit self) {
   claim keeps_to_batch(@mode, old @mode)
 
   :undoing(chosen) = copy @mode else panic("an undo is confirmed only on its own screen")
-  var doubt: io.Error? = none
-  {
-    folder = io.Folder.open_to_edit(@path)
-    batch.undo(folder, chosen) catch Unconfirmed(failure) { doubt = failure.cause }
-  } catch e {
+  confirmation = batch.undo(@path, chosen) catch e {
     @report(match e {
       Refusal(refusal) => "Nothing was put back, because {refusal.message}."
       io.Error(cause) => "Nothing was put back: {cause}."
@@ -355,15 +351,10 @@ fn App.undo(edit self) {
     return @offer_undo(chosen.run.heading.batch, advice)
   }
 
-  // She hears of the first failure. If this fails too, the screen says that a run is unfinished.
-  if doubt is not none {
-    batch.finish_undo(io.Folder.open_to_edit(@path), chosen.run) catch _ {}
-  }
-
   moves = chosen.strays.map(stray => stray.wish()).filter(wish => wish.moves())
   @recipe.follow(moves)
   @recipe.drop_typed()
-  @close_undo("Put back {moves.size.with_noun("file", "files")}", doubt)
+  @close_undo("Put back {moves.size.with_noun("file", "files")}", confirmation)
 }
 
 fn App.forget(edit self) {
@@ -371,29 +362,29 @@ fn App.forget(edit self) {
 
   :undoing(shown) = copy @mode else panic("a batch is forgotten only on the undo screen")
   number = shown.run.heading.batch
-  var doubt: io.Error? = none
-  {
-    folder = io.Folder.open_to_edit(@path)
-    batch.forget(folder, shown.run) catch Unconfirmed(failure) { doubt = failure.cause }
-  } catch e {
+  confirmation = batch.forget(io.Folder.open_to_edit(@path), shown.run) catch e {
     @report(match e {
       // Another renamer may have undone or forgotten it.
       Refusal(:folder_changed) => "Nothing was forgotten, because {Refusal.folder_changed.message}."
       Refusal(refusal) => "The batch is kept, because {refusal.message}."
       io.Error(cause) => "The batch is kept: {cause}."
       journal.Damaged(cause) => "The batch is kept: {cause}."
-      Unknown(failure) => "It isn't known whether the batch is forgotten: {failure.cause}."
+      MaybeForgotten(failure) => "It isn't known whether the batch is forgotten: {failure.cause}."
     })
 
     return @offer_undo(number)
   }
 
-  @close_undo("Batch {number} is forgotten", doubt, detail: ", and its files keep their names")
+  @close_undo(
+    "Batch {number} is forgotten",
+    confirmation,
+    detail: ", and its files keep their names",
+  )
 }
 
-// Says what has taken effect. `doubt` is why the disk didn't confirm it.
-fn App.close_undo(edit self, outcome: Str, doubt: io.Error?, detail: Str = "") {
-  if doubt is some(cause) {
+// Leaves the undo screen, and says what has taken effect.
+fn App.close_undo(edit self, outcome: Str, confirmation: Confirmation, detail: Str = "") {
+  if confirmation is :unconfirmed(cause) {
     @report("{outcome}, but the disk didn't confirm it: {cause}.")
   }
 

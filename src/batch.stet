@@ -21,14 +21,15 @@ pub table Refusal | message: Str {
 // The run began, but didn't finish. The journal says where each file is.
 pub data Stopped { batch: Int, cause: io.Error, has_moved_all: Bool = false }
 
-// The undo or the forget took effect, but may not last through a power cut.
-pub data Unconfirmed { cause: io.Error }
-
 // The forget failed, and so did the look at whether it took effect.
-pub data Unknown { cause: io.Error }
+pub data MaybeForgotten { cause: io.Error }
 
 // The run didn't finish, and its files have their old names again.
 pub data RolledBack { cause: io.Error }
+
+// What the disk said of an undo or a forget that has taken effect. One that's unconfirmed may not
+// last through a power cut.
+pub type Confirmation = confirmed | unconfirmed(cause: io.Error)
 
 // The entries are for the rows that get a new name, and for no others.
 spec fn follows_preview(entries: [Entry], shown: Preview) -> Bool {
@@ -190,8 +191,27 @@ pub fn find_undo(folder: io.Folder, listing: Listing) -> Undo? {
 }
 
 // Gives their original names back to the files that `shown` doesn't leave out. The others stay in
-// the journal, for another day.
-pub fn undo(folder: io.Folder, shown: Undo) {
+// the journal, for another day. It takes a path, since it may have to open the folder again after a
+// failed sync.
+pub fn undo(path: Path, shown: Undo) -> Confirmation {
+  // The only other undo that it makes is the one that finishes this, and that moves nothing.
+  claim before run_undo(_, chosen) {
+    if run_undo called { only_finishes(chosen, shown.run) } else { chosen == shown }
+  }
+
+  claim if succeeds { run_undo(shown: shown) returned result }
+
+  confirmation = run_undo(io.Folder.open_to_edit(path), shown)
+
+  // She hears of the first failure. If this fails too, the screen says that a run is unfinished.
+  if confirmation is :unconfirmed(_) {
+    finish_undo(io.Folder.open_to_edit(path), shown.run) catch _ {}
+  }
+
+  confirmation
+}
+
+fn run_undo(folder: io.Folder, shown: Undo) -> Confirmation {
   claim before carry_out(_, run) {
     follows_undo(run.record.entries, shown)
       and comes_after(run, shown.run)
@@ -211,31 +231,36 @@ pub fn undo(folder: io.Folder, shown: Undo) {
   }
 
   put_back(folder, listing, shown) catch Stopped(stopped) {
-    if stopped.has_moved_all { fail Unconfirmed { cause: stopped.cause } }
+    if stopped.has_moved_all { return :unconfirmed(stopped.cause) }
     fail stopped
   }
+
+  :confirmed
+}
+
+// It's an undo of the run after `undone`, which moves no file and gives up on none.
+spec fn only_finishes(chosen: Undo, undone: Run) -> Bool {
+  comes_after(chosen.run, undone)
+    and chosen.gone.is_empty()
+    and chosen.maybe_gone.is_empty()
+    and every stray in chosen.strays { stray.is_left_out }
 }
 
 // An unconfirmed undo of `undone` may have left its run unfinished, which would block new batches.
 // This ends it by a run that moves nothing, unless that would give up on a file.
-pub fn finish_undo(folder: io.Folder, undone: Run) {
-  claim before undo(_, chosen) {
-    comes_after(chosen.run, undone)
-      and chosen.gone.is_empty()
-      and chosen.maybe_gone.is_empty()
-      and every stray in chosen.strays { stray.is_left_out }
-  }
+fn finish_undo(folder: io.Folder, undone: Run) {
+  claim before run_undo(_, chosen) { only_finishes(chosen, undone) }
 
   var found = find_undo(folder, Listing.read(folder)) else return
   next = undone.followed_by([]) else return
   if found.run.heading != (Heading { ..next.heading, stage: :placing }) { return }
   if not found.gone.is_empty() or not found.maybe_gone.is_empty() { return }
   for edit stray in found.strays { stray.is_left_out = true }
-  undo(folder, found)
+  _ = run_undo(folder, found)
 }
 
 // Leaves the batch's files as they are for good, so that undo can reach the batch before it.
-pub fn forget(folder: io.Folder, shown: Run) {
+pub fn forget(folder: io.Folder, shown: Run) -> Confirmation {
   claim before journal.begin(_, run) {
     run.record.entries.is_empty()
       and run.heading.stage is :done
@@ -255,10 +280,12 @@ pub fn forget(folder: io.Folder, shown: Run) {
   var next = shown.followed_by([]) else fail Refusal.out_of_numbers
   next.heading.stage = :done
   journal.begin(folder, next) catch cause {
-    lasts = journal.headings(folder) catch _ { fail Unknown { cause } }
-    if lasts.has(next.heading) { fail Unconfirmed { cause } }
+    lasts = journal.headings(folder) catch _ { fail MaybeForgotten { cause } }
+    if lasts.has(next.heading) { return :unconfirmed(cause) }
     fail cause
   }
+
+  :confirmed
 }
 
 fn put_back(folder: io.Folder, listing: Listing, chosen: Undo) {

@@ -2,8 +2,8 @@ import file_details
 import system { FakeDisk }
 import tasks
 import ./helpers {
-  contents, does_stick_keep, folder_with, open_folder, pending_undo, preview_of, rename_as,
-  routine_of, undo_last,
+  contents, does_stick_keep, folder_with, forget_shown, open_folder, pending_undo, preview_of,
+  rename_as, routine_of, undo_last, undo_shown,
 }
 import ./stops { after_placing, end_of_parking, end_of_run, parked_and_synced }
 
@@ -172,7 +172,7 @@ test "no batch starts on top of an undo that stopped, whichever batch that was o
   folder = folder_with(["a", "b"])
   rename_as(folder, "a>x")
   rename_as(folder, "x>y")
-  if each(true, false) { undo_last(folder) } else { forget(folder, pending_undo(folder).run) }
+  if each(true, false) { undo_last(folder) } else { forget_shown(folder, pending_undo(folder).run) }
   journal.begin(folder, pending_undo(folder).run.followed_by([]) else panic("no number"))
   expect rename_as(folder, "b>z") fails Refusal.unfinished
 }
@@ -197,7 +197,7 @@ test "undo won't overwrite a file that has taken an old name, and can finish lat
 
   var partial = pending_undo(folder)
   partial.strays[0].is_left_out = true
-  undo(folder, partial)
+  undo_shown(partial)
   expect contents(folder) == "a=newcomer b=b x=a"
 
   rename_as(folder, "a>kept")
@@ -216,7 +216,7 @@ test "a file that has changed is left out each time, until it's taken in" {
 
   var chosen = pending_undo(folder)
   chosen.strays[0].is_left_out = false
-  undo(folder, chosen)
+  undo_shown(chosen)
   expect contents(folder) == "a=edited b=b"
 }
 
@@ -234,7 +234,7 @@ test "an undo that was previewed before someone else's run is refused" {
   rename_as(folder, "a>b b>a")
   shown = pending_undo(folder)
   if each(true, false) { undo_last(folder) } else { rename_as(folder, "a>b b>a") }
-  expect undo(folder, shown) fails Refusal.folder_changed
+  expect undo_shown(shown) fails Refusal.folder_changed
   expect contents(folder) == "a=a b=b"
 }
 
@@ -275,7 +275,7 @@ test "a job is refused if the journal has no number left for it" {
   journals.rename_new("0001-1.done.json", "{Int.max_value()}-{Int.max_value()}.done.json")
   expect rename_as(folder, "x>y") fails Refusal(_)
   expect undo_last(folder) fails Refusal(_)
-  expect forget(folder, pending_undo(folder).run) fails Refusal(_)
+  expect forget_shown(folder, pending_undo(folder).run) fails Refusal(_)
   expect contents(folder) == "x=a"
 }
 
@@ -291,7 +291,7 @@ fn tangled_folder() -> io.Folder { folder_with(["a", "b", "c", "d", "f"]) }
 // Opens the folder as a new process would, and undoes whatever there is to undo.
 fn recover() -> Text {
   folder = open_folder()
-  if find_undo(folder, Listing.read(folder)) is some(found) { undo(folder, found) }
+  if find_undo(folder, Listing.read(folder)) is some(found) { undo_shown(found) }
   contents(folder)
 }
 
@@ -528,11 +528,11 @@ test "of an undo, a new batch and a forget at once, just one happens" {
   var results = List<Bool>()
   simulate(only: [], () => {
     // All three are under way before any can finish.
-    folders = List.filled_by(3, _ => open_folder())
+    folders = List.filled_by(2, _ => open_folder())
     results = tasks.map_index(3, at => has_succeeded(() => match at {
-      0 => undo(folders[at], shown)
-      1 => rename_shown(folders[at], next)
-      else => forget(folders[at], shown.run)
+      0 => undo_shown(shown)
+      1 => rename_shown(folders[0], next)
+      else => forget_shown(folders[1], shown.run)
     }))
   })
 
@@ -547,5 +547,5 @@ test "a run that stopped halfway can't be forgotten" {
   expect rename_as(folder, tangle) fails Stopped { .. }
   Disk.restart(0)
   reopened = open_folder()
-  expect forget(reopened, pending_undo(reopened).run) fails Refusal.unfinished
+  expect forget_shown(reopened, pending_undo(reopened).run) fails Refusal.unfinished
 }

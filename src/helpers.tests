@@ -1,7 +1,8 @@
 // Helpers that the tests share. Those that use the fake disk work in the folder "scans".
 import io
 import system { FileTime }
-import ./batch
+import ./batch { Confirmation }
+import ./journal { Run }
 import ./listing { File, Listing, Stamp }
 import ./preview { Preview, Wish }
 import ./routine { Routine }
@@ -46,7 +47,18 @@ pub fn pending_undo(folder: io.Folder) -> Undo {
   batch.find_undo(folder, Listing.read(folder)) else panic("there's nothing to undo")
 }
 
-pub fn undo_last(folder: io.Folder) { batch.undo(folder, pending_undo(folder)) }
+// To these helpers, a job succeeds only if it's sure to last through a power cut.
+fn fail_if_unconfirmed(confirmation: Confirmation) {
+  if confirmation is :unconfirmed(cause) { fail cause }
+}
+
+pub fn undo_shown(shown: Undo) { fail_if_unconfirmed(batch.undo("scans", shown)) }
+
+pub fn undo_last(folder: io.Folder) { undo_shown(pending_undo(folder)) }
+
+pub fn forget_shown(folder: io.Folder, shown: Run) {
+  fail_if_unconfirmed(batch.forget(folder, shown))
+}
 
 // A stand-in for a file's size and date. `time` is in seconds.
 pub fn stamp_of(size: Int = 0, time: Int = 0, nanos: u32 = 0) -> Stamp {

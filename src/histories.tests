@@ -5,7 +5,7 @@ import file_details
 import random
 import system { FakeDisk, FileTime }
 import ./batch { Refusal }
-import ./helpers { open_folder, routine_of }
+import ./helpers { forget_shown, open_folder, routine_of, undo_shown }
 import ./journal { Heading, Run }
 import ./listing { Listing }
 import ./preview { Preview, Wish }
@@ -233,6 +233,9 @@ fn History.promise(edit self, job: Job) -> List<Promise> {
 
         promises.push(promise)
       }
+
+      // If the disk doesn't confirm the undo, the program may end it by a run that moves nothing.
+      @promises[(run.0, run.1 + 1)] = promises.filter(it => it.to != it.original)
     }
     :forget(shown) => {
       run = (shown.heading.batch, shown.heading.run + 1)
@@ -269,8 +272,8 @@ fn History.attempt(edit self, job: Job, stop: Stop) {
   {
     match job {
       :rename(shown) => batch.rename(scans, shown, routine_of(""), [], Moment.epoch())
-      :undo(shown) => batch.undo(scans, shown)
-      :forget(shown) => batch.forget(scans, shown)
+      :undo(shown) => undo_shown(shown)
+      :forget(shown) => forget_shown(scans, shown)
     }
   } catch e {
     (is_done, is_refused) = (false, e is Refusal(_))

@@ -32,7 +32,7 @@ claim never uses routine.withdraw except [batch.roll_back]
 claim never uses journal.begin except [batch.carry_out, batch.forget]
 
 // A run is the plan that was just checked, against the folder as it was read under the lock.
-claim before batch.carry_out(_, run) inside batch.rename, batch.undo {
+claim before batch.carry_out(_, run) inside batch.rename, batch.run_undo {
   io.Folder.lock returned _
     and last batch.plan(judged_by, _) returned entries
     and entries == run.record.entries

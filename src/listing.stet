@@ -21,12 +21,15 @@ pub fn Stamp.read(folder: io.Folder, name: Str) -> Stamp? {
   if stat.kind is :file { Stamp.of(stat) } else { none }
 }
 
-// `inode` says whether two names in one listing are links to one file. It may not last to the next.
+// `inode` is the disk's own number for the file. Undo uses it to see that two names are links to
+// one file. A typed name keeps it, and is saved with it, to tell its file from another with the
+// same name and stamp. It may not last from one listing to the next, as on a memory stick.
 pub data File { name: Text, stamp: Stamp, inode: Int = 0 }
 
-pub fn File.is_link_to(self, other: File) -> Bool {
-  @inode == other.inode and @stamp == other.stamp
-}
+// What a file has under any of its names. The stamp is there since a freed inode is used again.
+pub fn File.identity(self) -> (Int, Stamp) { (@inode, @stamp) }
+
+pub fn File.is_link_to(self, other: File) -> Bool { @identity() == other.identity() }
 
 // Returns a short text that tells these names, sizes and dates from any others.
 pub fn fingerprint_of(files: [File]) -> Text {

@@ -64,10 +64,10 @@ pub fn Recipe.drop_typed(edit self) { @typed = Frozen.of(Map()) }
 // file keeps its inode, one with a new inode is another file.
 pub fn Recipe.follow_inodes(edit self, before: Listing, now: Listing) {
   if @typed.is_empty() { return }
-  known = Set.of(before.files.map(file => (file.inode, file.stamp.size, file.stamp.modified)))
-  if now.files.any(file => known.has((file.inode, file.stamp.size, file.stamp.modified))) { return }
+  known = Set.of(before.files.map(file => file.identity()))
+  if now.files.any(file => known.has(file.identity())) { return }
   for file in before.files {
-    if @typed_for(file)?.renumbered(now) is some(found) { @type_name(found.file, found.text) }
+    if @typed_for(file)?.with_inode_in(now) is some(found) { @type_name(found.file, found.text) }
   }
 }
 
@@ -176,7 +176,7 @@ pub fn Recipe.with_routine(self, kept: Routine, listing: Listing) -> Recipe {
   files = recipe.picked(listing)
   if kept.fingerprint != fingerprint_of(files) { return recipe }
 
-  found = kept.typed.filter_map(typed => typed.renumbered(listing))
+  found = kept.typed.filter_map(typed => typed.with_inode_in(listing))
   texts = Map.of(found, typed => (typed.file.name, typed.text))
   for file in files {
     if not @left_out.has(file.name) { recipe.type_name(file, texts.get(file.name) else "") }

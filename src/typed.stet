@@ -8,7 +8,7 @@ pub data TypedName { file: File, text: Text }
 
 // Finds the file where inodes may have changed, as a memory stick's do. If its old inode is under
 // another name, then what has its name has only taken its place, as in a swap.
-pub fn TypedName.renumbered(self, listing: Listing) -> TypedName? {
+pub fn TypedName.with_inode_in(self, listing: Listing) -> TypedName? {
   claim if result is some(found) {
     found.text == @text and found.file.name == @file.name and found.file.stamp == @file.stamp
   }

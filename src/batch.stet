@@ -218,7 +218,14 @@ fn run_undo(folder: io.Folder, shown: Undo) -> Confirmation {
       and journal.run_to_undo returned shown.run
   }
 
-  claim if succeeds { carry_out returned _ }
+  // It returns only if every file has moved, and is confirmed only if the run then ended.
+  claim if succeeds {
+    if result is :confirmed {
+      carry_out returned _
+    } else {
+      carry_out failed Stopped { has_moved_all: true, .. }
+    }
+  }
 
   claim before Listing.read(_) { is_locked() }
   claim before journal.headings(_) { is_locked() }

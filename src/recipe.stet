@@ -36,6 +36,12 @@ fn Recipe.typed_for(self, file: File) -> read TypedName? {
   if typed.file == file { typed } else { none }
 }
 
+// A typed name has no effect while its file is left out.
+fn Recipe.typed_in_effect(self, file: File) -> read TypedName? {
+  typed = try @typed_for(file)
+  if @left_out.has(file.name) { none } else { typed }
+}
+
 // It's empty if nothing is typed for the file.
 pub fn Recipe.typed_text(self, file: File) -> Text { @typed_for(file)?.text else "" }
 
@@ -100,48 +106,49 @@ pub fn Recipe.wishes(self, listing: Listing) -> List<Wish> {
   // So every rule about new names applies.
   claim every wish in result { not wish.is_old_name }
 
-  files = in_order(@picked(listing), @order)
-  (old_names, typed_names) = @names_for_steps(files)
-  var new_names = steps.new_names(@steps, old_names, listing, typed_names)
-  var wishes = List<Wish>(), position = 0
-  for at, file in files {
-    invariant wishes.map(wish => wish.file) == files[..at]
-
-    if @left_out.has(file.name) {
-      wishes.push(Wish { file, new_name: file.name, is_left_out: true })
-    } else if @typed_for(file) is some(typed) {
-      wishes.push(Wish { file, new_name: typed.new_name(), is_typed: true })
-    } else {
-      // If a name was typed for a file like this one, she has to see that it isn't used.
-      is_doubtful = @typed.has(file.name)
-      wishes.push(Wish { file, new_name: replace(edit new_names[position], ""), is_doubtful })
-      position += 1
-    }
-  }
-
-  wishes
+  @naming(listing).wishes
 }
 
 // Returns the numbers that those wishes take from their series.
 pub fn Recipe.new_numbers(self, listing: Listing) -> List<NewNumber> {
-  files = in_order(@picked(listing), @order)
-  (old_names, typed_names) = @names_for_steps(files)
-  steps.new_numbers(@steps, old_names, listing, typed_names)
+  @naming(listing).new_numbers
 }
 
-// Returns the present names of the files that the steps name, and the typed names of the others.
-fn Recipe.names_for_steps(self, files: [File]) -> (List<Str>, List<Text>) {
-  var old_names = List<Str>(), typed_names = List<Text>()
-  for file in files {
-    if @left_out.has(file.name) { continue }
-    if @typed_for(file) is some(typed) {
-      typed_names.push(typed.new_name())
-    } else {
-      old_names.push(file.name)
-    }
+data Naming { wishes: List<Wish>, new_numbers: List<NewNumber> }
+
+fn Recipe.naming(self, listing: Listing) -> Naming {
+  files = in_order(@picked(listing), @order)
+  var wishes = files.map(file => @wish_before_steps(file))
+  positions = left_to_steps(wishes)
+  old_names = positions.map(at => files[at].name[..])
+  typed_names = wishes.filter(wish => wish.is_typed).map(wish => wish.new_name)
+  var output = steps.run(@steps, old_names, listing, typed_names)
+  for index, at in positions {
+    invariant wishes.map(wish => wish.file) == files
+
+    wishes[at].new_name = replace(edit output.names[index], "")
   }
 
-  (old_names, typed_names)
+  Naming { wishes, new_numbers: output.new_numbers }
+}
+
+// Returns the positions of the wishes that the steps are to name.
+fn left_to_steps(wishes: [Wish]) -> List<Int> {
+  List
+    .filled_by(wishes.size, at => at)
+    .filter(at => not wishes[at].is_left_out and not wishes[at].is_typed)
+}
+
+// If it's for the steps to name the file, its new name is still empty.
+fn Recipe.wish_before_steps(self, file: File) -> Wish {
+  if @typed_in_effect(file) is some(typed) {
+    Wish { file, new_name: typed.new_name(), is_typed: true }
+  } else if @left_out.has(file.name) {
+    Wish { file, new_name: file.name, is_left_out: true }
+  } else {
+    // If a name was typed for a file like this one, she has to see that it isn't used.
+    Wish { file, new_name: "", is_doubtful: @typed.has(file.name) }
+  }
 }
 
 // A file that isn't picked has no row, so no batch moves it, and a row that wants its name is red.
@@ -159,13 +166,7 @@ pub proof fn unpicked_is_safe(recipe: Recipe, listing: Listing, name: Text) {
 
 pub fn Recipe.routine(self, listing: Listing) -> Routine {
   files = @picked(listing)
-  var typed = List<TypedName>()
-  for file in files {
-    if not @left_out.has(file.name) and @typed_for(file) is some(name) {
-      typed.push(TypedName { file, text: name.text })
-    }
-  }
-
+  typed = files.filter_map(file => copy @typed_in_effect(file))
   Routine { steps: @steps, order: @order, pick: @pick, typed, fingerprint: fingerprint_of(files) }
 }
 

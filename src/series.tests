@@ -9,7 +9,7 @@ fn going_on(stem: Str, step: Number = Number {}) -> List<Step> {
 // Returns the new names of a batch, in a folder that has `others` too.
 fn renamed(stack: [Step], batch: [Str], others: [Text] = []) -> List<Text> {
   other_names = batch.map(name => copy name) + others
-  steps.new_names(stack, batch, Listing { files: [], other_names })
+  steps.run(stack, batch, Listing { files: [], other_names }).names
 }
 
 test "a series starts after its highest number, or at the first if that's greater" {

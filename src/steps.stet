@@ -38,35 +38,14 @@ pub type Action =
 
 pub data Step { action: Action, is_on: Bool = true }
 
-// Returns the names that the steps give a batch's files, which are numbered in this order.
-// `typed_names` are those that other files are about to get, and count in a series.
-pub fn new_names(
-  steps: [Step],
-  old_names: [Str],
-  listing: Listing,
-  typed_names: [Text] = [],
-) -> List<Text> {
-  claim result.size == old_names.size
+// The names that the steps give, and the numbers that those which go on hand out on the way.
+pub data Output { names: List<Text>, new_numbers: List<NewNumber> }
 
-  run_steps(steps, old_names, listing, typed_names).0.map(name => name.joined())
-}
+// Runs the steps on a batch's files, which are numbered in this order. `typed_names` are those that
+// other files are about to get, and count in a series.
+pub fn run(steps: [Step], old_names: [Str], listing: Listing, typed_names: [Text] = []) -> Output {
+  claim result.names.size == old_names.size
 
-// Returns the numbers that the steps that go on hand out, on the way to those names.
-pub fn new_numbers(
-  steps: [Step],
-  old_names: [Str],
-  listing: Listing,
-  typed_names: [Text],
-) -> List<NewNumber> {
-  run_steps(steps, old_names, listing, typed_names).1
-}
-
-fn run_steps(
-  steps: [Step],
-  old_names: [Str],
-  listing: Listing,
-  typed_names: [Text],
-) -> (List<Name>, List<NewNumber>) {
   var names = old_names.map(name => Name.split(name)), handed_out = List<NewNumber>()
   for step in steps {
     if not step.is_on { continue }
@@ -77,7 +56,7 @@ fn run_steps(
     }
   }
 
-  (names, handed_out)
+  Output { names: names.map(name => name.joined()), new_numbers: handed_out }
 }
 
 fn number_by_series(

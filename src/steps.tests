@@ -1,7 +1,7 @@
 const no_files = Listing { files: [] }
 
 fn after(action: Action, name: Str, position: Size = 0) -> Text {
-  new_names([Step { action }], List.filled(position + 1, name), no_files)[position]
+  run([Step { action }], List.filled(position + 1, name), no_files).names[position]
 }
 
 test "replace changes every match, in one part of the name" {
@@ -60,15 +60,15 @@ test "numbers count up from the first, and outgrow their digits" {
 test "steps run in order, and a number by itself has no separator" {
   clear = Step { action: :set_name("") }
   number = Step { action: :number(Number {}) }
-  expect new_names([clear, number], ["scan.pdf"], no_files) == ["001.pdf"]
-  expect new_names([number, clear], ["scan.pdf"], no_files) == [".pdf"]
+  expect run([clear, number], ["scan.pdf"], no_files).names == ["001.pdf"]
+  expect run([number, clear], ["scan.pdf"], no_files).names == [".pdf"]
 }
 
 test "a step that's switched off does nothing" (steps: List<Step>, texts: List<Text>) {
   listing = Listing { files: [], other_names: texts }
   var names = List<Str>()
   for text in texts { names.push(text) }
-  expect new_names(steps, names, listing)
-    == new_names(steps.filter(step => step.is_on), names, listing)
-  expect new_names(steps.map(step => Step { ..step, is_on: false }), names, listing) == texts
+  expect run(steps, names, listing).names
+    == run(steps.filter(step => step.is_on), names, listing).names
+  expect run(steps.map(step => Step { ..step, is_on: false }), names, listing).names == texts
 }

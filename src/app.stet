@@ -57,7 +57,7 @@ pub fn App.title(self) -> Text { @path.display() }
 pub fn App.file_count(self) -> Size { @listing.files.size }
 
 // The files that the undo on the screen can't find. Their rows come after the preview's.
-pub fn App.gone(self) -> [Missing] {
+fn App.gone(self) -> [Missing] {
   if @mode is :undoing(undo) { undo.gone } else { [] }
 }
 

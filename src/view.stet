@@ -28,6 +28,10 @@ table starting_action(kind: NewStep) -> Action {
   :number      => :number(Number {})
 }
 
+// What's to be done to the files of a preview.
+const rename_verb = "rename"
+const undo_verb = "put back"
+
 pub fn show(edit app: App) {
   match copy app.mode {
     :browsing => ui.with_size((_, rows) => browse(edit app, rows))
@@ -46,7 +50,7 @@ const frame_rows = 12
 fn browse(edit app: App, rows: Size) {
   // The steps get at most half of what's left, and scroll, so that the files stay in sight.
   step_panel(edit app, ((rows - frame_rows) / 2).clamp(1, 6))
-  file_panel(edit app)
+  files_to_rename(edit app)
   ui.row(gap: 2, () => {
     status_line(app)
     jump_to_problem(edit app)
@@ -98,14 +102,8 @@ fn status_line(app: App) {
     )
   }
 
-  if app.notice.is_empty() { return summary(app) }
+  if app.notice.is_empty() { return file_table.summary(app.preview, rename_verb) }
   ui.label(app.notice, style: Style { color: :green, bold: true })
-}
-
-fn summary(app: App) { file_table.summary(app.preview, verb(app)) }
-
-fn verb(app: App) -> Str {
-  if app.mode is :undoing(_) { "put back" } else { "rename" }
 }
 
 // The form takes the place of the stack, so that the preview stays in sight.
@@ -118,10 +116,7 @@ fn edit_step(edit app: App) {
   })
 
   if action != app.recipe.steps[app.selected_step].action { app.change_step(action) }
-  file_panel(edit app)
-  summary(app)
-  key_line([("↑↓", "field"), ("←→", "change"), ("enter", "keep"), ("esc", "cancel")])
-  keep_or_cancel(edit app, is_submitted)
+  below_form(edit app, is_submitted, form_keys: [("↑↓", "field"), ("←→", "change")])
 }
 
 fn edit_pick(edit app: App) {
@@ -136,10 +131,7 @@ fn edit_pick(edit app: App) {
 
   ui.autofocus("pick")
   app.change_pick(pick)
-  file_panel(edit app)
-  summary(app)
-  key_line([("enter", "keep"), ("esc", "cancel")])
-  keep_or_cancel(edit app, is_submitted)
+  below_form(edit app, is_submitted)
 }
 
 fn edit_name(edit app: App, file: File) {
@@ -149,18 +141,33 @@ fn edit_name(edit app: App, file: File) {
     ui.label("Type the name without its extension.", style: ui.theme().muted)
   })
 
-  // An autofocus acts only when it's new. Keeping up the first screen's lets her go back to the
-  // file.
+  // The line gets the focus by being the only control that takes it, so this moves nothing. It's
+  // here because an autofocus acts only if the pass before didn't make the same call. Without it,
+  // the first screen's would act anew when the form closes, and take her from her file to the
+  // steps.
   ui.autofocus(first_focus(app))
   app.change_name(file, text)
-  file_panel(edit app)
-  summary(app)
-  key_line([("enter", "keep"), ("esc", "cancel")])
-  keep_or_cancel(edit app, is_submitted)
+  below_form(edit app, is_submitted, can_select: false)
   if app.mode is :browsing { ui.focus("files") }
 }
 
-fn keep_or_cancel(edit app: App, is_submitted: Bool) {
+// Draws the preview and the keys below a form, and ends the form at Enter or Esc. `can_select` says
+// whether the mouse may select a file meanwhile.
+fn below_form(
+  edit app: App,
+  is_submitted: Bool,
+  form_keys: [(Str, Str)] = [],
+  can_select: Bool = true,
+) {
+  file_panel(app.title(), picked_files(app), () => {
+    // A list that takes no focus would still get the keys that the form has no use for.
+    ui.on_event(event => event is :key(:up | :down | :home | :end | :page_up | :page_down, _))
+    selected = file_table.show(app.preview, [], app.selected_file, rename_verb, takes_focus: false)
+    if can_select { app.selected_file = selected }
+  })
+
+  file_table.summary(app.preview, rename_verb)
+  key_line(form_keys + [("enter", "keep"), ("esc", "cancel")])
   if is_submitted or ui.is_pressed(:enter) {
     app.keep_edit()
   } else if ui.is_pressed(:escape) {
@@ -197,9 +204,9 @@ fn undo_screen(edit app: App, undo: Undo) {
     }
   })
 
-  file_panel(edit app)
+  files_to_put_back(edit app, undo)
   ui.row(gap: 2, () => {
-    summary(app)
+    file_table.summary(app.preview, undo_verb)
     jump_to_problem(edit app)
   })
 
@@ -271,44 +278,40 @@ fn step_list(edit app: App, max_steps: Size) {
   if ui.is_pressed(:tab, help: "files") { ui.focus("files") }
 }
 
-// Says which files are listed.
-fn listed_files(app: App) -> Text {
+// Says which files are picked, and in what order.
+fn picked_files(app: App) -> Text {
   (count, recipe) = (app.preview.rows.size, app.recipe)
-  if app.mode is :undoing(_) { return count.with_noun("file", "files") }
-
   all = app.file_count().with_noun("file", "files")
   if recipe.pick.is_empty() { return "{all}, {recipe.order.title}," }
   pick = file_table.quoted(recipe.pick, 30)
   "{count.with_commas()} of {all} match {pick}, {recipe.order.title},"
 }
 
-fn file_panel(edit app: App) {
-  is_undoing = app.mode is :undoing(_)
-  is_in_form = not is_undoing and app.mode is not :browsing
-  title = printf.replace_control_chars("{listed_files(app)} in {app.title()}")
-  ui.panel(title, padding: (1, 0), () => {
-    // A list that takes no focus would still get the keys that the form has no use for.
-    if is_in_form {
-      ui.on_event(event => event is :key(:up | :down | :home | :end | :page_up | :page_down, _))
-    }
+fn file_panel(folder: Str, listed: Str, content: fn()) {
+  ui.panel(printf.replace_control_chars("{listed} in {folder}"), padding: (1, 0), content)
+}
 
-    selected = file_table.show(
-      app.preview,
-      app.gone(),
-      app.selected_file,
-      verb(app),
-      takes_focus: not is_in_form,
-    )
-    if app.mode is not :typing(_, _) { app.selected_file = selected }
-    if is_in_form { return }
-
-    if app.mode is :browsing and ui.is_pressed(:enter, help: "type name") { app.edit_name() }
-    if ui.is_pressed(:char(' '), help: "leave out/take in") { app.toggle_file() }
-    if ui.is_pressed(:char('i'), help: "invert") { app.toggle_all_files() }
-    if not is_undoing and not app.recipe.steps.is_empty() and ui.is_pressed(:tab, help: "steps") {
-      ui.focus("steps")
-    }
+fn files_to_rename(edit app: App) {
+  file_panel(app.title(), picked_files(app), () => {
+    app.selected_file =
+      file_table.show(app.preview, [], app.selected_file, rename_verb, takes_focus: true)
+    if ui.is_pressed(:enter, help: "type name") { app.edit_name() }
+    leave_out_keys(edit app)
+    if not app.recipe.steps.is_empty() and ui.is_pressed(:tab, help: "steps") { ui.focus("steps") }
   })
+}
+
+fn files_to_put_back(edit app: App, undo: Undo) {
+  file_panel(app.title(), app.preview.rows.size.with_noun("file", "files"), () => {
+    app.selected_file =
+      file_table.show(app.preview, undo.gone, app.selected_file, undo_verb, takes_focus: true)
+    leave_out_keys(edit app)
+  })
+}
+
+fn leave_out_keys(edit app: App) {
+  if ui.is_pressed(:char(' '), help: "leave out/take in") { app.toggle_file() }
+  if ui.is_pressed(:char('i'), help: "invert") { app.toggle_all_files() }
 }
 
 fn show_dialog(edit app: App, dialog: Dialog) {

@@ -1,14 +1,24 @@
 # Careful Batch Renamer
 
-A full-screen terminal program that renames the files in a folder by a stack of steps. It shows
-every new name, clash and swap before anything moves, and keeps a journal so that a batch can be
-undone another day, even if it stopped halfway.
+This is a full-screen terminal program for tidying a folder of badly named files, such as scans. You
+stack up steps, such as replacing text or adding numbers, and it shows every new name, clash and
+swap before anything moves. The files that you rename in one go are a *batch*. The program keeps a
+journal, so that a batch can be undone another day, even if it stopped halfway.
+
+## Try it
+From the top of this project, build the program, make a small folder and open it:
 
     stet build
-    tmp/main FOLDER
+    mkdir tmp/scans
+    touch tmp/scans/SCAN_1.PDF tmp/scans/SCAN_2.PDF tmp/scans/SCAN_3.PDF
+    tmp/main tmp/scans
 
-To turn `SCAN_1.PDF`, `SCAN_2.PDF` … into `Invoice 001.PDF`, `Invoice 002.PDF` …, press `w`, type
-`Invoice` and press Enter, press `n` and Enter, and then `g` and `y`. To undo it: `u`, `g`, `y`.
+1. Press `w`, type `Invoice` and press Enter. The files turn red, since all three would have one
+   name.
+2. Press `n` and Enter to number them. The new names are now `Invoice 001.PDF` to `Invoice 003.PDF`.
+3. Press `g` and then `y`. The program says "Renamed 3 files."
+4. To undo the batch, press `u`, `g` and `y`. It says "Put back 3 files."
+5. Press `q` to quit.
 
 To add new scans to a folder that's already tidy, first press `/`, type `scan` and press Enter, and
 set the number step's "Go on" to yes. On later days, `s`, `g` and `y` do it all again.
@@ -49,8 +59,8 @@ Enter on a file lets you type its name, without the extension. It gets just that
 present extension, whatever the steps are, and its row says "typed". It uses no number, and its new
 name counts in a series. Empty the line to leave the file to the steps again.
 
-Typed names are dropped once a batch or an undo finishes. Only if `s` finds the very files that the
-last batch listed, as it does after undoing it, do they get that batch's typed names again.
+Typed names last until a batch or an undo finishes. Only if `s` finds the very files that the last
+batch listed, as it does after undoing it, do they get that batch's typed names again.
 
 ## Numbers that go on
 With "Go on", a file's *series* is its name as the earlier steps leave it, such as `Invoice`. Any
@@ -63,161 +73,130 @@ If one of the new numbers has come into use in its series by the time you say ye
 renamed, and the preview is refreshed.
 
 ## The journal
-It's in `.renamer-journal`, inside the folder, as one JSON file for each run. A run saves its
-journal, moves each file to a name such as `renaming-1-7 SCAN_7.PDF`, and only then to its new
-name. If it's interrupted, open the folder again: the program starts on the undo screen.
+The journal is in `.renamer-journal`, inside the folder. It has one JSON file for each *run*, which
+is one try at renaming a batch or at undoing it. A run saves that file, moves each of your files to a
+temporary name such as `renaming-1-7 SCAN_7.PDF`, and only then moves each to its new name. If it's
+interrupted, open the folder again, and the program starts on the undo screen.
 
 A batch's steps, order and pick are there too, in a file such as `0007.steps.json`, along with its
 typed names. They stay when the batch is undone or forgotten, and undo doesn't need them.
 
 ## Limits
+**Files and names**
+- Subfolders, links and hidden files aren't renamed, and their names are taken.
+- On every disk, a new name can't end in a dot or a space, or have a control character or any of
+  `\ : * ? " < > |`, since a memory stick wouldn't keep it. Other rules of a disk, such as Windows'
+  reserved names, aren't checked.
+- Accented letters, as in `Émile`, sort after Z.
+- Being left out passes to the next file of that name while the program stays open.
+
+**Numbers that go on**
 - Steps after one that goes on don't affect its series. If they turn `Invoice 001` into
   `Invoice 001 paid`, the next batch won't see that number, so put the number step last.
 - Whether a number is in use is judged when you say yes. A file that arrives with it after that,
   while the batch is running, stops the batch only if it has the very same name.
 - A number in a series has at most 15 digits, apart from leading zeros. A series runs on past
   999,999,999,999,999, but later batches don't see those longer numbers, and may give them again.
+
+**Typed names**
+- A batch of typed names alone becomes "last time", so `s` then brings back no working steps and no
+  pick.
+- The undo that clears up a failed batch drops typed names, as any undo does.
+- If a file is edited or replaced after you type its name, the steps name it until you type its name
+  again. Only its row says so, with the mark "changed". If that happens during the batch, before the
+  file has left its old name, the batch is put back.
+- A replacement with the same name, size and date is told from the first file only by its inode,
+  which is the disk's own number for it. Inodes aren't checked when you say yes, so press `l` first
+  if the file may have been replaced. Even that doesn't work if it got the inode of a deleted file,
+  or if every inode is new, as on a memory stick that was plugged in again. `s` notices only if the
+  first file is still in the folder, unedited.
+
+**Undo**
+- Undo doesn't read contents. It knows a file by its name, size and date, so it takes a replacement
+  with all three for the file itself. Two files with one size and date that are swapped by hand get
+  each other's old names.
 - A file that was edited or replaced after its batch starts left out of an undo, since the program
   can't tell which happened. Space takes it in.
-- A file that's edited or replaced after you type its name is marked "changed", and the steps name
-  it until you type its name again. If that happens during the batch, before the file has left its
-  old name, the batch is put back. A replacement with the same size and date isn't noticed once
-  you've had the last look, and gets the typed name.
-- A file with the same name, size and date as one with a typed name is told from it only by its
-  inode, the disk's own number for it, at `l` or another look at the folder. That doesn't work if it
-  got the inode of a deleted file, or if every inode is new, as on a memory stick that was plugged
-  in again. `s` notices only if the first file is still in the folder, unedited.
-- Subfolders, links and hidden files aren't renamed, and their names are taken.
-- Only one computer may rename in a folder at a time. On a shared folder, the lock may keep out only
-  the renamers on the same computer.
-- Undo doesn't read contents. It knows a file by its name, size and date, so two with one size and
-  date that are swapped by hand get each other's old names.
 - Undo needs a little free space, for its own journal.
-- On every disk, a new name can't end in a dot or a space, or have a control character or any of
-  `\ : * ? " < > |`, since a memory stick wouldn't keep it. Other rules of a disk, such as Windows'
-  reserved names, aren't checked.
+- If the disk fails again while a failed batch is put back, the message may say "stopped halfway"
+  though the files are back.
+
+**Shared folders**
+- A batch that another renamer is still running is shown as stopped halfway.
+- Only one computer may rename in a folder at a time. The program locks the folder, but that may
+  keep out only the renamers on the same computer.
+- Refusing to overwrite is up to the disk. A few, such as some shared folders, can't check a name
+  and rename in one step, so there a file that another program creates in that instant could be
+  replaced.
+- A disk that renames by linking, such as NFS, can lose a save to the old name in that instant. A
+  crash there can also leave one file with a spare `renaming-…` name beside its real one. The
+  program never deletes that name, and it can be picked and numbered as a scan.
 
 ## What's proved
-Reading the folder, and finding out which names the disk treats as one, are only tested.
+`stet prove` shows that these hold for every input. The proofs stop at the calls to the disk, which
+are trusted to do what they say. Those about the preview hold for the folder as it was last read.
 
-What's proved about the preview, typed names and numbers holds for the folder as it was at the last
-look. When you say yes, the files' names, sizes and dates are checked again, and so are the new
-numbers. Inodes aren't, so if a file with a typed name may have been replaced, press `l` first.
+- **Nothing is overwritten.** The program changes the disk only by making a folder, saving a new
+  file or renaming one, and always by a call that refuses to replace what's there.
+- **The preview's marks are true.** A file is marked as a problem if it would get an impossible
+  name, or one that something else will have. Every clash, swap and chain that's marked is real. A
+  file that's left out or isn't picked gets no new name.
+- **A batch does what was previewed.** It uses exactly the preview's names, and reports success only
+  once all of its files have moved. First it locks the folder and reads it again, and it doesn't
+  start if there's a clash by then, or if one of its files has another size or date. A preview with
+  no problem passes that check if the folder is unchanged.
+- **The journal comes first.** No file moves until the journal that lists the move is on the disk,
+  and no batch starts while the journal shows any batch's last run as unfinished.
+- **A typed name is exact.** A picked file that isn't left out gets just the text that was typed for
+  it, with its extension. That text goes only to a file with the same name, size and date.
+- **Numbers that go on aren't reused.** A file that's found in its series keeps its number. Any
+  other gets one above all that were found or given there, and the batch doesn't start if that
+  number is found there when the folder is read again.
+- **Undo can put everything back,** wherever a run stopped, even if that run was itself an undo. The
+  proof is about one run, with every file taken in. It assumes that the stop left each file under
+  just one name, and that none has been moved or deleted since. It also assumes that the old names
+  are possible ones, that nothing else has taken an old or a temporary name, and that no newcomer
+  passes for an edited file by having its earlier size and date.
+- **Undo overlooks no file.** Each file of a run is found, or is listed as missing or maybe missing,
+  or already had its old name as far as the journal, sizes and dates can tell.
+- **Trying again keeps to its batch.** However an undo or a forget ends, the undo screen is then
+  closed or on the same batch.
 
-**Nothing is overwritten.** The only calls that change the disk make a folder, save a new file or
-rename one, and each is the kind that fails if the name is taken.
-
-**The preview is true.**
-- It's given each picked file once, and a file that's left out keeps its present name in it.
-- A file that isn't picked has no row, and any file that would take its name is marked as a problem.
-  Which names a pick matches is only tested.
-- It marks as a problem every file that would land on a name that something else will have, and
-  every clash that it reports is real.
-- A file that's to get a new name is marked as a problem if undo would take its present name for
-  another in the folder, and that other name is given. No other file is marked for that.
-- A swap really trades names with another file, and a chain takes a name that another gives up for
-  a different one. A plain rename only respells the file's own name, or takes one that nothing has.
-- A new name is marked as impossible just if it's empty, starts with a dot, has a slash or a NUL, is
-  over 255 bytes, has stray bytes that wouldn't read back as written, ends in a dot or a space, or
-  has a control character or any of `\ : * ? " < > |`. The flaw that's given is one that it has. A
-  file that keeps its name is never marked so.
-- An old name that undo gives back is held to none of those rules but the ones that every listed
-  name meets: it isn't empty or hidden, has no slash or NUL, and reads back as written.
-
-The proof stops at the preview's rows. That the screen draws them, and that the keys hand over the
-undo that's shown, is only tested.
-
-**A typed name is exact, and stays with its file.**
-- A picked file that isn't left out gets just the text that's typed for it, with its extension,
-  whatever the steps are.
-- The text goes only to a file with the same name, size and date. That it goes to the very same file
-  is proved only in part, and Limits says when another can pass for it.
-- No file of a batch gets its new name until each that's renamed by a typed name has left its old
-  one, and been seen under its temporary name with the size and date that the preview had.
-
-These are only tested: which part of a name is its extension, that Enter types for the selected
-file, when typed names are kept, dropped, brought back or moved to a new inode, and that a batch is
-put back if such a file has changed.
-
-**A run does what was previewed.**
-- Its plan has exactly the preview's names. It's checked again after the folder is locked and read,
-  never sends two files to one name, and moves no file whose size or date had changed by then. A
-  batch with nothing red passes that check, if the folder is as it was listed.
-- That plan is what's saved in the journal, and no file moves until the save has reached the disk.
-- A run has two stages: to the temporary names, and then to the new ones. Every move is one that the
-  journal has for the present stage. A stage ends only once all of its moves are made and on the
-  disk, and a run that reports success has made them all.
-- No file of a batch moves until its steps, order and pick are saved.
-- No batch starts while the journal shows any batch's last run as unfinished.
-- A job takes the lock before it lists the folder or the journal.
-- A failed batch counts as put back only if undo found all of its files, and its run for those that
-  had moved succeeded.
-
-The proof stops at the calls to the disk. These are only tested: that a journal's file name and JSON
-read back as they were written, that the lock keeps other renamers out until the run ends, and that
-a good batch meets no other refusal.
-
-**Numbers that go on aren't reused.**
-- A file that's found in its own series keeps its number.
-- Any other gets a number above all that were found in its series, and above those given to the
-  files before it there. It's at least "First number".
-- No batch starts if one of its new numbers is found in its series, once the folder is locked and
-  read again.
-
-These are only tested: finding the series and numbers in present and typed names, writing the number
-into the new name, that the numbers which are checked again are the ones that were written, and that
-no number is skipped. Limits says which numbers aren't found.
-
-**Undo can put everything back** (src/recovery.stet). Whichever of a stage's moves were made, undo
-finds each file, even if it has been edited or others have arrived. With every file taken in, its
-plan is accepted and sends each to its old name. The same holds if that undo stops in its turn. The
-proof assumes that:
-- a stop leaves each file under just one name, either from before its move or after it. That's up
-  to the disk, and the tests check it on a fake one.
-- nobody has moved or deleted the files since.
-- nothing else has taken an old name or a temporary name. A taken old name is a clash, as usual.
-- if a file has been edited under its temporary name, no newcomer under its old or new name has its
-  earlier size and date.
-- the old names are ones that a listed file can have.
-
-It's about one run at a time. Going back through several batches is only tested.
-
-**Undo overlooks no file.** Whatever has become of the folder, each file of a run is found, or is
-listed as missing or maybe missing, or else has its old name as far as names, sizes and dates can
-tell. That the screen warns of the missing ones before undoing is only tested.
-
-**Trying again keeps to its batch.** However an undo or a forget ends, the undo screen is then
-closed or on the same batch. That the message says truly whether it took effect is only tested.
-
-## What's checked at run time
-Every plan checks that its temporary names differ from each other and from its other names, and
-panics before anything moves if they don't. The proof about undo rests on that check.
+One thing is checked on every run instead: that its temporary names differ from each other and from
+its other names. If they don't, it panics before anything moves. The proof about undo rests on that.
 
 ## What's only tested
-- What the steps do to a name, the order of the files, the screen and the keys. That includes room
-  for two files from 80 columns by 16 rows, and for the whole new name from 80 by 24.
-- Picks, series and typed names, against slow models.
-- That `s` gives the last finished batch's preview, and that a batch counts for it only if it
-  finished, with a kill, a power cut or a disk error at every point.
-- Whole histories of a folder, on a fake disk. Drawn batches are renamed, undone in whole or in part
-  and forgotten, with a power cut, a kill or a disk error at any point, while files arrive and are
-  edited. The disk may ignore case, or rename by linking. Other tests stop one batch at every point,
-  and its undo too.
-- That a changed file is refused or doubted, that a damaged journal is reported, and that the undo
-  screen keeps the user's choices when it's refreshed, while files come and go.
-- That no key in a form reaches the list, and what the mouse does there.
-- A script kills the built program during a batch of 20,000 files, and while it undoes an older one.
+Everything else is only tested, by `stet test --scripts`. That includes:
 
-Refusing to overwrite is up to the disk. A few, such as some shared folders, can't check a name and
-rename in one step, so there a file that another program creates in that instant could be replaced.
-One that renames by linking can lose a save to the old name in that instant.
+- The screen, the keys and the mouse, and that the warnings and messages are true.
+- What the steps do to a name, which part of it is the extension, the order of the files, and which
+  names a pick matches.
+- Finding the numbers of a series in names, writing the new ones into names, and that those are the
+  ones that are checked again.
+- When typed names are kept, dropped or brought back, and that `s` gives the last batch's preview.
+- Reading the folder, finding out which names the disk treats as one, reading the journal back, and
+  that the lock keeps other renamers out.
+- That a good batch meets no other refusal, that a failed one is put back, and that undo goes back
+  through several batches.
+
+Most tests use a fake disk, where they cut the power, kill the program or fail a call at each point
+of a run. A script also kills the built program during a batch of 20,000 files, and during an undo.
 
 ## The code
 | In src/ | What it has |
 |-|-|
 | steps, series, pick, typed, recipe | What the steps do, which files are picked, and which name each is to get |
 | listing, clashes, preview | What the folder holds, and what would become of each file |
-| journal, undo, batch | The journal, finding files by it, and the runs that move them |
+| batch | The three *jobs* that a user can confirm: renaming a batch, undoing one and forgetting one |
+| planning, temporary_names | A run's *plan*, which lists each file's present, temporary and new name |
+| moving | The two stages in which a run moves its files |
+| journal, undo | The journal, and finding files by it |
 | routine | The steps, order, pick and typed names that each batch keeps |
 | recovery | The proof that undo can put everything back |
 | app, view, step_form, file_table, main | The interface |
+| NAME.tests | The tests of the module with that name |
+| view_tests/ | The tests that press keys, with a file for each subject and their helpers in screen.tests |
+| histories.tests | Random histories of a folder, with batches, undos and crashes |
+| helpers.tests, stops.tests | The tests' shared helpers, and the points at which they stop a run |
+
+test/run.py is the script that types into the built program, on a real terminal and disk.
